@@ -1,0 +1,47 @@
+# Notes
+
+## Open questions
+The brief leaves these open. Each has the answer that the app gives today.
+
+- **When does a season begin?** A report's date decides, by the northern calendar: spring is March to May, and so on. A southern park would want the names swapped.
+- **Does a report count before the scientist has looked at it?** Yes. It's a print of its own, with no name, until the scientist names it, joins it to another or sets it aside.
+- **How well must missing prints fit a gap?** Their steps have to be within 15% of the usual one, and there may be at most 8 of them. The scientist may want other numbers.
+- **May rangers see predictions?** Yes, since they do the looking. A report's form is never filled in from one.
+- **Can a park have two scientists?** Yes, so that one can hand over to the next. They have the same rights, and each can demote or disable the other.
+
+## Rules that must always hold
+
+### Who may see and do what
+- A visitor sees nothing about any trackway, and can't join without an invitation. Fossils get stolen.
+- A ranger sees every trackway, report and prediction, and reports prints.
+- The scientist can do all that a ranger can, and also invites people.
+- Only the scientist adds, names, edits or removes a trackway.
+- Only the scientist names a print.
+- Only the scientist declares two reported prints to be the same one, or takes that back. The app may suggest it, but never does it.
+- Only the scientist sets a report aside, or records a check of a prediction.
+- Only the scientist sees people's email addresses.
+
+### Reports
+- Nobody reports in someone else's name.
+- Nobody changes or withdraws someone else's measurement, not even the scientist.
+- A report that the scientist has named or set aside stays as it was measured.
+- Nobody reports a print for a day that hasn't come yet.
+- A left print and a right print are never the same print.
+- Every named print has been reported by someone.
+- No two trackways share a name, and nor do two prints of one trackway.
+- A trackway that has reports is never removed.
+
+### Predictions
+- A gap gets predicted prints only when their number keeps left and right alternating.
+- A predicted print lies inside its gap, and never on a reported one.
+- Predictions never feed into the usual step, even once the scientist has checked them.
+
+## Other rules that a user would notice
+- Distances are in meters, to the centimeter, from 0 to 2,000.
+- A print that has several reports lies at their median.
+- Two prints overlap if they're closer than the trackway's print length. That distance is never taken for a step.
+- The usual step is a median of the distances between neighboring prints of opposite feet. A first median picks out the distances that round to one step, and the usual step is the median of those.
+- A gap is divided by the nearest whole number of usual steps. If the feet don't alternate with that number, no other is tried, and the gap is marked for a second look.
+- A report that's set aside stays in the list, with the reason, and counts for nothing until it's put back.
+- A ranger can't report the same foot at the same distance twice for one day.
+- A decision is refused if what it's about has changed since it was shown.
