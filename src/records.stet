@@ -1,0 +1,26 @@
+// The rows that the server saves. A form shows the message that follows each `where`.
+import unicode
+import server/store
+
+pub type UserName = Text
+  where not it.is_blank() and it.char_count() <= 100, "Enter a name of up to 100 characters."
+
+// ## Trackways
+
+pub type TrackwayName = Text
+  where not it.is_blank() and it.char_count() <= 60, "Enter a name of up to 60 characters."
+
+pub type Animal = Text where it.char_count() <= 80, "Keep this to 80 characters."
+
+// In centimeters.
+pub type PrintLength = Int where 1 <= it <= 200, "Enter a whole number from 1 to 200."
+
+pub data Trackway { name: TrackwayName, animal: Animal, print_length: PrintLength }
+
+pub data TrackwayIndexes { name: store.Index<Text> }
+
+pub TrackwayIndexes is store.Indexes<Text, Trackway> {
+  fn add_keys(edit self, _id: Text, trackway: Trackway) {
+    @name.add_unique(unicode.name_key(trackway.name))
+  }
+}
