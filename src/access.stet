@@ -3,9 +3,15 @@
 // asks for a `User`, which an export that's open to visitors doesn't have.
 import calls
 import server/backend { Tx, User }
-import ./records { Trackway }
+import server/private_rows
+import ./records { Directions, Trackway }
 import ./roles { Role }
 import ./state { State }
+
+// The owner of the private rows, which all of its people share.
+pub const park = "park"
+
+pub fn is_scientist(user: User) -> Bool { user.role >= Role.scientist.rank() }
 
 // Refuses anyone else. `deed` finishes the sentence "Only the scientist can".
 pub fn check_scientist(tx: Tx, deed: Str) {
@@ -14,3 +20,13 @@ pub fn check_scientist(tx: Tx, deed: Str) {
 
 // Every trackway, with its id, oldest first.
 pub fn trackways(db: State, _user: User) -> List<(Text, Trackway)> { db.trackways.all().to_list() }
+
+pub fn trackway(db: State, _user: User, id: Str) -> Trackway {
+  db.trackways.get(id)
+    else fail calls.not_found("There's no such trackway. It may have been removed.")
+}
+
+pub fn directions(db: State, _user: User, trackway_id: Str) -> Directions {
+  stored = db.directions.get(trackway_id) else return ""
+  stored.read(private_rows.read_as(park)) else panic("the park owns all directions")
+}

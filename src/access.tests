@@ -4,6 +4,7 @@ import server/two_worlds
 import ./account { joined, signed_in }
 import ./main { play }
 import ./people { invited }
+import ./trackways
 
 // This fails if a user can see or change what's another's, or use what's only for the scientist. It
 // finds each export by itself. What the whole park is meant to share is listed here.
@@ -13,6 +14,7 @@ test "each route keeps users apart" with scenarios {
     :shared("/_calls/account/join"),
     :shared("/_calls/reset/*"),
     :shared("/_calls/trackways/list"),
+    :shared("/_calls/trackways/details_of"),
   ])
 }
 
@@ -31,6 +33,19 @@ test "only the scientist can tell what a ranger's email address is" with scenari
   })
 }
 
+test "a visitor can't tell where a trackway is, or that there is one" with scenarios {
+  set_time_limit(5m)
+  two_worlds.run(play, worlds => {
+    scientist = signed_in("admin")
+    wash = trackways.Details { name: "Long Wash", animal: "", directions: "Behind the windmill" }
+    _ = worlds.secretly(
+      owner: scientist,
+      outsiders: [anonymous()],
+      () => scientist.post_call(Server.trackways.add(wash)),
+    )
+  })
+}
+
 // This is called for each of two users, on one server. If the test can't make an export work, it
 // prints a line to add here, and a release waits for that.
 fn set_up_users(name: Str) -> Customer {
@@ -40,7 +55,10 @@ fn set_up_users(name: Str) -> Customer {
   Customer {
     people: [user],
     staff: [copy admin],  // They may see every user's data.
-    staff_only: ["/_calls/people/*", "/_calls/trackways/add"],
+    staff_only: [
+      "/_calls/people/*", "/_calls/trackways/add", "/_calls/trackways/update",
+      "/_calls/trackways/remove",
+    ],
     refused: [(signed_out, "/_calls/account/me")],
     leavers: [(leaver, admin.new_call(Server.people.set_disabled(leaver_id, true)))],
   }

@@ -2,20 +2,20 @@
 import calls
 import server/backend { Password, Session, User }
 import ../share/joining { anyone_may_join }
+import ./access
 import ./account_mail
 import ./records
-import ./roles { Role }
 import ./state { database, State }
 
 pub type UserName = records.UserName
 
 pub fn name_of(db: State, user_id: Str) -> Text { db.names.get(user_id) else "" }
 
-pub data Profile { name: UserName, role: Role }
+pub data Profile { name: UserName, is_scientist: Bool }
 
 export query me(user: User, db: State) -> Profile {
   name = db.names.get(user.id) else panic("every account is given a name")
-  Profile { name, role: roles.with_rank(user.role) }
+  Profile { name, is_scientist: access.is_scientist(user) }
 }
 
 // The page calls this twice: the first call mails a code, and the second brings it. Without that, a

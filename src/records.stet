@@ -12,6 +12,9 @@ pub type TrackwayName = Text
 
 pub type Animal = Text where it.char_count() <= 80, "Keep this to 80 characters."
 
+// How to find a trackway, and where its line begins.
+pub type Directions = Text where it.char_count() <= 2_000, "Keep this to 2,000 characters."
+
 // In centimeters.
 pub type PrintLength = Int where 1 <= it <= 200, "Enter a whole number from 1 to 200."
 

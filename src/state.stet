@@ -1,15 +1,19 @@
 // What the server saves, and the rules that every change has to follow. Rows are held in memory,
 // and each change is synced to a log on disk before the reply is sent.
 import server/members
+import server/private_rows { Private }
 import server/saved_state
 import server/store
-import ./records { Trackway, TrackwayIndexes, UserName }
+import ./records { Directions, Trackway, TrackwayIndexes, UserName }
 import ./roles { Role }
 
 pub type State {
   // By user id. Show these to others, and not email addresses.
   pub names: store.Table<Text, UserName> = store.Table(),
   pub trackways: store.Table<Text, Trackway, store.InMemory, TrackwayIndexes> = store.Table(),
+
+  // By trackway id. These would lead a thief to the fossils, so they're private to the park.
+  pub directions: store.Table<Text, Private<Directions>> = store.Table(),
 }
 
 pub State is store.Tables
@@ -34,13 +38,14 @@ pub State is saved_state.Stored {
   // This runs after every change, whichever mutation, job or sign-up made it. If a rule is broken,
   // nothing is saved. `stet prove` shows that no mutation breaks one that has a `proved require`.
   fn rules(before: State, after: State, edit tx: saved_state.Tx) {
-    State { names, trackways } = after
+    State { names, trackways, directions } = after
     is_scientist = tx.role >= Role.scientist.rank()
 
     only_own_name = names.all_changes(before.names, (member_id, _, _) => member_id == tx.user_id)
     tx.guard_rule("only the scientist sets someone else's name", is_scientist or only_own_name)
 
     same_trackways = trackways.all_changes(before.trackways, (_, _, _) => false)
+      and directions.all_changes(before.directions, (_, _, _) => false)
     kept_trackways =
       tx.keeps_rule("only the scientist changes a trackway", is_scientist or same_trackways)
     proved require kept_trackways

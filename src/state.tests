@@ -29,6 +29,8 @@ test "only the scientist sets someone else's name" {
 test "only the scientist changes a trackway" {
   (id, renamed) = (each("wash", "new"), Trackway { ..wash, name: "Dune Edge" })
   expect broken_by("sam", db => db.trackways.put(id, renamed)) is none
+  expect broken_by("ann", db => db.directions.put(id, Private("park", "Go north")))
+    == "only the scientist changes a trackway"
   expect broken_by("ann", db => db.trackways.put(id, renamed))
     == "only the scientist changes a trackway"
 }

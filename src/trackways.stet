@@ -1,18 +1,29 @@
 // The park's trackways, which the scientist names.
-import calls
+import calls { Edit }
 import unicode
 import server/backend { Tx, User }
+import server/private_rows { Private }
 import ./access
-import ./records { Animal, PrintLength, Trackway, TrackwayName }
+import ./records { Animal, Directions, PrintLength, Trackway, TrackwayName }
 import ./state { State }
 
-pub data Details { name: TrackwayName, animal: Animal, print_length: PrintLength }
+pub data Details {
+  name: TrackwayName,
+  animal: Animal,
+  print_length: PrintLength = 25,
+  directions: Directions = "",
+}
 
 pub data Summary { key id: Text, name: Text, animal: Text }
 
 export query list(user: User, db: State) -> List<Summary> {
   access.trackways(db, user)
-    .map(((id, trackway)) => { Summary { id, name: trackway.name, animal: trackway.animal } })
+    .map(((id, trackway)) => Summary { id, name: trackway.name, animal: trackway.animal })
+}
+
+export query details_of(user: User, db: State, id: Text) -> Details {
+  Trackway { name, animal, print_length } = access.trackway(db, user, id)
+  Details { name, animal, print_length, directions: access.directions(db, user, id) }
 }
 
 // Returns the new trackway's id.
@@ -23,12 +34,33 @@ export mutation add(edit db: State, edit tx: Tx, details: Details) -> Text {
   id
 }
 
+export mutation update(
+  user: User,
+  edit db: State,
+  edit tx: Tx,
+  id: Text,
+  change: Edit<Details>,
+) -> Details {
+  access.check_scientist(tx, "edit a trackway")
+  details = change.over(details_of(user, db, id))
+  save(edit db, id, details)
+  details
+}
+
+export mutation remove(user: User, edit db: State, edit tx: Tx, id: Text) {
+  access.check_scientist(tx, "remove a trackway")
+  _ = access.trackway(db, user, id)
+  db.trackways.remove(id)
+  db.directions.remove(id)
+}
+
 fn save(edit db: State, id: Str, details: Details) {
-  Details { name, animal, print_length } = details
-  if db.trackways.find(it => it.name, unicode.name_key(name)) is some((other_id, _))
-      and other_id != id {
+  Details { name, animal, print_length, directions } = details
+  namesake = db.trackways.find(it => it.name, unicode.name_key(name))
+  if namesake is some((other_id, _)) and other_id != id {
     fail calls.invalid("Another trackway has that name.", field: "name")
   }
 
   db.trackways.put(id, Trackway { name, animal, print_length })
+  db.directions.put(id, Private(access.park, directions))
 }

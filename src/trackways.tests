@@ -24,10 +24,57 @@ test "a ranger sees each trackway as the scientist adds it, and a visitor sees n
   })
 }
 
-test "a ranger can't add a trackway" {
+test "the scientist adds a trackway, edits it and removes it" with test_tabs {
   play(() => {
-    expect joined("ann").send(Server.trackways.add(details("Mine"))) fails e
+    tab = signed_in("admin").open_tab("/")
+    tab.click("New trackway")
+    tab.type("Name", "Long Wash")
+    tab.type("Directions", "Zero is the brass pin.")
+    tab.type("Print length (cm)", "0")
+    tab.click("Add trackway")
+    expect tab.is_visible("Enter a whole number from 1 to 200.")
+    tab.type("Print length (cm)", "30")
+    tab.click("Add trackway")
+    expect tab.texts(css("h1")) == ["Long Wash"] and tab.is_visible("Zero is the brass pin.")
+
+    tab.click("Edit")
+    expect tab.value("Print length (cm)") == "30"
+    tab.type("Name", "Dry Wash")
+    tab.click("Save")
+    expect tab.texts(css("h1")) == ["Dry Wash"]
+
+    tab.click("Edit")
+    tab.click("Remove trackway")
+    tab.click("Remove")
+    expect tab.address() == "/" and tab.is_visible("No trackways yet")
+  })
+}
+
+test "a ranger isn't offered changes to a trackway, and the server refuses them" with test_tabs {
+  play(() => {
+    (ann, wash) = (joined("ann"), details("Long Wash"))
+    id = signed_in("admin").send(Server.trackways.add(wash))
+    tab = ann.open_tab("/")
+    expect not tab.is_visible("New trackway")
+    tab.click("Long Wash")
+    expect not tab.is_visible("Edit")
+
+    expect ann.send(Server.trackways.add(details("Mine"))) fails e
       and e.message == "Only the scientist can add a trackway."
+    expect ann.send(Server.trackways.update(id, Edit.of(wash, details("Mine")))) fails e
+      and e.message == "Only the scientist can edit a trackway."
+    expect ann.send(Server.trackways.remove(id)) fails e
+      and e.message == "Only the scientist can remove a trackway."
+  })
+}
+
+test "an edit from a screen that's out of date doesn't undo another" {
+  play(() => {
+    (scientist, wash) = (signed_in("admin"), details("Long Wash"))
+    id = scientist.send(Server.trackways.add(wash))
+    _ = scientist.send(Server.trackways.update(id, Edit.of(wash, details("Dry Wash"))))
+    expect scientist.send(Server.trackways.update(id, Edit.of(wash, details("Wet Wash")))) fails _
+    expect scientist.send(Server.trackways.details_of(id)).name == "Dry Wash"
   })
 }
 

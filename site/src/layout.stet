@@ -2,6 +2,7 @@
 import avatar { Avatar }
 import icons { Icon }
 import router
+import widgets/dialog { ConfirmDialog }
 import ../../src/account
 import ./sign_in { SignInAgain }
 
@@ -35,7 +36,7 @@ pub view Shell(children: view()) in Layout {
         <a href="/" aria-current={if @section == "trackways" { "page" }}>
           <Icon name={icons.route}/>"Trackways"
         </a>
-        if @me.role is :scientist {
+        if @me.is_scientist {
           <a href="/people" aria-current={if @section == "people" { "page" }}>
             <Icon name={icons.users}/>"People"
           </a>
@@ -47,7 +48,7 @@ pub view Shell(children: view()) in Layout {
       <div class="row">
         <span class="row wide-only">
           <Avatar name={@me.name}/>
-          <span>{@me.name} <small class="muted">" · {@me.role.name}"</small></span>
+          {@me.name}
         </span>
         // This waits for unfinished saves itself, and holds even if the tab is closed meanwhile.
         <button class="ghost small" on.click={Server.sign_out("/")}>"Sign out"</button>
@@ -55,8 +56,14 @@ pub view Shell(children: view()) in Layout {
     </header>
     <main class="flow">children()</main>
   </div>
+  <ConfirmDialog/>
 }
 
 // An input and its label. If what's typed is refused, Stet puts the reason after the label, inside
 // the div.
-pub view Field(label: Str, ...input) {<div><label>{label} <input .../></label></div>}
+pub view Field(label: Str, hint: Str = "", ...input) {
+  <div>
+    <label>{label} <input .../></label>
+    if not hint.is_empty() { <small class="muted">{hint}</small> }
+  </div>
+}
