@@ -4,7 +4,7 @@
 import calls
 import server/backend { Tx, User }
 import server/private_rows
-import ./records { Directions, Trackway }
+import ./records { Directions, Report, Trackway }
 import ./roles { Role }
 import ./state { State }
 
@@ -29,4 +29,9 @@ pub fn trackway(db: State, _user: User, id: Str) -> Trackway {
 pub fn directions(db: State, _user: User, trackway_id: Str) -> Directions {
   stored = db.directions.get(trackway_id) else return ""
   stored.read(private_rows.read_as(park)) else panic("the park owns all directions")
+}
+
+// A trackway's reports, by id, oldest first.
+pub fn reports(db: State, _user: User, trackway_id: Str) -> Map<Text, Report> {
+  Map.of(db.reports.all().under(trackway_id).to_list(), ((key, report)) => (key.1, report))
 }

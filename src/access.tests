@@ -15,6 +15,8 @@ test "each route keeps users apart" with scenarios {
     :shared("/_calls/reset/*"),
     :shared("/_calls/trackways/list"),
     :shared("/_calls/trackways/details_of"),
+    :shared("/_calls/surveys/of"),
+    :shared("/_calls/reports/add"),
   ])
 }
 

@@ -1,6 +1,8 @@
 // The rows that the server saves. A form shows the message that follows each `where`.
+import time
 import unicode
 import server/store
+import ../share/measures { Distance, Foot }
 
 pub type UserName = Text
   where not it.is_blank() and it.char_count() <= 100, "Enter a name of up to 100 characters."
@@ -27,3 +29,18 @@ pub TrackwayIndexes is store.Indexes<Text, Trackway> {
     @name.add_unique(unicode.name_key(trackway.name))
   }
 }
+
+// ## Reports
+
+pub type Note = Text where it.char_count() <= 300, "Keep the note to 300 characters."
+
+// The limit catches a year that was typed with two digits.
+pub type Day = time.Date where it.year >= 1900, "Enter a day since 1900."
+
+// What a ranger saw, and when.
+pub data Sighting { distance: Distance, foot: Foot, seen_on: Day, note: Note }
+
+pub data Report { ranger_id: Text, sighting: Sighting }
+
+// The server doesn't know the park's time zone, so it goes by the one that's furthest ahead.
+pub fn has_begun(day: time.Date, now: Moment) -> Bool { day <= time.date(now + 14h) }

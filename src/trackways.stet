@@ -50,6 +50,10 @@ export mutation update(
 export mutation remove(user: User, edit db: State, edit tx: Tx, id: Text) {
   access.check_scientist(tx, "remove a trackway")
   _ = access.trackway(db, user, id)
+  if db.reports.count_under(id) > 0 {
+    fail calls.invalid("This trackway has reports, so it can't be removed.")
+  }
+
   db.trackways.remove(id)
   db.directions.remove(id)
 }

@@ -1,14 +1,19 @@
 // One trackway.
 import icons { Icon }
 import ../../src/account
+import ../../src/surveys
 import ../../src/trackways
 import ./layout { Shell }
+import ./report_form { NewReportDialog }
+import ./reports_table { ReportsTable }
 import ./trackway_form { EditTrackwayDialog }
 
 view TrackwayScreen(id: Text) at "/trackways/{id}" in Shell {
   live details = await Server.trackways.details_of(id)
+  live survey = await Server.surveys.of(id)
   live me = await Server.account.me()
   var is_editing = false
+  var is_reporting = false
 
   <title>{@details.name}</title>
   <header>
@@ -16,9 +21,16 @@ view TrackwayScreen(id: Text) at "/trackways/{id}" in Shell {
     if @me.is_scientist {
       <button class="ghost" on.click={@is_editing = true}><Icon name={icons.pencil}/>"Edit"</button>
     }
+    <button class="primary" on.click={@is_reporting = true}>
+      <Icon name={icons.plus}/>"Report a print"
+    </button>
   </header>
   if not @details.directions.is_blank() {
     <p class="directions"><Icon name={icons.map_pin}/>{@details.directions}</p>
+  }
+  <ReportsTable reports={@survey.reports}/>
+  if @is_reporting {
+    <NewReportDialog trackway_id={id} on.close={@is_reporting = false}/>
   }
   if @is_editing {
     <EditTrackwayDialog id={id} details={@details} on.close={@is_editing = false}/>

@@ -1,0 +1,47 @@
+// What the scenes share: a park with one trackway, and short ways to report its prints.
+import test_tabs { BrowserTab, css }
+import time
+import server/scenarios { TestClient }
+import ../share/measures { Distance, Foot, Meters }
+import ./account { joined, signed_in }
+import ./records { Sighting }
+import ./reports
+import ./surveys { Survey }
+import ./trackways
+
+// Ann is a ranger. The trackway's prints are 25 cm long.
+pub type Park { pub scientist: TestClient, pub ann: TestClient, pub trackway_id: Text }
+
+pub fn open_park() -> Park {
+  scientist = signed_in("admin")
+  trackway_id = scientist.send(Server.trackways.add(trackways.details("Long Wash")))
+  Park { scientist, ann: joined("ann"), trackway_id }
+}
+
+// Reads a print such as "L4.20", which is a left one at 4.20 m.
+pub fn sighting(print: Str, day: Str = "2027-02-10") -> Sighting {
+  Sighting {
+    foot: if print.starts_with("L") { Foot.left } else { Foot.right },
+    distance: Meters.read(print[1..]) else panic("that isn't a distance"),
+    seen_on: time.Date.parse(day) else panic("that isn't a date"),
+    note: "",
+  }
+}
+
+// Reports prints such as "L0.00 R0.80".
+pub fn Park.report(self, ranger: TestClient, prints: Str, day: Str = "2027-02-10") {
+  for print in prints.split(' ') {
+    ranger.send(Server.reports.add(@trackway_id, sighting(print, day)))
+  }
+}
+
+pub fn Park.survey(self) -> Survey { @scientist.send(Server.surveys.of(@trackway_id)) }
+
+pub fn Park.open(self, person: TestClient) -> BrowserTab {
+  person.open_tab("/trackways/{@trackway_id}")
+}
+
+// The cells of the table's column with this number, counting from 1.
+pub fn column(tab: BrowserTab, number: Int) -> List<Text> {
+  tab.texts(css("tbody tr > :nth-child({number})"))
+}

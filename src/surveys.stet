@@ -1,0 +1,20 @@
+// All that's known about one trackway, as its screen shows it.
+import server/backend { User }
+import ./access
+import ./account
+import ./records { Report, Sighting }
+import ./state { State }
+
+pub data ListedReport { key id: Text, sighting: Sighting, ranger: Text }
+
+pub data Survey { reports: List<ListedReport> }
+
+export query of(user: User, db: State, trackway_id: Text) -> Survey {
+  _ = access.trackway(db, user, trackway_id)
+  reports = access.reports(db, user, trackway_id)
+  Survey { reports: reports.map((id, report) => listed(db, id, report)) }
+}
+
+fn listed(db: State, id: Text, report: Report) -> ListedReport {
+  ListedReport { id, sighting: report.sighting, ranger: account.name_of(db, report.ranger_id) }
+}
