@@ -18,6 +18,7 @@ pub view NewReportDialog(trackway_id: Text, on.close) {
   }
 
   <Dialog aria-label="Report a print" on.close={on.close()}>
+    // allow(unchecked-edit): This only adds, and the date that it starts with is a suggestion.
     <form
       on.submit={
         await save(form)

@@ -1,0 +1,75 @@
+// Works out an animal's usual step. All lengths are in centimeters. Nothing here knows of
+// predictions, so none can feed into the step.
+import ../share/measures { Foot }
+
+pub type Length = Int where 0 <= it <= 200_000
+pub type StepLength = Length where it >= 1
+
+// Where a reported print lies.
+pub data Place { at: Length, foot: Foot }
+
+// `steps` has the distances that `usual_step` is the median of, in their order along the line.
+pub data Rhythm { usual_step: StepLength, steps: List<StepLength> }
+
+// `prints` are in their order along the line. There's no rhythm until two neighbors are of opposite
+// feet, and don't overlap.
+pub fn of(prints: [Place], print_length: StepLength) -> Rhythm? {
+  claim (result is none)
+    == not (any i in 1..prints.size { is_pace(prints[i - 1], prints[i], print_length) })
+
+  // Each step was measured between two reported prints.
+  claim if result is some(found) {
+    every step in found.steps {
+      any i in 1..prints.size {
+        is_pace(prints[i - 1], prints[i], print_length) and step == prints[i].at - prints[i - 1].at
+      }
+    }
+  }
+
+  claim if result is some(found) {
+    found.steps.size > 0 and found.usual_step == median(found.steps)
+  }
+
+  distances = paces(prints, print_length)
+  if distances.is_empty() { return none }
+
+  // Opposite feet may be three or five steps apart, with sand between. A first median tells those
+  // from single steps. It's one of the distances, so at least that one is kept.
+  rough_step = distances.sorted()[(distances.size - 1) / 2]
+  steps = distances.filter(distance => steps_in(distance, rough_step) == 1)
+  Rhythm { usual_step: median(steps), steps }
+}
+
+spec fn is_pace(from: Place, to: Place, print_length: Int) -> Bool {
+  from.foot != to.foot and to.at - from.at >= print_length
+}
+
+// The distances between neighbors of opposite feet, leaving out those that overlap.
+fn paces(prints: [Place], print_length: StepLength) -> List<StepLength> {
+  var distances = List<StepLength>()
+  for i in 1..prints.size {
+    distance = Int(prints[i].at) - prints[i - 1].at
+    if prints[i].foot != prints[i - 1].foot and distance >= print_length {
+      distances.push(distance)
+    }
+  }
+
+  distances
+}
+
+// The whole number of steps that's nearest to a distance.
+pub fn steps_in(distance: Length, step: StepLength) -> Int {
+  claim 2 * (result * step - distance).abs() <= step
+
+  (2 * Int(distance) + step) / (2 * Int(step))
+}
+
+// The middle value, or else halfway between the middle two, rounded up.
+pub fn median(values: [Length]) -> Length {
+  require values.size > 0
+  claim 2 * values.count(value => value <= result) >= values.size
+  claim 2 * values.count(value => value >= result) >= values.size
+
+  in_order = values.sorted()
+  (Int(in_order[(values.size - 1) / 2]) + in_order[values.size / 2] + 1) / 2
+}
