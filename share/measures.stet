@@ -7,6 +7,11 @@ pub table Foot.label(self) -> Str {
   :right => "Right"
 }
 
+pub table Foot.other(self) -> Foot {
+  :left  => :right
+  :right => :left
+}
+
 pub type Meters = Decimal(2)
 
 pub type Distance = Meters where 0 <= it <= 2_000, "Enter a distance from 0 to 2,000 meters."

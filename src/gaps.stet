@@ -1,0 +1,82 @@
+// Reads the space between two neighboring prints, and predicts the prints that are missing there.
+// All lengths are in centimeters.
+import ../share/fitting { max_missing, tolerance_percent }
+import ../share/measures { Foot }
+import ./rhythm { Length, Place, StepLength, steps_in }
+
+// Where a print may lie hidden. This isn't a Place, so it can't be passed to `rhythm.of`.
+pub data Prediction { at: Length, foot: Foot }
+
+pub type Reading =
+  | overlap                   // The two prints are closer than the length of one.
+  | one_step                  // Nothing is missing.
+  | hidden(List<Prediction>)  // These prints would fit.
+  | wrong_feet(missing: Int)  // That many would fit, but left and right wouldn't alternate.
+  | uneven                    // No whole number of steps fits.
+  | too_long                  // Small errors add up, so the steps can't be counted.
+
+pub fn read(from: Place, to: Place, usual_step: StepLength, print_length: StepLength) -> Reading {
+  require from.at <= to.at
+
+  // Left and right alternate all the way from one reported print to the other, and no two prints
+  // lie at one spot.
+  claim if result is :hidden(missing) {
+    missing.size > 0
+      and follows(from.foot, from.at, missing[0].foot, missing[0].at)
+      and (every i in 1..missing.size {
+        follows(missing[i - 1].foot, missing[i - 1].at, missing[i].foot, missing[i].at)
+      })
+      and follows(missing[missing.size - 1].foot, missing[missing.size - 1].at, to.foot, to.at)
+  }
+
+  // The animal isn't made to leap or shuffle, and a slip of the pen can't bring a flood of prints.
+  claim if result is :hidden(missing) {
+    missing.size <= 8
+      and 85 * (missing.size + 1) * usual_step
+        <= 100 * (to.at - from.at)
+        <= 115 * (missing.size + 1) * usual_step
+  }
+
+  // A gap that fits exactly always gets its prints.
+  claim every count in 1..=8 {
+    if to.at - from.at == (count + 1) * usual_step
+        and to.at - from.at >= print_length
+        and (from.foot == to.foot) == (count % 2 == 1) {
+      result is :hidden(missing) and missing.size == count
+    }
+  }
+
+  length: Length = to.at - from.at
+  if length < print_length { return :overlap }
+
+  steps = steps_in(length, usual_step)
+  if steps == 0 { return :uneven }
+  if steps - 1 > max_missing { return :too_long }
+  if steps > 1 and not is_close(length, steps * usual_step) { return :uneven }
+  if foot_after(from.foot, steps) != to.foot { return :wrong_feet(steps - 1) }
+  if steps == 1 { :one_step } else { :hidden(spread(from, length, steps)) }
+}
+
+spec fn follows(foot: Foot, at: Int, next_foot: Foot, next_at: Int) -> Bool {
+  next_foot != foot and next_at > at
+}
+
+fn is_close(length: Length, expected: Int) -> Bool {
+  100 * (length - expected).abs() <= tolerance_percent * expected
+}
+
+fn foot_after(foot: Foot, steps: Int) -> Foot {
+  if steps % 2 == 0 { foot } else { foot.other() }
+}
+
+// The prints between steps of equal length, each to the nearest centimeter.
+fn spread(from: Place, length: Length, steps: Int) -> List<Prediction> {
+  List.filled_by(steps - 1, i => Prediction {
+    at: from.at + (2 * (i + 1) * length + steps) / (2 * steps),
+    foot: foot_after(from.foot, i + 1),
+  })
+}
+
+pub fn Reading.predictions(self) -> List<Prediction> {
+  if self is :hidden(missing) { missing } else { [] }
+}
