@@ -37,8 +37,8 @@ pub fn Park.report(self, ranger: TestClient, prints: Str, day: Str = "2027-02-10
 
 pub fn Park.survey(self) -> Survey { @scientist.send(Server.surveys.of(@trackway_id)) }
 
-pub fn Park.open(self, person: TestClient) -> BrowserTab {
-  person.open_tab("/trackways/{@trackway_id}")
+pub fn Park.open(self, person: TestClient, tab: Str = "gaps") -> BrowserTab {
+  person.open_tab("/trackways/{@trackway_id}?tab={tab}")
 }
 
 // The cells of the table's column with this number, counting from 1.

@@ -29,6 +29,10 @@ pub fn read(from: Place, to: Place, usual_step: StepLength, print_length: StepLe
       and follows(missing[missing.size - 1].foot, missing[missing.size - 1].at, to.foot, to.at)
   }
 
+  claim if result is :hidden(missing) {
+    every print in missing { from.at < print.at < to.at }
+  }
+
   // The animal isn't made to leap or shuffle, and a slip of the pen can't bring a flood of prints.
   claim if result is :hidden(missing) {
     missing.size <= 8

@@ -23,6 +23,7 @@ test "a ranger enters a day's prints one after another" with test_tabs {
 
     expect tab.is_visible("Saved a right print at 0.95 m.")
     tab.click("Done")
+    tab.click("Reports")
     expect column(tab, 1) == ["0.95 m", "4.20 m"] and column(tab, 2) == ["Right", "Left"]
     expect column(tab, 4) == ["Fall 2026", "Fall 2026"] and column(tab, 5) == ["ann", "ann"]
   })
@@ -85,7 +86,8 @@ test "reports that rangers make at once all reach an open screen, and outlast a 
     with test_tabs {
   play(() => {
     park = open_park()
-    (tab, rangers) = (park.open(park.scientist), [park.ann, joined("bo"), joined("cy")])
+    (tab, rangers) =
+      (park.open(park.scientist, tab: "reports"), [park.ann, joined("bo"), joined("cy")])
     _ = tasks.map_index(rangers.size, i => park.report(rangers[i], "L{i}.00"))
     expect becomes_true(15s, () => column(tab, 5) == ["ann", "bo", "cy"])
     kill()

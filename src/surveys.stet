@@ -4,15 +4,19 @@ import ./access
 import ./account
 import ./records { Report, Sighting }
 import ./state { State }
+import ./trail { Trail }
 
 pub data ListedReport { key id: Text, sighting: Sighting, ranger: Text }
 
-pub data Survey { reports: List<ListedReport> }
+pub data Survey { reports: List<ListedReport>, trail: Trail }
 
 export query of(user: User, db: State, trackway_id: Text) -> Survey {
-  _ = access.trackway(db, user, trackway_id)
+  trackway = access.trackway(db, user, trackway_id)
   reports = access.reports(db, user, trackway_id)
-  Survey { reports: reports.map((id, report) => listed(db, id, report)) }
+  Survey {
+    reports: reports.map((id, report) => listed(db, id, report)),
+    trail: trail.of(trail.prints_of(reports), trackway.print_length),
+  }
 }
 
 fn listed(db: State, id: Text, report: Report) -> ListedReport {

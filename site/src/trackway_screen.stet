@@ -1,14 +1,22 @@
 // One trackway.
 import icons { Icon }
+import widgets/tabs
 import ../../src/account
 import ../../src/surveys
 import ../../src/trackways
+import ./figures { Figures }
+import ./gaps_panel { GapsPanel }
 import ./layout { Shell }
 import ./report_form { NewReportDialog }
 import ./reports_table { ReportsTable }
 import ./trackway_form { EditTrackwayDialog }
 
-view TrackwayScreen(id: Text) at "/trackways/{id}" in Shell {
+table Tab | label: Str {
+  gaps    | "Gaps"
+  reports | "Reports"
+}
+
+view TrackwayScreen(id: Text, edit tab: Tab = :gaps) at "/trackways/{id}" in Shell {
   live details = await Server.trackways.details_of(id)
   live survey = await Server.surveys.of(id)
   live me = await Server.account.me()
@@ -28,7 +36,16 @@ view TrackwayScreen(id: Text) at "/trackways/{id}" in Shell {
   if not @details.directions.is_blank() {
     <p class="directions"><Icon name={icons.map_pin}/>{@details.directions}</p>
   }
-  <ReportsTable reports={@survey.reports}/>
+  <Figures survey={@survey}/>
+  <tabs.Tabs id="lists" aria-label="Lists" items={Tab.all} selected={@tab} on.select={@tab = value}>
+    view label(item) { {item.label} }
+  </tabs.Tabs>
+  <tabs.Panel id="lists">
+    match @tab {
+      :gaps => <GapsPanel trail={@survey.trail}/>
+      :reports => <ReportsTable reports={@survey.reports}/>
+    }
+  </tabs.Panel>
   if @is_reporting {
     <NewReportDialog trackway_id={id} on.close={@is_reporting = false}/>
   }

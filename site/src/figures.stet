@@ -1,0 +1,45 @@
+// A trackway's main figures.
+import ../../share/measures { in_meters }
+import ../../share/seasons
+import ../../src/surveys { Survey }
+
+// With fewer steps than this, one wrong report could decide the median.
+const enough_steps = 3
+
+pub view Figures(survey: Survey) {
+  live trail = survey.trail
+  live counts = @trail.gaps.filter_map(gap => {
+    if gap.reading is :hidden(missing) { missing.size } else { none }
+  })
+
+  live season_count = Set.of(survey.reports.map(it => seasons.of(it.sighting.seen_on))).size
+
+  <dl class="stats">
+    <div>
+      <dt>"Usual step"</dt>
+      if @trail.rhythm is some(rhythm) {
+        steps = rhythm.steps.size.with_noun("step", "steps")
+        <dd>{in_meters(rhythm.usual_step)}</dd>
+        if rhythm.steps.size < enough_steps {
+          <dd class="warning">"from only {steps}"</dd>
+        } else {
+          <dd>"from {steps}"</dd>
+        }
+      } else {
+        <dd>"Unknown"</dd>
+        <dd>"no step measured yet"</dd>
+      }
+    </div>
+    <div>
+      <dt>"Prints"</dt>
+      <dd>"{@trail.prints.size}"</dd>
+      <dd>"from {survey.reports.size.with_noun("report", "reports")}"</dd>
+    </div>
+    <div>
+      <dt>"Predicted"</dt>
+      <dd>"{@counts.sum()}"</dd>
+      <dd>"in {@counts.size.with_noun("gap", "gaps")}"</dd>
+    </div>
+    <div><dt>"Seasons"</dt><dd>"{@season_count}"</dd></div>
+  </dl>
+}

@@ -1,0 +1,65 @@
+import test_tabs { BrowserTab, css }
+import server/scenarios
+import ./account { joined }
+import ./fieldwork { open_park }
+import ./main { play }
+
+with scenarios, test_tabs
+
+pub fn figures(tab: BrowserTab) -> List<Text> { tab.texts(css(".stats dd")) }
+
+pub fn predicted(tab: BrowserTab) -> List<Text> { tab.texts(css(".gap li b")) }
+
+test "a trackway with no reports has no step, and says what it needs" {
+  play(() => {
+    park = open_park()
+    tab = park.open(park.ann)
+    expect figures(tab)
+      == ["Unknown", "no step measured yet", "0", "from 0 reports", "0", "in 0 gaps", "0"]
+    expect tab.screen().contains("Predictions begin once")
+  })
+}
+
+test "two rangers' seasons are pooled, in whatever order they're reported" {
+  play(() => {
+    park = open_park()
+    park.report(park.ann, "R6.60 L1.00 L2.60", day: "2026-04-10")
+    park.report(joined("bo"), "R1.78 L4.20 L7.40", day: "2026-10-02")
+
+    // The steps are 78, 82 and 80 cm.
+    tab = park.open(park.ann)
+    expect figures(tab) == ["0.80 m", "from 3 steps", "6", "from 6 reports", "3", "in 2 gaps", "2"]
+    expect tab.texts(css(".gap h3")) == ["2.60 m to 4.20 m", "4.20 m to 6.60 m"]
+    expect tab.texts(css(".gap header p"))
+      == ["1.60 m makes 2 steps of 0.80 m.", "2.40 m makes 3 steps of 0.80 m."]
+    expect predicted(tab)
+      == ["Right print at 3.40 m", "Right print at 5.00 m", "Left print at 5.80 m"]
+  })
+}
+
+test "a gap that gets no prints says why" {
+  play(() => {
+    park = open_park()
+    park.report(park.ann, "L0.00 R0.80 L1.60 R2.40 L4.00 L4.80 L6.80 L6.82 R6.85 R20.00")
+    tab = park.open(park.ann)
+    expect predicted(tab).is_empty()
+    expect tab.texts(css(".puzzles b"))[0] == "2.40 m to 4.00 m"
+    expect tab.texts(css(".puzzles small")) == [
+      "There's room for 1 print, but left and right wouldn't alternate.",
+      "Two left prints are only one step apart.",
+      "2.00 m isn't within 15% of a whole number of usual steps.",
+      "Two left prints overlap, and may be the same one.",
+      "A left and a right print overlap. One may have been given the wrong foot.",
+      "More than 8 prints would be missing, which is too many to count.",
+    ]
+  })
+}
+
+test "predictions don't feed into the usual step, however many there are" {
+  play(() => {
+    park = open_park()
+    park.report(park.ann, "L0.00 R0.80 R5.90")  // Six steps of 85 cm would fill the gap.
+    tab = park.open(park.ann)
+    expect predicted(tab).size == 5 and figures(tab)[..2] == ["0.80 m", "from only 1 step"]
+  })
+}

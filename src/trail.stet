@@ -1,0 +1,54 @@
+// Lays a trackway's prints along its line, and reads the gaps between them.
+import ./gaps { Prediction, Reading }
+import ./records { Report }
+import ./rhythm { Place, Rhythm, StepLength }
+
+// One print in the rock. `id` is that of its first report.
+pub data Print { key id: Text, place: Place, report_ids: List<Text> }
+
+// Two neighboring prints that aren't simply one step apart.
+pub data Gap { from: Print, to: Print, reading: Reading }
+
+pub data Trail { prints: List<Print>, rhythm: Rhythm?, gaps: List<Gap> }
+
+// Each report is a print of its own.
+pub fn prints_of(reports: Map<Text, Report>) -> List<Print> {
+  reports.map((id, report) => Print {
+    id,
+    place: Place { at: report.sighting.distance.units, foot: report.sighting.foot },
+    report_ids: [id],
+  })
+}
+
+pub fn of(reported: [Print], print_length: StepLength) -> Trail {
+  claim is_permutation(result.prints, reported)
+
+  // The step comes from the reported prints, and from nothing else.
+  claim result.rhythm == rhythm.of(result.prints.map(print => print.place), print_length)
+
+  // No reported print lies inside a gap.
+  claim every gap in result.gaps {
+    every print in result.prints {
+      print.place.at <= gap.from.place.at or gap.to.place.at <= print.place.at
+    }
+  }
+
+  // Whatever is claimed of `gaps.read` is true of each gap.
+  claim every gap in result.gaps {
+    gap.from.place.at <= gap.to.place.at
+      and result.rhythm is some(found)
+      and gap.reading == gaps.read(gap.from.place, gap.to.place, found.usual_step, print_length)
+  }
+
+  prints = reported.sorted_by(print => print.place.at)
+  beat = rhythm.of(prints.map(print => print.place), print_length)
+  step = beat?.usual_step else return Trail { prints, rhythm: beat, gaps: [] }
+  var found_gaps = List<Gap>()
+  for i in 1..prints.size {
+    (from, to) = (prints[i - 1], prints[i])
+    reading = gaps.read(from.place, to.place, step, print_length)
+    if reading != :one_step { found_gaps.push(Gap { from, to, reading }) }
+  }
+
+  Trail { prints, rhythm: beat, gaps: found_gaps }
+}
