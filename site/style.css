@@ -3,6 +3,19 @@
 /* The build works out the other colors from this one, which is red sandstone. */
 @palette { color: #a4481c; gray: warm }
 
+:root {
+  --font-heading: "Iowan Old Style", "Palatino Linotype", Palatino, Georgia, serif;
+  --left-foot: light-dark(#a4481c, #f0a070);
+  --right-foot: light-dark(#1f5f6b, #7cc4d0);
+  --rock: light-dark(#efe8df, #2b2521);
+  --sand: light-dark(#f3d9a0, #54431f);
+  --sand-grains: radial-gradient(light-dark(#c99b4580, #c99b4550) 0.7px, transparent 1px) 0 0 / 6px 6px;
+  --tape: light-dark(#a89a88, #7d7062);
+}
+
+.directions { display: flex; gap: 0.5rem; color: var(--muted-foreground); white-space: pre-line }
+.directions > svg { flex: none; margin-top: 0.2em }
+
 .sign-in { width: 100%; max-width: 24rem; margin-inline: auto }
 .signed-out { visibility: hidden }
 .sign-in-again { width: 26rem; border: 0; background: none; box-shadow: none }

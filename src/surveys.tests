@@ -1,7 +1,7 @@
 import test_tabs { BrowserTab, css }
 import server/scenarios
 import ./account { joined }
-import ./fieldwork { open_park }
+import ./fieldwork { Park, open_park }
 import ./main { play }
 
 with scenarios, test_tabs
@@ -61,5 +61,48 @@ test "predictions don't feed into the usual step, however many there are" {
     park.report(park.ann, "L0.00 R0.80 R5.90")  // Six steps of 85 cm would fill the gap.
     tab = park.open(park.ann)
     expect predicted(tab).size == 5 and figures(tab)[..2] == ["0.80 m", "from only 1 step"]
+  })
+}
+
+// ## The drawing
+
+// The line is drawn from 0.20 m to 8.20 m, so each step of 80 cm is a tenth of its width.
+fn drawn_park() -> Park {
+  park = open_park()
+  park.report(park.ann, "R6.60 L7.40", day: "2026-10-02")
+  park.report(park.ann, "L1.00 R1.80 L2.60 L4.20", day: "2026-04-10")
+  park
+}
+
+fn is_at(tab: BrowserTab, selector: Str, percent: Int) -> Bool {
+  tab.attribute(css(selector), "style") is some(style) and style.contains("left: {percent}%")
+}
+
+test "each print and prediction is drawn at its distance, on its own side of the line" {
+  play(() => {
+    park = drawn_park()
+    tab = park.open(park.ann)
+    expect tab.count(css(".mark.print")) == 6 and tab.count(css(".mark.prediction")) == 3
+    expect is_at(tab, ".print.left[aria-label$='1.00 m']", 10)
+    expect is_at(tab, ".print.right[aria-label$='6.60 m']", 80)
+    expect is_at(tab, ".prediction.right[aria-label$='3.40 m']", 40)
+    expect is_at(tab, ".prediction.left[aria-label$='5.80 m']", 70)
+    expect tab.texts(css(".tick")) == ["2", "4", "6", "8"]
+    expect is_at(tab, ".band.sand:first-child", 30)
+  })
+}
+
+test "each season has a lane, in order, and choosing one fades what it didn't show" {
+  play(() => {
+    park = drawn_park()
+    tab = park.open(park.ann)
+    expect tab.texts(css(".season button")) == ["Spring 2026", "Fall 2026"]
+    expect tab.count(css(".season:last-child .dot")) == 2
+    expect is_at(tab, ".season:last-child .dot.left", 90)
+
+    tab.click("Fall 2026")
+    expect tab.count(css(".print.faded")) == 4
+    tab.click("Fall 2026")
+    expect tab.count(css(".print.faded")) == 0
   })
 }

@@ -4,6 +4,7 @@ import widgets/tabs
 import ../../src/account
 import ../../src/surveys
 import ../../src/trackways
+import ./drawing { Drawing }
 import ./figures { Figures }
 import ./gaps_panel { GapsPanel }
 import ./layout { Shell }
@@ -37,6 +38,7 @@ view TrackwayScreen(id: Text, edit tab: Tab = :gaps) at "/trackways/{id}" in She
     <p class="directions"><Icon name={icons.map_pin}/>{@details.directions}</p>
   }
   <Figures survey={@survey}/>
+  <Drawing survey={@survey}/>
   <tabs.Tabs id="lists" aria-label="Lists" items={Tab.all} selected={@tab} on.select={@tab = value}>
     view label(item) { {item.label} }
   </tabs.Tabs>

@@ -1,0 +1,142 @@
+// Draws all of a trackway's seasons together, above a lane for each season.
+import ../../share/seasons
+import ../../share/seasons { Season }
+import ../../src/surveys { ListedReport, Survey }
+import ../../src/trail { Gap, Print }
+import ./axis { Axis }
+import ./footprint { Footprint }
+import ./wording
+
+pub view Drawing(survey: Survey) {
+  var chosen: Season? = none
+  live seasons_seen = Set.of(survey.reports.map(season_of)).keys().sorted()
+
+  axis = axis_for(survey) else return
+
+  <figure class="drawing card">
+    <div class="scroller" tabindex="0" role="group" aria-label="The trackway, from above">
+      <div class="lanes" style.min-width="{axis.pixels + 120}px">
+        <div class="lane">
+          <div class="lane-name feet"><span>"Left"</span><span>"Right"</span></div>
+          <div class="strip ground">
+            for gap in survey.trail.gaps key gap.from.id { <GapMarks gap={gap} axis={axis}/> }
+            for print in survey.trail.prints {
+              <PrintMark print={print} axis={axis} is_faded={not was_seen(survey, print, @chosen)}/>
+            }
+          </div>
+        </div>
+        <Ruler axis={axis}/>
+        for season in @seasons_seen key season.label() {
+          <SeasonLane
+            season={season}
+            reports={survey.reports.filter(report => season_of(report) == season)}
+            axis={axis}
+            is_chosen={@chosen == season}
+            on.toggle={@chosen = if @chosen == season { none } else { season }}
+          />
+        }
+      </div>
+    </div>
+    <Legend/>
+  </figure>
+}
+
+// There's nothing to draw until there's a print.
+fn axis_for(survey: Survey) -> Axis? {
+  places = survey.trail.prints.map(print => Int(print.place.at))
+  Axis(try places.min(), try places.max(), survey.trail.rhythm?.usual_step else 80)
+}
+
+fn season_of(report: ListedReport) -> Season { seasons.of(report.sighting.seen_on) }
+
+// With no season chosen, every print counts as seen.
+fn was_seen(survey: Survey, print: Print, season: Season?) -> Bool {
+  season is none
+    or survey.reports.any(report => print.report_ids.has(report.id) and season_of(report) == season)
+}
+
+view PrintMark(print: Print, axis: Axis, is_faded: Bool) {
+  live place = print.place
+
+  <span
+    class="mark print {@place.foot.name}"
+    class.faded={is_faded}
+    style.left="{axis.percent(@place.at)}%"
+    aria-label={wording.foot_at(@place.foot, @place.at)}
+  >
+    <Footprint foot={@place.foot} look={:unnamed}/>
+  </span>
+}
+
+view GapMarks(gap: Gap, axis: Axis) {
+  live left = axis.percent(gap.from.place.at)
+  live width = axis.percent(gap.to.place.at) - @left
+
+  match gap.reading {
+    :hidden(missing) => {
+      <span class="band sand" style.left="{@left}%" style.width="{@width}%"></span>
+      for prediction in missing key prediction.at {
+        <span
+          class="mark prediction {prediction.foot.name}"
+          style.left="{axis.percent(prediction.at)}%"
+          aria-label="Predicted {wording.foot_at(prediction.foot, prediction.at)}"
+        >
+          <Footprint foot={prediction.foot} look={:predicted}/>
+        </span>
+      }
+    }
+    :overlap | :one_step => {}
+    else => {
+      <span
+        class="band puzzle"
+        style.left="{@left}%"
+        style.width="{@width}%"
+        title={wording.reason_for(gap)}
+      ></span>
+    }
+  }
+}
+
+view Ruler(axis: Axis) {
+  <div class="lane">
+    <div class="lane-name">"Meters"</div>
+    <div class="strip ruler">
+      for at in axis.ticks() {
+        <span class="tick" style.left="{axis.percent(at)}%">"{F64(at) / 100.0}"</span>
+      }
+    </div>
+  </div>
+}
+
+view SeasonLane(
+  season: Season,
+  reports: List<ListedReport>,
+  axis: Axis,
+  is_chosen: Bool,
+  on.toggle,
+) {
+  <div class="lane season">
+    <button class="lane-name plain" aria-pressed={is_chosen} on.click={on.toggle()}>
+      {season.label()}
+    </button>
+    <div class="strip">
+      for report in reports {
+        (foot, at) = (report.sighting.foot, report.sighting.distance.units)
+        <span
+          class="dot {foot.name}"
+          style.left="{axis.percent(at)}%"
+          title="{report.ranger}: {wording.foot_at(foot, at)}"
+        ></span>
+      }
+    </div>
+  </div>
+}
+
+view Legend() {
+  <figcaption>
+    <span><Footprint foot={:left} look={:unnamed}/>"Reported"</span>
+    <span><Footprint foot={:left} look={:predicted}/>"Predicted"</span>
+    <span><i class="swatch sand"></i>"Prints would fit"</span>
+    <span><i class="swatch puzzle"></i>"Doesn't fit"</span>
+  </figcaption>
+}
