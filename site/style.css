@@ -16,6 +16,16 @@
 .directions { display: flex; gap: 0.5rem; color: var(--muted-foreground); white-space: pre-line }
 .directions > svg { flex: none; margin-top: 0.2em }
 
+/* Radio buttons that are large enough to press in the field. */
+.choices { display: grid; grid-template-columns: 1fr 1fr; gap: 0.6rem }
+.choices label { display: flex; align-items: center; gap: 0.6rem; margin: 0; padding: 0.7rem 0.8rem; border: 1px solid var(--input); border-radius: var(--radius); cursor: pointer }
+.choices label:has(:checked) { border-color: var(--primary); background: var(--accent) }
+.choices svg { margin-inline-start: auto }
+
+.print-dialog { width: 34rem }
+.print-dialog > header { --footprint-size: 2.6rem; flex-wrap: nowrap }
+.report q { display: block; font-style: italic; overflow-wrap: anywhere }
+
 .sign-in { width: 100%; max-width: 24rem; margin-inline: auto }
 .signed-out { visibility: hidden }
 .sign-in-again { width: 26rem; border: 0; background: none; box-shadow: none }

@@ -35,3 +35,17 @@ pub fn directions(db: State, _user: User, trackway_id: Str) -> Directions {
 pub fn reports(db: State, _user: User, trackway_id: Str) -> Map<Text, Report> {
   Map.of(db.reports.all().under(trackway_id).to_list(), ((key, report)) => (key.1, report))
 }
+
+// Returns why this person may not correct or withdraw a report, or none if they may. The survey
+// asks this too, so the page offers only what the server would allow.
+pub fn change_refusal(user_id: Str, report: Report) -> Str? {
+  if report.ranger_id != user_id { return "Only the person who made a report can change it." }
+  none
+}
+
+pub fn report_to_change(db: State, tx: Tx, trackway_id: Str, id: Str) -> Report {
+  report =
+    db.reports.get((trackway_id, id)) else fail calls.not_found("That report has been withdrawn.")
+  if change_refusal(tx.user_id, report) is some(reason) { fail calls.forbidden(reason) }
+  report
+}

@@ -1,10 +1,13 @@
+import calls { Edit, Seen }
 import server/access_test { Customer }
-import server/scenarios { anonymous }
+import server/scenarios { TestClient, anonymous }
 import server/two_worlds
 import ./account { joined, signed_in }
+import ./fieldwork { Park, sighting }
 import ./main { play }
 import ./people { invited }
 import ./trackways
+import ./reports
 
 // This fails if a user can see or change what's another's, or use what's only for the scientist. It
 // finds each export by itself. What the whole park is meant to share is listed here.
@@ -54,6 +57,7 @@ fn set_up_users(name: Str) -> Customer {
   (user, signed_out, admin) = (joined(name), joined("old-{name}"), signed_in("admin"))
   expect signed_out.post("/_calls/sign_out", "").status() == 204
   (leaver, leaver_id) = invited("left-{name}", :scientist)
+  report_and_withdraw(user, admin, name)
   Customer {
     people: [user],
     staff: [copy admin],  // They may see every user's data.
@@ -64,4 +68,16 @@ fn set_up_users(name: Str) -> Customer {
     refused: [(signed_out, "/_calls/account/me")],
     leavers: [(leaver, admin.new_call(Server.people.set_disabled(leaver_id, true)))],
   }
+}
+
+// These calls only work with what was seen of a report, so the test can't make them up.
+fn report_and_withdraw(ranger: TestClient, scientist: TestClient, name: Str) {
+  trackway_id = scientist.send(Server.trackways.add(trackways.details("Wash of {name}")))
+  park = Park { scientist, ann: ranger, trackway_id }
+  park.report(ranger, "L1.00 R1.80")
+  ids = park.survey().reports.map(report => report.id)
+  _ = ranger.send(
+    Server.reports.correct(trackway_id, ids[0], Edit.of(sighting("L1"), sighting("L0.98")))
+  )
+  ranger.send(Server.reports.withdraw(trackway_id, ids[1], Seen.of(sighting("R1.80"))))
 }

@@ -1,5 +1,5 @@
 // What rangers have measured.
-import calls
+import calls { Edit, Seen }
 import server/backend { Tx, User }
 import ./access
 import ./records { Report, Sighting }
@@ -16,6 +16,35 @@ export mutation add(
   check_date(tx, sighting)
   check_is_news(access.reports(db, user, trackway_id), tx.user_id, sighting)
   db.reports.insert((trackway_id, tx.new_id()), Report { ranger_id: tx.user_id, sighting })
+}
+
+export mutation correct(
+  user: User,
+  edit db: State,
+  edit tx: Tx,
+  trackway_id: Text,
+  id: Text,
+  change: Edit<Sighting>,
+) -> Sighting {
+  report = access.report_to_change(db, tx, trackway_id, id)
+  sighting = change.over(report.sighting)
+  var others = access.reports(db, user, trackway_id)
+  _ = others.swap_remove(id)
+  check_date(tx, sighting)
+  check_is_news(others, tx.user_id, sighting)
+  db.reports.put((trackway_id, id), Report { ..report, sighting })
+  sighting
+}
+
+export mutation withdraw(
+  edit db: State,
+  edit tx: Tx,
+  trackway_id: Text,
+  id: Text,
+  seen: Seen<Sighting>,
+) {
+  seen.check_unchanged(access.report_to_change(db, tx, trackway_id, id).sighting)
+  db.reports.remove((trackway_id, id))
 }
 
 fn check_date(tx: Tx, sighting: Sighting) {

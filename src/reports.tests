@@ -96,6 +96,61 @@ test "reports that rangers make at once all reach an open screen, and outlast a 
   })
 }
 
+test "a ranger corrects a report, and then withdraws it" with test_tabs {
+  play(() => {
+    park = open_park()
+    park.report(park.ann, "L1.00 L18.00")
+    tab = park.open(park.ann, tab: "reports")
+    tab.click("18.00 m")
+    tab.click("Correct")
+    tab.type("Distance along the line (m)", "1.80")
+    tab.click(css("label", text: "Right"))
+    tab.click("Save correction")
+    expect tab.is_visible("Right print at 1.80 m") and column(tab, 1) == ["1.00 m", "1.80 m"]
+
+    tab.click("Withdraw")
+    tab.click("Withdraw it")
+    expect column(tab, 1) == ["1.00 m"] and tab.count(css("dialog")) == 0
+  })
+}
+
+test "nobody changes someone else's report, not even the scientist" with test_tabs {
+  play(() => {
+    park = open_park()
+    park.report(park.ann, "L1.00")
+    (id, measured) = (park.survey().reports[0].id, sighting("L1.00"))
+    for other in [joined("bo"), park.scientist] {
+      tab = park.open(other)
+      tab.click("left print at 1.00 m")
+      expect not tab.is_visible("Correct") and not tab.is_visible("Withdraw")
+
+      correcting = Server.reports.correct(park.trackway_id, id, Edit.of(measured, sighting("L2")))
+      expect other.send(correcting) fails e
+        and e.message == "Only the person who made a report can change it."
+      expect other.send(Server.reports.withdraw(park.trackway_id, id, Seen.of(measured))) fails e
+        and e.kind is :forbidden
+    }
+  })
+}
+
+test "a correction is checked as a new report is, and isn't undone by a screen that's behind" {
+  play(() => {
+    park = open_park()
+    park.report(park.ann, "L1.00 R1.80")
+    (trackway_id, id, measured) = (park.trackway_id, park.survey().reports[0].id, sighting("L1"))
+    for wrong in [sighting("R1.80"), sighting("L1.00", day: "2027-04-01")] {
+      expect park.ann.send(
+        Server.reports.correct(trackway_id, id, Edit.of(measured, wrong))
+      ) fails e and e.kind is :invalid
+    }
+
+    noting = Edit.of(measured, Sighting { ..measured, note: "Cracked" })
+    _ = park.ann.send(Server.reports.correct(trackway_id, id, noting))
+    expect park.ann.send(Server.reports.withdraw(trackway_id, id, Seen.of(measured))) fails e
+      and e.code == "changed_elsewhere"
+  })
+}
+
 test "nobody reports without signing in, or to a trackway that has gone" {
   play(() => {
     park = open_park()

@@ -6,19 +6,25 @@ import ./records { Report, Sighting }
 import ./state { State }
 import ./trail { Trail }
 
-pub data ListedReport { key id: Text, sighting: Sighting, ranger: Text }
+pub data ListedReport { key id: Text, sighting: Sighting, ranger: Text, may_change: Bool }
 
-pub data Survey { reports: List<ListedReport>, trail: Trail }
+pub data Survey { trackway_id: Text, reports: List<ListedReport>, trail: Trail }
 
 export query of(user: User, db: State, trackway_id: Text) -> Survey {
   trackway = access.trackway(db, user, trackway_id)
   reports = access.reports(db, user, trackway_id)
   Survey {
-    reports: reports.map((id, report) => listed(db, id, report)),
+    trackway_id,
+    reports: reports.map((id, report) => listed(db, user, id, report)),
     trail: trail.of(trail.prints_of(reports), trackway.print_length),
   }
 }
 
-fn listed(db: State, id: Text, report: Report) -> ListedReport {
-  ListedReport { id, sighting: report.sighting, ranger: account.name_of(db, report.ranger_id) }
+fn listed(db: State, user: User, id: Text, report: Report) -> ListedReport {
+  ListedReport {
+    id,
+    sighting: report.sighting,
+    ranger: account.name_of(db, report.ranger_id),
+    may_change: access.change_refusal(user.id, report) is none,
+  }
 }

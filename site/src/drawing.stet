@@ -7,7 +7,8 @@ import ./axis { Axis }
 import ./footprint { Footprint }
 import ./wording
 
-pub view Drawing(survey: Survey) {
+// `on.open` gets the id of a report of the print that's pressed.
+pub view Drawing(survey: Survey, on.open: Text) {
   var chosen: Season? = none
   live seasons_seen = Set.of(survey.reports.map(season_of)).keys().sorted()
 
@@ -21,7 +22,12 @@ pub view Drawing(survey: Survey) {
           <div class="strip ground">
             for gap in survey.trail.gaps key gap.from.id { <GapMarks gap={gap} axis={axis}/> }
             for print in survey.trail.prints {
-              <PrintMark print={print} axis={axis} is_faded={not was_seen(survey, print, @chosen)}/>
+              <PrintMark
+                print={print}
+                axis={axis}
+                is_faded={not was_seen(survey, print, @chosen)}
+                on.open={on.open(print.id)}
+              />
             }
           </div>
         </div>
@@ -55,17 +61,18 @@ fn was_seen(survey: Survey, print: Print, season: Season?) -> Bool {
     or survey.reports.any(report => print.report_ids.has(report.id) and season_of(report) == season)
 }
 
-view PrintMark(print: Print, axis: Axis, is_faded: Bool) {
+view PrintMark(print: Print, axis: Axis, is_faded: Bool, on.open) {
   live place = print.place
 
-  <span
-    class="mark print {@place.foot.name}"
+  <button
+    class="plain mark print {@place.foot.name}"
     class.faded={is_faded}
     style.left="{axis.percent(@place.at)}%"
     aria-label={wording.foot_at(@place.foot, @place.at)}
+    on.click={on.open()}
   >
     <Footprint foot={@place.foot} look={:unnamed}/>
-  </span>
+  </button>
 }
 
 view GapMarks(gap: Gap, axis: Axis) {

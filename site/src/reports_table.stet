@@ -31,7 +31,7 @@ fn Row.new(report: ListedReport) -> Row {
   }
 }
 
-pub view ReportsTable(reports: List<ListedReport>) {
+pub view ReportsTable(reports: List<ListedReport>, on.open: Text) {
   live rows = reports.map(report => Row(report))
   live columns = [
     column("distance", "Distance"),
@@ -46,7 +46,9 @@ pub view ReportsTable(reports: List<ListedReport>) {
   <DataTable table={@table} label="Reports" empty="Nobody has reported a print yet.">
     view cell(row, field) {
       match field {
-        "distance" => "{in_meters(row.distance.units)}"
+        "distance" => <button class="link row-link" on.click={on.open(row.id)}>
+          {in_meters(row.distance.units)}
+        </button>
         else => "{@table.cell_text(row, field)}"
       }
     }

@@ -8,6 +8,7 @@ import ./drawing { Drawing }
 import ./figures { Figures }
 import ./gaps_panel { GapsPanel }
 import ./layout { Shell }
+import ./print_dialog { PrintDialog }
 import ./report_form { NewReportDialog }
 import ./reports_table { ReportsTable }
 import ./trackway_form { EditTrackwayDialog }
@@ -23,6 +24,7 @@ view TrackwayScreen(id: Text, edit tab: Tab = :gaps) at "/trackways/{id}" in She
   live me = await Server.account.me()
   var is_editing = false
   var is_reporting = false
+  var open_report: Text? = none
 
   <title>{@details.name}</title>
   <header>
@@ -38,16 +40,24 @@ view TrackwayScreen(id: Text, edit tab: Tab = :gaps) at "/trackways/{id}" in She
     <p class="directions"><Icon name={icons.map_pin}/>{@details.directions}</p>
   }
   <Figures survey={@survey}/>
-  <Drawing survey={@survey}/>
+  <Drawing survey={@survey} on.open={@open_report = value}/>
   <tabs.Tabs id="lists" aria-label="Lists" items={Tab.all} selected={@tab} on.select={@tab = value}>
     view label(item) { {item.label} }
   </tabs.Tabs>
   <tabs.Panel id="lists">
     match @tab {
       :gaps => <GapsPanel trail={@survey.trail}/>
-      :reports => <ReportsTable reports={@survey.reports}/>
+      :reports => <ReportsTable reports={@survey.reports} on.open={@open_report = value}/>
     }
   </tabs.Panel>
+  if @open_report is some(report_id) {
+    <PrintDialog
+      survey={@survey}
+      report_id={report_id}
+      key={report_id}
+      on.close={@open_report = none}
+    />
+  }
   if @is_reporting {
     <NewReportDialog trackway_id={id} on.close={@is_reporting = false}/>
   }
