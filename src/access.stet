@@ -7,6 +7,7 @@ import server/private_rows
 import ./records { Directions, Report, Trackway }
 import ./roles { Role }
 import ./state { State }
+import ./trail { Print }
 
 // The owner of the private rows, which all of its people share.
 pub const park = "park"
@@ -33,19 +34,31 @@ pub fn directions(db: State, _user: User, trackway_id: Str) -> Directions {
 
 // A trackway's reports, by id, oldest first.
 pub fn reports(db: State, _user: User, trackway_id: Str) -> Map<Text, Report> {
-  Map.of(db.reports.all().under(trackway_id).to_list(), ((key, report)) => (key.1, report))
+  Map.of(db.reports.all().under(trackway_id).to_list(), ((key, saved)) => (key.1, saved))
+}
+
+// A trackway's prints, named or not, in no particular order.
+pub fn prints(db: State, user: User, trackway_id: Str) -> List<Print> {
+  named = db.prints.all().under(trackway_id).to_list()
+  trail.prints_of(reports(db, user, trackway_id), Map.of(named, ((key, print)) => (key.1, print)))
+}
+
+pub fn report(db: State, trackway_id: Str, id: Str) -> Report {
+  db.reports.get((trackway_id, id)) else fail calls.not_found("That report has been withdrawn.")
 }
 
 // Returns why this person may not correct or withdraw a report, or none if they may. The survey
 // asks this too, so the page offers only what the server would allow.
-pub fn change_refusal(user_id: Str, report: Report) -> Str? {
-  if report.ranger_id != user_id { return "Only the person who made a report can change it." }
-  none
+pub fn change_refusal(user_id: Str, saved: Report) -> Str? {
+  if saved.ranger_id != user_id { return "Only the person who made a report can change it." }
+  match saved.standing {
+    :unnamed => none
+    :part_of(_) => "The scientist has already named this print. Ask them to release your report."
+  }
 }
 
 pub fn report_to_change(db: State, tx: Tx, trackway_id: Str, id: Str) -> Report {
-  report =
-    db.reports.get((trackway_id, id)) else fail calls.not_found("That report has been withdrawn.")
-  if change_refusal(tx.user_id, report) is some(reason) { fail calls.forbidden(reason) }
-  report
+  saved = report(db, trackway_id, id)
+  if change_refusal(tx.user_id, saved) is some(reason) { fail calls.forbidden(reason) }
+  saved
 }

@@ -57,12 +57,12 @@ fn set_up_users(name: Str) -> Customer {
   (user, signed_out, admin) = (joined(name), joined("old-{name}"), signed_in("admin"))
   expect signed_out.post("/_calls/sign_out", "").status() == 204
   (leaver, leaver_id) = invited("left-{name}", :scientist)
-  report_and_withdraw(user, admin, name)
+  do_fieldwork(user, admin, name)
   Customer {
     people: [user],
     staff: [copy admin],  // They may see every user's data.
     staff_only: [
-      "/_calls/people/*", "/_calls/trackways/add", "/_calls/trackways/update",
+      "/_calls/people/*", "/_calls/prints/*", "/_calls/trackways/add", "/_calls/trackways/update",
       "/_calls/trackways/remove",
     ],
     refused: [(signed_out, "/_calls/account/me")],
@@ -71,7 +71,7 @@ fn set_up_users(name: Str) -> Customer {
 }
 
 // These calls only work with what was seen of a report, so the test can't make them up.
-fn report_and_withdraw(ranger: TestClient, scientist: TestClient, name: Str) {
+fn do_fieldwork(ranger: TestClient, scientist: TestClient, name: Str) {
   trackway_id = scientist.send(Server.trackways.add(trackways.details("Wash of {name}")))
   park = Park { scientist, ann: ranger, trackway_id }
   park.report(ranger, "L1.00 R1.80")
@@ -80,4 +80,5 @@ fn report_and_withdraw(ranger: TestClient, scientist: TestClient, name: Str) {
     Server.reports.correct(trackway_id, ids[0], Edit.of(sighting("L1"), sighting("L0.98")))
   )
   ranger.send(Server.reports.withdraw(trackway_id, ids[1], Seen.of(sighting("R1.80"))))
+  park.name(0, "P1")
 }

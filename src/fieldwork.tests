@@ -1,13 +1,16 @@
 // What the scenes share: a park with one trackway, and short ways to report its prints.
+import calls { Seen }
 import test_tabs { BrowserTab, css }
 import time
 import server/scenarios { TestClient }
 import ../share/measures { Distance, Foot, Meters }
 import ./account { joined, signed_in }
+import ./prints
 import ./records { Sighting }
 import ./reports
 import ./surveys { Survey }
 import ./trackways
+import ./trail { Print }
 
 // Ann is a ranger. The trackway's prints are 25 cm long.
 pub type Park { pub scientist: TestClient, pub ann: TestClient, pub trackway_id: Text }
@@ -36,6 +39,13 @@ pub fn Park.report(self, ranger: TestClient, prints: Str, day: Str = "2027-02-10
 }
 
 pub fn Park.survey(self) -> Survey { @scientist.send(Server.surveys.of(@trackway_id)) }
+
+// A print, by its position along the line.
+pub fn Park.print(self, position: Int) -> Print { copy @survey().trail.prints[position] }
+
+pub fn Park.name(self, position: Int, name: Str) {
+  @scientist.send(Server.prints.set_name(@trackway_id, Seen.of(@print(position)), name))
+}
 
 pub fn Park.open(self, person: TestClient, tab: Str = "gaps") -> BrowserTab {
   person.open_tab("/trackways/{@trackway_id}?tab={tab}")

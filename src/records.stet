@@ -40,7 +40,37 @@ pub type Day = time.Date where it.year >= 1900, "Enter a day since 1900."
 // What a ranger saw, and when.
 pub data Sighting { distance: Distance, foot: Foot, seen_on: Day, note: Note }
 
-pub data Report { ranger_id: Text, sighting: Sighting }
+// What the scientist has made of a report. Until they've decided, it's a print of its own.
+pub type Standing = unnamed | part_of(print_id: Text)
+
+pub data Report { ranger_id: Text, sighting: Sighting, standing: Standing = :unnamed }
+
+// A row that belongs to a trackway has that trackway's id as its key, and then its own.
+pub type Key = (Text, Text)
+
+pub data ReportIndexes { print: store.Index<Key> }
+
+pub ReportIndexes is store.Indexes<Key, Report> {
+  fn add_keys(edit self, key: Key, report: Report) {
+    if report.standing is :part_of(print_id) { @print.add((key.0, print_id)) }
+  }
+}
 
 // The server doesn't know the park's time zone, so it goes by the one that's furthest ahead.
 pub fn has_begun(day: time.Date, now: Moment) -> Bool { day <= time.date(now + 14h) }
+
+// ## Prints
+
+pub type PrintName = Text
+  where not it.is_blank() and it.char_count() <= 20, "Enter a name of up to 20 characters."
+
+// Where a print lies isn't saved, since that follows from its reports.
+pub data NamedPrint { name: PrintName, foot: Foot }
+
+pub data PrintIndexes { name: store.Index<(Text, Text)> }
+
+pub PrintIndexes is store.Indexes<Key, NamedPrint> {
+  fn add_keys(edit self, key: Key, print: NamedPrint) {
+    @name.add_unique((key.0, unicode.name_key(print.name)))
+  }
+}

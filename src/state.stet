@@ -4,7 +4,10 @@ import server/members
 import server/private_rows { Private }
 import server/saved_state
 import server/store
-import ./records { Directions, Report, Trackway, TrackwayIndexes, UserName }
+import ./records {
+  Directions, Key, NamedPrint, PrintIndexes, Report, ReportIndexes, Trackway, TrackwayIndexes,
+  UserName,
+}
 import ./roles { Role }
 
 pub type State {
@@ -15,8 +18,8 @@ pub type State {
   // By trackway id. These would lead a thief to the fossils, so they're private to the park.
   pub directions: store.Table<Text, Private<Directions>> = store.Table(),
 
-  // The key is the trackway's id and then the row's own.
-  pub reports: store.Table<(Text, Text), Report> = store.Table(),
+  pub reports: store.Table<Key, Report, store.InMemory, ReportIndexes> = store.Table(),
+  pub prints: store.Table<Key, NamedPrint, store.InMemory, PrintIndexes> = store.Table(),
 }
 
 pub State is store.Tables
@@ -41,7 +44,7 @@ pub State is saved_state.Stored {
   // This runs after every change, whichever mutation, job or sign-up made it. If a rule is broken,
   // nothing is saved. `stet prove` shows that no mutation breaks one that has a `proved require`.
   fn rules(before: State, after: State, edit tx: saved_state.Tx) {
-    State { names, trackways, directions, reports } = after
+    State { names, trackways, directions, reports, prints } = after
     is_scientist = tx.role >= Role.scientist.rank()
 
     only_own_name = names.all_changes(before.names, (member_id, _, _) => member_id == tx.user_id)
@@ -54,12 +57,33 @@ pub State is saved_state.Stored {
     proved require kept_trackways
 
     own_measurements = reports.all_changes(before.reports, (_, old_report, new_report) => {
-      is_own_or_none(old_report, tx.user_id) and is_own_or_none(new_report, tx.user_id)
+      is_same_measurement(old_report, new_report)
+        or (is_own_or_none(old_report, tx.user_id) and is_own_or_none(new_report, tx.user_id))
     })
 
     kept_measurements =
       tx.keeps_rule("only a report's ranger makes, changes or withdraws it", own_measurements)
     proved require kept_measurements
+
+    // A ranger can't put a report in a print, take one out or touch a print's name.
+    decides_nothing = prints.all_changes(before.prints, (_, _, _) => false)
+      and reports.all_changes(before.reports, (_, old_report, new_report) => {
+        not is_decided(old_report) and not is_decided(new_report)
+      })
+
+    kept_decisions = tx.keeps_rule(
+      "only the scientist says which print a report is of",
+      is_scientist or decides_nothing,
+    )
+    proved require kept_decisions
+
+    stays_as_measured = reports.all_changes(before.reports, (_, old_report, new_report) => {
+      not is_decided(old_report) or is_same_measurement(old_report, new_report)
+    })
+
+    kept_as_measured =
+      tx.keeps_rule("a report that's been decided on stays as it was measured", stays_as_measured)
+    proved require kept_as_measured
 
     no_future_days = reports.all_new_values(
       before.reports,
@@ -72,7 +96,7 @@ pub State is saved_state.Stored {
 
   // These run after every change too, and a release tests them on the rows that it starts with.
   fn invariants(before: State, after: State, edit checks: saved_state.Checks) {
-    State { trackways, reports, .. } = after
+    State { trackways, reports, prints, .. } = after
 
     on_a_trackway = reports.all_changes(before.reports, (key, _, report) => {
       report is none or trackways.has(key.0)
@@ -83,9 +107,40 @@ pub State is saved_state.Stored {
 
     kept_on_a_trackway = checks.keeps_rule("every report is of a trackway", on_a_trackway)
     proved require kept_on_a_trackway
+
+    one_foot_each = reports.all_changes(before.reports, (key, _, changed) => {
+      report = changed else return true
+      :part_of(print_id) = report.standing else return true
+      prints.get((key.0, print_id))?.foot == report.sighting.foot
+    })
+      and prints.all_changes(before.prints, (key, old_print, new_print) => {
+        old_print is none or old_print?.foot == new_print?.foot or after.count_reports(key) == 0
+      })
+
+    checks.guard_rule("a print's reports are all of its foot", one_foot_each)
+
+    all_reported = prints.all_changes(before.prints, (key, _, _) => after.is_reported_or_gone(key))
+      and reports.all_changes(before.reports, (key, old_report, _) => {
+        some(:part_of(print_id)) = old_report?.standing else return true
+        after.is_reported_or_gone((key.0, print_id))
+      })
+
+    checks.guard_rule("every named print has a report", all_reported)
   }
 }
 
 fn is_own_or_none(report: Report?, user_id: Str) -> Bool {
   report is none or report?.ranger_id == user_id
+}
+
+fn is_same_measurement(one: Report?, other: Report?) -> Bool {
+  one?.ranger_id == other?.ranger_id and one?.sighting == other?.sighting
+}
+
+fn is_decided(report: Report?) -> Bool { report is some(saved) and saved.standing != :unnamed }
+
+pub fn State.count_reports(self, print: Key) -> Int { @reports.count_by(it => it.print, print) }
+
+fn State.is_reported_or_gone(self, print: Key) -> Bool {
+  @count_reports(print) > 0 or not @prints.has(print)
 }

@@ -7,11 +7,15 @@ const wash = Trackway { name: "Long Wash", animal: "", print_length: 25 }
 
 fn by(ranger_id: Str, print: Str) -> Report { Report { ranger_id, sighting: sighting(print) } }
 
-// Ann has reported one print.
+fn in_print(print: Str) -> Report { Report { ..by("ann", print), standing: :part_of("p") } }
+
+// Ann has reported two prints, and Sam has named one.
 fn sample_state() -> State {
   var sample = State {}
   sample.trackways.insert("wash", wash)
   sample.reports.insert(("wash", "1"), by("ann", "L1.00"))
+  sample.reports.insert(("wash", "named"), in_print("L1.02"))
+  sample.prints.insert(("wash", "p"), NamedPrint { name: "P1", foot: :left })
   sample
 }
 
@@ -61,4 +65,45 @@ test "every report is of a trackway" {
   rule = "every report is of a trackway"
   expect broken_by("ann", db => db.reports.put(("nowhere", "2"), by("ann", "L1.00"))) == rule
   expect broken_by("sam", db => db.trackways.remove("wash")) == rule
+}
+
+test "only the scientist says which print a report is of" {
+  rule = "only the scientist says which print a report is of"
+  renamed = NamedPrint { name: "Mine", foot: :left }
+  expect broken_by("sam", db => db.reports.put(("wash", "1"), in_print("L1.00"))) is none
+  expect broken_by("ann", db => db.reports.put(("wash", each("1", "2")), in_print("L1.00"))) == rule
+  expect broken_by("ann", db => db.reports.put(("wash", "named"), by("ann", "L1.02"))) == rule
+  expect broken_by("ann", db => db.prints.put(("wash", "p"), renamed)) == rule
+}
+
+test "a named report stays as it was measured, even if it's the scientist's own" {
+  before = sample_state()
+  var after = copy before
+  var tx = saved_state.fake_tx("ann", Moment.epoch(), Role.scientist.rank())
+  after.reports.put(("wash", "named"), in_print("L1.05"))
+  saved_state.run_rules(before, after, edit tx)
+  expect tx.broken_rule.map(rule => "{rule.text()}")
+    == "a report that's been decided on stays as it was measured"
+}
+
+test "a print's reports are all of its foot" {
+  rule = "a print's reports are all of its foot"
+  own_right = Report { ..in_print("R1.00"), ranger_id: "sam" }
+  expect broken_by("sam", db => db.reports.put(("wash", "2"), own_right)) == rule
+  expect broken_by("sam", db => db.prints.put(("wash", "p"), NamedPrint {
+    name: "P1",
+    foot: :right,
+  })) == rule
+
+  expect broken_by("sam", db => db.prints.remove(("wash", "p"))) == rule
+}
+
+test "every named print has a report" {
+  rule = "every named print has a report"
+  expect broken_by("sam", db => db.prints.put(("wash", "q"), NamedPrint {
+    name: "P2",
+    foot: :left,
+  })) == rule
+
+  expect broken_by("sam", db => db.reports.put(("wash", "named"), by("ann", "L1.02"))) == rule
 }

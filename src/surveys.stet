@@ -8,7 +8,7 @@ import ./trail { Trail }
 
 pub data ListedReport { key id: Text, sighting: Sighting, ranger: Text, may_change: Bool }
 
-pub data Survey { trackway_id: Text, reports: List<ListedReport>, trail: Trail }
+pub data Survey { trackway_id: Text, reports: List<ListedReport>, trail: Trail, may_decide: Bool }
 
 export query of(user: User, db: State, trackway_id: Text) -> Survey {
   trackway = access.trackway(db, user, trackway_id)
@@ -16,7 +16,8 @@ export query of(user: User, db: State, trackway_id: Text) -> Survey {
   Survey {
     trackway_id,
     reports: reports.map((id, report) => listed(db, user, id, report)),
-    trail: trail.of(trail.prints_of(reports), trackway.print_length),
+    trail: trail.of(access.prints(db, user, trackway_id), trackway.print_length),
+    may_decide: access.is_scientist(user),
   }
 }
 

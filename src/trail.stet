@@ -1,23 +1,33 @@
 // Lays a trackway's prints along its line, and reads the gaps between them.
 import ./gaps { Prediction, Reading }
-import ./records { Report }
-import ./rhythm { Place, Rhythm, StepLength }
+import ./records { NamedPrint, Report }
+import ./rhythm { Length, Place, Rhythm, StepLength }
 
 // One print in the rock. `id` is that of its first report.
-pub data Print { key id: Text, place: Place, report_ids: List<Text> }
+pub data Print { key id: Text, name: Text?, place: Place, report_ids: List<Text> }
 
 // Two neighboring prints that aren't simply one step apart.
 pub data Gap { from: Print, to: Print, reading: Reading }
 
 pub data Trail { prints: List<Print>, rhythm: Rhythm?, gaps: List<Gap> }
 
-// Each report is a print of its own.
-pub fn prints_of(reports: Map<Text, Report>) -> List<Print> {
-  reports.map((id, report) => Print {
-    id,
-    place: Place { at: report.sighting.distance.units, foot: report.sighting.foot },
-    report_ids: [id],
-  })
+// Reports are only put together if the scientist has said so, however close they are.
+pub fn prints_of(reports: Map<Text, Report>, named: Map<Text, NamedPrint>) -> List<Print> {
+  var prints = List<Print>(), gathered = Map<Text, List<Text>>()
+  for id, report in reports {
+    match report.standing {
+      :unnamed => prints.push(print_from(reports, [id], none))
+      :part_of(print_id) => gathered.get_or_insert(print_id, []).push(id)
+    }
+  }
+
+  prints + gathered.map((print_id, ids) => print_from(reports, ids, named[print_id].name))
+}
+
+fn print_from(reports: Map<Text, Report>, report_ids: [Text], name: Text?) -> Print {
+  id = report_ids[0]
+  at = rhythm.median(report_ids.map(it => Length(reports[it].sighting.distance.units)))
+  Print { id, name, place: Place { at, foot: reports[id].sighting.foot }, report_ids }
 }
 
 pub fn of(reported: [Print], print_length: StepLength) -> Trail {

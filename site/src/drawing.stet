@@ -4,7 +4,7 @@ import ../../share/seasons { Season }
 import ../../src/surveys { ListedReport, Survey }
 import ../../src/trail { Gap, Print }
 import ./axis { Axis }
-import ./footprint { Footprint }
+import ./footprint { Footprint, look_of }
 import ./wording
 
 // `on.open` gets the id of a report of the print that's pressed.
@@ -68,10 +68,12 @@ view PrintMark(print: Print, axis: Axis, is_faded: Bool, on.open) {
     class="plain mark print {@place.foot.name}"
     class.faded={is_faded}
     style.left="{axis.percent(@place.at)}%"
-    aria-label={wording.foot_at(@place.foot, @place.at)}
+    aria-label={wording.describe(print)}
+    title={wording.describe(print)}
     on.click={on.open()}
   >
-    <Footprint foot={@place.foot} look={:unnamed}/>
+    <Footprint foot={@place.foot} look={look_of(print)}/>
+    <span class="name">{print.name else ""}</span>
   </button>
 }
 
@@ -141,7 +143,8 @@ view SeasonLane(
 
 view Legend() {
   <figcaption>
-    <span><Footprint foot={:left} look={:unnamed}/>"Reported"</span>
+    <span><Footprint foot={:left} look={:named}/>"Named"</span>
+    <span><Footprint foot={:left} look={:unnamed}/>"Not named yet"</span>
     <span><Footprint foot={:left} look={:predicted}/>"Predicted"</span>
     <span><i class="swatch sand"></i>"Prints would fit"</span>
     <span><i class="swatch puzzle"></i>"Doesn't fit"</span>

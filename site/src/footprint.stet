@@ -1,7 +1,12 @@
 // The picture of a print, which points along the line.
 import ../../share/measures { Foot }
+import ../../src/trail { Print }
 
 pub type Look = named | unnamed | predicted
+
+pub fn look_of(print: Print) -> Look {
+  if print.name is none { :unnamed } else { :named }
+}
 
 pub view Footprint(foot: Foot, look: Look) {
   <svg class="footprint {foot.name} {look.name}" viewBox="0 0 40 32" aria-hidden="true">

@@ -1,7 +1,6 @@
 // One trackway.
 import icons { Icon }
 import widgets/tabs
-import ../../src/account
 import ../../src/surveys
 import ../../src/trackways
 import ./drawing { Drawing }
@@ -9,19 +8,20 @@ import ./figures { Figures }
 import ./gaps_panel { GapsPanel }
 import ./layout { Shell }
 import ./print_dialog { PrintDialog }
+import ./prints_table { PrintsTable }
 import ./report_form { NewReportDialog }
 import ./reports_table { ReportsTable }
 import ./trackway_form { EditTrackwayDialog }
 
 table Tab | label: Str {
   gaps    | "Gaps"
+  prints  | "Prints"
   reports | "Reports"
 }
 
 view TrackwayScreen(id: Text, edit tab: Tab = :gaps) at "/trackways/{id}" in Shell {
   live details = await Server.trackways.details_of(id)
   live survey = await Server.surveys.of(id)
-  live me = await Server.account.me()
   var is_editing = false
   var is_reporting = false
   var open_report: Text? = none
@@ -29,7 +29,7 @@ view TrackwayScreen(id: Text, edit tab: Tab = :gaps) at "/trackways/{id}" in She
   <title>{@details.name}</title>
   <header>
     <hgroup><h1>{@details.name}</h1><p>{@details.animal}</p></hgroup>
-    if @me.is_scientist {
+    if @survey.may_decide {
       <button class="ghost" on.click={@is_editing = true}><Icon name={icons.pencil}/>"Edit"</button>
     }
     <button class="primary" on.click={@is_reporting = true}>
@@ -47,6 +47,7 @@ view TrackwayScreen(id: Text, edit tab: Tab = :gaps) at "/trackways/{id}" in She
   <tabs.Panel id="lists">
     match @tab {
       :gaps => <GapsPanel trail={@survey.trail}/>
+      :prints => <PrintsTable survey={@survey} on.open={@open_report = value}/>
       :reports => <ReportsTable reports={@survey.reports} on.open={@open_report = value}/>
     }
   </tabs.Panel>

@@ -6,6 +6,12 @@ import ../../src/trail { Gap, Print }
 // As in "left print at 4.20 m".
 pub fn foot_at(foot: Foot, at: Int) -> Text { "{foot.name} print at {in_meters(at)}" }
 
+// As in "P4, left print at 4.20 m".
+pub fn describe(print: Print) -> Text {
+  place = foot_at(print.place.foot, print.place.at)
+  if print.name is some(name) { "{name}, {place}" } else { place }
+}
+
 pub fn span_of(gap: Gap) -> Text {
   "{in_meters(gap.from.place.at)} to {in_meters(gap.to.place.at)}"
 }

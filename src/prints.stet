@@ -1,0 +1,51 @@
+// The scientist's decisions about which print each report is of.
+import calls { Seen }
+import unicode
+import server/backend { Tx, User }
+import ./access
+import ./records { NamedPrint, PrintName, Standing }
+import ./state { State }
+import ./trail { Print }
+
+// Names a print, or renames it.
+export mutation set_name(
+  user: User,
+  edit db: State,
+  edit tx: Tx,
+  trackway_id: Text,
+  seen: Seen<Print>,
+  name: PrintName,
+) {
+  access.check_scientist(tx, "name a print")
+  print = as_it_is_now(access.prints(db, user, trackway_id), seen.value)
+  seen.check_unchanged(print)
+  gather(edit db, trackway_id, print.report_ids, tx.new_id(), NamedPrint {
+    name,
+    foot: print.place.foot,
+  })
+}
+
+fn as_it_is_now(prints: [Print], shown: Print) -> Print {
+  prints.first_where(print => print.report_ids.has(shown.id))
+    else fail calls.not_found("That print's report has been withdrawn.")
+}
+
+// Makes these reports one print, in place of any that they were part of.
+fn gather(edit db: State, trackway_id: Str, report_ids: [Text], id: Text, print: NamedPrint) {
+  for report_id in report_ids { set_standing(edit db, trackway_id, report_id, :part_of(id)) }
+
+  if db.prints.count_by(it => it.name, (trackway_id, unicode.name_key(print.name))) > 0 {
+    fail calls.invalid("Another print on this trackway has that name.", field: "name")
+  }
+
+  db.prints.insert((trackway_id, id), print)
+}
+
+// A print's name goes with its last report.
+fn set_standing(edit db: State, trackway_id: Str, report_id: Str, standing: Standing) {
+  report = access.report(db, trackway_id, report_id)
+  db.reports.put((trackway_id, report_id), records.Report { ..report, standing })
+  if report.standing is :part_of(print_id) and db.count_reports((trackway_id, print_id)) == 0 {
+    db.prints.remove((trackway_id, print_id))
+  }
+}
