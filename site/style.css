@@ -24,6 +24,9 @@
 
 .print-dialog { width: 34rem }
 .print-dialog > header { --footprint-size: 2.6rem; flex-wrap: nowrap }
+.name-form { flex-wrap: nowrap; align-items: start }
+.name-form input { width: 9rem }
+[role=tab] .badge { margin-inline-start: 0.4rem }
 .report q { display: block; font-style: italic; overflow-wrap: anywhere }
 
 .sign-in { width: 100%; max-width: 24rem; margin-inline: auto }

@@ -8,6 +8,7 @@ import ./main { play }
 import ./people { invited }
 import ./trackways
 import ./reports
+import ./prints
 
 // This fails if a user can see or change what's another's, or use what's only for the scientist. It
 // finds each export by itself. What the whole park is meant to share is listed here.
@@ -81,4 +82,8 @@ fn do_fieldwork(ranger: TestClient, scientist: TestClient, name: Str) {
   )
   ranger.send(Server.reports.withdraw(trackway_id, ids[1], Seen.of(sighting("R1.80"))))
   park.name(0, "P1")
+  park.report(ranger, "L1.01")
+  park.join(0, 1, "P1")
+  standing = park.survey().reports[0].standing
+  scientist.send(Server.prints.release(trackway_id, ids[0], Seen.of(standing)))
 }

@@ -47,6 +47,11 @@ pub fn Park.name(self, position: Int, name: Str) {
   @scientist.send(Server.prints.set_name(@trackway_id, Seen.of(@print(position)), name))
 }
 
+pub fn Park.join(self, one: Int, other: Int, name: Str) {
+  pair = prints.Pair { one: @print(one), other: @print(other) }
+  @scientist.send(Server.prints.join(@trackway_id, Seen.of(pair), name))
+}
+
 pub fn Park.open(self, person: TestClient, tab: Str = "gaps") -> BrowserTab {
   person.open_tab("/trackways/{@trackway_id}?tab={tab}")
 }

@@ -7,6 +7,8 @@ import ./records { NamedPrint, PrintName, Standing }
 import ./state { State }
 import ./trail { Print }
 
+pub data Pair { one: Print, other: Print }
+
 // Names a print, or renames it.
 export mutation set_name(
   user: User,
@@ -23,6 +25,41 @@ export mutation set_name(
     name,
     foot: print.place.foot,
   })
+}
+
+// Declares two prints to be the same one, which is then called `name`.
+export mutation join(
+  user: User,
+  edit db: State,
+  edit tx: Tx,
+  trackway_id: Text,
+  seen: Seen<Pair>,
+  name: PrintName,
+) {
+  access.check_scientist(tx, "declare two prints to be the same")
+  prints = access.prints(db, user, trackway_id)
+  (one, other) = (as_it_is_now(prints, seen.value.one), as_it_is_now(prints, seen.value.other))
+  if one.id == other.id { fail calls.invalid("Those are already one print.") }
+  seen.check_unchanged(Pair { one, other })
+  if one.place.foot != other.place.foot {
+    fail calls.invalid("A left print and a right print can't be the same one.")
+  }
+
+  joined = NamedPrint { name, foot: one.place.foot }
+  gather(edit db, trackway_id, one.report_ids + other.report_ids, tx.new_id(), joined)
+}
+
+// Takes back a decision about a report. It's then a print of its own, which its ranger can correct.
+export mutation release(
+  edit db: State,
+  edit tx: Tx,
+  trackway_id: Text,
+  report_id: Text,
+  seen: Seen<Standing>,
+) {
+  access.check_scientist(tx, "take back a decision about a report")
+  seen.check_unchanged(access.report(db, trackway_id, report_id).standing)
+  set_standing(edit db, trackway_id, report_id, :unnamed)
 }
 
 fn as_it_is_now(prints: [Print], shown: Print) -> Print {

@@ -1,9 +1,13 @@
 import calls { Edit }
-import test_tabs { css }
+import tasks
+import test_tabs { css, in_row }
 import server/scenarios
+import ./account { joined }
 import ./fieldwork { column, open_park, sighting }
 import ./main { play }
+import ./people { invited }
 import ./reports
+import ./surveys
 
 with scenarios
 
@@ -60,5 +64,101 @@ test "a print isn't named if its report was corrected or withdrawn meanwhile" {
     expect park.scientist.send(naming) fails e and e.code == "changed_elsewhere"
     park.ann.send(Server.reports.withdraw(trackway_id, print.id, Seen.of(sighting("L9"))))
     expect park.scientist.send(naming) fails e and e.message.contains("withdrawn")
+  })
+}
+
+// ## Two reports of one print
+
+test "reports of one spot stay apart until the scientist joins them" with test_tabs {
+  play(() => {
+    park = open_park()
+    park.report(park.ann, "L1.00 R1.80", day: "2026-04-10")
+    park.report(joined("bo"), "L1.04", day: "2026-10-02")
+    park.report(park.ann, "L1.20", day: "2026-07-01")
+    tab = park.open(park.scientist, tab: "review")
+    expect tab.texts(css("[role=tab] .badge")) == ["4"]
+    expect tab.texts(css(".review .badge"))
+      == ["4 cm from another", "4 cm from another", "16 cm from another"]
+
+    tab.click("The left print at 1.00 m is the same as the one at 1.04 m")
+    expect tab.is_visible("These are now one print, P1.") and tab.is_visible("18 cm from P1")
+    tab.click("The left print at 1.20 m is the same as P1")
+    tab.click("Name the right print at 1.80 m")
+    expect tab.is_visible("Every reported print has a name.")
+
+    // The print lies at the median of its reports, and the step is measured from there.
+    tab.click("Prints")
+    expect column(tab, 1) == ["P1", "P2"] and column(tab, 2) == ["1.04 m", "1.80 m"]
+    expect column(tab, 4) == ["3", "1"] and column(tab, 5) == ["Oct 2, 2026", "Apr 10, 2026"]
+    expect tab.texts(css(".stats dd"))[..4] == ["0.76 m", "from only 1 step", "2", "from 4 reports"]
+  })
+}
+
+test "joining prints that are far apart is asked about first, and can be taken back"
+    with test_tabs {
+  play(() => {
+    park = open_park()
+    park.report(park.ann, "L1.00 L2.60")
+    park.name(0, "P1")
+    park.name(1, "P2")
+    tab = park.open(park.scientist, tab: "prints")
+    tab.click("P2, left print at 2.60 m")
+    tab.click(css("dialog summary"))
+    tab.click("The left print at 2.60 m is the same as P1")
+    expect tab.is_visible("They're 1.60 m apart.")
+    tab.click("Yes, join them")
+    expect column(tab, 1) == ["P1"] and column(tab, 2) == ["1.80 m"]
+
+    tab.click(in_row("2.60 m", "Release"))
+    expect column(tab, 1) == ["P1", "Not named yet"] and column(tab, 2) == ["1.00 m", "2.60 m"]
+    expect park.ann.send(Server.surveys.of(park.trackway_id)).reports.map(it => it.may_change)
+      == [false, true]
+  })
+}
+
+test "a ranger isn't offered joining or releasing, and the server refuses both" with test_tabs {
+  play(() => {
+    park = open_park()
+    park.report(park.ann, "L1.00 L1.02")
+    park.name(0, "P1")
+    tab = park.open(park.ann, tab: "review")
+    tab.click("P1, left print at 1.00 m")
+    expect not tab.screen().contains("Same as") and not tab.screen().contains("To review")
+    expect not tab.is_visible("Release")
+
+    pair = Seen.of(Pair { one: park.print(0), other: park.print(1) })
+    expect park.ann.send(Server.prints.join(park.trackway_id, pair, "P1")) fails e
+      and e.message == "Only the scientist can declare two prints to be the same."
+    report = copy park.survey().reports[0]
+    releasing = Server.prints.release(park.trackway_id, report.id, Seen.of(report.standing))
+    expect park.ann.send(releasing) fails e and e.kind is :forbidden
+  })
+}
+
+test "a join that's refused changes nothing" {
+  play(() => {
+    park = open_park()
+    park.report(park.ann, "L1.00 L1.02 R1.04")
+    park.name(2, "Taken")
+    before = park.survey()
+    expect park.join(0, 2, "P1") fails e and e.message.contains("A left print and a right print")
+    expect park.join(0, 0, "P1") fails e and e.message == "Those are already one print."
+    expect park.join(0, 1, "Taken") fails e and e.message.contains("has that name")
+    expect park.survey() == before
+  })
+}
+
+test "of two scientists who join one report to different prints at once, just one succeeds" {
+  play(() => {
+    park = open_park()
+    park.report(park.ann, "L1.00 L1.10 L1.20")
+    scientists = [park.scientist, invited("sam", :scientist).0]
+    pairs = [0, 2].map(other => Seen.of(Pair { one: park.print(1), other: park.print(other) }))
+    replies = tasks.map_index(2, i => {
+      scientists[i].post_call(Server.prints.join(park.trackway_id, pairs[i], "P{i}"))
+    })
+
+    expect replies.count(reply => reply.status() == 200) == 1
+    expect park.survey().trail.prints.size == 2
   })
 }

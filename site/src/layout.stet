@@ -3,6 +3,7 @@ import avatar { Avatar }
 import icons { Icon }
 import router
 import widgets/dialog { ConfirmDialog }
+import widgets/toasts { ToastList }
 import ../../src/account
 import ./sign_in { SignInAgain }
 
@@ -57,6 +58,7 @@ pub view Shell(children: view()) in Layout {
     <main class="flow">children()</main>
   </div>
   <ConfirmDialog/>
+  <ToastList/>
 }
 
 // An input and its label. If what's typed is refused, Stet puts the reason after the label, inside

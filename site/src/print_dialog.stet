@@ -4,6 +4,7 @@ import widgets/dialog { Dialog }
 import ../../share/measures { in_meters }
 import ../../src/surveys { Survey }
 import ./footprint { Footprint, look_of }
+import ./joining { JoinChoices }
 import ./naming { NameForm }
 import ./report_row { ReportRow }
 
@@ -25,8 +26,9 @@ pub view PrintDialog(survey: Survey, report_id: Text, on.close) {
     if survey.may_decide { <NameForm survey={survey} print={print}/> }
     <ul class="list" tabindex="-1">
       for report in survey.reports if print.report_ids.has(report.id) {
-        <ReportRow trackway_id={survey.trackway_id} report={report}/>
+        <ReportRow trackway_id={survey.trackway_id} report={report} may_decide={survey.may_decide}/>
       }
     </ul>
+    if survey.may_decide { <JoinChoices survey={survey} print={print}/> }
   </Dialog>
 }

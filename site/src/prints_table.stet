@@ -1,5 +1,6 @@
 // A trackway's prints, in their order along the line.
 import fields
+import locale
 import time
 import extra/data_table { DataTable, column }
 import ../../share/measures { Meters, in_meters }
@@ -46,6 +47,7 @@ pub view PrintsTable(survey: Survey, on.open: Text) {
           {row.name else "Not named yet"}
         </button>
         "distance" => "{in_meters(row.distance.units)}"
+        "last_seen" => if row.last_seen is some(day) { "{locale.date(day)}" }
         else => "{@table.cell_text(row, field)}"
       }
     }

@@ -1,13 +1,14 @@
 // One report of a print, with what this person may do to it.
 import calls
-import locale
 import widgets/dialog
 import ../../share/measures { in_meters }
+import ../../src/prints
 import ../../src/reports
 import ../../src/surveys { ListedReport }
 import ./report_form { CorrectionDialog }
+import ./wording
 
-pub view ReportRow(trackway_id: Text, report: ListedReport) {
+pub view ReportRow(trackway_id: Text, report: ListedReport, may_decide: Bool) {
   live sighting = report.sighting
   live decision = calls.deciding_on(@sighting)
   var is_correcting = false
@@ -21,13 +22,14 @@ pub view ReportRow(trackway_id: Text, report: ListedReport) {
   <li class="report">
     <div>
       <b>{in_meters(@sighting.distance.units)}</b>
-      <small>"{report.ranger}, {locale.date(@sighting.seen_on)}"</small>
+      <small>{wording.byline(report)}</small>
       if not @sighting.note.is_blank() { <q>{@sighting.note}</q> }
     </div>
     if report.may_change {
       <button class="small" on.click={@is_correcting = true}>"Correct"</button>
       <button class="small ghost" on.click={await withdraw()}>"Withdraw"</button>
     }
+    if may_decide { <Decisions trackway_id={trackway_id} report={report}/> }
     if @is_correcting {
       <CorrectionDialog
         trackway_id={trackway_id}
@@ -36,4 +38,18 @@ pub view ReportRow(trackway_id: Text, report: ListedReport) {
       />
     }
   </li>
+}
+
+view Decisions(trackway_id: Text, report: ListedReport) {
+  live decision = calls.deciding_on(report.standing)
+
+  if report.standing is :part_of(_) {
+    <button
+      class="small ghost"
+      title="Take this report out of the print, so that it stands alone with no name"
+      on.click={await Server.prints.release(trackway_id, report.id, @decision.seen)}
+    >
+      "Release"
+    </button>
+  }
 }

@@ -1,5 +1,6 @@
 // Every report of a trackway.
 import fields
+import locale
 import time
 import extra/data_table { DataTable, column }
 import ../../share/measures { Meters, in_meters }
@@ -49,6 +50,7 @@ pub view ReportsTable(reports: List<ListedReport>, on.open: Text) {
         "distance" => <button class="link row-link" on.click={on.open(row.id)}>
           {in_meters(row.distance.units)}
         </button>
+        "seen_on" => "{locale.date(row.seen_on)}"
         else => "{@table.cell_text(row, field)}"
       }
     }

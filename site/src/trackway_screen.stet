@@ -1,7 +1,7 @@
 // One trackway.
 import icons { Icon }
 import widgets/tabs
-import ../../src/surveys
+import ../../src/surveys { Survey }
 import ../../src/trackways
 import ./drawing { Drawing }
 import ./figures { Figures }
@@ -11,10 +11,12 @@ import ./print_dialog { PrintDialog }
 import ./prints_table { PrintsTable }
 import ./report_form { NewReportDialog }
 import ./reports_table { ReportsTable }
+import ./review_panel { ReviewPanel }
 import ./trackway_form { EditTrackwayDialog }
 
 table Tab | label: Str {
   gaps    | "Gaps"
+  review  | "To review"
   prints  | "Prints"
   reports | "Reports"
 }
@@ -41,16 +43,7 @@ view TrackwayScreen(id: Text, edit tab: Tab = :gaps) at "/trackways/{id}" in She
   }
   <Figures survey={@survey}/>
   <Drawing survey={@survey} on.open={@open_report = value}/>
-  <tabs.Tabs id="lists" aria-label="Lists" items={Tab.all} selected={@tab} on.select={@tab = value}>
-    view label(item) { {item.label} }
-  </tabs.Tabs>
-  <tabs.Panel id="lists">
-    match @tab {
-      :gaps => <GapsPanel trail={@survey.trail}/>
-      :prints => <PrintsTable survey={@survey} on.open={@open_report = value}/>
-      :reports => <ReportsTable reports={@survey.reports} on.open={@open_report = value}/>
-    }
-  </tabs.Panel>
+  <Lists survey={@survey} tab={edit @tab} on.open={@open_report = value}/>
   if @open_report is some(report_id) {
     <PrintDialog
       survey={@survey}
@@ -65,4 +58,31 @@ view TrackwayScreen(id: Text, edit tab: Tab = :gaps) at "/trackways/{id}" in She
   if @is_editing {
     <EditTrackwayDialog id={id} details={@details} on.close={@is_editing = false}/>
   }
+}
+
+view Lists(survey: Survey, edit tab: Tab, on.open: Text) {
+  live offered = Tab.all.filter(it => it != :review or survey.may_decide)
+  live shown = if @offered.has(@tab) { @tab } else { Tab.gaps }
+  live unnamed = survey.trail.prints.count(print => print.name is none)
+
+  <tabs.Tabs
+    id="lists"
+    aria-label="Lists"
+    items={@offered}
+    selected={@shown}
+    on.select={@tab = value}
+  >
+    view label(item) {
+      {item.label}
+      if item is :review and @unnamed > 0 { <span class="badge primary">"{@unnamed}"</span> }
+    }
+  </tabs.Tabs>
+  <tabs.Panel id="lists">
+    match @shown {
+      :gaps => <GapsPanel trail={survey.trail}/>
+      :review => <ReviewPanel survey={survey} on.open={on.open(value)}/>
+      :prints => <PrintsTable survey={survey} on.open={on.open(value)}/>
+      :reports => <ReportsTable reports={survey.reports} on.open={on.open(value)}/>
+    }
+  </tabs.Panel>
 }

@@ -1,6 +1,8 @@
 // How the screens speak of prints and gaps.
+import locale
 import ../../share/fitting { max_missing, tolerance_percent }
 import ../../share/measures { Foot, in_meters }
+import ../../src/surveys { ListedReport }
 import ../../src/trail { Gap, Print }
 
 // As in "left print at 4.20 m".
@@ -10,6 +12,10 @@ pub fn foot_at(foot: Foot, at: Int) -> Text { "{foot.name} print at {in_meters(a
 pub fn describe(print: Print) -> Text {
   place = foot_at(print.place.foot, print.place.at)
   if print.name is some(name) { "{name}, {place}" } else { place }
+}
+
+pub fn byline(report: ListedReport) -> Text {
+  "{report.ranger}, {locale.date(report.sighting.seen_on)}"
 }
 
 pub fn span_of(gap: Gap) -> Text {
