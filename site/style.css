@@ -23,7 +23,7 @@
 .choices svg { margin-inline-start: auto }
 
 .print-dialog { width: 34rem }
-.print-dialog > header { --footprint-size: 2.6rem; flex-wrap: nowrap }
+.dialog-header { --footprint-size: 2.6rem; flex-wrap: nowrap }
 .name-form { flex-wrap: nowrap; align-items: start }
 .name-form input { width: 9rem }
 [role=tab] .badge { margin-inline-start: 0.4rem }

@@ -54,6 +54,7 @@ pub fn change_refusal(user_id: Str, saved: Report) -> Str? {
   match saved.standing {
     :unnamed => none
     :part_of(_) => "The scientist has already named this print. Ask them to release your report."
+    :set_aside(_) => "The scientist has set this report aside. Ask them to put it back."
   }
 }
 

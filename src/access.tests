@@ -86,4 +86,7 @@ fn do_fieldwork(ranger: TestClient, scientist: TestClient, name: Str) {
   park.join(0, 1, "P1")
   standing = park.survey().reports[0].standing
   scientist.send(Server.prints.release(trackway_id, ids[0], Seen.of(standing)))
+  scientist.send(
+    Server.prints.set_aside(trackway_id, ids[0], Seen.of(sighting("L0.98")), "A crack")
+  )
 }

@@ -3,7 +3,7 @@ import calls { Seen }
 import unicode
 import server/backend { Tx, User }
 import ./access
-import ./records { NamedPrint, PrintName, Standing }
+import ./records { NamedPrint, PrintName, Reason, Sighting, Standing }
 import ./state { State }
 import ./trail { Print }
 
@@ -49,6 +49,25 @@ export mutation join(
   gather(edit db, trackway_id, one.report_ids + other.report_ids, tx.new_id(), joined)
 }
 
+// For a report that isn't of this animal, or is wrong and can't be corrected.
+export mutation set_aside(
+  edit db: State,
+  edit tx: Tx,
+  trackway_id: Text,
+  report_id: Text,
+  seen: Seen<Sighting>,
+  reason: Reason,
+) {
+  access.check_scientist(tx, "set a report aside")
+  report = access.report(db, trackway_id, report_id)
+  if report.standing != :unnamed {
+    fail calls.invalid("That report has already been named or set aside.")
+  }
+
+  seen.check_unchanged(report.sighting)
+  set_standing(edit db, trackway_id, report_id, :set_aside(reason))
+}
+
 // Takes back a decision about a report. It's then a print of its own, which its ranger can correct.
 export mutation release(
   edit db: State,
@@ -64,7 +83,7 @@ export mutation release(
 
 fn as_it_is_now(prints: [Print], shown: Print) -> Print {
   prints.first_where(print => print.report_ids.has(shown.id))
-    else fail calls.not_found("That print's report has been withdrawn.")
+    else fail calls.not_found("That print's report has been withdrawn or set aside.")
 }
 
 // Makes these reports one print, in place of any that they were part of.

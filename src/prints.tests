@@ -162,3 +162,39 @@ test "of two scientists who join one report to different prints at once, just on
     expect park.survey().trail.prints.size == 2
   })
 }
+
+// ## Setting a report aside
+
+test "a report that's set aside counts for nothing until it's put back" with test_tabs {
+  play(() => {
+    park = open_park()
+    park.report(park.ann, "L0.00 R0.80 R2.40")
+    park.report(park.ann, "R1.60", day: "2026-04-10")
+    tab = park.open(park.scientist, tab: "reports")
+    expect tab.count(css(".mark.prediction")) == 0
+    tab.click("1.60 m")
+    tab.click("Set aside")
+    tab.type("Reason", "Another animal's")
+    tab.click("Set it aside")
+    expect tab.is_visible("Another animal's") and column(tab, 6).last() == "Set aside"
+    expect tab.count(css(".mark.prediction")) == 1 and tab.count(css(".season")) == 1
+    expect tab.is_visible("from 3 reports")
+
+    tab.click("Put back")
+    expect tab.count(css(".mark.prediction")) == 0 and tab.is_visible("from 4 reports")
+  })
+}
+
+test "only the scientist sets a report aside, and its ranger then can't withdraw it" {
+  play(() => {
+    park = open_park()
+    park.report(park.ann, "L1.00")
+    (trackway_id, id, seen) = (park.trackway_id, park.print(0).id, Seen.of(sighting("L1")))
+    setting_aside = Server.prints.set_aside(trackway_id, id, seen, "A crack")
+    expect park.ann.send(setting_aside) fails e and e.kind is :forbidden
+    park.scientist.send(setting_aside)
+    expect park.scientist.send(setting_aside) fails e and e.message.contains("already been")
+    expect park.ann.send(Server.reports.withdraw(trackway_id, id, seen)) fails e
+      and e.message.contains("has set this report aside")
+  })
+}

@@ -40,8 +40,11 @@ pub type Day = time.Date where it.year >= 1900, "Enter a day since 1900."
 // What a ranger saw, and when.
 pub data Sighting { distance: Distance, foot: Foot, seen_on: Day, note: Note }
 
+pub type Reason = Text
+  where not it.is_blank() and it.char_count() <= 300, "Give a reason of up to 300 characters."
+
 // What the scientist has made of a report. Until they've decided, it's a print of its own.
-pub type Standing = unnamed | part_of(print_id: Text)
+pub type Standing = unnamed | part_of(print_id: Text) | set_aside(reason: Reason)
 
 pub data Report { ranger_id: Text, sighting: Sighting, standing: Standing = :unnamed }
 

@@ -74,6 +74,9 @@ test "only the scientist says which print a report is of" {
   expect broken_by("ann", db => db.reports.put(("wash", each("1", "2")), in_print("L1.00"))) == rule
   expect broken_by("ann", db => db.reports.put(("wash", "named"), by("ann", "L1.02"))) == rule
   expect broken_by("ann", db => db.prints.put(("wash", "p"), renamed)) == rule
+
+  set_aside = Report { ..by("ann", "L1.00"), standing: :set_aside("A crack") }
+  expect broken_by("ann", db => db.reports.put(("wash", "1"), set_aside)) == rule
 }
 
 test "a named report stays as it was measured, even if it's the scientist's own" {

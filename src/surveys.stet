@@ -17,18 +17,20 @@ pub data ListedReport {
 pub data Survey {
   trackway_id: Text,
   print_length: Int,
-  reports: List<ListedReport>,
+  reports: List<ListedReport>,  // those that count
+  set_aside: List<ListedReport>,
   trail: Trail,
   may_decide: Bool,
 }
 
 export query of(user: User, db: State, trackway_id: Text) -> Survey {
   trackway = access.trackway(db, user, trackway_id)
-  reports = access.reports(db, user, trackway_id)
+  reports = access.reports(db, user, trackway_id).map((id, it) => listed(db, user, id, it))
   Survey {
     trackway_id,
     print_length: trackway.print_length,
-    reports: reports.map((id, report) => listed(db, user, id, report)),
+    reports: reports.filter(report => report.standing is not :set_aside(_)),
+    set_aside: reports.filter(report => report.standing is :set_aside(_)),
     trail: trail.of(access.prints(db, user, trackway_id), trackway.print_length),
     may_decide: access.is_scientist(user),
   }

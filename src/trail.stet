@@ -18,6 +18,7 @@ pub fn prints_of(reports: Map<Text, Report>, named: Map<Text, NamedPrint>) -> Li
     match report.standing {
       :unnamed => prints.push(print_from(reports, [id], none))
       :part_of(print_id) => gathered.get_or_insert(print_id, []).push(id)
+      :set_aside(_) => {}
     }
   }
 

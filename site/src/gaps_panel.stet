@@ -1,6 +1,5 @@
 // The gaps where prints may lie hidden, and those that don't fit the animal's rhythm.
 import icons { Icon }
-import ../../share/measures { in_meters }
 import ../../src/gaps { Prediction }
 import ../../src/trail { Gap, Trail }
 import ./wording
@@ -46,5 +45,5 @@ view FittingGap(gap: Gap) {
 }
 
 view PredictionRow(prediction: Prediction) {
-  <li><div><b>"{prediction.foot.label()} print at {in_meters(prediction.at)}"</b></div></li>
+  <li><div><b>{wording.title_for(prediction.foot, prediction.at)}</b></div></li>
 }

@@ -69,3 +69,14 @@ pub view Field(label: Str, hint: Str = "", ...input) {
     if not hint.is_empty() { <small class="muted">{hint}</small> }
   </div>
 }
+
+// `children` is a picture to go before the title.
+pub view DialogHeader(title: Str, subtitle: Str, children: view(), on.close) {
+  <header class="row dialog-header">
+    children()
+    <hgroup><h2>{title}</h2><p>{subtitle}</p></hgroup>
+    <button type="button" class="icon ghost end" aria-label="Close" on.click={on.close()}>
+      <Icon name={icons.x}/>
+    </button>
+  </header>
+}

@@ -2,9 +2,9 @@
 import calls
 import widgets/dialog
 import ../../share/measures { in_meters }
-import ../../src/prints
 import ../../src/reports
 import ../../src/surveys { ListedReport }
+import ./report_decisions { ReportDecisions }
 import ./report_form { CorrectionDialog }
 import ./wording
 
@@ -29,7 +29,9 @@ pub view ReportRow(trackway_id: Text, report: ListedReport, may_decide: Bool) {
       <button class="small" on.click={@is_correcting = true}>"Correct"</button>
       <button class="small ghost" on.click={await withdraw()}>"Withdraw"</button>
     }
-    if may_decide { <Decisions trackway_id={trackway_id} report={report}/> }
+    if may_decide {
+      <ReportDecisions trackway_id={trackway_id} report={report}/>
+    }
     if @is_correcting {
       <CorrectionDialog
         trackway_id={trackway_id}
@@ -38,18 +40,4 @@ pub view ReportRow(trackway_id: Text, report: ListedReport, may_decide: Bool) {
       />
     }
   </li>
-}
-
-view Decisions(trackway_id: Text, report: ListedReport) {
-  live decision = calls.deciding_on(report.standing)
-
-  if report.standing is :part_of(_) {
-    <button
-      class="small ghost"
-      title="Take this report out of the print, so that it stands alone with no name"
-      on.click={await Server.prints.release(trackway_id, report.id, @decision.seen)}
-    >
-      "Release"
-    </button>
-  }
 }

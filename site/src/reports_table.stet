@@ -5,7 +5,7 @@ import time
 import extra/data_table { DataTable, column }
 import ../../share/measures { Meters, in_meters }
 import ../../share/seasons
-import ../../src/surveys { ListedReport }
+import ../../src/surveys { ListedReport, Survey }
 
 data Row {
   id: Text,
@@ -14,12 +14,24 @@ data Row {
   seen_on: time.Date,
   season: Text,
   ranger: Text,
+  print: Text,
   note: Text,
 }
 
 Row is fields.Fields
 
-fn Row.new(report: ListedReport) -> Row {
+fn rows_of(survey: Survey) -> List<Row> {
+  var names = Map<Text, Text>()
+  for print in survey.trail.prints {
+    for id in print.report_ids { names[id] = print.name else "Not named yet" }
+  }
+
+  (survey.reports + survey.set_aside).map(
+    report => Row(report, names.get(report.id) else "Set aside")
+  )
+}
+
+fn Row.new(report: ListedReport, print: Text) -> Row {
   sighting = report.sighting
   Row {
     id: report.id,
@@ -28,18 +40,20 @@ fn Row.new(report: ListedReport) -> Row {
     seen_on: sighting.seen_on,
     season: seasons.of(sighting.seen_on).label(),
     ranger: report.ranger,
+    print,
     note: sighting.note,
   }
 }
 
-pub view ReportsTable(reports: List<ListedReport>, on.open: Text) {
-  live rows = reports.map(report => Row(report))
+pub view ReportsTable(survey: Survey, on.open: Text) {
+  live rows = rows_of(survey)
   live columns = [
     column("distance", "Distance"),
     column("foot", "Foot"),
     column("seen_on", "Seen"),
     column("season", "Season", sortable: false, filter: true),
     column("ranger", "Ranger", filter: true),
+    column("print", "Print"),
     column("note", "Note", cell_class: "wrap"),
   ]
   live table = data_table.table(@rows, row => row.id, @columns, default_sort: "-seen_on,distance")

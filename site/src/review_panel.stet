@@ -1,5 +1,4 @@
 // The prints that the scientist hasn't named yet.
-import ../../share/measures { in_meters }
 import ../../src/surveys { Survey }
 import ../../src/trail { Print }
 import ./footprint { Footprint }
@@ -25,7 +24,7 @@ view ReviewRow(survey: Survey, print: Print, on.open) {
     <Footprint foot={print.place.foot} look={:unnamed}/>
     <div>
       <button class="link" on.click={on.open()}>
-        "{print.place.foot.label()} print at {in_meters(print.place.at)}"
+        {wording.title_for(print.place.foot, print.place.at)}
       </button>
       if survey.reports.first_where(it => it.id == print.id) is some(report) {
         <small>{wording.byline(report)}</small>

@@ -82,7 +82,7 @@ view Lists(survey: Survey, edit tab: Tab, on.open: Text) {
       :gaps => <GapsPanel trail={survey.trail}/>
       :review => <ReviewPanel survey={survey} on.open={on.open(value)}/>
       :prints => <PrintsTable survey={survey} on.open={on.open(value)}/>
-      :reports => <ReportsTable reports={survey.reports} on.open={on.open(value)}/>
+      :reports => <ReportsTable survey={survey} on.open={on.open(value)}/>
     }
   </tabs.Panel>
 }

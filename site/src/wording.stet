@@ -8,6 +8,9 @@ import ../../src/trail { Gap, Print }
 // As in "left print at 4.20 m".
 pub fn foot_at(foot: Foot, at: Int) -> Text { "{foot.name} print at {in_meters(at)}" }
 
+// The same for a heading, as in "Left print at 4.20 m".
+pub fn title_for(foot: Foot, at: Int) -> Text { "{foot.label()} print at {in_meters(at)}" }
+
 // As in "P4, left print at 4.20 m".
 pub fn describe(print: Print) -> Text {
   place = foot_at(print.place.foot, print.place.at)
