@@ -6,6 +6,7 @@ import server/backend { Tx, User }
 import server/private_rows
 import ./records { Directions, Report, Trackway }
 import ./roles { Role }
+import ./spots { ListedCheck }
 import ./state { State }
 import ./trail { Print }
 
@@ -41,6 +42,11 @@ pub fn reports(db: State, _user: User, trackway_id: Str) -> Map<Text, Report> {
 pub fn prints(db: State, user: User, trackway_id: Str) -> List<Print> {
   named = db.prints.all().under(trackway_id).to_list()
   trail.prints_of(reports(db, user, trackway_id), Map.of(named, ((key, print)) => (key.1, print)))
+}
+
+// A trackway's checks, oldest first.
+pub fn checks(db: State, _user: User, trackway_id: Str) -> List<ListedCheck> {
+  db.checks.all().under(trackway_id).to_list().map(((key, check)) => ListedCheck(key.1, check))
 }
 
 pub fn report(db: State, trackway_id: Str, id: Str) -> Report {

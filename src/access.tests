@@ -9,6 +9,7 @@ import ./people { invited }
 import ./trackways
 import ./reports
 import ./prints
+import ./checks
 
 // This fails if a user can see or change what's another's, or use what's only for the scientist. It
 // finds each export by itself. What the whole park is meant to share is listed here.
@@ -63,8 +64,8 @@ fn set_up_users(name: Str) -> Customer {
     people: [user],
     staff: [copy admin],  // They may see every user's data.
     staff_only: [
-      "/_calls/people/*", "/_calls/prints/*", "/_calls/trackways/add", "/_calls/trackways/update",
-      "/_calls/trackways/remove",
+      "/_calls/people/*", "/_calls/prints/*", "/_calls/checks/*", "/_calls/trackways/add",
+      "/_calls/trackways/update", "/_calls/trackways/remove",
     ],
     refused: [(signed_out, "/_calls/account/me")],
     leavers: [(leaver, admin.new_call(Server.people.set_disabled(leaver_id, true)))],
@@ -89,4 +90,8 @@ fn do_fieldwork(ranger: TestClient, scientist: TestClient, name: Str) {
   scientist.send(
     Server.prints.set_aside(trackway_id, ids[0], Seen.of(sighting("L0.98")), "A crack")
   )
+  park.report(ranger, "R1.80 R3.40")
+  park.check(0, :look_here)
+  checked = park.survey().spots[0].checked else panic("it was just checked")
+  scientist.send(Server.checks.clear(trackway_id, Seen.of(checked)))
 }

@@ -5,8 +5,9 @@ import time
 import server/scenarios { TestClient }
 import ../share/measures { Distance, Foot, Meters }
 import ./account { joined, signed_in }
+import ./checks
 import ./prints
-import ./records { Sighting }
+import ./records { Sighting, Verdict }
 import ./reports
 import ./surveys { Survey }
 import ./trackways
@@ -50,6 +51,12 @@ pub fn Park.name(self, position: Int, name: Str) {
 pub fn Park.join(self, one: Int, other: Int, name: Str) {
   pair = prints.Pair { one: @print(one), other: @print(other) }
   @scientist.send(Server.prints.join(@trackway_id, Seen.of(pair), name))
+}
+
+// Checks a prediction, by its position along the line.
+pub fn Park.check(self, position: Int, verdict: Verdict, note: Str = "") {
+  spot = Seen.of(@survey().spots[position])
+  @scientist.send(Server.checks.record(@trackway_id, spot, verdict, note))
 }
 
 pub fn Park.open(self, person: TestClient, tab: Str = "gaps") -> BrowserTab {

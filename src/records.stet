@@ -77,3 +77,10 @@ pub PrintIndexes is store.Indexes<Key, NamedPrint> {
     @name.add_unique((key.0, unicode.name_key(print.name)))
   }
 }
+
+// ## Checks
+
+pub type Verdict = look_here | nothing_there
+
+// What the scientist made of a prediction. `at` is where that was, in centimeters.
+pub data Check { at: Int, foot: Foot, verdict: Verdict, note: Note, made_at: Moment }

@@ -5,8 +5,8 @@ import server/private_rows { Private }
 import server/saved_state
 import server/store
 import ./records {
-  Directions, Key, NamedPrint, PrintIndexes, Report, ReportIndexes, Trackway, TrackwayIndexes,
-  UserName,
+  Check, Directions, Key, NamedPrint, PrintIndexes, Report, ReportIndexes, Trackway,
+  TrackwayIndexes, UserName,
 }
 import ./roles { Role }
 
@@ -20,6 +20,7 @@ pub type State {
 
   pub reports: store.Table<Key, Report, store.InMemory, ReportIndexes> = store.Table(),
   pub prints: store.Table<Key, NamedPrint, store.InMemory, PrintIndexes> = store.Table(),
+  pub checks: store.Table<Key, Check> = store.Table(),
 }
 
 pub State is store.Tables
@@ -44,7 +45,7 @@ pub State is saved_state.Stored {
   // This runs after every change, whichever mutation, job or sign-up made it. If a rule is broken,
   // nothing is saved. `stet prove` shows that no mutation breaks one that has a `proved require`.
   fn rules(before: State, after: State, edit tx: saved_state.Tx) {
-    State { names, trackways, directions, reports, prints } = after
+    State { names, trackways, directions, reports, prints, checks } = after
     is_scientist = tx.role >= Role.scientist.rank()
 
     only_own_name = names.all_changes(before.names, (member_id, _, _) => member_id == tx.user_id)
@@ -55,6 +56,11 @@ pub State is saved_state.Stored {
     kept_trackways =
       tx.keeps_rule("only the scientist changes a trackway", is_scientist or same_trackways)
     proved require kept_trackways
+
+    same_checks = checks.all_changes(before.checks, (_, _, _) => false)
+    kept_checks =
+      tx.keeps_rule("only the scientist checks a prediction", is_scientist or same_checks)
+    proved require kept_checks
 
     own_measurements = reports.all_changes(before.reports, (_, old_report, new_report) => {
       is_same_measurement(old_report, new_report)
@@ -98,8 +104,8 @@ pub State is saved_state.Stored {
   fn invariants(before: State, after: State, edit checks: saved_state.Checks) {
     State { trackways, reports, prints, .. } = after
 
-    on_a_trackway = reports.all_changes(before.reports, (key, _, report) => {
-      report is none or trackways.has(key.0)
+    on_a_trackway = reports.all_changes(before.reports, (key, old_report, _) => {
+      old_report is not none or trackways.has(key.0)
     })
       and trackways.all_changes(before.trackways, (id, _, trackway) => {
         trackway is not none or reports.count_under(id) == 0

@@ -45,6 +45,13 @@ test "only the scientist changes a trackway" {
     == "only the scientist changes a trackway"
 }
 
+test "only the scientist checks a prediction" {
+  check = Check { at: 180, foot: :right, verdict: :look_here, note: "", made_at: Moment.epoch() }
+  expect broken_by("sam", db => db.checks.put(("wash", "1"), check)) is none
+  expect broken_by("ann", db => db.checks.put(("wash", "1"), check))
+    == "only the scientist checks a prediction"
+}
+
 test "only a report's ranger makes, changes or withdraws it" {
   rule = "only a report's ranger makes, changes or withdraws it"
   key = ("wash", each("1", "2"))

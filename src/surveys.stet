@@ -2,7 +2,8 @@
 import server/backend { User }
 import ./access
 import ./account
-import ./records { Report, Sighting, Standing }
+import ./records { Check, Key, Report, Sighting, Standing }
+import ./spots { PastCheck, Spot }
 import ./state { State }
 import ./trail { Trail }
 
@@ -20,18 +21,25 @@ pub data Survey {
   reports: List<ListedReport>,  // those that count
   set_aside: List<ListedReport>,
   trail: Trail,
+  spots: List<Spot>,
+  past_checks: List<PastCheck>,
   may_decide: Bool,
 }
 
 export query of(user: User, db: State, trackway_id: Text) -> Survey {
-  trackway = access.trackway(db, user, trackway_id)
+  print_length = access.trackway(db, user, trackway_id).print_length
   reports = access.reports(db, user, trackway_id).map((id, it) => listed(db, user, id, it))
+  laid_out = trail.of(access.prints(db, user, trackway_id), print_length)
+  checks = access.checks(db, user, trackway_id)
+  predicted = spots.of(laid_out, checks, print_length)
   Survey {
     trackway_id,
-    print_length: trackway.print_length,
+    print_length,
     reports: reports.filter(report => report.standing is not :set_aside(_)),
     set_aside: reports.filter(report => report.standing is :set_aside(_)),
-    trail: trail.of(access.prints(db, user, trackway_id), trackway.print_length),
+    trail: laid_out,
+    spots: predicted,
+    past_checks: spots.past_checks(laid_out, predicted, checks, print_length),
     may_decide: access.is_scientist(user),
   }
 }
@@ -44,4 +52,21 @@ fn listed(db: State, user: User, id: Text, report: Report) -> ListedReport {
     ranger: account.name_of(db, report.ranger_id),
     may_change: access.change_refusal(user.id, report) is none,
   }
+}
+
+// Checks are the only trace of predictions that's saved. Whatever is saved there, the prints, the
+// usual step and the gaps stay the same. Nothing calls this, since it's only here to be proved.
+pub fn checks_never_move_the_step(
+  user: User,
+  edit db: State,
+  id: Text,
+  key: Key,
+  check: Check,
+) -> Bool fails nothing {
+  claim result
+
+  before = of(user, db, id).trail catch _ { return true }
+  db.checks.put(key, check)
+  after = of(user, db, id).trail catch _ { return false }
+  before == after
 }

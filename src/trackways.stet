@@ -56,6 +56,7 @@ export mutation remove(user: User, edit db: State, edit tx: Tx, id: Text) {
 
   db.trackways.remove(id)
   db.directions.remove(id)
+  for key in db.checks.all().under(id).keys() { db.checks.remove(key) }
 }
 
 fn save(edit db: State, id: Str, details: Details) {

@@ -1,0 +1,41 @@
+// The scientist's checks of predictions. Finding a print isn't a check but a report, with a
+// distance that someone has measured.
+import calls { Seen }
+import server/backend { Tx, User }
+import ./access
+import ./records { Check, Note, Verdict }
+import ./spots { ListedCheck, Spot }
+import ./state { State }
+import ./surveys
+
+// This replaces any earlier check of the spot.
+export mutation record(
+  user: User,
+  edit db: State,
+  edit tx: Tx,
+  trackway_id: Text,
+  seen: Seen<Spot>,
+  verdict: Verdict,
+  note: Note,
+) {
+  access.check_scientist(tx, "check a prediction")
+  spot = surveys.of(user, db, trackway_id).spots.first_where(it => it.at == seen.value.at)
+    else fail calls.not_found("The reports have changed, and no print is predicted there now.")
+  seen.check_unchanged(spot)
+  id = spot.checked?.id else tx.new_id()
+  db.checks.put((trackway_id, id), Check {
+    at: spot.at,
+    foot: spot.foot,
+    verdict,
+    note,
+    made_at: tx.now,
+  })
+}
+
+export mutation clear(edit db: State, edit tx: Tx, trackway_id: Text, seen: Seen<ListedCheck>) {
+  access.check_scientist(tx, "clear a check")
+  id = seen.value.id
+  check = db.checks.get((trackway_id, id)) else return
+  seen.check_unchanged(ListedCheck(id, check))
+  db.checks.remove((trackway_id, id))
+}

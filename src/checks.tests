@@ -1,0 +1,71 @@
+import server/scenarios
+import ./fieldwork { Park, open_park }
+import ./main { play }
+
+with scenarios
+
+// A left print is predicted at 3.25 m.
+fn park_with_a_gap() -> Park {
+  park = open_park()
+  park.report(park.ann, "L0.00 R0.80 L1.60 R2.40 R4.10")
+  park
+}
+
+test "a check changes neither the usual step nor the predictions" {
+  play(() => {
+    park = park_with_a_gap()
+    before = park.survey().trail
+    park.check(0, each(:look_here, :nothing_there))
+    expect park.survey().trail == before and park.survey().spots[0].checked is not none
+  })
+}
+
+test "a check stays with a prediction that moves a little, and a second replaces it" {
+  play(() => {
+    park = park_with_a_gap()
+    park.check(0, :look_here)
+    park.report(park.ann, "R4.02")
+    spot = copy park.survey().spots[0]
+    expect spot.at == 321 and spot.checked?.verdict == :look_here
+
+    park.check(0, :nothing_there)
+    expect park.survey().spots[0].checked?.verdict == :nothing_there
+    expect park.survey().past_checks.is_empty()
+  })
+}
+
+test "a prediction is borne out only by a print of its foot that overlaps it" {
+  play(() => {
+    park = park_with_a_gap()
+    park.check(0, :look_here)
+    (print, found_at) = each(("L3.49", some(349)), ("L3.50", none), ("R3.25", none))
+    park.report(park.ann, print)
+    expect park.survey().past_checks.map(past => past.found.map(it => Int(it.place.at)))
+      == [found_at]
+  })
+}
+
+test "a check from a screen that's behind is refused" {
+  play(() => {
+    park = park_with_a_gap()
+    late = Server.checks.record(park.trackway_id, Seen.of(park.survey().spots[0]), :look_here, "")
+    park.check(0, :nothing_there)
+    expect park.scientist.send(late) fails e and e.code == "changed_elsewhere"
+    park.report(park.ann, "L3.20")
+    expect park.scientist.send(late) fails e and e.message.contains("no print is predicted there")
+  })
+}
+
+test "a ranger can't record a check, or clear one" {
+  play(() => {
+    park = park_with_a_gap()
+    park.check(0, :look_here)
+    (trackway_id, spot) = (park.trackway_id, copy park.survey().spots[0])
+    expect park.ann.send(
+      Server.checks.record(trackway_id, Seen.of(spot), :nothing_there, "")
+    ) fails e and e.message == "Only the scientist can check a prediction."
+    checked = spot.checked else panic("it was just checked")
+    expect park.ann.send(Server.checks.clear(trackway_id, Seen.of(checked))) fails e
+      and e.message == "Only the scientist can clear a check."
+  })
+}
