@@ -24,6 +24,7 @@
 
 .print-dialog { width: 34rem }
 .dialog-header { --footprint-size: 2.6rem; flex-wrap: nowrap }
+.found { padding-top: 1rem; border-top: 1px solid var(--border); color: var(--muted-foreground) }
 .name-form { flex-wrap: nowrap; align-items: start }
 .name-form input { width: 9rem }
 [role=tab] .badge { margin-inline-start: 0.4rem }

@@ -1,4 +1,5 @@
-import server/scenarios
+import test_tabs { css }
+import server/scenarios { becomes_true }
 import ./fieldwork { Park, open_park }
 import ./main { play }
 
@@ -9,6 +10,47 @@ fn park_with_a_gap() -> Park {
   park = open_park()
   park.report(park.ann, "L0.00 R0.80 L1.60 R2.40 R4.10")
   park
+}
+
+test "the scientist asks for a look, and a ranger finds the print" with test_tabs {
+  play(() => {
+    park = park_with_a_gap()
+    (office, field) = (park.open(park.scientist), park.open(park.ann))
+    expect office.texts(css(".gap .badge")) == ["Not checked"]
+    office.click("Check the left print at 3.25 m")
+    office.click(css("label", text: "Ask rangers to look"))
+    office.type("Note for the rangers", "Brush gently")
+    office.click("Save check")
+    expect becomes_true(15s, () => field.texts(css(".gap .badge")) == ["Look here"])
+    expect field.is_visible("Mar 1, 2027: Brush gently")
+
+    field.click("Predicted left print at 3.25 m")
+    expect not field.is_visible("Save check") and not field.screen().contains("Clear")
+    field.click("I found it")
+    expect field.value("Distance along the line (m)") == ""
+    field.type("Distance along the line (m)", "3.21")
+    field.click(css("label", text: "Left"))
+    field.click("Save report")
+    expect becomes_true(15s, () => office.texts(css(".past .badge")) == ["Found at 3.21 m"])
+    expect office.count(css(".prediction")) == 0
+
+    office.click("Clear the check of the left print at 3.25 m")
+    expect office.count(css(".past")) == 0
+  })
+}
+
+test "a spot with nothing there is crossed out, and one that lapses says so" with test_tabs {
+  play(() => {
+    park = park_with_a_gap()
+    park.check(0, :nothing_there)
+    tab = park.open(park.scientist)
+    expect tab.texts(css(".gap .badge")) == ["Nothing there"] and tab.count(css(".ruled-out")) == 1
+
+    tab.click("Predicted left print at 3.25 m")
+    park.report(park.ann, "R3.25")
+    expect becomes_true(15s, () => tab.screen().contains("no print is predicted there now"))
+    expect tab.texts(css(".past .badge")) == ["No longer predicted"]
+  })
 }
 
 test "a check changes neither the usual step nor the predictions" {

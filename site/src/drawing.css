@@ -51,6 +51,8 @@
 .mark.left { bottom: 52%; flex-direction: column-reverse }
 .mark.right { top: 52%; flex-direction: column }
 .name { max-width: 5rem; overflow: hidden; text-overflow: ellipsis }
+.mark.ruled-out { opacity: 0.45 }
+.flag { color: var(--primary-text); fill: currentColor }
 .mark.faded { opacity: 0.15 }
 
 .ruler { height: 2rem; border-top: 1px solid var(--tape) }

@@ -1,14 +1,16 @@
 // Draws all of a trackway's seasons together, above a lane for each season.
+import icons { Icon }
 import ../../share/seasons
 import ../../share/seasons { Season }
+import ../../src/spots { Spot }
 import ../../src/surveys { ListedReport, Survey }
 import ../../src/trail { Gap, Print }
 import ./axis { Axis }
 import ./footprint { Footprint, look_of }
 import ./wording
 
-// `on.open` gets the id of a report of the print that's pressed.
-pub view Drawing(survey: Survey, on.open: Text) {
+// `on.print` gets the id of the print that's pressed, and `on.spot` the distance of a prediction.
+pub view Drawing(survey: Survey, on.print: Text, on.spot: Int) {
   var chosen: Season? = none
   live seasons_seen = Set.of(survey.reports.map(season_of)).keys().sorted()
 
@@ -20,13 +22,16 @@ pub view Drawing(survey: Survey, on.open: Text) {
         <div class="lane">
           <div class="lane-name feet"><span>"Left"</span><span>"Right"</span></div>
           <div class="strip ground">
-            for gap in survey.trail.gaps key gap.from.id { <GapMarks gap={gap} axis={axis}/> }
+            for gap in survey.trail.gaps key gap.from.id { <Band gap={gap} axis={axis}/> }
+            for spot in survey.spots {
+              <SpotMark spot={spot} axis={axis} on.open={on.spot(spot.at)}/>
+            }
             for print in survey.trail.prints {
               <PrintMark
                 print={print}
                 axis={axis}
                 is_faded={not was_seen(survey, print, @chosen)}
-                on.open={on.open(print.id)}
+                on.open={on.print(print.id)}
               />
             }
           </div>
@@ -77,32 +82,38 @@ view PrintMark(print: Print, axis: Axis, is_faded: Bool, on.open) {
   </button>
 }
 
-view GapMarks(gap: Gap, axis: Axis) {
-  live left = axis.percent(gap.from.place.at)
-  live width = axis.percent(gap.to.place.at) - @left
+view SpotMark(spot: Spot, axis: Axis, on.open) {
+  live label = "Predicted {wording.foot_at(spot.foot, spot.at)}"
 
-  match gap.reading {
-    :hidden(missing) => {
-      <span class="band sand" style.left="{@left}%" style.width="{@width}%"></span>
-      for prediction in missing key prediction.at {
-        <span
-          class="mark prediction {prediction.foot.name}"
-          style.left="{axis.percent(prediction.at)}%"
-          aria-label="Predicted {wording.foot_at(prediction.foot, prediction.at)}"
-        >
-          <Footprint foot={prediction.foot} look={:predicted}/>
-        </span>
-      }
+  <button
+    class="plain mark prediction {spot.foot.name}"
+    class.ruled-out={spot.checked?.verdict == :nothing_there}
+    style.left="{axis.percent(spot.at)}%"
+    aria-label={@label}
+    title={@label}
+    on.click={on.open()}
+  >
+    <Footprint foot={spot.foot} look={:predicted}/>
+    match spot.checked?.verdict {
+      none => <span>"?"</span>
+      some(:look_here) => <Icon name={icons.flag} class="flag"/>
+      some(:nothing_there) => <Icon name={icons.x}/>
     }
-    :overlap | :one_step => {}
-    else => {
-      <span
-        class="band puzzle"
-        style.left="{@left}%"
-        style.width="{@width}%"
-        title={wording.reason_for(gap)}
-      ></span>
-    }
+  </button>
+}
+
+view Band(gap: Gap, axis: Axis) {
+  live left = axis.percent(gap.from.place.at)
+
+  if gap.reading != :overlap {
+    <span
+      class="band"
+      class.sand={gap.reading is :hidden(_)}
+      class.puzzle={gap.reading is not :hidden(_)}
+      style.left="{@left}%"
+      style.width="{axis.percent(gap.to.place.at) - @left}%"
+      title={wording.reason_for(gap)}
+    ></span>
   }
 }
 

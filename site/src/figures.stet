@@ -8,10 +8,7 @@ const enough_steps = 3
 
 pub view Figures(survey: Survey) {
   live trail = survey.trail
-  live counts = @trail.gaps.filter_map(gap => {
-    if gap.reading is :hidden(missing) { missing.size } else { none }
-  })
-
+  live gap_count = @trail.gaps.count(gap => gap.reading is :hidden(_))
   live season_count = Set.of(survey.reports.map(it => seasons.of(it.sighting.seen_on))).size
 
   <dl class="stats">
@@ -37,8 +34,8 @@ pub view Figures(survey: Survey) {
     </div>
     <div>
       <dt>"Predicted"</dt>
-      <dd>"{@counts.sum()}"</dd>
-      <dd>"in {@counts.size.with_noun("gap", "gaps")}"</dd>
+      <dd>"{survey.spots.size}"</dd>
+      <dd>"in {@gap_count.with_noun("gap", "gaps")}"</dd>
     </div>
     <div><dt>"Seasons"</dt><dd>"{@season_count}"</dd></div>
   </dl>

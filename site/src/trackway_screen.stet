@@ -1,4 +1,4 @@
-// One trackway.
+// One trackway: its figures, its drawing, and the lists behind them.
 import icons { Icon }
 import widgets/tabs
 import ../../src/surveys { Survey }
@@ -12,6 +12,7 @@ import ./prints_table { PrintsTable }
 import ./report_form { NewReportDialog }
 import ./reports_table { ReportsTable }
 import ./review_panel { ReviewPanel }
+import ./spot_dialog { SpotDialog }
 import ./trackway_form { EditTrackwayDialog }
 
 table Tab | label: Str {
@@ -21,20 +22,20 @@ table Tab | label: Str {
   reports | "Reports"
 }
 
+type Popup = editor | new_report | print(report_id: Text) | spot(at: Int)
+
 view TrackwayScreen(id: Text, edit tab: Tab = :gaps) at "/trackways/{id}" in Shell {
   live details = await Server.trackways.details_of(id)
   live survey = await Server.surveys.of(id)
-  var is_editing = false
-  var is_reporting = false
-  var open_report: Text? = none
+  var popup: Popup? = none
 
   <title>{@details.name}</title>
   <header>
     <hgroup><h1>{@details.name}</h1><p>{@details.animal}</p></hgroup>
     if @survey.may_decide {
-      <button class="ghost" on.click={@is_editing = true}><Icon name={icons.pencil}/>"Edit"</button>
+      <button class="ghost" on.click={@popup = :editor}><Icon name={icons.pencil}/>"Edit"</button>
     }
-    <button class="primary" on.click={@is_reporting = true}>
+    <button class="primary" on.click={@popup = :new_report}>
       <Icon name={icons.plus}/>"Report a print"
     </button>
   </header>
@@ -42,25 +43,28 @@ view TrackwayScreen(id: Text, edit tab: Tab = :gaps) at "/trackways/{id}" in She
     <p class="directions"><Icon name={icons.map_pin}/>{@details.directions}</p>
   }
   <Figures survey={@survey}/>
-  <Drawing survey={@survey} on.open={@open_report = value}/>
-  <Lists survey={@survey} tab={edit @tab} on.open={@open_report = value}/>
-  if @open_report is some(report_id) {
-    <PrintDialog
-      survey={@survey}
-      report_id={report_id}
-      key={report_id}
-      on.close={@open_report = none}
-    />
-  }
-  if @is_reporting {
-    <NewReportDialog trackway_id={id} on.close={@is_reporting = false}/>
-  }
-  if @is_editing {
-    <EditTrackwayDialog id={id} details={@details} on.close={@is_editing = false}/>
+  <Drawing survey={@survey} on.print={@popup = :print(value)} on.spot={@popup = :spot(value)}/>
+  <Lists survey={@survey} tab={edit @tab} on.open={@popup = value}/>
+
+  match @popup {
+    none => {}
+    some(:editor) => <EditTrackwayDialog id={id} details={@details} on.close={@popup = none}/>
+    some(:new_report) => <NewReportDialog trackway_id={id} on.close={@popup = none}/>
+    some(:print(report_id)) => {
+      <PrintDialog survey={@survey} report_id={report_id} key={report_id} on.close={@popup = none}/>
+    }
+    some(:spot(at)) => {
+      <SpotDialog
+        survey={@survey}
+        at={at}
+        on.found={@popup = :new_report}
+        on.close={@popup = none}
+      />
+    }
   }
 }
 
-view Lists(survey: Survey, edit tab: Tab, on.open: Text) {
+view Lists(survey: Survey, edit tab: Tab, on.open: Popup) {
   live offered = Tab.all.filter(it => it != :review or survey.may_decide)
   live shown = if @offered.has(@tab) { @tab } else { Tab.gaps }
   live unnamed = survey.trail.prints.count(print => print.name is none)
@@ -79,10 +83,10 @@ view Lists(survey: Survey, edit tab: Tab, on.open: Text) {
   </tabs.Tabs>
   <tabs.Panel id="lists">
     match @shown {
-      :gaps => <GapsPanel trail={survey.trail}/>
-      :review => <ReviewPanel survey={survey} on.open={on.open(value)}/>
-      :prints => <PrintsTable survey={survey} on.open={on.open(value)}/>
-      :reports => <ReportsTable survey={survey} on.open={on.open(value)}/>
+      :gaps => <GapsPanel survey={survey} on.open={on.open(:spot(value))}/>
+      :review => <ReviewPanel survey={survey} on.open={on.open(:print(value))}/>
+      :prints => <PrintsTable survey={survey} on.open={on.open(:print(value))}/>
+      :reports => <ReportsTable survey={survey} on.open={on.open(:print(value))}/>
     }
   </tabs.Panel>
 }

@@ -1,0 +1,101 @@
+// One predicted print, which the scientist checks here.
+import calls
+import icons { Icon }
+import locale
+import widgets/dialog { Dialog }
+import ../../src/checks
+import ../../src/records { Verdict }
+import ../../src/spots { ListedCheck, Spot }
+import ../../src/surveys { Survey }
+import ./footprint { Footprint }
+import ./layout { DialogHeader, Field }
+import ./wording
+
+// `on.found` asks for an empty report form. Filling it in would let a prediction pass for a
+// measurement.
+pub view SpotDialog(survey: Survey, at: Int, on.found, on.close) {
+  <Dialog aria-label="Predicted print" class="stack print-dialog" on.close={on.close()}>
+    if survey.spots.first_where(it => it.at == at) is some(spot) {
+      <DialogHeader
+        title="Predicted print"
+        subtitle={wording.title_for(spot.foot, spot.at)}
+        on.close={on.close()}
+      >
+        <Footprint foot={spot.foot} look={:predicted}/>
+      </DialogHeader>
+      <div class="row">
+        <VerdictBadge check={spot.checked}/>
+        if spot.checked is some(check) {
+          <CheckNote check={check}/>
+          if survey.may_decide {
+            <ClearButton trackway_id={survey.trackway_id} check={check}/>
+          }
+        }
+      </div>
+      if survey.may_decide {
+        <CheckForm trackway_id={survey.trackway_id} spot={spot} on.save={on.close()}/>
+      }
+      <div class="row found">
+        <p>"If it's there, measure it and report it like any other print."</p>
+        <button class="end" on.click={on.found()}><Icon name={icons.ruler}/>"I found it"</button>
+      </div>
+    } else {
+      <p>"The reports have changed, and no print is predicted there now."</p>
+      <button on.click={on.close()}>"Close"</button>
+    }
+  </Dialog>
+}
+
+view CheckForm(trackway_id: Text, spot: Spot, on.save) {
+  live decision = calls.deciding_on(spot)
+
+  <form
+    on.submit={
+      await Server.checks.record(trackway_id, @decision.seen, form)
+      on.save()
+    }
+  >
+    <fieldset class="choices">
+      <legend>"Your check"</legend>
+      for verdict in Verdict.all {
+        <label>
+          <input type="radio" name="verdict" value={verdict} required/> {offer(verdict)}
+        </label>
+      }
+    </fieldset>
+    <Field label="Note for the rangers" name="note" placeholder="Optional" autocomplete="off"/>
+    <button class="primary">"Save check"</button>
+  </form>
+}
+
+table offer(verdict: Verdict) -> Str {
+  :look_here     => "Ask rangers to look"
+  :nothing_there => "There's nothing there"
+}
+
+pub view VerdictBadge(check: ListedCheck?) {
+  match check?.verdict {
+    none => <span class="badge">"Not checked"</span>
+    some(:look_here) => <span class="badge primary">"Look here"</span>
+    some(:nothing_there) => <span class="badge danger">"Nothing there"</span>
+  }
+}
+
+pub view CheckNote(check: ListedCheck) {
+  <small class="muted">
+    {locale.moment_date(check.made_at)}
+    if not check.note.is_blank() { ": {check.note}" }
+  </small>
+}
+
+pub view ClearButton(trackway_id: Text, check: ListedCheck) {
+  live decision = calls.deciding_on(check)
+
+  <button
+    class="small ghost"
+    aria-label="Clear the check of the {wording.foot_at(check.foot, check.at)}"
+    on.click={await Server.checks.clear(trackway_id, @decision.seen)}
+  >
+    "Clear"
+  </button>
+}
