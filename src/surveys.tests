@@ -106,3 +106,17 @@ test "each season has a lane, in order, and choosing one fades what it didn't sh
     expect tab.count(css(".print.faded")) == 0
   })
 }
+
+test "the rhythm's chart has a bar for each length of step, and marks their median" {
+  play(() => {
+    park = open_park()
+    park.report(park.ann, "L0.00 R0.77 L1.54 R2.34 L3.17 R4.00 L4.83 L6.40")
+
+    // The chart runs from 75 cm to 85 cm, and the median is halfway between 80 and 83.
+    tab = park.open(park.ann)
+    expect tab.is_visible("Steps run from 0.77 m to 0.83 m.") and tab.count(css(".bar")) == 3
+    expect is_at(tab, ".bar[title='2 steps of 0.77 m']", 20)
+    expect is_at(tab, ".bar[title='3 steps of 0.83 m']", 80)
+    expect is_at(tab, ".median", 70) and tab.texts(css(".median")) == ["0.82 m"]
+  })
+}

@@ -6,6 +6,7 @@ import ../../src/surveys { Survey }
 import ../../src/trail { Gap }
 import ./footprint { Footprint }
 import ./spot_dialog { CheckNote, ClearButton, VerdictBadge }
+import ./step_card { StepCard }
 import ./wording
 
 // `on.open` gets the distance of the prediction that's pressed.
@@ -36,6 +37,7 @@ pub view GapsPanel(survey: Survey, on.open: Int) {
       }
     </div>
     <div class="stack">
+      if survey.trail.rhythm is some(rhythm) { <StepCard rhythm={rhythm}/> }
       if not @puzzling.is_empty() { <Puzzles gaps={@puzzling}/> }
     </div>
   </div>
