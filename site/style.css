@@ -13,6 +13,9 @@
   --tape: light-dark(#a89a88, #7d7062);
 }
 
+.cards { margin: 0; padding: 0; list-style: none }
+.columns > .stack { align-content: start }
+
 .directions { display: flex; gap: 0.5rem; color: var(--muted-foreground); white-space: pre-line }
 .directions > svg { flex: none; margin-top: 0.2em }
 

@@ -18,7 +18,7 @@ test "each route keeps users apart" with scenarios {
   access_test.run(play, set_up_users, [
     :shared("/_calls/account/join"),
     :shared("/_calls/reset/*"),
-    :shared("/_calls/trackways/list"),
+    :shared("/_calls/overview/list"),
     :shared("/_calls/trackways/details_of"),
     :shared("/_calls/surveys/of"),
     :shared("/_calls/reports/add"),
@@ -40,17 +40,23 @@ test "only the scientist can tell what a ranger's email address is" with scenari
   })
 }
 
+// The visitor replays the scientist's own password, and gets a random session, which differs
+// between the two worlds. So signing in is left out.
 test "a visitor can't tell where a trackway is, or that there is one" with scenarios {
   set_time_limit(5m)
-  two_worlds.run(play, worlds => {
-    scientist = signed_in("admin")
-    wash = trackways.Details { name: "Long Wash", animal: "", directions: "Behind the windmill" }
-    _ = worlds.secretly(
-      owner: scientist,
-      outsiders: [anonymous()],
-      () => scientist.post_call(Server.trackways.add(wash)),
-    )
-  })
+  two_worlds.run(
+    play,
+    worlds => {
+      scientist = signed_in("admin")
+      wash = trackways.Details { name: "Long Wash", animal: "", directions: "Behind the windmill" }
+      _ = worlds.secretly(
+        owner: scientist,
+        outsiders: [anonymous()],
+        () => scientist.post_call(Server.trackways.add(wash)),
+      )
+    },
+    except: ["POST /_calls/account/sign_in"],
+  )
 }
 
 // This is called for each of two users, on one server. If the test can't make an export work, it

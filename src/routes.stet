@@ -4,6 +4,7 @@ import server/http
 import ./account
 import ./account_mail
 import ./checks
+import ./overview
 import ./people
 import ./prints
 import ./reports
@@ -23,6 +24,7 @@ pub fn config() -> http.Config {
 pub fn add(edit router: backend.Router) {
   account.add_routes(edit router)
   checks.add_routes(edit router)
+  overview.add_routes(edit router)
   people.add_routes(edit router)
   prints.add_routes(edit router)
   reports.add_routes(edit router)

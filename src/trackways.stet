@@ -14,13 +14,6 @@ pub data Details {
   directions: Directions = "",
 }
 
-pub data Summary { key id: Text, name: Text, animal: Text }
-
-export query list(user: User, db: State) -> List<Summary> {
-  access.trackways(db, user)
-    .map(((id, trackway)) => Summary { id, name: trackway.name, animal: trackway.animal })
-}
-
 export query details_of(user: User, db: State, id: Text) -> Details {
   Trackway { name, animal, print_length } = access.trackway(db, user, id)
   Details { name, animal, print_length, directions: access.directions(db, user, id) }

@@ -2,6 +2,7 @@ import test_tabs { css, open_tab }
 import server/scenarios { anonymous }
 import ./account { joined, signed_in }
 import ./main { play }
+import ./overview
 
 with scenarios
 
@@ -19,7 +20,7 @@ test "a ranger sees each trackway as the scientist adds it, and a visitor sees n
     tab.reload()
     expect tab.texts(css("li h2")) == ["Long Wash", "Dune Edge"]
 
-    expect anonymous().send(Server.trackways.list()) fails e and e.kind is :signed_out
+    expect anonymous().send(Server.overview.list()) fails e and e.kind is :signed_out
     expect not open_tab("/", browser: "visitor").screen().contains("Long Wash")
   })
 }

@@ -7,15 +7,22 @@ const pixels_per_tick = 70
 const max_pixels = 20_000
 
 // `pixels` is the least width that keeps neighboring prints apart.
-pub data Axis { start: Int, end: Int, pixels: Int }
+pub data Axis { start: Int, end: Int, step: Int, pixels: Int }
 
 // Leaves a step's room at each end.
 pub fn Axis.new(first: Int, last: Int, step: Int) -> Axis {
   require first <= last and step > 0
 
   (start, end) = (first - step, last + step)
-  Axis { start, end, pixels: min((end - start) * pixels_per_step / step, max_pixels) }
+  Axis { start, end, step, pixels: min((end - start) * pixels_per_step / step, max_pixels) }
 }
+
+// The axis for a trackway's prints, whose usual step may not be known yet.
+pub fn Axis.around(first: Int, last: Int, usual_step: Int?) -> Axis {
+  Axis(first, last, usual_step else 80)
+}
+
+pub fn Axis.step_percent(self) -> F64 { @percent(@start + @step) }
 
 // How far across the drawing a distance is.
 pub fn Axis.percent(self, at: Int) -> F64 {

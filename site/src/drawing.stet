@@ -55,7 +55,7 @@ pub view Drawing(survey: Survey, on.print: Text, on.spot: Int) {
 // There's nothing to draw until there's a print.
 fn axis_for(survey: Survey) -> Axis? {
   places = survey.trail.prints.map(print => Int(print.place.at))
-  Axis(try places.min(), try places.max(), survey.trail.rhythm?.usual_step else 80)
+  Axis.around(try places.min(), try places.max(), survey.trail.rhythm?.usual_step)
 }
 
 fn season_of(report: ListedReport) -> Season { seasons.of(report.sighting.seen_on) }

@@ -1,12 +1,16 @@
 // The first screen, which lists the park's trackways.
 import icons { Icon }
 import ../../src/account
-import ../../src/trackways
+import ../../src/overview { Summary }
+import ./footprint { Footprint }
 import ./layout { Shell }
+import ./spot_dialog { CheckNote }
+import ./trackway_card { TrackwayCard }
 import ./trackway_form { NewTrackwayDialog }
+import ./wording
 
 view HomeScreen() at "/" in Shell {
-  live summaries = await Server.trackways.list()
+  live summaries = await Server.overview.list()
   live me = await Server.account.me()
   var is_adding = false
 
@@ -29,14 +33,45 @@ view HomeScreen() at "/" in Shell {
         <p>"Once the scientist has added one, you can report its prints here."</p>
       }
     </div>
+  } else {
+    <div class="columns">
+      <ul class="wide stack cards">
+        for summary in @summaries {
+          <TrackwayCard summary={summary} is_scientist={@me.is_scientist}/>
+        }
+      </ul>
+      <PlacesToLook summaries={@summaries}/>
+    </div>
   }
-  <ul class="list">
-    for summary in @summaries {
-      <li>
-        <h2><a href="/trackways/{summary.id}">{summary.name}</a></h2>
-        <p class="muted">{summary.animal}</p>
-      </li>
-    }
-  </ul>
   if @is_adding { <NewTrackwayDialog on.close={@is_adding = false}/> }
+}
+
+view PlacesToLook(summaries: List<Summary>) {
+  live has_any = summaries.any(it => it.spots.any(spot => spot.checked?.verdict == :look_here))
+
+  <aside class="stack places">
+    <h2>"Places to look"</h2>
+    if not @has_any {
+      <p class="muted">
+        "When the scientist wants a predicted print looked for, it's listed here."
+      </p>
+    }
+    <ul class="list">
+      for summary in summaries {
+        for spot in summary.spots {
+          if spot.checked is some(check) and check.verdict is :look_here {
+            <li>
+              <Footprint foot={spot.foot} look={:predicted}/>
+              <div>
+                <a href="/trackways/{summary.id}">
+                  "{summary.name}: {wording.foot_at(spot.foot, spot.at)}"
+                </a>
+                <CheckNote check={check}/>
+              </div>
+            </li>
+          }
+        }
+      }
+    </ul>
+  </aside>
 }

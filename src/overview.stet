@@ -1,0 +1,37 @@
+// The whole park at a glance.
+import time
+import server/backend { User }
+import ./access
+import ./records { Trackway }
+import ./rhythm { Place }
+import ./spots { Spot }
+import ./state { State }
+import ./surveys { Survey }
+
+pub data Summary {
+  key id: Text,
+  name: Text,
+  animal: Text,
+  usual_step: Int?,
+  prints: List<Place>,
+  spots: List<Spot>,
+  unnamed_prints: Int,
+  last_seen: time.Date?,
+}
+
+export query list(user: User, db: State) -> List<Summary> {
+  access.trackways(db, user).map(((id, trackway)) => summarize(trackway, surveys.of(user, db, id)))
+}
+
+fn summarize(trackway: Trackway, survey: Survey) -> Summary {
+  Summary {
+    id: survey.trackway_id,
+    name: trackway.name,
+    animal: trackway.animal,
+    usual_step: survey.trail.rhythm.map(rhythm => Int(rhythm.usual_step)),
+    prints: survey.trail.prints.map(print => print.place),
+    spots: survey.spots,
+    unnamed_prints: survey.trail.prints.count(print => print.name is none),
+    last_seen: survey.reports.map(report => report.sighting.seen_on).max(),
+  }
+}
