@@ -14,9 +14,22 @@
 }
 
 .cards { margin: 0; padding: 0; list-style: none }
-.columns > .stack { align-content: start }
+.columns { --column-width: 21rem; --gap: 2rem }
+.columns > .stack { --gap: 0.9rem; align-content: start }
+.columns > .stack > h2:not(:first-child) { margin-top: 0.75rem }
 
-.directions { display: flex; gap: 0.5rem; color: var(--muted-foreground); white-space: pre-line }
+/* The look cuts a row's second line short, but these are notes that have to be read. */
+.list small { white-space: normal; overflow-wrap: anywhere }
+
+.gap { display: grid; gap: 0.25rem; padding-block: 0.9rem 0.4rem }
+.gap > * { margin: 0 }
+.gap > header { row-gap: 0.1rem }
+.gap li, .past li, .review li { flex-wrap: wrap }
+.gap li > div, .past li > div, .review li > div { flex: 1 1 14rem }
+button.row-link { color: var(--primary-text); font-weight: 600 }
+[role=tablist] { margin-top: 1.25rem }
+
+.directions { display: flex; gap: 0.5rem; margin-block: -0.5rem 1.25rem; color: var(--muted-foreground); white-space: pre-line }
 .directions > svg { flex: none; margin-top: 0.2em }
 
 /* Radio buttons that are large enough to press in the field. */
@@ -29,9 +42,11 @@
 .dialog-header { --footprint-size: 2.6rem; flex-wrap: nowrap }
 .found { padding-top: 1rem; border-top: 1px solid var(--border); color: var(--muted-foreground) }
 .name-form { flex-wrap: nowrap; align-items: start }
-.name-form input { width: 9rem }
+.review > li { align-items: center; gap: 0.5rem 0.75rem }
+.review .name-form { flex: none; width: 15rem; margin-inline-start: auto }
+.name-form > div { flex: 1; min-width: 0 }
 [role=tab] .badge { margin-inline-start: 0.4rem }
-.report q { display: block; font-style: italic; overflow-wrap: anywhere }
+.list q { display: block; font-style: italic; overflow-wrap: anywhere }
 
 .sign-in { width: 100%; max-width: 24rem; margin-inline: auto }
 .signed-out { visibility: hidden }

@@ -89,6 +89,9 @@ test "each print and prediction is drawn at its distance, on its own side of the
     expect is_at(tab, ".prediction.left[aria-label$='5.80 m']", 70)
     expect tab.texts(css(".tick")) == ["2", "4", "6", "8"]
     expect is_at(tab, ".band.sand:first-child", 30)
+
+    tab.click("Fit to the screen")
+    expect tab.count(css(".squeezed .mark")) == 9 and is_at(tab, ".print[aria-label$='1.00 m']", 10)
   })
 }
 

@@ -1,6 +1,6 @@
 // The stretch of a trackway's line that a drawing shows. Distances are in centimeters.
 
-const pixels_per_step = 46
+const pixels_per_step = 38
 const pixels_per_tick = 70
 
 // One wrong report can be a long way from the rest.
@@ -21,6 +21,9 @@ pub fn Axis.new(first: Int, last: Int, step: Int) -> Axis {
 pub fn Axis.around(first: Int, last: Int, usual_step: Int?) -> Axis {
   Axis(first, last, usual_step else 80)
 }
+
+// The same stretch, for a drawing that may be no wider than a phone.
+pub fn Axis.squeezed(self) -> Axis { Axis { ..self, pixels: 0 } }
 
 pub fn Axis.step_percent(self) -> F64 { @percent(@start + @step) }
 
@@ -46,6 +49,7 @@ test "a distance is placed in proportion" {
 
 test "ticks are round distances, and none is before the line's zero" {
   expect Axis(100, 740, 80).ticks() == [200, 400, 600, 800]
+  expect Axis(0, 4_000, 80).squeezed().ticks() == [0, 1_000, 2_000, 3_000, 4_000]
   expect Axis(0, 0, 80).ticks() == [0, 50]
   expect Axis(0, 200_000, 1).ticks().size <= 300
 }

@@ -1,6 +1,6 @@
 .drawing { margin: 0; padding: 0; overflow: hidden; min-width: 0 }
-.scroller { overflow-x: auto; scrollbar-width: thin }
-.lanes { padding-bottom: 0.5rem }
+.scroller { overflow-x: auto; scrollbar-color: var(--tape) transparent }
+.lanes { padding-bottom: 0.5rem; overflow: clip }
 .lane { display: grid; grid-template-columns: 7.5rem 1fr }
 .strip { position: relative }
 .strip > * { position: absolute }
@@ -32,16 +32,18 @@
 }
 .band { top: 0; bottom: 0 }
 .sand { background: var(--sand-grains), var(--sand) }
-.band.sand { mask: linear-gradient(90deg, transparent, #000 1.6rem, #000 calc(100% - 1.6rem), transparent) }
+.band.sand { mask: linear-gradient(90deg, transparent, #000 min(1.6rem, 30%), #000 calc(100% - min(1.6rem, 30%)), transparent) }
 .puzzle { background: repeating-linear-gradient(135deg, var(--tape) 0 1px, transparent 1px 7px) }
 .band.puzzle { opacity: 0.6 }
 
 .mark {
-  --footprint-size: 2.6rem;
+  --footprint-size: 100%;
   display: flex;
   align-items: center;
-  width: auto;
-  padding: 0.15rem;
+  min-width: 0.4rem;
+  max-width: 2.6rem;
+  min-height: 0;
+  padding: 0.15rem 0;
   translate: -50%;
   font-size: 0.72rem;
   font-weight: 600;
@@ -50,7 +52,9 @@
 }
 .mark.left { bottom: 52%; flex-direction: column-reverse }
 .mark.right { top: 52%; flex-direction: column }
-.name { max-width: 5rem; overflow: hidden; text-overflow: ellipsis }
+.name { max-width: 4.5rem; overflow: hidden; text-overflow: ellipsis }
+.squeezed .name { display: none }
+.squeezed .dot { width: 0.35rem; height: 0.35rem }
 .mark.ruled-out { opacity: 0.45 }
 .flag { color: var(--primary-text); fill: currentColor }
 .mark.faded { opacity: 0.15 }
@@ -75,7 +79,8 @@ figcaption {
   color: var(--muted-foreground);
   font-size: 0.8rem;
 }
-figcaption > span { display: flex; align-items: center; gap: 0.4rem }
+figcaption > * { display: flex; align-items: center; gap: 0.4rem }
+figcaption > label { margin-inline-start: auto; font-size: inherit }
 .swatch { width: 1.35rem; height: 0.95rem; border: 1px solid var(--border); border-radius: 3px }
 
 @media (width < 40rem) {

@@ -12,11 +12,13 @@ import ./wording
 // `on.print` gets the id of the print that's pressed, and `on.spot` the distance of a prediction.
 pub view Drawing(survey: Survey, on.print: Text, on.spot: Int) {
   var chosen: Season? = none
+  var shows_all = false
   live seasons_seen = Set.of(survey.reports.map(season_of)).keys().sorted()
 
-  axis = axis_for(survey) else return
+  roomy = axis_for(survey) else return
+  axis = if @shows_all { roomy.squeezed() } else { roomy }
 
-  <figure class="drawing card">
+  <figure class="drawing card" class.squeezed={@shows_all}>
     <div class="scroller" tabindex="0" role="group" aria-label="The trackway, from above">
       <div class="lanes" style.min-width="{axis.pixels + 120}px">
         <div class="lane">
@@ -48,7 +50,12 @@ pub view Drawing(survey: Survey, on.print: Text, on.spot: Int) {
         }
       </div>
     </div>
-    <Legend/>
+    <figcaption>
+      <Legend/>
+      <label>
+        <input type="checkbox" role="switch" checked={edit @shows_all}/> "Fit to the screen"
+      </label>
+    </figcaption>
   </figure>
 }
 
@@ -73,6 +80,7 @@ view PrintMark(print: Print, axis: Axis, is_faded: Bool, on.open) {
     class="plain mark print {@place.foot.name}"
     class.faded={is_faded}
     style.left="{axis.percent(@place.at)}%"
+    style.width="{1.7 * axis.step_percent()}%"
     aria-label={wording.describe(print)}
     title={wording.describe(print)}
     on.click={on.open()}
@@ -89,6 +97,7 @@ view SpotMark(spot: Spot, axis: Axis, on.open) {
     class="plain mark prediction {spot.foot.name}"
     class.ruled-out={spot.checked?.verdict == :nothing_there}
     style.left="{axis.percent(spot.at)}%"
+    style.width="{1.7 * axis.step_percent()}%"
     aria-label={@label}
     title={@label}
     on.click={on.open()}
@@ -153,11 +162,10 @@ view SeasonLane(
 }
 
 view Legend() {
-  <figcaption>
-    <span><Footprint foot={:left} look={:named}/>"Named"</span>
-    <span><Footprint foot={:left} look={:unnamed}/>"Not named yet"</span>
-    <span><Footprint foot={:left} look={:predicted}/>"Predicted"</span>
-    <span><i class="swatch sand"></i>"Prints would fit"</span>
-    <span><i class="swatch puzzle"></i>"Doesn't fit"</span>
-  </figcaption>
+  <span><Footprint foot={:left} look={:named}/>"Named"</span>
+  <span><Footprint foot={:left} look={:unnamed}/>"Not named yet"</span>
+  <span><Footprint foot={:left} look={:predicted}/>"Predicted"</span>
+  <span><Icon name={icons.flag} class="flag"/>"Look here"</span>
+  <span><i class="swatch sand"></i>"Prints would fit"</span>
+  <span><i class="swatch puzzle"></i>"Doesn't fit"</span>
 }

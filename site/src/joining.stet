@@ -71,8 +71,10 @@ pub view JoinChoices(survey: Survey, print: Print) {
         for other in @others {
           <li>
             <div>
-              {wording.describe(other)}
-              <small>"{in_meters(distance_between(print, other))} away"</small>
+              {other.name else "Not named yet"}
+              <small>
+                "At {in_meters(other.place.at)}, which is {in_meters(distance_between(print, other))} away"
+              </small>
             </div>
             <JoinButton survey={survey} print={print} other={other}/>
           </li>

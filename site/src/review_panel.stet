@@ -28,6 +28,7 @@ view ReviewRow(survey: Survey, print: Print, on.open) {
       </button>
       if survey.reports.first_where(it => it.id == print.id) is some(report) {
         <small>{wording.byline(report)}</small>
+        if not report.sighting.note.is_blank() { <q>{report.sighting.note}</q> }
       }
     </div>
     if @twin is some(other) {

@@ -75,9 +75,9 @@ table offer(verdict: Verdict) -> Str {
 
 pub view VerdictBadge(check: ListedCheck?) {
   match check?.verdict {
-    none => <span class="badge">"Not checked"</span>
+    none => <span class="badge warning">"Not checked"</span>
     some(:look_here) => <span class="badge primary">"Look here"</span>
-    some(:nothing_there) => <span class="badge danger">"Nothing there"</span>
+    some(:nothing_there) => <span class="badge">"Nothing there"</span>
   }
 }
 
