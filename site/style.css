@@ -48,6 +48,9 @@ button.row-link { color: var(--primary-text); font-weight: 600 }
 [role=tab] .badge { margin-inline-start: 0.4rem }
 .list q { display: block; font-style: italic; overflow-wrap: anywhere }
 
+td.blank { border-inline-start: 1px solid var(--border) }
+@media print { .screen-only { display: none } }
+
 .sign-in { width: 100%; max-width: 24rem; margin-inline: auto }
 .signed-out { visibility: hidden }
 .sign-in-again { width: 26rem; border: 0; background: none; box-shadow: none }

@@ -2,7 +2,7 @@
 import server/backend { User }
 import ./access
 import ./account
-import ./records { Check, Key, Report, Sighting, Standing }
+import ./records { Check, Key, Report, Sighting, Standing, Trackway }
 import ./spots { PastCheck, Spot }
 import ./state { State }
 import ./trail { Trail }
@@ -17,6 +17,7 @@ pub data ListedReport {
 
 pub data Survey {
   trackway_id: Text,
+  name: Text,
   print_length: Int,
   reports: List<ListedReport>,  // those that count
   set_aside: List<ListedReport>,
@@ -27,13 +28,14 @@ pub data Survey {
 }
 
 export query of(user: User, db: State, trackway_id: Text) -> Survey {
-  print_length = access.trackway(db, user, trackway_id).print_length
+  Trackway { name, print_length, .. } = access.trackway(db, user, trackway_id)
   reports = access.reports(db, user, trackway_id).map((id, it) => listed(db, user, id, it))
   laid_out = trail.of(access.prints(db, user, trackway_id), print_length)
   checks = access.checks(db, user, trackway_id)
   predicted = spots.of(laid_out, checks, print_length)
   Survey {
     trackway_id,
+    name,
     print_length,
     reports: reports.filter(report => report.standing is not :set_aside(_)),
     set_aside: reports.filter(report => report.standing is :set_aside(_)),

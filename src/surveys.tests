@@ -1,8 +1,11 @@
+import calls { Seen }
 import test_tabs { BrowserTab, css }
 import server/scenarios
 import ./account { joined }
-import ./fieldwork { Park, open_park }
+import ./fieldwork { Park, column, open_park, sighting }
 import ./main { play }
+import ./prints
+import ./reports
 
 with scenarios, test_tabs
 
@@ -121,5 +124,55 @@ test "the rhythm's chart has a bar for each length of step, and marks their medi
     expect is_at(tab, ".bar[title='2 steps of 0.77 m']", 20)
     expect is_at(tab, ".bar[title='3 steps of 0.83 m']", 80)
     expect is_at(tab, ".median", 70) and tab.texts(css(".median")) == ["0.82 m"]
+  })
+}
+
+// ## Taking it away
+
+test "the field sheet has prints and predictions in their order along the line" {
+  play(() => {
+    park = drawn_park()
+    park.name(0, "P1")
+    park.check(0, :nothing_there)
+    park.check(2, :look_here, note: "By the yucca")
+    tab = park.open(park.ann)
+    tab.click("Field sheet")
+    expect column(tab, 1).join(" ")
+      == "1.00 m 1.80 m 2.60 m 3.40 m 4.20 m 5.00 m 5.80 m 6.60 m 7.40 m"
+    expect column(tab, 2).join(" ") == "Left Right Left Right Left Right Left Right Left"
+    expect column(tab, 3)[..7] == [
+      "P1",
+      "Not named yet",
+      "Not named yet",
+      "Predicted. The scientist found nothing.",
+      "Not named yet",
+      "Predicted.",
+      "Predicted. Look here. By the yucca",
+    ]
+  })
+}
+
+test "the spreadsheet has every report and no prediction, and can't run a note" {
+  play(() => {
+    park = open_park()
+    park.report(park.ann, "R2.40 L0.00 R9.00")
+    noted = Sighting { ..sighting("R0.80", day: "2026-04-10"), note: "=1+1" }
+    park.ann.send(Server.reports.add(park.trackway_id, noted))
+    park.name(0, "P1")
+    stray = Seen.of(sighting("R9"))
+    park.scientist.send(
+      Server.prints.set_aside(park.trackway_id, park.print(3).id, stray, "A crack")
+    )
+
+    tab = park.open(park.ann, tab: "reports")
+    tab.click("Download")
+    file = copy tab.downloads()[0]
+    expect file.name == "Long Wash.csv"
+    expect file.text().replace("\"", "").lines()[1..] == [
+      "0.00,left,2027-02-10,Winter 2026–27,ann,P1,,",
+      "0.80,right,2026-04-10,Spring 2026,ann,,,'=1+1",
+      "2.40,right,2027-02-10,Winter 2026–27,ann,,,",
+      "9.00,right,2027-02-10,Winter 2026–27,ann,,A crack,",
+    ]
   })
 }

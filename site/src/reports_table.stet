@@ -1,11 +1,14 @@
 // Every report of a trackway.
+import browser
 import fields
+import icons { Icon }
 import locale
 import time
 import extra/data_table { DataTable, column }
 import ../../share/measures { Meters, in_meters }
 import ../../share/seasons
 import ../../src/surveys { ListedReport, Survey }
+import ./spreadsheet
 
 data Row {
   id: Text,
@@ -21,14 +24,9 @@ data Row {
 Row is fields.Fields
 
 fn rows_of(survey: Survey) -> List<Row> {
-  var names = Map<Text, Text>()
-  for print in survey.trail.prints {
-    for id in print.report_ids { names[id] = print.name else "Not named yet" }
-  }
-
-  (survey.reports + survey.set_aside).map(
-    report => Row(report, names.get(report.id) else "Set aside")
-  )
+  names = spreadsheet.print_names(survey)
+  survey.reports.map(report => Row(report, names.get(report.id) else "Not named yet"))
+    + survey.set_aside.map(report => Row(report, "Set aside"))
 }
 
 fn Row.new(report: ListedReport, print: Text) -> Row {
@@ -59,6 +57,11 @@ pub view ReportsTable(survey: Survey, on.open: Text) {
   live table = data_table.table(@rows, row => row.id, @columns, default_sort: "-seen_on,distance")
 
   <DataTable table={@table} label="Reports" empty="Nobody has reported a print yet.">
+    view buttons() {
+      <button on.click={Files.download(File([spreadsheet.of(survey)], "{survey.name}.csv"))}>
+        <Icon name={icons.download}/>"Download"
+      </button>
+    }
     view cell(row, field) {
       match field {
         "distance" => <button class="link row-link" on.click={on.open(row.id)}>

@@ -35,6 +35,9 @@ view TrackwayScreen(id: Text, edit tab: Tab = :gaps) at "/trackways/{id}" in She
     if @survey.may_decide {
       <button class="ghost" on.click={@popup = :editor}><Icon name={icons.pencil}/>"Edit"</button>
     }
+    <a class="button ghost" href="/trackways/{id}/sheet">
+      <Icon name={icons.printer}/>"Field sheet"
+    </a>
     <button class="primary" on.click={@popup = :new_report}>
       <Icon name={icons.plus}/>"Report a print"
     </button>
