@@ -21,6 +21,8 @@
 /* The look cuts a row's second line short, but these are notes that have to be read. */
 .list small { white-space: normal; overflow-wrap: anywhere }
 
+.people > li { align-items: center }
+
 .gap { display: grid; gap: 0.25rem; padding-block: 0.9rem 0.4rem }
 .gap > * { margin: 0 }
 .gap > header { row-gap: 0.1rem }

@@ -65,6 +65,7 @@ fn set_up_users(name: Str) -> Customer {
   (user, signed_out, admin) = (joined(name), joined("old-{name}"), signed_in("admin"))
   expect signed_out.post("/_calls/sign_out", "").status() == 204
   (leaver, leaver_id) = invited("left-{name}", :scientist)
+  _ = admin.send(Server.people.rename(leaver_id, Edit.of("left-{name}", "gone-{name}")))
   do_fieldwork(user, admin, name)
   Customer {
     people: [user],

@@ -9,13 +9,12 @@ import ./state { database, State }
 
 pub type UserName = records.UserName
 
-pub fn name_of(db: State, user_id: Str) -> Text { db.names.get(user_id) else "" }
+pub fn name_of(db: State, user_id: Str) -> UserName { db.names.get(user_id) else "Someone" }
 
 pub data Profile { name: UserName, is_scientist: Bool }
 
 export query me(user: User, db: State) -> Profile {
-  name = db.names.get(user.id) else panic("every account is given a name")
-  Profile { name, is_scientist: access.is_scientist(user) }
+  Profile { name: name_of(db, user.id), is_scientist: access.is_scientist(user) }
 }
 
 // The page calls this twice: the first call mails a code, and the second brings it. Without that, a

@@ -1,4 +1,4 @@
-import test_tabs { open_tab }
+import test_tabs { css, open_tab }
 import server/scenarios { TestClient, anonymous, checkpoint }
 import ./account { mailed_code, signed_in }
 import ./main { play }
@@ -31,19 +31,35 @@ test "the scientist invites another, demotes them, and disables them" with scena
 
     ann = signed_in("ann")
     expect ann.send(Server.people.list()).size == 2
-    office.click("Make ann@example.com a ranger")
+    office.click("Change ann@example.com")
+    office.click("Make a ranger")
     expect ann.send(Server.people.list()) fails e and e.kind is :forbidden
-    office.click("Disable ann@example.com")
+    office.click("Change ann@example.com")
+    office.click("Disable")
     expect ann.send(Server.people.list()) fails e and e.kind is :signed_out
   })
 }
 
-test "a ranger can't invite anyone, give a role or disable someone" with scenarios {
+test "the first scientist gives themselves a name" with scenarios, test_tabs {
+  play(() => {
+    tab = signed_in("admin").open_tab("/people")
+    tab.click("Change admin@example.com")
+    expect not tab.is_visible("Disable")
+    tab.click("Rename")
+    tab.type("Name", "Dr. Okafor")
+    tab.click("Save")
+    expect tab.has_text(css(".shell > header"), "Dr. Okafor")
+  })
+}
+
+test "a ranger can't invite, rename, promote or disable anyone" with scenarios {
   play(() => {
     ((ann, ann_id), (_, bo_id)) = (invited("ann"), invited("bo"))
     inviting = Server.people.invite("cy", "cy@example.com", :ranger)
     expect ann.send(inviting) fails e and e.kind is :forbidden
     expect ann.send(Server.people.set_role(ann_id, :scientist)) fails e and e.kind is :forbidden
+    expect ann.send(Server.people.rename(ann_id, Edit.of("ann", "bo"))) fails e
+      and e.kind is :forbidden
     expect ann.send(Server.people.set_disabled(bo_id, true)) fails e and e.kind is :forbidden
   })
 }

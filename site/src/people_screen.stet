@@ -1,5 +1,11 @@
 // The scientist's list of accounts. For anyone else the query is refused, and they get the error
 // page.
+import avatar { Avatar }
+import editing { Draft }
+import icons { Icon }
+import widgets/dialog { Dialog }
+import widgets/menus { Menu, MenuItem }
+import widgets/toasts
 import ../../src/people { Person }
 import ../../src/roles { Role }
 import ./layout { Field, Shell }
@@ -9,25 +15,32 @@ view PeopleScreen() at "/people" in Shell {
 
   <title>"People"</title>
   <h1>"People"</h1>
-  <ul class="list">
-    for person in @everyone { <PersonRow person={person}/> }
-  </ul>
-  <h2>"Invite someone"</h2>
+  <div class="columns">
+    <div class="wide stack">
+      <ul class="list people">
+        for person in @everyone { <PersonRow person={person}/> }
+      </ul>
+    </div>
+    <div class="stack"><InvitationForm/></div>
+  </div>
+}
+
+view InvitationForm() {
   <form
     class="card"
     on.submit={
       await Server.people.invite(form)
       form.reset()
+      toasts.show("The invitation is on its way.", kind: :success)
     }
   >
+    <h2>"Invite someone"</h2>
     <Field label="Their name" name="name" required autocomplete="off"/>
     <Field label="Their email" name="email" type="email" required autocomplete="off"/>
     <label>
       "Their role"
       <select name="role">
-        for role in Role.all key role {
-          <option value={role}>{role.name}</option>
-        }
+        for role in Role.all key role { <option value={role}>{role.name}</option> }
       </select>
     </label>
     <p class="muted">"A scientist can demote or disable any other, including you."</p>
@@ -36,38 +49,65 @@ view PeopleScreen() at "/people" in Shell {
 }
 
 view PersonRow(person: Person) {
+  var is_renaming = false
+
   <li tabindex="-1">
-    <div>
-      "{person.name} ({person.email})"
-      <small>
-        {person.role.name}
-        if person.is_invited { ", invited" }
-      </small>
-    </div>
-    if person.may_change {
-      for role in Role.all.filter(it => it != person.role) key role {
-        <button
-          aria-label="Make {person.email} a {role.name}"
-          on.click={await Server.people.set_role(person.id, role)}
-        >
-          "Make {role.name}"
-        </button>
-      }
-      verb = if person.is_disabled { "Enable" } else { "Disable" }
-      <button
-        aria-label="{verb} {person.email}"
-        on.click={await Server.people.set_disabled(person.id, not person.is_disabled)}
-      >
-        {verb}
-      </button>
-      if person.is_invited {
-        <button
-          aria-label="Delete {person.email}"
-          on.click={await Server.people.withdraw(person.id)}
-        >
-          "Delete"
-        </button>
-      }
+    <Avatar name={person.name}/>
+    <div>{person.name}<small>{person.email}</small></div>
+    if person.is_disabled { <span class="badge danger">"disabled"</span> }
+    if person.is_invited { <span class="badge warning">"invited"</span> }
+    <span class="badge" class.primary={person.role is :scientist}>{person.role.name}</span>
+    <Menu class="icon ghost" aria-label="Change {person.email}">
+      view label() { <Icon name={icons.ellipsis}/> }
+      <MenuItem on.click={@is_renaming = true}>"Rename"</MenuItem>
+      if person.may_change { <AccountChanges person={person}/> }
+    </Menu>
+    if @is_renaming {
+      <RenameDialog person={person} on.close={@is_renaming = false}/>
     }
   </li>
+}
+
+view AccountChanges(person: Person) {
+  for role in Role.all if role != person.role {
+    <MenuItem on.click={await Server.people.set_role(person.id, role)}>
+      "Make a {role.name}"
+    </MenuItem>
+  }
+  <MenuItem on.click={await Server.people.set_disabled(person.id, not person.is_disabled)}>
+    if person.is_disabled { "Enable" } else { "Disable" }
+  </MenuItem>
+  if person.is_invited {
+    <MenuItem on.click={await Server.people.withdraw(person.id)}>
+      "Withdraw the invitation"
+    </MenuItem>
+  }
+}
+
+view RenameDialog(person: Person, on.close) {
+  var draft = Draft.of(person.name)
+
+  <Dialog aria-label="Rename" on.close={on.close()}>
+    <form
+      edits={edit @draft}
+      key={person.id}
+      on.submit={
+        await Server.people.rename(person.id, form)
+        on.close()
+      }
+    >
+      <h2>"Rename {person.email}"</h2>
+      <Field
+        label="Name"
+        hint="This is shown on their reports."
+        value={edit @draft}
+        required
+        autofocus
+      />
+      <footer>
+        <button type="button" on.click={on.close()}>"Cancel"</button>
+        <button class="primary">"Save"</button>
+      </footer>
+    </form>
+  </Dialog>
 }
