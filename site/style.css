@@ -46,13 +46,15 @@ button.row-link { color: var(--primary-text); font-weight: 600 }
 .name-form { flex-wrap: nowrap; align-items: start }
 .review > li { align-items: center; gap: 0.5rem 0.75rem }
 .review .name-form { flex: none; width: 15rem; margin-inline-start: auto }
+.review .badge { margin-inline-start: auto }
 .name-form > div { flex: 1; min-width: 0 }
 [role=tab] .badge { margin-inline-start: 0.4rem }
 .list q { display: block; font-style: italic; overflow-wrap: anywhere }
 
 td.blank { border-inline-start: 1px solid var(--border) }
-@media print { .screen-only { display: none } }
+@media print { .screen-only, .shell > header { display: none } }
 
+.account { max-width: 28rem }
 .sign-in { width: 100%; max-width: 24rem; margin-inline: auto }
 .signed-out { visibility: hidden }
 .sign-in-again { width: 26rem; border: 0; background: none; box-shadow: none }

@@ -21,7 +21,8 @@ test "a ranger sees each trackway as the scientist adds it, and a visitor sees n
     expect tab.texts(css("li h2")) == ["Long Wash", "Dune Edge"]
 
     expect anonymous().send(Server.overview.list()) fails e and e.kind is :signed_out
-    expect not open_tab("/", browser: "visitor").screen().contains("Long Wash")
+    welcome = open_tab("/", browser: "visitor").screen()
+    expect welcome.contains("Ask its scientist to invite you") and not welcome.contains("Long Wash")
   })
 }
 
