@@ -148,6 +148,24 @@ test "a join that's refused changes nothing" {
   })
 }
 
+test "a report isn't both named and withdrawn, if its ranger and the scientist act at once" {
+  play(() => {
+    simulate(only: [], () => {
+      park = open_park()
+      park.report(park.ann, "L1.00")
+      (trackway_id, print) = (park.trackway_id, park.print(0))
+      people = [park.scientist, park.ann]
+      sent = [
+        Server.prints.set_name(trackway_id, Seen.of(print), "P1"),
+        Server.reports.withdraw(trackway_id, print.id, Seen.of(sighting("L1"))),
+      ]
+      is_saved = tasks.map_index(2, i => people[i].post_call(sent[i]).status() < 300)
+      expect is_saved[0] != is_saved[1]
+      expect park.survey().trail.prints.size == (if is_saved[0] { 1 } else { 0 })
+    })
+  })
+}
+
 test "of two scientists who join one report to different prints at once, just one succeeds" {
   play(() => {
     park = open_park()
@@ -160,6 +178,22 @@ test "of two scientists who join one report to different prints at once, just on
 
     expect replies.count(reply => reply.status() == 200) == 1
     expect park.survey().trail.prints.size == 2
+  })
+}
+
+test "a join is saved whole or not at all, even if the server crashes or its disk fails" {
+  play(() => {
+    park = open_park()
+    park.report(park.ann, "L1.00 L1.04")
+    park.name(0, "P1")
+    park.name(1, "P2")
+    pair = Seen.of(Pair { one: park.print(0), other: park.print(1) })
+    joining = Server.prints.join(park.trackway_id, pair, "P1")
+    same_call = park.scientist.with_header("idempotency-key", "the-join")
+    _ = simulate(() => same_call.post_call(joining))
+    same_call.send(joining)
+    expect park.survey().trail.prints.map(it => (it.name else "", Int(it.place.at)))
+      == [("P1", 102)]
   })
 }
 

@@ -11,10 +11,18 @@ pub data Gap { from: Print, to: Print, reading: Reading }
 
 pub data Trail { prints: List<Print>, rhythm: Rhythm?, gaps: List<Gap> }
 
-// Reports are only put together if the scientist has said so, however close they are.
 pub fn prints_of(reports: Map<Text, Report>, named: Map<Text, NamedPrint>) -> List<Print> {
+  // Reports are only put together if the scientist has said so, however close they are, and one
+  // that's set aside is in no print.
+  claim every print in result { belong_together(reports, print.report_ids) }
+
   var prints = List<Print>(), gathered = Map<Text, List<Text>>()
   for id, report in reports {
+    invariant every print in prints { belong_together(reports, print.report_ids) }
+    invariant every print_id, ids in gathered {
+      every it in ids { reports.get(it)?.standing == some(:part_of(print_id)) }
+    }
+
     match report.standing {
       :unnamed => prints.push(print_from(reports, [id], none))
       :part_of(print_id) => gathered.get_or_insert(print_id, []).push(id)
@@ -22,7 +30,24 @@ pub fn prints_of(reports: Map<Text, Report>, named: Map<Text, NamedPrint>) -> Li
     }
   }
 
-  prints + gathered.map((print_id, ids) => print_from(reports, ids, named[print_id].name))
+  for print_id, ids in gathered {
+    invariant every print in prints { belong_together(reports, print.report_ids) }
+
+    prints.push(print_from(reports, ids, named[print_id].name))
+  }
+
+  prints
+}
+
+spec fn belong_together(reports: Map<Text, Report>, ids: [Text]) -> Bool {
+  first = ids.first() else return false
+  match reports.get(first)?.standing {
+    some(:unnamed) => ids.size == 1
+    some(:part_of(print_id)) => every id in ids {
+      reports.get(id)?.standing == some(:part_of(print_id))
+    }
+    else => false
+  }
 }
 
 fn print_from(reports: Map<Text, Report>, report_ids: [Text], name: Text?) -> Print {

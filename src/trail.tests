@@ -1,0 +1,52 @@
+import ../share/measures { Foot, Meters }
+import ./fieldwork { sighting }
+import ./records { Sighting }
+
+// A ranger's tape is off by up to this much, in centimeters.
+type Error = Int where -3 <= it <= 3
+
+// One print of an animal that takes steps of 80 cm, and how often it has been seen.
+type Fate = buried | seen(Error) | seen_twice(Error, Error)
+
+fn foot_of(step: Int) -> Foot {
+  if step % 2 == 0 { :left } else { :right }
+}
+
+fn true_distance(step: Int) -> Int { 100 + 80 * step }
+
+// The reports come in from the far end, and the scientist hasn't joined any.
+fn reports_for(walk: [Fate]) -> Map<Text, Report> {
+  var reports = Map<Text, Report>()
+  for step, fate in reverse walk {
+    errors: List<Error> = match fate {
+      :buried => []
+      :seen(error) => [error]
+      :seen_twice(one, other) => [one, other]
+    }
+
+    for error in errors {
+      distance = Meters.units(true_distance(step) + error)
+      seen = Sighting { ..sighting("L0"), distance, foot: foot_of(step) }
+      reports["{reports.size}"] = Report { ranger_id: "ann", sighting: seen }
+    }
+  }
+
+  reports
+}
+
+test "an untidy survey of a steady walk predicts just the buried prints" (middle: [Fate; 8]) {
+  clear_ground = List.filled(4, Fate.seen(0))
+  walk = clear_ground + middle[..] + [Fate.seen(0)]
+  trail = of(prints_of(reports_for(walk), Map()), 25)
+  predicted = trail.gaps.flat_map(gap => gap.reading.predictions())
+
+  var buried = List<Int>()
+  for step, fate in walk {
+    if fate is :buried { buried.push(step) }
+  }
+
+  expect predicted.size == buried.size
+  for i, step in buried {
+    expect predicted[i].foot == foot_of(step) and (predicted[i].at - true_distance(step)).abs() <= 3
+  }
+}
