@@ -67,6 +67,19 @@ test "a print isn't named if its report was corrected or withdrawn meanwhile" {
   })
 }
 
+test "a long review comes in pages, and steps back when the last is done" with test_tabs {
+  play(() => {
+    park = open_park()
+    for meters in 1..=26 { park.report(park.ann, "L{meters}") }
+    tab = park.open(park.scientist, tab: "review")
+    expect tab.count(css(".review li")) == 25
+    tab.click(css("[role=tabpanel] nav button", text: "2"))
+    expect tab.texts(css(".review .link")) == ["Left print at 26.00 m"]
+    tab.click("Name the left print at 26.00 m")
+    expect tab.count(css(".review li")) == 25 and tab.count(css("[role=tabpanel] nav")) == 0
+  })
+}
+
 // ## Two reports of one print
 
 test "reports of one spot stay apart until the scientist joins them" with test_tabs {
@@ -84,7 +97,7 @@ test "reports of one spot stay apart until the scientist joins them" with test_t
     expect tab.is_visible("These are now one print, P1.") and tab.is_visible("18 cm from P1")
     tab.click("The left print at 1.20 m is the same as P1")
     tab.click("Name the right print at 1.80 m")
-    expect tab.is_visible("Every reported print has a name.")
+    expect tab.is_visible("There's no print waiting for a name.")
 
     // The print lies at the median of its reports, and the step is measured from there.
     tab.click("Prints")

@@ -15,6 +15,9 @@ pub view Drawing(survey: Survey, on.print: Text, on.spot: Int) {
   var shows_all = false
   live seasons_seen = Set.of(survey.reports.map(season_of)).keys().sorted()
 
+  // A chosen season's last report may have been withdrawn since.
+  live lit = reports_in(survey, @seasons_seen.first_where(season => season == @chosen))
+
   roomy = axis_for(survey) else return
   axis = if @shows_all { roomy.squeezed() } else { roomy }
 
@@ -32,7 +35,7 @@ pub view Drawing(survey: Survey, on.print: Text, on.spot: Int) {
               <PrintMark
                 print={print}
                 axis={axis}
-                is_faded={not was_seen(survey, print, @chosen)}
+                is_faded={not print.report_ids.any(id => @lit.has(id))}
                 on.open={on.print(print.id)}
               />
             }
@@ -67,10 +70,9 @@ fn axis_for(survey: Survey) -> Axis? {
 
 fn season_of(report: ListedReport) -> Season { seasons.of(report.sighting.seen_on) }
 
-// With no season chosen, every print counts as seen.
-fn was_seen(survey: Survey, print: Print, season: Season?) -> Bool {
-  season is none
-    or survey.reports.any(report => print.report_ids.has(report.id) and season_of(report) == season)
+// The ids of a season's reports, or of all of them if no season is chosen.
+fn reports_in(survey: Survey, season: Season?) -> Set<Text> {
+  Set.of(survey.reports.filter(it => season is none or season_of(it) == season).map(it => it.id))
 }
 
 view PrintMark(print: Print, axis: Axis, is_faded: Bool, on.open) {

@@ -1,4 +1,5 @@
 // The prints that the scientist hasn't named yet.
+import extra/data_table/pagination { Pagination }
 import ../../src/surveys { Survey }
 import ../../src/trail { Print }
 import ./footprint { Footprint }
@@ -6,15 +7,25 @@ import ./joining { JoinButton, candidates, distance_between, overlap }
 import ./naming { NameForm }
 import ./wording
 
-pub view ReviewPanel(survey: Survey, on.open: Text) {
-  live unnamed = survey.trail.prints.filter(print => print.name is none)
+const page_size = 25
 
-  if @unnamed.is_empty() { <p class="empty">"Every reported print has a name."</p> }
+pub view ReviewPanel(survey: Survey, on.open: Text) {
+  var wanted_page = 1
+  live unnamed = survey.trail.prints.filter(print => print.name is none)
+  live page_count = max(@unnamed.size.ceil_div(page_size), 1)
+
+  // The last page goes once its prints have been named.
+  live page = min(@wanted_page, @page_count)
+
+  if @unnamed.is_empty() { <p class="empty">"There's no print waiting for a name."</p> }
   <ul class="list review" tabindex="-1">
-    for print in @unnamed {
+    for i, print in @unnamed if i / page_size + 1 == @page {
       <ReviewRow survey={survey} print={print} on.open={on.open(print.id)}/>
     }
   </ul>
+  if @page_count > 1 {
+    <Pagination page={@page} page_count={@page_count} on.change={@wanted_page = value}/>
+  }
 }
 
 view ReviewRow(survey: Survey, print: Print, on.open) {
