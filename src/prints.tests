@@ -107,6 +107,20 @@ test "reports of one spot stay apart until the scientist joins them" with test_t
   })
 }
 
+test "the scientist names a print and joins two more to it, without leaving its dialog"
+    with test_tabs {
+  play(() => {
+    park = open_park()
+    park.report(park.ann, "L1.00 L1.02 L1.06")
+    tab = park.open(park.scientist, tab: "prints")
+    tab.click("left print at 1.00 m")
+    tab.click("Name the left print at 1.00 m")
+    tab.click("The left print at 1.00 m is the same as the one at 1.02 m")
+    tab.click("The left print at 1.01 m is the same as the one at 1.06 m")
+    expect column(tab, 1) == ["P1"] and column(tab, 4) == ["3"]
+  })
+}
+
 test "joining prints that are far apart is asked about first, and can be taken back"
     with test_tabs {
   play(() => {

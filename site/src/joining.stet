@@ -76,7 +76,8 @@ pub view JoinChoices(survey: Survey, print: Print) {
                 "At {in_meters(other.place.at)}, which is {in_meters(distance_between(print, other))} away"
               </small>
             </div>
-            <JoinButton survey={survey} print={print} other={other}/>
+            // Joining the row above changes `print`, which makes this a new question.
+            <JoinButton survey={survey} print={print} other={other} key={print.report_ids.size}/>
           </li>
         }
       </ul>
