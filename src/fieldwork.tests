@@ -67,3 +67,12 @@ pub fn Park.open(self, person: TestClient, tab: Str = "gaps") -> BrowserTab {
 pub fn column(tab: BrowserTab, number: Int) -> List<Text> {
   tab.texts(css("tbody tr > :nth-child({number})"))
 }
+
+pub fn has_style(tab: BrowserTab, selector: Str, wanted: Str) -> Bool {
+  tab.attribute(css(selector), "style") is some(style) and style.contains(wanted)
+}
+
+// Whether something in a drawing is this far across it.
+pub fn is_at(tab: BrowserTab, selector: Str, percent: Int) -> Bool {
+  has_style(tab, selector, "left: {percent}%")
+}

@@ -1,6 +1,6 @@
 import test_tabs { css }
 import server/scenarios
-import ./fieldwork { Park, open_park }
+import ./fieldwork { Park, is_at, open_park }
 import ./main { play }
 import ./trackways { details }
 
@@ -27,6 +27,9 @@ test "each trackway's card has its own figures, and the scientist's says what's 
     expect tab.texts(css(".trackway:last-child .facts span")) == ["0 prints", "0 predicted"]
     expect tab.texts(css(".trackway .badge")) == ["5 to review", "1 to check"]
     expect tab.count(css(".sketch .named")) == 6 and tab.count(css(".sketch .predicted")) == 3
+
+    // The sketch runs from a step before the first print to a step after the last.
+    expect is_at(tab, ".mark.left:first-child", 10) and is_at(tab, ".mark.right:last-child", 80)
   })
 }
 

@@ -30,6 +30,7 @@ test "the scientist names prints from the drawing, and renames one" with test_ta
     tab.type("Name for the right print at 1.80 m", "lw-2")
     tab.click("Rename")
     expect tab.texts(css(".mark.print")) == ["LW-1", "lw-2", ""]
+    expect tab.count(css(".print .named")) == 2
   })
 }
 
@@ -104,6 +105,19 @@ test "reports of one spot stay apart until the scientist joins them" with test_t
     expect column(tab, 1) == ["P1", "P2"] and column(tab, 2) == ["1.04 m", "1.80 m"]
     expect column(tab, 4) == ["3", "1"] and column(tab, 5) == ["Oct 2, 2026", "Apr 10, 2026"]
     expect tab.texts(css(".stats dd"))[..4] == ["0.76 m", "from only 1 step", "2", "from 4 reports"]
+  })
+}
+
+test "the review suggests a print that overlaps and is of the same foot, and no other"
+    with test_tabs {
+  play(() => {
+    park = open_park()
+    park.report(park.ann, "L1.00 L2.60 L4.20 L4.44 R4.45 L6.00 L6.25")
+    park.name(0, "P1")
+    park.name(1, "P2")
+    tab = park.open(park.scientist, tab: "review")
+    expect tab.texts(css(".review li > button"))
+      == ["Same as the one at 4.44 m", "Same as the one at 4.20 m"]
   })
 }
 

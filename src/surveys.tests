@@ -1,11 +1,12 @@
-import calls { Seen }
+import calls { Edit, Seen }
 import test_tabs { BrowserTab, css }
 import server/scenarios
 import ./account { joined }
-import ./fieldwork { Park, column, open_park, sighting }
+import ./fieldwork { Park, column, has_style, is_at, open_park, sighting }
 import ./main { play }
 import ./prints
 import ./reports
+import ./trackways { Details, details }
 
 with scenarios, test_tabs
 
@@ -46,6 +47,7 @@ test "a gap that gets no prints says why" {
     park.report(park.ann, "L0.00 R0.80 L1.60 R2.40 L4.00 L4.80 L6.80 L6.82 R6.85 R20.00")
     tab = park.open(park.ann)
     expect predicted(tab).is_empty()
+    expect tab.count(css(".band.puzzle")) == 4 and tab.count(css(".band.sand")) == 0
     expect tab.texts(css(".puzzles b"))[0] == "2.40 m to 4.00 m"
     expect tab.texts(css(".puzzles small")) == [
       "There's room for 1 print, but left and right wouldn't alternate.",
@@ -67,6 +69,33 @@ test "predictions don't feed into the usual step, however many there are" {
   })
 }
 
+test "a small animal's steps count once the scientist gives its print's length" {
+  play(() => {
+    park = open_park()
+    park.report(park.ann, "L0.00 R0.20 L0.40 L0.80")
+    expect park.survey().trail.rhythm is none
+
+    wash = details("Long Wash")
+    shortening = Edit.of(wash, Details { ..wash, print_length: 6 })
+    _ = park.scientist.send(Server.trackways.update(park.trackway_id, shortening))
+    expect predicted(park.open(park.ann)) == ["Right print at 0.60 m"]
+  })
+}
+
+test "one trackway's reports, names and checks have no bearing on another's" {
+  play(() => {
+    wash = open_park()
+    edge = Park { ..wash, trackway_id: wash.scientist.send(Server.trackways.add(details("Edge"))) }
+    for park in [copy wash, copy edge] {
+      park.report(park.ann, "L0.00 R0.80 R2.40")
+      park.name(0, "P1")
+    }
+
+    wash.check(0, :nothing_there)
+    expect edge.survey().trail.prints.size == 3 and edge.survey().spots[0].checked is none
+  })
+}
+
 // ## The drawing
 
 // The line is drawn from 0.20 m to 8.20 m, so each step of 80 cm is a tenth of its width.
@@ -75,10 +104,6 @@ fn drawn_park() -> Park {
   park.report(park.ann, "R6.60 L7.40", day: "2026-10-02")
   park.report(park.ann, "L1.00 R1.80 L2.60 L4.20", day: "2026-04-10")
   park
-}
-
-fn is_at(tab: BrowserTab, selector: Str, percent: Int) -> Bool {
-  tab.attribute(css(selector), "style") is some(style) and style.contains("left: {percent}%")
 }
 
 test "each print and prediction is drawn at its distance, on its own side of the line" {
@@ -92,6 +117,8 @@ test "each print and prediction is drawn at its distance, on its own side of the
     expect is_at(tab, ".prediction.left[aria-label$='5.80 m']", 70)
     expect tab.texts(css(".tick")) == ["2", "4", "6", "8"]
     expect is_at(tab, ".band.sand:first-child", 30)
+      and has_style(tab, ".band:first-child", "width: 20%")
+    expect tab.count(css(".print .unnamed")) == 6 and tab.count(css(".band.puzzle")) == 0
 
     tab.click("Fit to the screen")
     expect tab.count(css(".squeezed .mark")) == 9 and is_at(tab, ".print[aria-label$='1.00 m']", 10)
@@ -123,6 +150,7 @@ test "the rhythm's chart has a bar for each length of step, and marks their medi
     expect tab.is_visible("Steps run from 0.77 m to 0.83 m.") and tab.count(css(".bar")) == 3
     expect is_at(tab, ".bar[title='2 steps of 0.77 m']", 20)
     expect is_at(tab, ".bar[title='3 steps of 0.83 m']", 80)
+    expect has_style(tab, ".bar[title='1 step of 0.80 m']", "height: 33%")
     expect is_at(tab, ".median", 70) and tab.texts(css(".median")) == ["0.82 m"]
   })
 }
