@@ -6,6 +6,7 @@ The brief leaves these open. Each has the answer that the app gives today.
 - **When does a season begin?** A report's date decides, by the northern calendar: spring is March to May, and so on. A southern park would want the names swapped.
 - **Does a report count before the scientist has looked at it?** Yes. It's a print of its own, with no name, until the scientist names it, joins it to another or sets it aside.
 - **How well must missing prints fit a gap?** Their steps have to be within 15% of the usual one, and there may be at most 8 of them. The scientist may want other numbers.
+- **What if sand hides most of a trackway?** The usual step needs at least half of the neighboring left and right prints to be one step apart. Otherwise it comes out too long, and the true steps are marked for a second look. A step from fewer than three distances is shown with a warning.
 - **May rangers see predictions?** Yes, since they do the looking. A report's form is never filled in from one.
 - **Can a park have two scientists?** Yes, so that one can hand over to the next. They have the same rights, and each can demote or disable the other.
 
@@ -14,7 +15,7 @@ The brief leaves these open. Each has the answer that the app gives today.
 ### Who may see and do what
 - A visitor sees nothing about any trackway, and can't join without an invitation. Fossils get stolen.
 - A ranger sees every trackway, report and prediction, and reports prints.
-- The scientist can do all that a ranger can, and also invites people.
+- The scientist can do all that a ranger can, and also invites people and names them.
 - Only the scientist adds, names, edits or removes a trackway.
 - Only the scientist names a print.
 - Only the scientist declares two reported prints to be the same one, or takes that back. The app may suggest it, but never does it.
@@ -43,5 +44,10 @@ The brief leaves these open. Each has the answer that the app gives today.
 - The usual step is a median of the distances between neighboring prints of opposite feet. A first median picks out the distances that round to one step, and the usual step is the median of those.
 - A gap is divided by the nearest whole number of usual steps. If the feet don't alternate with that number, no other is tried, and the gap is marked for a second look.
 - A report that's set aside stays in the list, with the reason, and counts for nothing until it's put back.
+- The scientist can release a report from its print. It then has no name, and its ranger can correct it. A print's name goes with its last report.
+- A check is of a place. It stays with a prediction of the same foot that overlaps that place, and says "Found" once a reported print does.
+- A spot where the scientist found nothing is still predicted, but is crossed out.
+- A day can be reported once it has begun anywhere on Earth.
+- The spreadsheet has no predictions, and no directions.
 - A ranger can't report the same foot at the same distance twice for one day.
 - A decision is refused if what it's about has changed since it was shown.
