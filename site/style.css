@@ -13,47 +13,59 @@
   --tape: light-dark(#a89a88, #7d7062);
 }
 
-.cards { margin: 0; padding: 0; list-style: none }
+/* Changes to the look */
 .columns { --column-width: 21rem; --gap: 2rem }
 .columns > .stack { --gap: 0.9rem; align-content: start }
 .columns > .stack > h2:not(:first-child) { margin-top: 0.75rem }
+[role=tablist] { margin-top: 1.25rem }
+[role=tab] .badge { margin-inline-start: 0.4rem }
+button.row-link { color: var(--primary-text); font-weight: 600 }
 
 /* The look cuts a row's second line short, but these are notes that have to be read. */
 .list small { white-space: normal; overflow-wrap: anywhere }
+.list q { display: block; font-style: italic; overflow-wrap: anywhere }
 
-.people > li { align-items: center }
-
+/* Lists */
+.cards { margin: 0; padding: 0; list-style: none }
 .gap { display: grid; gap: 0.25rem; padding-block: 0.9rem 0.4rem }
 .gap > * { margin: 0 }
 .gap > header { row-gap: 0.1rem }
-.gap li, .past li, .review li { flex-wrap: wrap }
-.gap li > div, .past li > div, .review li > div { flex: 1 1 14rem }
-button.row-link { color: var(--primary-text); font-weight: 600 }
-[role=tablist] { margin-top: 1.25rem }
+.people > li { align-items: center }
 
-.directions { display: flex; gap: 0.5rem; margin-block: -0.5rem 1.25rem; color: var(--muted-foreground); white-space: pre-line }
-.directions > svg { flex: none; margin-top: 0.2em }
+/* On a phone, a row's badge and buttons drop to a line of their own. */
+:is(.gap, .past, .review) li { flex-wrap: wrap; align-items: center; justify-content: end; gap: 0.5rem 0.75rem }
+:is(.gap, .past, .review) li > div { flex: 1 1 14rem }
 
-/* Radio buttons that are large enough to press in the field. */
-.choices { display: grid; grid-template-columns: 1fr 1fr; gap: 0.6rem }
-.choices label { display: flex; align-items: center; gap: 0.6rem; margin: 0; padding: 0.7rem 0.8rem; border: 1px solid var(--input); border-radius: var(--radius); cursor: pointer }
-.choices label:has(:checked) { border-color: var(--primary); background: var(--accent) }
-.choices svg { margin-inline-start: auto }
-
+/* Forms and dialogs */
+.name-form { flex-wrap: nowrap; align-items: start }
+.name-form > div { flex: 1; min-width: 0 }
+.review .name-form { flex: none; width: 15rem }
 .print-dialog { width: 34rem }
 .dialog-header { --footprint-size: 2.6rem; flex-wrap: nowrap }
 .found { padding-top: 1rem; border-top: 1px solid var(--border); color: var(--muted-foreground) }
-.name-form { flex-wrap: nowrap; align-items: start }
-.review > li { align-items: center; gap: 0.5rem 0.75rem }
-.review .name-form { flex: none; width: 15rem; margin-inline-start: auto }
-.review .badge { margin-inline-start: auto }
-.name-form > div { flex: 1; min-width: 0 }
-[role=tab] .badge { margin-inline-start: 0.4rem }
-.list q { display: block; font-style: italic; overflow-wrap: anywhere }
 
+/* These radio buttons are large enough to press in the field. */
+.choices { display: grid; grid-template-columns: 1fr 1fr; gap: 0.6rem }
+.choices label {
+  display: flex;
+  align-items: center;
+  gap: 0.6rem;
+  margin: 0;
+  padding: 0.7rem 0.8rem;
+  border: 1px solid var(--input);
+  border-radius: var(--radius);
+  cursor: pointer;
+}
+.choices label:has(:checked) { border-color: var(--primary); background: var(--accent) }
+.choices svg { margin-inline-start: auto }
+
+/* A trackway's directions, and its field sheet */
+.directions { display: flex; gap: 0.5rem; margin-block: -0.5rem 1.25rem; color: var(--muted-foreground); white-space: pre-line }
+.directions > svg { flex: none; margin-top: 0.2em }
 td.blank { border-inline-start: 1px solid var(--border) }
 @media print { .screen-only, .shell > header { display: none } }
 
+/* Accounts */
 .account { max-width: 28rem }
 .sign-in { width: 100%; max-width: 24rem; margin-inline: auto }
 .signed-out { visibility: hidden }

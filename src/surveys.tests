@@ -20,7 +20,7 @@ test "a trackway with no reports has no step, and says what it needs" {
     tab = park.open(park.ann)
     expect figures(tab)
       == ["Unknown", "no step measured yet", "0", "from 0 reports", "0", "in 0 gaps", "0"]
-    expect tab.screen().contains("Predictions begin once")
+    expect tab.is_visible("Nothing but sand, so far") and tab.screen().contains("Predictions begin")
   })
 }
 
@@ -115,7 +115,7 @@ test "each print and prediction is drawn at its distance, on its own side of the
     expect is_at(tab, ".print.right[aria-label$='6.60 m']", 80)
     expect is_at(tab, ".prediction.right[aria-label$='3.40 m']", 40)
     expect is_at(tab, ".prediction.left[aria-label$='5.80 m']", 70)
-    expect tab.texts(css(".tick")) == ["2", "4", "6", "8"]
+    expect tab.texts(css(".tick")) == ["2", "4", "6", "8"] and tab.is_visible("1.00 m to 7.40 m")
     expect is_at(tab, ".band.sand:first-child", 30)
       and has_style(tab, ".band:first-child", "width: 20%")
     expect tab.count(css(".print .unnamed")) == 6 and tab.count(css(".band.puzzle")) == 0

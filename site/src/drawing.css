@@ -26,6 +26,9 @@
 .feet > :first-child { color: var(--left-foot) }
 .feet > :last-child { color: var(--right-foot) }
 
+.bare { --footprint-size: 3.5rem; display: grid; justify-items: center; gap: 0.5rem; padding: 2.5rem 1rem; border-radius: var(--radius); text-align: center }
+.bare > * { margin: 0 }
+
 .ground {
   height: 10.5rem;
   background: linear-gradient(var(--tape), var(--tape)) center / 100% 1px no-repeat, var(--rock);
@@ -80,7 +83,8 @@ figcaption {
   font-size: 0.8rem;
 }
 figcaption > * { display: flex; align-items: center; gap: 0.4rem }
-figcaption > label { margin-inline-start: auto; font-size: inherit }
+figcaption > label { font-size: inherit }
+.extent { margin-inline-start: auto }
 .swatch { width: 1.35rem; height: 0.95rem; border: 1px solid var(--border); border-radius: 3px }
 
 @media (width < 40rem) {

@@ -1,5 +1,6 @@
 // Draws all of a trackway's seasons together, above a lane for each season.
 import icons { Icon }
+import ../../share/measures { in_meters }
 import ../../share/seasons
 import ../../share/seasons { Season }
 import ../../src/spots { Spot }
@@ -11,6 +12,26 @@ import ./wording
 
 // `on.print` gets the id of the print that's pressed, and `on.spot` the distance of a prediction.
 pub view Drawing(survey: Survey, on.print: Text, on.spot: Int) {
+  if survey.trail.prints.first() is some(first) and survey.trail.prints.last() is some(last) {
+    <Lanes
+      survey={survey}
+      from={first.place.at}
+      to={last.place.at}
+      on.print={on.print(value)}
+      on.spot={on.spot(value)}
+    />
+  } else {
+    <div class="bare sand">
+      <Footprint foot={:left} look={:predicted}/>
+      <h2>"Nothing but sand, so far"</h2>
+      <p>
+        "Run a tape along the line, and report the distance and the foot of each print that you can see."
+      </p>
+    </div>
+  }
+}
+
+view Lanes(survey: Survey, from: Int, to: Int, on.print: Text, on.spot: Int) {
   var chosen: Season? = none
   var shows_all = false
   live seasons_seen = Set.of(survey.reports.map(season_of)).keys().sorted()
@@ -18,7 +39,7 @@ pub view Drawing(survey: Survey, on.print: Text, on.spot: Int) {
   // A chosen season's last report may have been withdrawn since.
   live lit = reports_in(survey, @seasons_seen.first_where(season => season == @chosen))
 
-  roomy = axis_for(survey) else return
+  roomy = Axis.around(from, to, survey.trail.rhythm?.usual_step)
   axis = if @shows_all { roomy.squeezed() } else { roomy }
 
   <figure class="drawing card" class.squeezed={@shows_all}>
@@ -55,17 +76,12 @@ pub view Drawing(survey: Survey, on.print: Text, on.spot: Int) {
     </div>
     <figcaption>
       <Legend/>
+      <span class="extent">"{in_meters(from)} to {in_meters(to)}"</span>
       <label>
         <input type="checkbox" role="switch" checked={edit @shows_all}/> "Fit to the screen"
       </label>
     </figcaption>
   </figure>
-}
-
-// There's nothing to draw until there's a print.
-fn axis_for(survey: Survey) -> Axis? {
-  places = survey.trail.prints.map(print => Int(print.place.at))
-  Axis.around(try places.min(), try places.max(), survey.trail.rhythm?.usual_step)
 }
 
 fn season_of(report: ListedReport) -> Season { seasons.of(report.sighting.seen_on) }

@@ -19,7 +19,7 @@ pub view GapsPanel(survey: Survey, on.open: Int) {
       <h2>"Where prints may be hidden"</h2>
       if survey.trail.rhythm is none {
         <p class="empty">
-          "Predictions begin once a left print and a right one are reported side by side."
+          "Predictions begin once a left print and a right one have been reported a step apart."
         </p>
       } else if @fitting.is_empty() {
         <p class="empty">"No gap has room for missing prints that would fit."</p>

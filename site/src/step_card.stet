@@ -34,7 +34,7 @@ pub view StepCard(rhythm: Rhythm) {
           "Steps run from {in_meters(@shortest)} to {in_meters(@longest)}."
         }
       </p>
-      "The usual step is their median, and only reported prints count. A gap gets predictions if steps within {tolerance_percent}% of it would fill the gap with left and right alternating."
+      "The usual step is their median, and only reported prints count. A gap only gets predictions if steps within {tolerance_percent}% of it would fill the gap with left and right alternating."
     </figcaption>
   </figure>
 }
