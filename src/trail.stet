@@ -76,6 +76,16 @@ pub fn of(reported: [Print], print_length: StepLength) -> Trail {
       and gap.reading == gaps.read(gap.from.place, gap.to.place, found.usual_step, print_length)
   }
 
+  // No gap is left out.
+  claim if result.rhythm is some(found) {
+    every i in 1..result.prints.size {
+      (from, to) = (result.prints[i - 1], result.prints[i])
+      from.place.at <= to.place.at
+        and (gaps.read(from.place, to.place, found.usual_step, print_length) == :one_step
+          or result.gaps.any(gap => gap.from == from and gap.to == to))
+    }
+  }
+
   prints = reported.sorted_by(print => print.place.at)
   beat = rhythm.of(prints.map(print => print.place), print_length)
   step = beat?.usual_step else return Trail { prints, rhythm: beat, gaps: [] }
