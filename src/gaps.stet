@@ -2,7 +2,7 @@
 // All lengths are in centimeters.
 import ../share/fitting { max_missing, tolerance_percent }
 import ../share/measures { Foot }
-import ./rhythm { Length, Place, StepLength, steps_in }
+import ./rhythm { Length, Place, StepLength, rounds_to, steps_in }
 
 // Where a print may lie hidden. This isn't a Place, so it can't be passed to `rhythm.of`.
 pub data Prediction { at: Length, foot: Foot }
@@ -50,6 +50,37 @@ pub fn read(from: Place, to: Place, usual_step: StepLength, print_length: StepLe
     }
   }
 
+  // So does one that fits roughly, and no other.
+  claim every count in 1..=8 {
+    (result is :hidden(missing) and missing.size == count)
+      == (to.at - from.at >= print_length
+        and rounds_to(to.at - from.at, count + 1, usual_step)
+        and is_within_15_percent(to.at - from.at, (count + 1) * usual_step)
+        and alternates(from.foot, count, to.foot))
+  }
+
+  // The predictions share their gap evenly, each to the nearest centimeter.
+  claim if result is :hidden(missing) {
+    every i, print in missing {
+      2 * ((missing.size + 1) * (print.at - from.at) - (i + 1) * (to.at - from.at)).abs()
+        <= missing.size + 1
+    }
+  }
+
+  // The reason that the scientist is given for having no predictions is true.
+  spec span = to.at - from.at
+  claim (result is :overlap) == (span < print_length)
+  claim match result {
+    :overlap | :hidden(_) => true
+    :one_step => rounds_to(span, 1, usual_step) and from.foot != to.foot
+    :wrong_feet(count) =>
+      rounds_to(span, count + 1, usual_step) and not alternates(from.foot, count, to.foot)
+    :uneven => every steps in 1..=9 {
+      not (rounds_to(span, steps, usual_step) and is_within_15_percent(span, steps * usual_step))
+    }
+    :too_long => 2 * span >= 19 * usual_step
+  }
+
   length: Length = to.at - from.at
   if length < print_length { return :overlap }
 
@@ -63,6 +94,15 @@ pub fn read(from: Place, to: Place, usual_step: StepLength, print_length: StepLe
 
 spec fn follows(foot: Foot, at: Int, next_foot: Foot, next_at: Int) -> Bool {
   next_foot != foot and next_at > at
+}
+
+// Whether left and right alternate with this many prints between two others.
+spec fn alternates(first: Foot, between: Int, last: Foot) -> Bool {
+  (first == last) == (between % 2 == 1)
+}
+
+spec fn is_within_15_percent(length: Int, expected: Int) -> Bool {
+  85 * expected <= 100 * length <= 115 * expected
 }
 
 fn is_close(length: Length, expected: Int) -> Bool {

@@ -60,8 +60,14 @@ fn paces(prints: [Place], print_length: StepLength) -> List<StepLength> {
 // The whole number of steps that's nearest to a distance.
 pub fn steps_in(distance: Length, step: StepLength) -> Int {
   claim 2 * (result * step - distance).abs() <= step
+  claim rounds_to(distance, result, step)
 
   (2 * Int(distance) + step) / (2 * Int(step))
+}
+
+// Whether `steps` is that number. Half a step is rounded up.
+pub spec fn rounds_to(distance: Int, steps: Int, step: Int) -> Bool {
+  (2 * steps - 1) * step <= 2 * distance < (2 * steps + 1) * step
 }
 
 // The middle value, or else halfway between the middle two, rounded up.
