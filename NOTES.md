@@ -6,6 +6,7 @@ The brief leaves these open. Each has the answer that the app gives today.
 - **When does a season begin?** A report's date decides, by the northern calendar: spring is March to May, and so on. A southern park would want the names swapped.
 - **Does a report count before the scientist has looked at it?** Yes. It's a print of its own, with no name, until the scientist names it, joins it to another or sets it aside.
 - **How well must missing prints fit a gap?** Their steps have to be within 15% of the usual one, and there may be at most 8 of them. The scientist may want other numbers.
+- **May a prediction overlap a reported print?** No. If an animal's step is barely longer than its print, steps within 15% of it can be shorter than a print. Such a gap gets no predictions, and is marked for a second look.
 - **What if sand hides most of a trackway?** The usual step needs at least half of the neighboring left and right prints to be one step apart. Otherwise it comes out too long, and the true steps are marked for a second look. A step from fewer than three distances is shown with a warning.
 - **May rangers see predictions?** Yes, since they do the looking. A report's form is never filled in from one.
 - **Can a park have two scientists?** Yes, so that one can hand over to the next. They have the same rights, and each can demote or disable the other.
@@ -34,7 +35,7 @@ The brief leaves these open. Each has the answer that the app gives today.
 
 ### Predictions
 - A gap gets predicted prints only when their number keeps left and right alternating.
-- A predicted print lies inside its gap, and never on a reported one.
+- A predicted print lies inside its gap, and never overlaps a reported one or another prediction.
 - Predictions never feed into the usual step, even once the scientist has checked them.
 
 ## Other rules that a user would notice

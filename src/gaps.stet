@@ -12,6 +12,7 @@ pub type Reading =
   | one_step                  // Nothing is missing.
   | hidden(List<Prediction>)  // These prints would fit.
   | wrong_feet(missing: Int)  // That many would fit, but left and right wouldn't alternate.
+  | crowded(missing: Int)     // That many would alternate, but they'd overlap.
   | uneven                    // No whole number of steps fits.
   | too_long                  // Small errors add up, so the steps can't be counted.
 
@@ -29,8 +30,10 @@ pub fn read(from: Place, to: Place, usual_step: StepLength, print_length: StepLe
       and follows(missing[missing.size - 1].foot, missing[missing.size - 1].at, to.foot, to.at)
   }
 
+  // Nobody is sent to dig where there's a print already, or twice in one place.
   claim if result is :hidden(missing) {
-    every print in missing { from.at < print.at < to.at }
+    (every print in missing { from.at + print_length <= print.at <= to.at - print_length })
+      and (every i in 1..missing.size { missing[i - 1].at + print_length <= missing[i].at })
   }
 
   // The animal isn't made to leap or shuffle, and a slip of the pen can't bring a flood of prints.
@@ -44,7 +47,7 @@ pub fn read(from: Place, to: Place, usual_step: StepLength, print_length: StepLe
   // A gap that fits exactly always gets its prints.
   claim every count in 1..=8 {
     if to.at - from.at == (count + 1) * usual_step
-        and to.at - from.at >= print_length
+        and usual_step >= print_length
         and (from.foot == to.foot) == (count % 2 == 1) {
       result is :hidden(missing) and missing.size == count
     }
@@ -53,7 +56,7 @@ pub fn read(from: Place, to: Place, usual_step: StepLength, print_length: StepLe
   // So does one that fits roughly, and no other.
   claim every count in 1..=8 {
     (result is :hidden(missing) and missing.size == count)
-      == (to.at - from.at >= print_length
+      == (to.at - from.at >= (count + 1) * print_length
         and rounds_to(to.at - from.at, count + 1, usual_step)
         and is_within_15_percent(to.at - from.at, (count + 1) * usual_step)
         and alternates(from.foot, count, to.foot))
@@ -75,6 +78,7 @@ pub fn read(from: Place, to: Place, usual_step: StepLength, print_length: StepLe
     :one_step => rounds_to(span, 1, usual_step) and from.foot != to.foot
     :wrong_feet(count) =>
       rounds_to(span, count + 1, usual_step) and not alternates(from.foot, count, to.foot)
+    :crowded(count) => rounds_to(span, count + 1, usual_step) and span < (count + 1) * print_length
     :uneven => every steps in 1..=9 {
       not (rounds_to(span, steps, usual_step) and is_within_15_percent(span, steps * usual_step))
     }
@@ -89,6 +93,7 @@ pub fn read(from: Place, to: Place, usual_step: StepLength, print_length: StepLe
   if steps - 1 > max_missing { return :too_long }
   if steps > 1 and not is_close(length, steps * usual_step) { return :uneven }
   if foot_after(from.foot, steps) != to.foot { return :wrong_feet(steps - 1) }
+  if length < steps * print_length { return :crowded(steps - 1) }
   if steps == 1 { :one_step } else { :hidden(spread(from, length, steps)) }
 }
 

@@ -38,6 +38,13 @@ test "neighbors may be one step apart, or overlap" {
   expect reading(each("L0 L0", "L0 L24", "L0 R24")) == :overlap
 }
 
+test "a gap gets no prints if they would overlap, though their steps are near the usual one" {
+  (from, short_step) = (Place { at: 0, foot: :left }, 26)
+  expect read(from, Place { at: each(46, 49), foot: :left }, short_step, 25) == :crowded(1)
+  expect read(from, Place { at: 50, foot: :left }, short_step, 25).predictions()
+    == [Prediction { at: 25, foot: :right }]
+}
+
 test "at most eight prints are predicted in one gap" {
   expect reading("L0 R720").predictions().size == 8
   expect reading(each("L0 L800", "L0 R200000")) == :too_long

@@ -30,6 +30,9 @@ pub fn of(prints: [Place], print_length: StepLength) -> Rhythm? {
     found.steps.size > 0 and found.usual_step == median(found.steps)
   }
 
+  // The animal never treads on its last print.
+  claim if result is some(found) { found.usual_step >= print_length }
+
   distances = paces(prints, print_length)
   if distances.is_empty() { return none }
 

@@ -60,6 +60,17 @@ test "a gap that gets no prints says why" {
   })
 }
 
+test "no print is predicted where it would overlap a reported one" {
+  play(() => {
+    park = open_park()
+    park.report(park.ann, "L0.00 R0.26 L0.52 L0.98")
+    tab = park.open(park.ann)
+    expect predicted(tab).is_empty()
+    expect tab.texts(css(".puzzles small"))
+      == ["With 1 print here, the steps would be shorter than a print."]
+  })
+}
+
 test "predictions don't feed into the usual step, however many there are" {
   play(() => {
     park = open_park()

@@ -40,6 +40,8 @@ pub fn reason_for(gap: Gap) -> Text {
     :overlap => "A left and a right print overlap. One may have been given the wrong foot."
     :wrong_feet(0) => "Two {from.foot.name} prints are only one step apart."
     :wrong_feet(missing) => "There's room for {missing.with_noun("print", "prints")}, but left and right wouldn't alternate."
+    :crowded(missing) =>
+      "With {missing.with_noun("print", "prints")} here, the steps would be shorter than a print."
     :uneven =>
       "{in_meters(length)} isn't within {tolerance_percent}% of a whole number of usual steps."
     :too_long => "More than {max_missing} prints would be missing, which is too many to count."
