@@ -27,7 +27,9 @@ pub fn of(prints: [Place], print_length: StepLength) -> Rhythm? {
   }
 
   claim if result is some(found) {
-    found.steps.size > 0 and found.usual_step == median(found.steps)
+    found.steps.size > 0
+      and found.steps == single_steps(paces(prints, print_length))
+      and found.usual_step == median(found.steps)
   }
 
   // The animal never treads on its last print.
@@ -35,11 +37,7 @@ pub fn of(prints: [Place], print_length: StepLength) -> Rhythm? {
 
   distances = paces(prints, print_length)
   if distances.is_empty() { return none }
-
-  // Opposite feet may be three or five steps apart, with sand between. A first median tells those
-  // from single steps. It's one of the distances, so at least that one is kept.
-  rough_step = distances.sorted()[(distances.size - 1) / 2]
-  steps = distances.filter(distance => steps_in(distance, rough_step) == 1)
+  steps = single_steps(distances)
   Rhythm { usual_step: median(steps), steps }
 }
 
@@ -49,6 +47,11 @@ spec fn is_pace(from: Place, to: Place, print_length: Int) -> Bool {
 
 // The distances between neighbors of opposite feet, leaving out those that overlap.
 fn paces(prints: [Place], print_length: StepLength) -> List<StepLength> {
+  claim result
+    == range_list(1, prints.size)
+      .filter(i => is_pace(prints[i - 1], prints[i], print_length))
+      .map(i => prints[i].at - prints[i - 1].at)
+
   var distances = List<StepLength>()
   for i in 1..prints.size {
     distance = Int(prints[i].at) - prints[i - 1].at
@@ -58,6 +61,51 @@ fn paces(prints: [Place], print_length: StepLength) -> List<StepLength> {
   }
 
   distances
+}
+
+// Opposite feet may be three or five steps apart, with sand between. A first median tells those
+// from single steps. It's one of the distances, so at least that one is kept.
+fn single_steps(distances: [StepLength]) -> List<StepLength> {
+  require distances.size > 0
+  claim result == distances.filter(it => rounds_to(it, 1, lower_median(distances)))
+
+  // If most of the distances are alike, then stray ones can't move the step away from them.
+  claim every shortest: Length, longest: Length {
+    if 2 * longest < 3 * shortest and are_mostly(distances, shortest, longest) {
+      shortest <= median(result) <= longest
+    }
+  } by {
+    middle_is_among_most(distances, lower_median(distances), shortest, longest)
+    prove result.count(it => shortest <= it <= longest)
+      == distances.count(it => shortest <= it <= longest)
+    middle_is_among_most(result, median(result), shortest, longest)
+  }
+
+  rough_step = lower_median(distances)
+  distances.filter(distance => steps_in(distance, rough_step) == 1)
+}
+
+fn lower_median(values: [StepLength]) -> StepLength {
+  require values.size > 0
+  claim values.has(result)
+  claim 2 * values.count(value => value <= result) >= values.size
+  claim 2 * values.count(value => value >= result) > values.size
+
+  values.sorted()[(values.size - 1) / 2]
+}
+
+spec fn are_mostly(values: [Length], least: Int, most: Int) -> Bool {
+  2 * values.count(it => least <= it <= most) > values.size
+}
+
+proof fn middle_is_among_most(values: [Length], middle: Int, least: Int, most: Int) {
+  require are_mostly(values, least, most)
+  require 2 * values.count(it => it <= middle) >= values.size
+  require 2 * values.count(it => it >= middle) >= values.size
+  claim least <= middle <= most
+
+  counts_overlap(values, it => least <= it <= most, it => it <= middle)
+  counts_overlap(values, it => least <= it <= most, it => it >= middle)
 }
 
 // The whole number of steps that's nearest to a distance.
