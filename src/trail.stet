@@ -16,11 +16,40 @@ pub fn prints_of(reports: Map<Text, Report>, named: Map<Text, NamedPrint>) -> Li
   // that's set aside is in no print.
   claim every print in result { belong_together(reports, print.report_ids) }
 
+  // Every other report is in a print, and none counts twice.
+  claim every id, report in reports {
+    report.standing is :set_aside(_) or result.any(print => print.report_ids.has(id))
+  }
+
+  claim share_no_report(result)
+  claim every print in result { print.report_ids.all_distinct(id => id) }
+
+  // A print has all the reports that were put in it, and takes its place and its name from them.
+  claim every print in result { is_whole(reports, print.report_ids) }
+  claim every print in result { is_as_reported(reports, named, print) }
+
   var prints = List<Print>(), gathered = Map<Text, List<Text>>()
   for id, report in reports {
-    invariant every print in prints { belong_together(reports, print.report_ids) }
+    invariant every print in prints {
+      print.report_ids == [print.id]
+        and reports.get(print.id)?.standing == some(:unnamed)
+        and not _rest.has(print.id)
+        and is_as_reported(reports, named, print)
+    }
+
+    invariant share_no_report(prints)
     invariant every print_id, ids in gathered {
-      every it in ids { reports.get(it)?.standing == some(:part_of(print_id)) }
+      ids.size > 0 and ids.all_distinct(it => it) and every it in ids {
+        reports.get(it)?.standing == some(:part_of(print_id)) and not _rest.has(it)
+      }
+    }
+
+    invariant every done, it in reports {
+      _rest.has(done) or match it.standing {
+        :unnamed => prints.any(print => print.report_ids.has(done))
+        :part_of(print_id) => gathered.get(print_id) is some(ids) and ids.has(done)
+        :set_aside(_) => true
+      }
     }
 
     match report.standing {
@@ -31,7 +60,27 @@ pub fn prints_of(reports: Map<Text, Report>, named: Map<Text, NamedPrint>) -> Li
   }
 
   for print_id, ids in gathered {
-    invariant every print in prints { belong_together(reports, print.report_ids) }
+    invariant every print in prints {
+      belong_together(reports, print.report_ids)
+        and print.report_ids.all_distinct(it => it)
+        and is_whole(reports, print.report_ids)
+        and is_as_reported(reports, named, print)
+    }
+
+    invariant share_no_report(prints)
+    invariant every print in prints {
+      every id in print.report_ids {
+        if reports.get(id)?.standing is some(:part_of(done)) { not _rest.has(done) }
+      }
+    }
+
+    invariant every id, report in reports {
+      match report.standing {
+        :unnamed => prints.any(print => print.report_ids.has(id))
+        :part_of(it) => _rest.has(it) or prints.any(print => print.report_ids.has(id))
+        :set_aside(_) => true
+      }
+    }
 
     prints.push(print_from(reports, ids, named[print_id].name))
   }
@@ -48,6 +97,37 @@ spec fn belong_together(reports: Map<Text, Report>, ids: [Text]) -> Bool {
     }
     else => false
   }
+}
+
+spec fn share_no_report(prints: [Print]) -> Bool {
+  every i, one in prints {
+    every j, other in prints {
+      i == j or not one.report_ids.any(id => other.report_ids.has(id))
+    }
+  }
+}
+
+spec fn is_whole(reports: Map<Text, Report>, ids: [Text]) -> Bool {
+  first = ids.first() else return false
+  every id, report in reports {
+    if report.standing is :part_of(_) and reports.get(first)?.standing == some(report.standing) {
+      ids.has(id)
+    }
+  }
+}
+
+spec fn is_as_reported(
+  reports: Map<Text, Report>,
+  named: Map<Text, NamedPrint>,
+  print: Print,
+) -> Bool {
+  first = reports.get(print.id) else return false
+  print.report_ids.first() == print.id
+    and print.place.foot == first.sighting.foot
+    and print.place.at
+      == rhythm.median(print.report_ids.map(id => Length(reports[id].sighting.distance.units)))
+    and print.name
+      == if first.standing is :part_of(print_id) { named.get(print_id)?.name } else { none }
 }
 
 fn print_from(reports: Map<Text, Report>, report_ids: [Text], name: Text?) -> Print {
