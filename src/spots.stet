@@ -25,11 +25,30 @@ pub data Spot { key at: Int, foot: Foot, checked: ListedCheck? }
 pub data PastCheck { checked: ListedCheck, found: Print? }
 
 pub fn of(trail: Trail, checks: [ListedCheck], print_length: Int) -> List<Spot> {
+  // Whatever has been checked, the spots are the gaps' predictions, with none added, moved or lost.
+  claim are_predicted_by(trail, result)
+
+  // A spot has a check just if one of its foot overlaps it.
+  claim every spot in result {
+    match spot.checked {
+      some(check) => checks.has(check) and overlaps(check, spot.foot, spot.at, print_length)
+      none => not checks.any(check => overlaps(check, spot.foot, spot.at, print_length))
+    }
+  }
+
   trail.gaps.flat_map(gap => gap.reading.predictions()).map(prediction => {
     (at, foot) = (prediction.at, prediction.foot)
     checked = checks.last_where(check => is_of(check, foot, at, print_length))
     Spot { at, foot, checked }
   })
+}
+
+pub spec fn are_predicted_by(trail: Trail, spots: [Spot]) -> Bool {
+  predictions =
+    trail.gaps.flat_map(gap => if gap.reading is :hidden(missing) { missing } else { [] })
+  spots.size == predictions.size and every i, spot in spots {
+    spot.at == predictions[i].at and spot.foot == predictions[i].foot
+  }
 }
 
 pub fn past_checks(
@@ -38,6 +57,21 @@ pub fn past_checks(
   checks: [ListedCheck],
   print_length: Int,
 ) -> List<PastCheck> {
+  // No check drops out of sight.
+  claim every check in checks {
+    spots.any(spot => spot.checked?.id == check.id) or result.any(past => past.checked == check)
+  }
+
+  // A check is said to be found just if a reported print of its foot overlaps it.
+  claim every past in result {
+    match past.found {
+      some(print) => trail.prints.has(print)
+        and overlaps(past.checked, print.place.foot, print.place.at, print_length)
+      none =>
+        not trail.prints.any(it => overlaps(past.checked, it.place.foot, it.place.at, print_length))
+    }
+  }
+
   checks.filter(saved => not spots.any(spot => spot.checked?.id == saved.id)).map(checked => {
     near = trail.prints.filter(it => is_of(checked, it.place.foot, it.place.at, print_length))
     PastCheck { checked, found: near.min_by(print => (print.place.at - checked.at).abs()) }
@@ -46,4 +80,8 @@ pub fn past_checks(
 
 fn is_of(check: ListedCheck, foot: Foot, at: Int, print_length: Int) -> Bool {
   check.foot == foot and (check.at - at).abs() < print_length
+}
+
+spec fn overlaps(check: ListedCheck, foot: Foot, at: Int, print_length: Int) -> Bool {
+  check.foot == foot and at - print_length < check.at < at + print_length
 }

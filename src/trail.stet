@@ -142,6 +142,21 @@ pub fn of(reported: [Print], print_length: StepLength) -> Trail {
   // The step comes from the reported prints, and from nothing else.
   claim result.rhythm == rhythm.of(result.prints.map(print => print.place), print_length)
 
+  // The prints and the gaps are in their order along the line, and each gap is between neighbors.
+  claim every i in 1..result.prints.size {
+    result.prints[i - 1].place.at <= result.prints[i].place.at
+  }
+
+  claim every i in 1..result.gaps.size {
+    result.gaps[i - 1].to.place.at <= result.gaps[i].from.place.at
+  }
+
+  claim every gap in result.gaps {
+    any i in 1..result.prints.size {
+      gap.from == result.prints[i - 1] and gap.to == result.prints[i]
+    }
+  }
+
   // No reported print lies inside a gap.
   claim every gap in result.gaps {
     every print in result.prints {
