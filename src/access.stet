@@ -4,7 +4,7 @@
 import calls
 import server/backend { Tx, User }
 import server/private_rows
-import ./records { Directions, Report, Trackway }
+import ./records { Directions, NamedPrint, Report, Trackway }
 import ./roles { Role }
 import ./spots { ListedCheck }
 import ./state { State }
@@ -35,13 +35,21 @@ pub fn directions(db: State, _user: User, trackway_id: Str) -> Directions {
 
 // A trackway's reports, by id, oldest first.
 pub fn reports(db: State, _user: User, trackway_id: Str) -> Map<Text, Report> {
+  claim every id: Text { result.get(id) == db.reports.row((trackway_id, id)) }
+
   Map.of(db.reports.all().under(trackway_id).to_list(), ((key, saved)) => (key.1, saved))
+}
+
+// The prints of a trackway that have names, by id.
+pub fn named_prints(db: State, _user: User, trackway_id: Str) -> Map<Text, NamedPrint> {
+  claim every id: Text { result.get(id) == db.prints.row((trackway_id, id)) }
+
+  Map.of(db.prints.all().under(trackway_id).to_list(), ((key, print)) => (key.1, print))
 }
 
 // A trackway's prints, named or not, in no particular order.
 pub fn prints(db: State, user: User, trackway_id: Str) -> List<Print> {
-  named = db.prints.all().under(trackway_id).to_list()
-  trail.prints_of(reports(db, user, trackway_id), Map.of(named, ((key, print)) => (key.1, print)))
+  trail.prints_of(reports(db, user, trackway_id), named_prints(db, user, trackway_id))
 }
 
 // A trackway's checks, oldest first.

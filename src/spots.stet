@@ -2,7 +2,7 @@
 // prediction, since each new report can move a prediction a little, or end it.
 import ../share/measures { Foot }
 import ./records { Check, Verdict }
-import ./trail { Print, Trail }
+import ./trail { Print, Trail, predictions_in }
 
 pub data ListedCheck {
   key id: Text,
@@ -44,8 +44,7 @@ pub fn of(trail: Trail, checks: [ListedCheck], print_length: Int) -> List<Spot> 
 }
 
 pub spec fn are_predicted_by(trail: Trail, spots: [Spot]) -> Bool {
-  predictions =
-    trail.gaps.flat_map(gap => if gap.reading is :hidden(missing) { missing } else { [] })
+  predictions = predictions_in(trail.gaps)
   spots.size == predictions.size and every i, spot in spots {
     spot.at == predictions[i].at and spot.foot == predictions[i].foot
   }

@@ -2,7 +2,7 @@
 import server/backend { User }
 import ./access
 import ./account
-import ./records { Check, Key, Report, Sighting, Standing, Trackway }
+import ./records { Check, Key, PrintLength, Report, Sighting, Standing, Trackway }
 import ./spots { PastCheck, Spot }
 import ./state { State }
 import ./trail { Trail }
@@ -18,7 +18,7 @@ pub data ListedReport {
 pub data Survey {
   trackway_id: Text,
   name: Text,
-  print_length: Int,
+  print_length: PrintLength,
   reports: List<ListedReport>,  // those that count
   set_aside: List<ListedReport>,
   trail: Trail,
@@ -28,6 +28,34 @@ pub data Survey {
 }
 
 export query of(user: User, db: State, trackway_id: Text) -> Survey {
+  claim succeeds == db.trackways.has(trackway_id)
+  claim if succeeds {
+    db.trackways.row(trackway_id)?.print_length == result.print_length
+  }
+
+  // The prints, the usual step and the gaps come from this trackway's saved reports, as the
+  // scientist has grouped them, and from nothing else.
+  claim if succeeds {
+    saved = trail.prints_of(
+      access.reports(db, user, trackway_id),
+      access.named_prints(db, user, trackway_id),
+    )
+    result.trail == trail.of(saved, result.print_length)
+  }
+
+  claim if succeeds { spots.are_predicted_by(result.trail, result.spots) }
+
+  // Nobody is sent to dig where there's a print already, or twice in one place.
+  claim if succeeds {
+    every spot in result.spots { result.trail.has_room_at(spot.at, result.print_length) }
+  }
+
+  claim if succeeds {
+    every i in 1..result.spots.size {
+      result.spots[i - 1].at + result.print_length <= result.spots[i].at
+    }
+  }
+
   Trackway { name, print_length, .. } = access.trackway(db, user, trackway_id)
   reports = access.reports(db, user, trackway_id).map((id, it) => listed(db, user, id, it))
   laid_out = trail.of(access.prints(db, user, trackway_id), print_length)

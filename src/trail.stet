@@ -171,6 +171,12 @@ pub fn of(reported: [Print], print_length: StepLength) -> Trail {
       and gap.reading == gaps.read(gap.from.place, gap.to.place, found.usual_step, print_length)
   }
 
+  // No prediction overlaps a reported print or another prediction, even one of another gap.
+  claim every it in predictions_in(result.gaps) { result.has_room_at(it.at, print_length) }
+  claim are_apart(predictions_in(result.gaps), print_length) by {
+    gaps_keep_predictions_apart(result.gaps, print_length)
+  }
+
   // No gap is left out.
   claim if result.rhythm is some(found) {
     every i in 1..result.prints.size {
@@ -192,4 +198,40 @@ pub fn of(reported: [Print], print_length: StepLength) -> Trail {
   }
 
   Trail { prints, rhythm: beat, gaps: found_gaps }
+}
+
+pub spec fn predictions_in(stretches: [Gap]) -> [Prediction] {
+  stretches.flat_map(gap => if gap.reading is :hidden(missing) { missing } else { [] })
+}
+
+pub spec fn Trail.has_room_at(self, at: Int, print_length: Int) -> Bool {
+  every print in @prints { (at - print.place.at).abs() >= print_length }
+}
+
+spec fn are_apart(predictions: [Prediction], print_length: Int) -> Bool {
+  every i in 1..predictions.size { predictions[i - 1].at + print_length <= predictions[i].at }
+}
+
+proof fn gaps_keep_predictions_apart(stretches: [Gap], print_length: StepLength) {
+  require every i in 1..stretches.size {
+    stretches[i - 1].to.place.at <= stretches[i].from.place.at
+  }
+
+  require every gap in stretches {
+    gap.from.place.at <= gap.to.place.at
+      and if gap.reading is :hidden(missing) {
+        are_apart(missing, print_length) and every it in missing {
+          gap.from.place.at + print_length <= it.at <= gap.to.place.at - print_length
+        }
+      }
+  }
+
+  claim are_apart(predictions_in(stretches), print_length)
+  claim if stretches.last() is some(last) {
+    every it in predictions_in(stretches) { it.at <= last.to.place.at }
+  }
+
+  if stretches.size > 0 {
+    gaps_keep_predictions_apart(stretches[..stretches.size - 1], print_length)
+  }
 }
