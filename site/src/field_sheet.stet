@@ -58,6 +58,25 @@ view FieldSheet(id: Text) at "/trackways/{id}/sheet" in Shell {
 
 // The reported prints and the predicted ones, in their order along the line.
 fn rows_of(survey: Survey) -> List<Row> {
+  claim result.size == survey.trail.prints.size + survey.spots.size
+  claim every i in 1..result.size { result[i - 1].at <= result[i].at }
+  claim every print in survey.trail.prints {
+    result.any(
+      row => row.id == print.id
+        and row.at == print.place.at
+        and row.foot == print.place.foot.label()
+    )
+  }
+
+  // A prediction never passes for a print that someone has seen.
+  claim every spot in survey.spots {
+    result.any(
+      row => row.at == spot.at
+        and row.foot == spot.foot.label()
+        and row.expected.starts_with("Predicted.")
+    )
+  }
+
   reported = survey.trail.prints.map(print => Row {
     id: print.id,
     at: print.place.at,
