@@ -49,6 +49,15 @@ pub fn named_prints(db: State, _user: User, trackway_id: Str) -> Map<Text, Named
 
 // A trackway's prints, named or not, in no particular order.
 pub fn prints(db: State, user: User, trackway_id: Str) -> List<Print> {
+  // A print's foot is that of all its reports.
+  claim if db.has_one_foot_each() {
+    every print in result {
+      every id in print.report_ids {
+        db.reports.row((trackway_id, id))?.sighting.foot == print.place.foot
+      }
+    }
+  }
+
   trail.prints_of(reports(db, user, trackway_id), named_prints(db, user, trackway_id))
 }
 

@@ -3,7 +3,7 @@ import calls { Seen }
 import unicode
 import server/backend { Tx, User }
 import ./access
-import ./records { NamedPrint, PrintName, Reason, Sighting, Standing }
+import ./records { Key, NamedPrint, PrintName, Reason, Sighting, Standing }
 import ./state { State }
 import ./trail { Print }
 
@@ -88,13 +88,37 @@ fn as_it_is_now(prints: [Print], shown: Print) -> Print {
 
 // Makes these reports one print, in place of any that they were part of.
 fn gather(edit db: State, trackway_id: Str, report_ids: [Text], id: Text, print: NamedPrint) {
-  for report_id in report_ids { set_standing(edit db, trackway_id, report_id, :part_of(id)) }
-
-  if db.prints.count_by(it => it.name, (trackway_id, unicode.name_key(print.name))) > 0 {
-    fail calls.invalid("Another print on this trackway has that name.", field: "name")
+  spec all_of_its_foot = every it in report_ids {
+    (old db).reports.row((trackway_id, it))?.sighting.foot == print.foot
   }
 
+  spec is_sound = (old db).is_valid() and all_of_its_foot and report_ids.size > 0
+  claim if succeeds and is_sound { db.is_valid() }
+
   db.prints.insert((trackway_id, id), print)
+  for done, report_id in report_ids {
+    invariant if is_sound {
+      db.has_one_foot_each() and db.prints.row((trackway_id, id)) == print
+    }
+
+    invariant if is_sound {
+      every key: Key {
+        db.prints.row(key) is none
+          or db.is_reported(key)
+          or (done == 0 and key == (trackway_id, id))
+      }
+    }
+
+    invariant every key: Key {
+      db.reports.row(key)?.sighting == (old db).reports.row(key)?.sighting
+    }
+
+    set_standing(edit db, trackway_id, report_id, :part_of(id))
+  }
+
+  if db.prints.count_by(it => it.name, (trackway_id, unicode.name_key(print.name))) > 1 {
+    fail calls.invalid("Another print on this trackway has that name.", field: "name")
+  }
 }
 
 // A print's name goes with its last report.

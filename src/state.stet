@@ -98,6 +98,11 @@ pub State is saved_state.Stored {
     )
     kept_days = tx.keeps_rule("nobody reports a day that hasn't come", no_future_days)
     proved require kept_days
+
+    // The last two invariants only refuse a bad change. This proves that no mutation makes one.
+    if not tx.skips_proof {
+      proved require if before.is_valid() { after.is_valid() }
+    }
   }
 
   // These run after every change too, and a release tests them on the rows that it starts with.
@@ -131,9 +136,42 @@ pub State is saved_state.Stored {
         after.is_reported_or_gone((key.0, print_id))
       })
 
-    checks.guard_rule("every named print has a report", all_reported)
+    // At a start every print is new, and the prover only follows that in a walk of the table.
+    is_walked = before.prints.size() > 0 or after.are_all_prints_reported()
+    checks.guard_rule("every named print has a report", all_reported and is_walked)
+
+    // These guards let no invalid rows through, so the proofs in `rules` may rely on valid ones.
+    proved require if checks.have_passed() { one_foot_each and all_reported and is_walked }
+    proved require if before.is_valid() and checks.have_passed() { after.has_one_foot_each() }
+    proved require if before.is_valid() and checks.have_passed() { after.has_no_empty_print() }
   }
 }
+
+pub spec fn State.is_valid(self) -> Bool { @has_one_foot_each() and @has_no_empty_print() }
+
+// A left print and a right print are never the same print.
+pub spec fn State.has_one_foot_each(self) -> Bool {
+  every key: Key {
+    if @reports.row(key) is some(report) and report.standing is :part_of(print_id) {
+      @prints.row((key.0, print_id))?.foot == report.sighting.foot
+    }
+  }
+}
+
+pub spec fn State.is_reported(self, print: Key) -> Bool {
+  any key: Key {
+    key.0 == print.0 and @reports.row(key)?.standing == some(:part_of(print.1))
+  }
+}
+
+// Every named print has been reported by someone.
+pub spec fn State.has_no_empty_print(self) -> Bool {
+  every print: Key {
+    if @prints.row(print) is not none { @is_reported(print) }
+  }
+}
+
+pub proof fn new_state_is_valid() { claim State {}.is_valid() }
 
 fn is_own_or_none(report: Report?, user_id: Str) -> Bool {
   report is none or report?.ranger_id == user_id
@@ -145,8 +183,18 @@ fn is_same_measurement(one: Report?, other: Report?) -> Bool {
 
 fn is_decided(report: Report?) -> Bool { report is some(saved) and saved.standing != :unnamed }
 
-pub fn State.count_reports(self, print: Key) -> Int { @reports.count_by(it => it.print, print) }
+pub fn State.count_reports(self, print: Key) -> Int {
+  claim (result > 0) == @is_reported(print)
+
+  @reports.count_by(it => it.print, print)
+}
 
 fn State.is_reported_or_gone(self, print: Key) -> Bool {
   @count_reports(print) > 0 or not @prints.has(print)
+}
+
+fn State.are_all_prints_reported(self) -> Bool {
+  claim if result { @has_no_empty_print() }
+
+  @prints.all().keys().all(print => @count_reports(print) > 0)
 }
