@@ -1,6 +1,7 @@
 // Starts the server, which embeds the built page. Its settings are HOST, PORT, HOSTS, DATA,
 // STET_BEHIND_PROXY, ADMIN_EMAIL, ADMIN_PASSWORD and those in mail_settings.stet.
 
+import calls
 import cores
 import settings
 import system
@@ -14,11 +15,17 @@ import server/private_rows
 import server/saved_state
 import ./access
 import ./people
+import ./prints
 import ./routes
 import ./state { database }
 
 // The directions to a trackway are only read for someone who is signed in.
 claim never uses private_rows.read_as except [access.directions]
+
+// Only the scientist's request joins two prints. The server can't make up what they've seen, so no
+// other mutation can ask for a join in their name.
+claim never uses state.State.declare_join except [prints.join]
+claim never uses calls.Seen.of
 
 fn main() {
   system.private_file_modes()  // so that this machine's other users can't read what it saves

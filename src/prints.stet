@@ -36,6 +36,19 @@ export mutation join(
   seen: Seen<Pair>,
   name: PrintName,
 ) {
+  // It joins the reports that the scientist was shown, and touches no other.
+  claim if succeeds and (old db).is_valid() {
+    (shown, first) = (seen.value, (trackway_id, seen.value.one.id))
+    every key: Key {
+      if key.0 == trackway_id
+          and (shown.one.report_ids.has(key.1) or shown.other.report_ids.has(key.1)) {
+        db.share_a_print(first, key)
+      } else {
+        not db.share_a_print(first, key) and db.reports.row(key) == (old db).reports.row(key)
+      }
+    }
+  }
+
   access.check_scientist(tx, "declare two prints to be the same")
   prints = access.prints(db, user, trackway_id)
   (one, other) = (as_it_is_now(prints, seen.value.one), as_it_is_now(prints, seen.value.other))
@@ -45,6 +58,7 @@ export mutation join(
     fail calls.invalid("A left print and a right print can't be the same one.")
   }
 
+  db.declare_join()
   joined = NamedPrint { name, foot: one.place.foot }
   gather(edit db, trackway_id, one.report_ids + other.report_ids, tx.new_id(), joined)
 }
@@ -94,6 +108,15 @@ fn gather(edit db: State, trackway_id: Str, report_ids: [Text], id: Text, print:
 
   spec is_sound = (old db).is_valid() and all_of_its_foot and report_ids.size > 0
   claim if succeeds and is_sound { db.is_valid() }
+  claim if succeeds and (old db).is_valid() {
+    has_gathered(old db, db, (trackway_id, id), report_ids)
+  }
+
+  claim if succeeds {
+    every key: Key {
+      db.prints.row(key) is none or ((old db).prints.row(key) is none) == (key == (trackway_id, id))
+    }
+  }
 
   db.prints.insert((trackway_id, id), print)
   for done, report_id in report_ids {
@@ -109,6 +132,10 @@ fn gather(edit db: State, trackway_id: Str, report_ids: [Text], id: Text, print:
       }
     }
 
+    invariant if (old db).is_valid() {
+      has_gathered(old db, db, (trackway_id, id), report_ids[..done])
+    }
+
     invariant every key: Key {
       db.reports.row(key)?.sighting == (old db).reports.row(key)?.sighting
     }
@@ -118,6 +145,17 @@ fn gather(edit db: State, trackway_id: Str, report_ids: [Text], id: Text, print:
 
   if db.prints.count_by(it => it.name, (trackway_id, unicode.name_key(print.name))) > 1 {
     fail calls.invalid("Another print on this trackway has that name.", field: "name")
+  }
+}
+
+// The print has these reports and no others, and every other report is as it was.
+spec fn has_gathered(before: State, after: State, print: Key, report_ids: [Text]) -> Bool {
+  every key: Key {
+    if key.0 == print.0 and report_ids.has(key.1) {
+      after.is_in(key, print)
+    } else {
+      not after.is_in(key, print) and after.reports.row(key) == before.reports.row(key)
+    }
   }
 }
 

@@ -176,6 +176,20 @@ test "a ranger isn't offered joining or releasing, and the server refuses both" 
   })
 }
 
+test "the scientist's own report stays apart, and a joined print keeps its reports when renamed" {
+  play(() => {
+    park = open_park()
+    park.report(park.ann, "L1.00 L1.02")
+    park.join(0, 1, "P1")
+    park.report(park.scientist, "L1.01")
+    joined_at =
+      park.survey().trail.prints.find_where(it => it.name == "P1") else panic("it's named")
+    park.name(joined_at, "Holotype")
+    expect park.survey().trail.prints.map(it => (it.name else "", Int(it.report_ids.size))).sorted()
+      == [("", 1), ("Holotype", 2)]
+  })
+}
+
 test "a join that's refused changes nothing" {
   play(() => {
     park = open_park()

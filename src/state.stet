@@ -21,7 +21,13 @@ pub type State {
   pub reports: store.Table<Key, Report, store.InMemory, ReportIndexes> = store.Table(),
   pub prints: store.Table<Key, NamedPrint, store.InMemory, PrintIndexes> = store.Table(),
   pub checks: store.Table<Key, Check> = store.Table(),
+
+  // How often the scientist has declared two prints to be the same. The rules tell a join by this.
+  joins: Int = 0,
 }
+
+// Lets this change put reports together. main.stet says who may call it.
+pub fn State.declare_join(edit self) { @joins += 1 }
 
 pub State is store.Tables
 
@@ -45,7 +51,7 @@ pub State is saved_state.Stored {
   // This runs after every change, whichever mutation, job or sign-up made it. If a rule is broken,
   // nothing is saved. `stet prove` shows that no mutation breaks one that has a `proved require`.
   fn rules(before: State, after: State, edit tx: saved_state.Tx) {
-    State { names, trackways, directions, reports, prints, checks } = after
+    State { names, trackways, directions, reports, prints, checks, joins } = after
     is_scientist = tx.role >= Role.scientist.rank()
 
     only_own_name = names.all_changes(before.names, (member_id, _, _) => member_id == tx.user_id)
@@ -83,6 +89,19 @@ pub State is saved_state.Stored {
     )
     proved require kept_decisions
 
+    // Not even the scientist's other changes put reports together. A report only moves to a print
+    // that's new, and a new print is one that was there already, with another name.
+    joins_nothing = reports.all_changes(before.reports, (key, old_report, new_report) => {
+      some(:part_of(print_id)) = new_report?.standing else return true
+      old_report?.standing == new_report?.standing or not before.prints.has((key.0, print_id))
+    })
+      and prints.all_changes(before.prints, (key, old_print, _) => {
+        old_print is not none or was_one_print(before, after, key)
+      })
+
+    is_declared = joins != before.joins
+    tx.guard_rule("only a declared join puts reports together", is_declared or joins_nothing)
+
     stays_as_measured = reports.all_changes(before.reports, (_, old_report, new_report) => {
       not is_decided(old_report) or is_same_measurement(old_report, new_report)
     })
@@ -102,6 +121,8 @@ pub State is saved_state.Stored {
     // The last two invariants only refuse a bad change. This proves that no mutation makes one.
     if not tx.skips_proof {
       proved require if before.is_valid() { after.is_valid() }
+      proved require if before.is_valid() { is_declared or joins_nothing }
+      proved require if before.is_valid() { is_declared or keeps_apart(before, after) }
     }
   }
 
@@ -159,9 +180,11 @@ pub spec fn State.has_one_foot_each(self) -> Bool {
 }
 
 pub spec fn State.is_reported(self, print: Key) -> Bool {
-  any key: Key {
-    key.0 == print.0 and @reports.row(key)?.standing == some(:part_of(print.1))
-  }
+  any key: Key { @is_in(key, print) }
+}
+
+pub spec fn State.is_in(self, report: Key, print: Key) -> Bool {
+  report.0 == print.0 and @reports.row(report)?.standing == some(:part_of(print.1))
 }
 
 // Every named print has been reported by someone.
@@ -169,6 +192,19 @@ pub spec fn State.has_no_empty_print(self) -> Bool {
   every print: Key {
     if @prints.row(print) is not none { @is_reported(print) }
   }
+}
+
+// Reports that are one print after a change were one print before it.
+spec fn keeps_apart(before: State, after: State) -> Bool {
+  every one: Key, other: Key {
+    if one != other and after.share_a_print(one, other) { before.share_a_print(one, other) }
+  }
+}
+
+pub spec fn State.share_a_print(self, one: Key, other: Key) -> Bool {
+  one.0 == other.0
+    and @reports.row(one)?.standing is some(:part_of(print_id))
+    and @reports.row(other)?.standing == some(:part_of(print_id))
 }
 
 pub proof fn new_state_is_valid() { claim State {}.is_valid() }
@@ -182,6 +218,22 @@ fn is_same_measurement(one: Report?, other: Report?) -> Bool {
 }
 
 fn is_decided(report: Report?) -> Bool { report is some(saved) and saved.standing != :unnamed }
+
+// Whether all the reports that a print has after a change were one print before it.
+fn was_one_print(before: State, after: State, print: Key) -> Bool {
+  claim result == every one: Key, other: Key {
+    if one != other and after.is_in(one, print) and after.is_in(other, print) {
+      before.share_a_print(one, other)
+    }
+  }
+
+  keys = after.reports.all_with_key(it => it.print, print).keys()
+  prove every key: Key { keys.has(key) == after.is_in(key, print) }
+  if keys.size <= 1 { return true }
+  prove keys[0] != keys[1] and after.is_in(keys[0], print) and after.is_in(keys[1], print)
+  standing = before.reports.get(keys[0])?.standing
+  standing is some(:part_of(_)) and keys.all(key => before.reports.get(key)?.standing == standing)
+}
 
 pub fn State.count_reports(self, print: Key) -> Int {
   claim (result > 0) == @is_reported(print)

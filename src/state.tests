@@ -30,6 +30,11 @@ fn broken_by(user_id: Str, make_edit: fn(edit State)) -> Text? {
   tx.broken_rule.map(rule => "{rule.text()}")
 }
 
+fn join(edit db: State, report_id: Str, joined: Report) {
+  db.declare_join()
+  db.reports.put(("wash", report_id), joined)
+}
+
 test "only the scientist sets someone else's name" {
   expect broken_by(each("ann", "sam"), db => db.names.put("ann", "Ann")) is none
   expect broken_by("bo", db => db.names.put("ann", "Ann"))
@@ -77,13 +82,33 @@ test "every report is of a trackway" {
 test "only the scientist says which print a report is of" {
   rule = "only the scientist says which print a report is of"
   renamed = NamedPrint { name: "Mine", foot: :left }
-  expect broken_by("sam", db => db.reports.put(("wash", "1"), in_print("L1.00"))) is none
+  expect broken_by("sam", db => join(edit db, "1", in_print("L1.00"))) is none
+  expect broken_by("ann", db => join(edit db, "1", in_print("L1.00"))) == rule
   expect broken_by("ann", db => db.reports.put(("wash", each("1", "2")), in_print("L1.00"))) == rule
   expect broken_by("ann", db => db.reports.put(("wash", "named"), by("ann", "L1.02"))) == rule
   expect broken_by("ann", db => db.prints.put(("wash", "p"), renamed)) == rule
 
   set_aside = Report { ..by("ann", "L1.00"), standing: :set_aside("A crack") }
   expect broken_by("ann", db => db.reports.put(("wash", "1"), set_aside)) == rule
+}
+
+test "only a declared join puts reports together, even in a change of the scientist's" {
+  rule = "only a declared join puts reports together"
+  own = Report { ..in_print("L1.01"), ranger_id: "sam" }
+  expect broken_by("sam", db => db.reports.put(("wash", "2"), own)) == rule
+  expect broken_by("sam", db => db.reports.put(("wash", "1"), in_print("L1.00"))) == rule
+  expect broken_by("sam", db => rename_with(edit db, ["named", "1"])) == rule
+  expect broken_by("sam", db => rename_with(edit db, ["named"])) is none
+  expect broken_by("sam", db => join(edit db, "2", own)) is none
+}
+
+// Replaces the sample's print with a new one, which has these reports.
+fn rename_with(edit db: State, report_ids: [Str]) {
+  db.prints.remove(("wash", "p"))
+  db.prints.insert(("wash", "q"), NamedPrint { name: "P2", foot: :left })
+  for id in report_ids {
+    _ = db.reports.update(("wash", id), report => { report.standing = :part_of("q") })
+  }
 }
 
 test "a named report stays as it was measured, even if it's the scientist's own" {
@@ -99,7 +124,7 @@ test "a named report stays as it was measured, even if it's the scientist's own"
 test "a print's reports are all of its foot" {
   rule = "a print's reports are all of its foot"
   own_right = Report { ..in_print("R1.00"), ranger_id: "sam" }
-  expect broken_by("sam", db => db.reports.put(("wash", "2"), own_right)) == rule
+  expect broken_by("sam", db => join(edit db, "2", own_right)) == rule
   expect broken_by("sam", db => db.prints.put(("wash", "p"), NamedPrint {
     name: "P1",
     foot: :right,

@@ -2,14 +2,19 @@
 // import that file here.
 import calls { CallError }
 import site
+import ../../src/prints
 import ./layout { Layout }
 import ./account_screen
 import ./field_sheet
 import ./home_screen
+import ./joining
 import ./people_screen
 import ./reset_screens
 import ./trackway_screen
 import ./welcome { Welcome }
+
+// The page may suggest a join, but only the button that offers one sends it.
+claim never uses prints.join except [joining.JoinButton]
 
 // The page's settings, which an ordinary app leaves as they are.
 const config = site.Config {}
