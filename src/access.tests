@@ -1,15 +1,16 @@
 import calls { Edit, Seen }
 import server/access_test { Customer }
-import server/scenarios { TestClient, anonymous }
+import server/scenarios { Reply, TestClient, anonymous }
 import server/two_worlds
 import ./account { joined, signed_in }
-import ./fieldwork { Park, sighting }
+import ./fieldwork { Park, open_park, sighting }
 import ./main { play }
 import ./people { invited }
 import ./trackways
 import ./reports
 import ./prints
 import ./checks
+import ./reset
 
 // This fails if a user can see or change what's another's, or use what's only for the scientist. It
 // finds each export by itself. What the whole park is meant to share is listed here.
@@ -30,33 +31,70 @@ test "each route keeps users apart" with scenarios {
 test "only the scientist can tell what a ranger's email address is" with scenarios {
   set_time_limit(5m)
   two_worlds.run(play, worlds => {
-    (admin, (bo, _)) = (signed_in("admin"), invited("bo"))
+    (field, visitor) = (open_park(), anonymous())
+    (admin, bo) = (field.scientist, invited("bo").0)
+    field.report(bo, "L1.00")
     _ = worlds.secretly_either(
       owner: admin,
-      outsiders: [bo, anonymous()],
-      () => admin.post_call(Server.people.invite("Ann", "ann@example.com", :ranger)),
-      () => admin.post_call(Server.people.invite("Ann", "amy@example.com", :ranger)),
+      outsiders: [bo, visitor],
+      () => admin.post_call(Server.people.invite("Amy", "amy@example.com", :ranger)),
+      () => admin.post_call(Server.people.invite("Amy", "amelia@example.com", :ranger)),
     )
+
+    for outsider in [bo, visitor] {
+      try_to_get_in(outsider, "amy@example.com")
+      try_to_set_aside(outsider, field)
+    }
   })
 }
 
+type Secret = trackway | report | name | check
+
 // The visitor replays the scientist's own password, and gets a random session, which differs
-// between the two worlds. So signing in is left out.
-test "a visitor can't tell where a trackway is, or that there is one" with scenarios {
+// between the two worlds. So signing in is only tried in the scene, with a wrong password.
+test "a visitor can't tell where a trackway is, that there is one, or what was found there"
+    with scenarios {
   set_time_limit(5m)
+  secret = each(Secret.all)
   two_worlds.run(
     play,
     worlds => {
-      scientist = signed_in("admin")
-      wash = trackways.Details { name: "Long Wash", animal: "", directions: "Behind the windmill" }
-      _ = worlds.secretly(
-        owner: scientist,
-        outsiders: [anonymous()],
-        () => scientist.post_call(Server.trackways.add(wash)),
-      )
+      (field, visitor) = (open_park(), anonymous())
+      field.report(field.ann, "L1.00 R1.80 R3.40")
+      _ = worlds.secretly(owner: field.scientist, outsiders: [visitor], () => make(secret, field))
+      try_to_get_in(visitor, "admin@example.com")
+      try_to_set_aside(visitor, field)
     },
     except: ["POST /_calls/account/sign_in"],
   )
+}
+
+fn make(secret: Secret, field: Park) -> Reply {
+  (scientist, id) = (field.scientist, field.trackway_id)
+  edge = trackways.Details { name: "Dune Edge", animal: "", directions: "Behind the windmill" }
+  match secret {
+    :trackway => scientist.post_call(Server.trackways.add(edge))
+    :report => scientist.post_call(Server.reports.add(id, sighting("L4.20")))
+    :name => scientist.post_call(Server.prints.set_name(id, Seen.of(field.print(0)), "Holotype"))
+    :check => {
+      spot = Seen.of(field.survey().spots[0])
+      scientist.post_call(Server.checks.record(id, spot, :look_here, "By the yucca"))
+    }
+  }
+}
+
+// Both worlds' replies to these calls are compared, so they needn't be looked at here.
+fn try_to_get_in(outsider: TestClient, email: Str) {
+  _ = outsider.post_call(Server.account.sign_in(email, "a-wrong-guess"))
+  _ = outsider.post_call(Server.account.join("Eve", email, "a-wrong-guess", none))
+  _ = outsider.post_call(Server.reset.send_link(email))
+  _ = outsider.post_call(Server.reset.set_password("a-wrong-code", "a-wrong-guess"))
+}
+
+// The report's id and what was seen of it have to agree, so the test can't make this call up.
+fn try_to_set_aside(outsider: TestClient, field: Park) {
+  (id, seen) = (field.print(0).id, Seen.of(sighting("L1.00")))
+  _ = outsider.post_call(Server.prints.set_aside(field.trackway_id, id, seen, "A crack"))
 }
 
 // This is called for each of two users, on one server. If the test can't make an export work, it

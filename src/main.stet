@@ -11,6 +11,7 @@ import server/compression
 import server/config
 import server/earlier_pages
 import server/http
+import server/members
 import server/private_rows
 import server/saved_state
 import ./access
@@ -21,6 +22,9 @@ import ./state { database }
 
 // The directions to a trackway are only read for someone who is signed in.
 claim never uses private_rows.read_as except [access.directions]
+
+// Only the scientist's own screen lists the accounts, which have people's email addresses.
+claim never uses members.Members.list except [people.list]
 
 // Only the scientist's request joins two prints. The server can't make up what they've seen, so no
 // other mutation can ask for a join in their name.
