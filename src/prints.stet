@@ -112,11 +112,7 @@ fn gather(edit db: State, trackway_id: Str, report_ids: [Text], id: Text, print:
     has_gathered(old db, db, (trackway_id, id), report_ids)
   }
 
-  claim if succeeds {
-    every key: Key {
-      db.prints.row(key) is none or ((old db).prints.row(key) is none) == (key == (trackway_id, id))
-    }
-  }
+  claim if succeeds { has_added_only(old db, db, (trackway_id, id), print) }
 
   db.prints.insert((trackway_id, id), print)
   for done, report_id in report_ids {
@@ -140,6 +136,8 @@ fn gather(edit db: State, trackway_id: Str, report_ids: [Text], id: Text, print:
       db.reports.row(key)?.sighting == (old db).reports.row(key)?.sighting
     }
 
+    invariant has_added_only(old db, db, (trackway_id, id), print)
+
     set_standing(edit db, trackway_id, report_id, :part_of(id))
   }
 
@@ -155,6 +153,15 @@ spec fn has_gathered(before: State, after: State, print: Key, report_ids: [Text]
       after.is_in(key, print)
     } else {
       not after.is_in(key, print) and after.reports.row(key) == before.reports.row(key)
+    }
+  }
+}
+
+// No other print has been added or renamed, though some may have gone.
+spec fn has_added_only(before: State, after: State, added: Key, print: NamedPrint) -> Bool {
+  before.prints.row(added) is none and every key: Key {
+    if after.prints.row(key) is some(row) {
+      if key == added { row == print } else { before.prints.row(key) == row }
     }
   }
 }

@@ -1,5 +1,6 @@
 // What the server saves, and the rules that every change has to follow. Rows are held in memory,
 // and each change is synced to a log on disk before the reply is sent.
+import unicode
 import server/members
 import server/private_rows { Private }
 import server/saved_state
@@ -55,7 +56,9 @@ pub State is saved_state.Stored {
     is_scientist = tx.role >= Role.scientist.rank()
 
     only_own_name = names.all_changes(before.names, (member_id, _, _) => member_id == tx.user_id)
-    tx.guard_rule("only the scientist sets someone else's name", is_scientist or only_own_name)
+    kept_names =
+      tx.keeps_rule("only the scientist sets someone else's name", is_scientist or only_own_name)
+    proved require kept_names
 
     same_trackways = trackways.all_changes(before.trackways, (_, _, _) => false)
       and directions.all_changes(before.directions, (_, _, _) => false)
@@ -109,6 +112,24 @@ pub State is saved_state.Stored {
     kept_as_measured =
       tx.keeps_rule("a report that's been decided on stays as it was measured", stays_as_measured)
     proved require kept_as_measured
+
+    names_differ = trackways.all_new_values(
+      before.trackways,
+      it => it.name,
+      name => {
+        trackways.count_by(it => it.name, unicode.name_key(name)) <= 1
+      },
+    )
+    kept_trackway_names = tx.keeps_rule("no two trackways share a name", names_differ)
+    proved require kept_trackway_names
+
+    print_names_differ = prints.all_changes(before.prints, (key, _, changed) => {
+      print = changed else return true
+      prints.count_by(it => it.name, (key.0, unicode.name_key(print.name))) <= 1
+    })
+
+    kept_print_names = tx.keeps_rule("no two prints of a trackway share a name", print_names_differ)
+    proved require kept_print_names
 
     no_future_days = reports.all_new_values(
       before.reports,

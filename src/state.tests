@@ -2,6 +2,7 @@
 // rule were weakened or removed.
 import time
 import ./fieldwork { sighting }
+import ./records { PrintName }
 
 const wash = Trackway { name: "Long Wash", animal: "", print_length: 25 }
 
@@ -65,6 +66,21 @@ test "only a report's ranger makes, changes or withdraws it" {
   expect broken_by(other, db => db.reports.put(key, by("ann", "L1.10"))) == rule
   expect broken_by(other, db => db.reports.put(("wash", "1"), by(other, "L1.00"))) == rule
   expect broken_by(other, db => db.reports.remove(("wash", "1"))) == rule
+}
+
+test "no two trackways share a name, and nor do two prints of one" {
+  shouted = Trackway { ..wash, name: "LONG WASH" }
+  expect broken_by("sam", db => db.trackways.put("wash", shouted)) is none
+  expect broken_by("sam", db => db.trackways.put("new", shouted)) == "no two trackways share a name"
+
+  expect broken_by("sam", db => name_the_other(edit db, "P2")) is none
+  expect broken_by("sam", db => name_the_other(edit db, "p1"))
+    == "no two prints of a trackway share a name"
+}
+
+fn name_the_other(edit db: State, name: PrintName) {
+  db.prints.insert(("wash", "q"), NamedPrint { name, foot: :left })
+  db.reports.put(("wash", "1"), Report { ..by("ann", "L1.00"), standing: :part_of("q") })
 }
 
 test "nobody reports a day that hasn't come" {
