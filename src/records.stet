@@ -60,7 +60,16 @@ pub ReportIndexes is store.Indexes<Key, Report> {
 }
 
 // The server doesn't know the park's time zone, so it goes by the one that's furthest ahead.
-pub fn has_begun(day: time.Date, now: Moment) -> Bool { day <= time.date(now + 14h) }
+pub fn has_begun(day: time.Date, now: Moment) -> Bool {
+  claim if 0 <= now.ms() < year_9999 {
+    result == (day.start_of_day().ms() - 14 * 3_600_000 <= now.ms())
+  }
+
+  day <= time.date(now + 14h)
+}
+
+// In milliseconds. Dates stop soon after this.
+const year_9999 = 253_370_764_800_000
 
 // ## Prints
 

@@ -12,6 +12,19 @@ export mutation add(
   trackway_id: Text,
   sighting: Sighting,
 ) {
+  // A report is saved as it was sent, and is refused only for one of these three reasons.
+  claim if succeeds {
+    any id: Text {
+      (old db).reports.row((trackway_id, id)) is none
+        and db.reports.row((trackway_id, id)) == Report { ranger_id: tx.user_id, sighting }
+    }
+  }
+
+  claim succeeds
+    == (db.trackways.row(trackway_id) is not none
+      and records.has_begun(sighting.seen_on, tx.now)
+      and not is_reported(old db, trackway_id, tx.user_id, sighting))
+
   _ = access.trackway(db, user, trackway_id)
   check_date(tx, sighting)
   check_is_news(access.reports(db, user, trackway_id), tx.user_id, sighting)
@@ -26,6 +39,9 @@ export mutation correct(
   id: Text,
   change: Edit<Sighting>,
 ) -> Sighting {
+  claim if succeeds { db.reports.row((trackway_id, id))?.sighting == result }
+  claim db.reports.differs_only_at(old db.reports, (trackway_id, id))
+
   report = access.report_to_change(db, tx, trackway_id, id)
   sighting = change.over(report.sighting)
   var others = access.reports(db, user, trackway_id)
@@ -45,6 +61,16 @@ export mutation withdraw(
 ) {
   seen.check_unchanged(access.report_to_change(db, tx, trackway_id, id).sighting)
   db.reports.remove((trackway_id, id))
+}
+
+spec fn is_reported(db: State, trackway_id: Str, ranger_id: Str, sighting: Sighting) -> Bool {
+  any id: Text {
+    db.reports.row((trackway_id, id)) is some(saved)
+      and saved.ranger_id == ranger_id
+      and saved.sighting.foot == sighting.foot
+      and saved.sighting.distance == sighting.distance
+      and saved.sighting.seen_on == sighting.seen_on
+  }
 }
 
 fn check_date(tx: Tx, sighting: Sighting) {
