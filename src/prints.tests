@@ -1,7 +1,7 @@
 import calls { Edit }
 import tasks
 import test_tabs { css, in_row }
-import server/scenarios
+import server/scenarios { Reply }
 import ./account { joined }
 import ./fieldwork { column, open_park, sighting }
 import ./main { play }
@@ -205,20 +205,40 @@ test "a join that's refused changes nothing" {
 
 test "a report isn't both named and withdrawn, if its ranger and the scientist act at once" {
   play(() => {
-    simulate(only: [], () => {
-      park = open_park()
-      park.report(park.ann, "L1.00")
-      (trackway_id, print) = (park.trackway_id, park.print(0))
-      people = [park.scientist, park.ann]
-      sent = [
-        Server.prints.set_name(trackway_id, Seen.of(print), "P1"),
-        Server.reports.withdraw(trackway_id, print.id, Seen.of(sighting("L1"))),
-      ]
-      is_saved = tasks.map_index(2, i => people[i].post_call(sent[i]).status() < 300)
-      expect is_saved[0] != is_saved[1]
-      expect park.survey().trail.prints.size == (if is_saved[0] { 1 } else { 0 })
-    })
+    park = open_park()
+    park.report(park.ann, "L1.00")
+    (trackway_id, print) = (park.trackway_id, park.print(0))
+    naming = Server.prints.set_name(trackway_id, Seen.of(print), "P1")
+    withdrawing = Server.reports.withdraw(trackway_id, print.id, Seen.of(sighting("L1")))
+    is_named =
+      first_wins(() => park.scientist.post_call(naming), () => park.ann.post_call(withdrawing))
+    expect park.survey().trail.prints.size == (if is_named { 1 } else { 0 })
   })
+}
+
+test "a report isn't joined to a left print while its ranger makes it a right one" {
+  play(() => {
+    park = open_park()
+    park.report(park.ann, "L1.00 L1.04")
+    pair = Pair { one: park.print(0), other: park.print(1) }
+    joining = Server.prints.join(park.trackway_id, Seen.of(pair), "P1")
+    change = Edit.of(sighting("L1.04"), sighting("R1.04"))
+    correcting = Server.reports.correct(park.trackway_id, pair.other.id, change)
+    is_joined =
+      first_wins(() => park.scientist.post_call(joining), () => park.ann.post_call(correcting))
+    expect park.survey().trail.prints.map(it => it.place.foot.name).join(" ")
+      == (if is_joined { "left" } else { "left right" })
+  })
+}
+
+// Makes two calls at once, in many orders. Just one may be saved, and the other is refused.
+fn first_wins(first: concurrent fn() -> Reply, second: concurrent fn() -> Reply) -> Bool {
+  statuses = simulate(
+    only: [],
+    () => tasks.map_index(2, i => (if i == 0 { first() } else { second() }).status()),
+  )
+  expect statuses.count(it => it < 300) == 1 and statuses.count(it => 400 <= it < 500) == 1
+  statuses[0] < 300
 }
 
 test "of two scientists who join one report to different prints at once, just one succeeds" {
