@@ -103,9 +103,6 @@ proof fn middle_is_among_most(values: [Length], middle: Int, least: Int, most: I
   require 2 * values.count(it => it <= middle) >= values.size
   require 2 * values.count(it => it >= middle) >= values.size
   claim least <= middle <= most
-
-  counts_overlap(values, it => least <= it <= most, it => it <= middle)
-  counts_overlap(values, it => least <= it <= most, it => it >= middle)
 }
 
 // The whole number of steps that's nearest to a distance.
