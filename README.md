@@ -9,23 +9,35 @@ That needs Node 22.15 or later. Open http://127.0.0.1:8081 and sign in with thos
 NOTES.md has the rules, and the questions that the brief left open.
 
 ## What's proved, and what's tested
-`stet prove` proves these for every input:
-- In a gap that gets predictions, left and right alternate from one reported print to the other. Each prediction lies inside its gap, where no reported print does.
-- A gap gets at most 8 predictions, and only if its average step is within 15% of the usual one. One that fits exactly, with 1 to 8 missing and the right feet, always gets them, unless its ends overlap.
-- The usual step is a median of distances between neighboring reported prints of opposite feet, and saving a check of a prediction never changes it. Which of those distances count as single steps is only tested.
-- Reports count as one print only if they've been put in the same one, and only the scientist can do that or name a print. A report that's set aside is in no print. That no other report is left out, and where a joined print lies, are only tested.
-- Only the scientist changes a trackway or records a check.
+`stet prove` proves these for every input, for calls that return. It takes the word of Stet's store for what its tables do.
+
+**From reports to predictions.** These hold of the survey that the server sends. The first screen is proved to get that survey's prints, step and predictions.
+- Each saved report of a trackway is in exactly one print, unless it's set aside, when it's in none. Reports are one print only if they've been put in the same one. A print has its reports' foot, and lies at a median of their distances.
+- The usual step comes from those prints alone, so no prediction or check changes it. It's a median of the distances between neighboring prints of opposite feet that round to one step. If more than half of all such distances are alike, with the longest less than half again the shortest, it lies among those. That a median of an even number lies just halfway between the middle two is only tested.
+- A gap gets predictions exactly when its nearest whole number of steps leaves 1 to 8 prints missing, those steps are within 15% of the usual one and no shorter than a print, and left and right alternate. The predictions alternate, and share the gap evenly, to the centimeter. The reason that any other gap is given is true of it, though its wording is only tested.
+- The survey's predictions are just those of its gaps. None overlaps a reported print or another prediction.
+- The field sheet has one row for each print and prediction, in order, and a prediction's row says "Predicted." Showing those rows, and all of the drawing, are only tested.
+- A prediction is matched with a check exactly when a check of its foot overlaps it. Any other check is listed, as found exactly when a reported print of its foot overlaps it. Fetching the checks and passing them on to the page are only tested.
+
+**Saved data.** No mutation can break these. The server also checks them on every change.
+- Only the scientist changes a trackway, names a print, joins or releases reports, sets one aside, records a check or sets someone else's name.
+- Only a join puts reports together, so nothing else that the scientist does can. A join is also proved to take just the reports of the two prints that were sent, and to change no other.
+- A print's reports are all of one foot, and every named print has a report.
+- No two trackways, or prints of one trackway, share a name. That spellings such as "P1" and "p1" count as one is only tested.
 - Only a report's own ranger makes, changes or withdraws its measurement, and nobody does while it's named or set aside.
-- A report is of a trackway that exists, and of a day that has begun. Working out when a day begins is only tested.
+- A report is of a trackway that exists, and of a day that has begun somewhere on Earth.
 
-The server checks these on every change, with no proof: a print's reports are all of one foot, every named print has a report, and no two trackways, or prints of one trackway, share a name. The compiler checks that just one function reads the directions to a trackway, and that function takes a signed-in user.
+A new report is proved to be saved as it was sent, unless its trackway is gone, its day hasn't begun, or it repeats one of that ranger's. That other valid changes are accepted is only tested. Rows that another release saved are checked at start-up for their trackway, their feet and empty prints.
 
-Everything else is only tested, by `stet test --scripts`. That includes what the screens show, the seasons, matching checks to predictions, who may see what, screens that are out of date, people acting at once, lost replies, crashes, and a 600 m trackway on the built server.
+**The compiler checks** that just one function reads the directions to a trackway, and that function takes a signed-in user. Only the scientist's query lists the accounts. Only `prints.join` declares a join, the server never makes up what the scientist has seen, and on the page only the join button's view sends one. That it waits for a press is only tested.
+
+**Everything else is only tested,** by `stet test --scripts`. That includes signing in and who has which role, what the screens show, the seasons, screens that are out of date, people acting at once, lost replies, crashes, and a 600 m trackway on the built server. Generated actions compare the server with a plain list of reports. Two tests play a scene with and without a secret, to see that no reply tells a ranger or a visitor an email address, or tells a visitor of a trackway, a report, a name or a check. They don't compare how long a reply takes, and the visitor's tries signing in only with a wrong password.
 
 ## Finding your way
 - src/ is the server. records.stet and state.stet have the saved data and its rules, and access.stet says who may do what. rhythm.stet, gaps.stet and trail.stet work out the step and the predictions, neither of which is ever saved.
 - site/ is the page, which starts in site/src/app.stet. share/ has what both use.
 - The page uses Stet's look, data tables, dialogs, tabs, menus and toasts. The drawing doesn't use extra/zoomable, which enlarges both ways at once. A trackway is long and thin, so it scrolls sideways instead, and the seasons' names stay in view.
+- proofs/found/ has the proofs that took a long search. Commit what `stet prove` saves there.
 - After changing a saved type, run `stet accept`. `stet release` writes a release to out/.
 
 ## Putting it online

@@ -93,7 +93,7 @@ pub State is saved_state.Stored {
     proved require kept_decisions
 
     // Not even the scientist's other changes put reports together. A report only moves to a print
-    // that's new, and a new print is one that was there already, with another name.
+    // that's new, and a new print has one report, or else those of a print that's being renamed.
     joins_nothing = reports.all_changes(before.reports, (key, old_report, new_report) => {
       some(:part_of(print_id)) = new_report?.standing else return true
       old_report?.standing == new_report?.standing or not before.prints.has((key.0, print_id))
@@ -116,9 +116,7 @@ pub State is saved_state.Stored {
     names_differ = trackways.all_new_values(
       before.trackways,
       it => it.name,
-      name => {
-        trackways.count_by(it => it.name, unicode.name_key(name)) <= 1
-      },
+      name => trackways.count_by(it => it.name, unicode.name_key(name)) <= 1,
     )
     kept_trackway_names = tx.keeps_rule("no two trackways share a name", names_differ)
     proved require kept_trackway_names
@@ -139,7 +137,8 @@ pub State is saved_state.Stored {
     kept_days = tx.keeps_rule("nobody reports a day that hasn't come", no_future_days)
     proved require kept_days
 
-    // The last two invariants only refuse a bad change. This proves that no mutation makes one.
+    // The guards on joins, on feet and on empty prints refuse a bad change. This proves that no
+    // mutation makes one, which takes knowing that the rows were valid before it.
     if not tx.skips_proof {
       proved require if before.is_valid() { after.is_valid() }
       proved require if before.is_valid() { is_declared or joins_nothing }
