@@ -13,7 +13,7 @@ NOTES.md has the rules, and the questions that the brief left open.
 
 **From reports to predictions.** These hold of the survey that the server sends. The first screen is proved to get that survey's prints, step and predictions.
 - Each saved report of a trackway is in exactly one print, unless it's set aside, when it's in none. Reports are one print only if they've been put in the same one. A print has its reports' foot, and lies at a median of their distances.
-- The usual step comes from those prints alone, so no prediction or check changes it. It's a median of the distances between neighboring prints of opposite feet that round to one step. If more than half of all such distances are alike, with the longest less than half again the shortest, it lies among those. That a median of an even number lies just halfway between the middle two is only tested.
+- The usual step comes from those prints alone, so no prediction or check changes it. It's a median of the distances between neighboring prints of opposite feet that round to one step. If more than half of all such distances are alike, with the longest under 1.5 times the shortest, it lies among those. That a median of an even number lies just halfway between the middle two is only tested.
 - A gap gets predictions exactly when its nearest whole number of steps leaves 1 to 8 prints missing, those steps are within 15% of the usual one and no shorter than a print, and left and right alternate. The predictions alternate, and share the gap evenly, to the centimeter. The reason that any other gap is given is true of it, though its wording is only tested.
 - The survey's predictions are just those of its gaps. None overlaps a reported print or another prediction.
 - The field sheet has one row for each print and prediction, in order, and a prediction's row says "Predicted." Showing those rows, and all of the drawing, are only tested.

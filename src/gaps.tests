@@ -28,6 +28,11 @@ test "no other number is tried when the nearest doesn't alternate" {
   expect reading("L0 L410") == :wrong_feet(4)
 }
 
+test "no other number is tried when the nearest is too far off" {
+  // Four steps of 69.5 cm would alternate, and be within 15% of the usual one.
+  expect reading("L0 L278") == :uneven
+}
+
 test "the steps in a gap are within 15% of the usual one" {
   expect predicted("L0 L136") == "R68" and predicted("L0 L184") == "R92"
   expect reading(each("L0 L135", "L0 L185", "L0 R200", "L0 R39")) == :uneven

@@ -52,7 +52,7 @@ test "a gap that gets no prints says why" {
     expect tab.texts(css(".puzzles small")) == [
       "There's room for 1 print, but left and right wouldn't alternate.",
       "Two left prints are only one step apart.",
-      "2.00 m isn't within 15% of a whole number of usual steps.",
+      "2.00 m isn't within 15% of the nearest whole number of usual steps.",
       "Two left prints overlap, and may be the same one.",
       "A left and a right print overlap. One may have been given the wrong foot.",
       "More than 8 prints would be missing, which is too many to count.",
