@@ -42,8 +42,7 @@ pub fn reason_for(gap: Gap) -> Text {
     :wrong_feet(missing) => "There's room for {missing.with_noun("print", "prints")}, but left and right wouldn't alternate."
     :crowded(missing) =>
       "With {missing.with_noun("print", "prints")} here, the steps would be shorter than a print."
-    :uneven =>
-      "{in_meters(length)} isn't within {tolerance_percent}% of the nearest whole number of usual steps."
+    :uneven => "{in_meters(length)} isn't within {tolerance_percent}% of the nearest whole number of usual steps."
     :too_long => "More than {max_missing} prints would be missing, which is too many to count."
   }
 }
