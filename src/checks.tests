@@ -1,7 +1,9 @@
+import calls { Edit }
 import test_tabs { css }
 import server/scenarios { becomes_true }
-import ./fieldwork { Park, open_park }
+import ./fieldwork { Park, open_park, sighting }
 import ./main { play }
+import ./reports
 
 with scenarios
 
@@ -73,6 +75,34 @@ test "a check stays with a prediction that moves a little, and a second replaces
     park.check(0, :nothing_there)
     expect park.survey().spots[0].checked?.verdict == :nothing_there
     expect park.survey().past_checks.is_empty()
+  })
+}
+
+// Ann corrects her report of the last print, which moves the predictions before it.
+fn move_last_print(park: Park, to: Str) {
+  last = park.survey().reports.last() else panic("nothing has been reported")
+  change = Edit.of(last.sighting, sighting(to))
+  _ = park.ann.send(Server.reports.correct(park.trackway_id, last.id, change))
+}
+
+test "a prediction that overlaps two checks goes by the later one, and keeps both" with test_tabs {
+  play(() => {
+    park = open_park()
+    park.report(park.ann, "L0.00 R0.80 L1.60 R2.40 R8.80")
+    park.check(6, :look_here, "First")  // at 8.00 m
+    move_last_print(park, "R9.10")
+    park.check(6, :look_here, "Second")  // at 8.26 m
+    move_last_print(park, "R8.80")
+    park.check(6, :nothing_there, "Third")  // in place of the first
+    move_last_print(park, "R8.95")
+
+    tab = park.open(park.scientist)
+    expect tab.texts(css(".gap .badge")).last() == "Nothing there"
+    expect not tab.is_visible("No longer predicted")
+    tab.click("Check the left print at 8.13 m")
+    expect tab.texts(css("dialog .badge")) == ["Nothing there", "Look here"]
+    tab.click("Clear the check of the left print at 8.26 m")
+    expect tab.texts(css("dialog .badge")) == ["Nothing there"]
   })
 }
 
