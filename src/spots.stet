@@ -36,6 +36,15 @@ pub fn of(trail: Trail, checks: [ListedCheck], print_length: Int) -> List<Spot> 
     }
   }
 
+  // Rangers are never given a verdict that the scientist has since gone back on.
+  claim every spot in result {
+    every check in checks {
+      if overlaps(check, spot.foot, spot.at, print_length) {
+        spot.checked is some(latest) and check.made_at <= latest.made_at
+      }
+    }
+  }
+
   trail.gaps.flat_map(gap => gap.reading.predictions()).map(prediction => {
     (at, foot) = (prediction.at, prediction.foot)
     checked = checks.last_where(check => is_of(check, foot, at, print_length))
@@ -59,6 +68,11 @@ pub fn past_checks(
   // No check drops out of sight.
   claim every check in checks {
     spots.any(spot => spot.checked?.id == check.id) or result.any(past => past.checked == check)
+  }
+
+  // A check isn't said to be past while a print is still predicted there.
+  claim every past in result {
+    not spots.any(spot => overlaps(past.checked, spot.foot, spot.at, print_length))
   }
 
   // A check is said to be found just if a reported print of its foot overlaps it.
