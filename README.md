@@ -17,7 +17,7 @@ NOTES.md has the rules, and the questions that the brief left open.
 - A gap gets predictions exactly when its nearest whole number of steps leaves 1 to 8 prints missing, those steps are within 15% of the usual one and no shorter than a print, and left and right alternate. The predictions alternate, and share the gap evenly, to the centimeter. The reason that any other gap is given is true of it, though its wording is only tested.
 - The survey's predictions are just those of its gaps. None overlaps a reported print or another prediction.
 - The field sheet has one row for each print and prediction, in order, and a prediction's row says "Predicted." Showing those rows, and all of the drawing, are only tested.
-- A prediction is matched with a check exactly when a check of its foot overlaps it. Any other check is listed, as found exactly when a reported print of its foot overlaps it. Fetching the checks and passing them on to the page are only tested.
+- A prediction has just the checks of its foot that overlap it, and goes by the latest. Any other check is listed, as found exactly when a reported print of its foot overlaps it. Fetching the checks and passing them on to the page are only tested.
 
 **Saved data.** No mutation can break these. The server also checks them on every change.
 - Only the scientist changes a trackway, names a print, joins or releases reports, sets one aside, records a check or sets someone else's name.

@@ -8,7 +8,7 @@ import ./spots { ListedCheck, Spot }
 import ./state { State }
 import ./surveys
 
-// This replaces any earlier check of the spot.
+// This replaces the spot's latest check, if it has one.
 export mutation record(
   user: User,
   edit db: State,

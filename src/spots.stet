@@ -18,8 +18,9 @@ pub fn ListedCheck.new(id: Str, saved: Check) -> ListedCheck {
   ListedCheck { id, at, foot, verdict, note, made_at }
 }
 
-// A predicted print, with the scientist's check of it if there has been one.
-pub data Spot { key at: Int, foot: Foot, checked: ListedCheck? }
+// A predicted print, with the scientist's latest check of it if there has been one. It also has
+// `earlier` ones if it has moved to overlap more than one place that was checked.
+pub data Spot { key at: Int, foot: Foot, checked: ListedCheck?, earlier: List<ListedCheck> }
 
 // A check of a place where nothing is predicted now. `found` is the print that has turned up there.
 pub data PastCheck { checked: ListedCheck, found: Print? }
@@ -28,28 +29,30 @@ pub fn of(trail: Trail, checks: [ListedCheck], print_length: Int) -> List<Spot> 
   // Whatever has been checked, the spots are the gaps' predictions, with none added, moved or lost.
   claim are_predicted_by(trail, result)
 
-  // A spot has a check just if one of its foot overlaps it.
-  claim every spot in result {
-    match spot.checked {
-      some(check) => checks.has(check) and overlaps(check, spot.foot, spot.at, print_length)
-      none => not checks.any(check => overlaps(check, spot.foot, spot.at, print_length))
-    }
-  }
+  claim every spot in result { has_its_checks(spot, checks, print_length) }
 
-  // Rangers are never given a verdict that the scientist has since gone back on.
-  claim every spot in result {
-    every check in checks {
-      if overlaps(check, spot.foot, spot.at, print_length) {
-        spot.checked is some(latest) and check.made_at <= latest.made_at
-      }
-    }
-  }
+  predictions = trail.gaps.flat_map(gap => gap.reading.predictions())
+  predictions.map(prediction => with_checks(prediction.at, prediction.foot, checks, print_length))
+}
 
-  trail.gaps.flat_map(gap => gap.reading.predictions()).map(prediction => {
-    (at, foot) = (prediction.at, prediction.foot)
-    checked = checks.last_where(check => is_of(check, foot, at, print_length))
-    Spot { at, foot, checked }
+fn with_checks(at: Int, foot: Foot, checks: [ListedCheck], print_length: Int) -> Spot {
+  claim result.at == at and result.foot == foot and has_its_checks(result, checks, print_length)
+
+  near = checks.filter(check => is_of(check, foot, at, print_length))
+  checked = copy near.max_by(check => check.made_at)
+  Spot { at, foot, checked, earlier: near.filter(check => check != checked) }
+}
+
+// A spot has just the checks of its foot that overlap it. It goes by the latest, so rangers are
+// never given a verdict that the scientist has since gone back on.
+spec fn has_its_checks(spot: Spot, checks: [ListedCheck], print_length: Int) -> Bool {
+  (every check: ListedCheck {
+    (spot.checked == check or spot.earlier.has(check))
+      == (checks.has(check) and overlaps(check, spot.foot, spot.at, print_length))
   })
+    and every check in spot.earlier {
+      spot.checked is some(latest) and check.made_at <= latest.made_at
+    }
 }
 
 pub spec fn are_predicted_by(trail: Trail, spots: [Spot]) -> Bool {
@@ -65,9 +68,10 @@ pub fn past_checks(
   checks: [ListedCheck],
   print_length: Int,
 ) -> List<PastCheck> {
-  // No check drops out of sight.
+  // No check drops out of sight, since a spot has all those that overlap it.
   claim every check in checks {
-    spots.any(spot => spot.checked?.id == check.id) or result.any(past => past.checked == check)
+    spots.any(spot => overlaps(check, spot.foot, spot.at, print_length))
+      or result.any(past => past.checked == check)
   }
 
   // A check isn't said to be past while a print is still predicted there.
@@ -85,7 +89,8 @@ pub fn past_checks(
     }
   }
 
-  checks.filter(saved => not spots.any(spot => spot.checked?.id == saved.id)).map(checked => {
+  lapsed = checks.filter(it => not spots.any(spot => is_of(it, spot.foot, spot.at, print_length)))
+  lapsed.map(checked => {
     near = trail.prints.filter(it => is_of(checked, it.place.foot, it.place.at, print_length))
     PastCheck { checked, found: near.min_by(print => (print.place.at - checked.at).abs()) }
   })

@@ -23,15 +23,9 @@ pub view SpotDialog(survey: Survey, at: Int, on.found, on.close) {
       >
         <Footprint foot={spot.foot} look={:predicted}/>
       </DialogHeader>
-      <div class="row">
-        <VerdictBadge check={spot.checked}/>
-        if spot.checked is some(check) {
-          <CheckNote check={check}/>
-          if survey.may_decide {
-            <ClearButton trackway_id={survey.trackway_id} check={check}/>
-          }
-        }
-      </div>
+      <CheckRow survey={survey} check={spot.checked}/>
+      if not spot.earlier.is_empty() { <p class="muted">"Earlier checks that overlap it"</p> }
+      for check in spot.earlier { <CheckRow survey={survey} check={check}/> }
       if survey.may_decide {
         <CheckForm trackway_id={survey.trackway_id} spot={spot} on.save={on.close()}/>
       }
@@ -44,6 +38,16 @@ pub view SpotDialog(survey: Survey, at: Int, on.found, on.close) {
       <button on.click={on.close()}>"Close"</button>
     }
   </Dialog>
+}
+
+view CheckRow(survey: Survey, check: ListedCheck?) {
+  <div class="row">
+    <VerdictBadge check={check}/>
+    if check is some(made) {
+      <CheckNote check={made}/>
+      if survey.may_decide { <ClearButton trackway_id={survey.trackway_id} check={made}/> }
+    }
+  </div>
 }
 
 view CheckForm(trackway_id: Text, spot: Spot, on.save) {
