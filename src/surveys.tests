@@ -41,6 +41,16 @@ test "two rangers' seasons are pooled, in whatever order they're reported" {
   })
 }
 
+test "naming a print changes no prediction, even if one of the other foot is at its distance" {
+  play(() => {
+    park = open_park()
+    park.report(park.ann, "L0.00 R0.80 L1.60 R2.40 L3.20 R3.20 L4.80")
+    before = park.survey().spots
+    park.name(4, "P1")
+    expect park.survey().spots == before
+  })
+}
+
 test "a gap that gets no prints says why" {
   play(() => {
     park = open_park()
