@@ -1,6 +1,6 @@
 import ../share/measures { Foot, Meters }
 import ./fieldwork { sighting }
-import ./records { Sighting }
+import ./records { Sighting, Standing }
 
 // A ranger's tape is off by up to this much, in centimeters.
 type Error = Int where -3 <= it <= 3
@@ -49,4 +49,32 @@ test "an untidy survey of a steady walk predicts just the buried prints" (middle
   for i, step in buried {
     expect predicted[i].foot == foot_of(step) and (predicted[i].at - true_distance(step)).abs() <= 3
   }
+}
+
+// There are few places, so that prints often meet.
+type Mark = Int where 0 <= it <= 5
+
+// `turn` says how early it was reported.
+data Sent { mark: Mark, foot: Foot, turn: u8, is_named: Bool }
+
+// All that's worked out from some reports, leaving out ids and names.
+fn findings(sent: [Sent]) -> (Rhythm?, List<(Place, Place, Reading)>) {
+  var reports = Map<Text, Report>(), named = Map<Text, NamedPrint>()
+  for i, it in sent {
+    id = "{i}"
+    seen = Sighting { ..sighting("L0"), distance: Meters.units(80 * it.mark), foot: it.foot }
+    if it.is_named { named[id] = NamedPrint { name: id, foot: it.foot } }
+    standing: Standing = if it.is_named { :part_of(id) } else { :unnamed }
+    reports[id] = Report { ranger_id: "ann", sighting: seen, standing }
+  }
+
+  trail = of(prints_of(reports, named), 25)
+  (trail.rhythm, trail.gaps.map(gap => (gap.from.place, gap.to.place, gap.reading)))
+}
+
+test "the step and the gaps don't depend on the reports' order, or on which are named" (
+  sent: List<Sent>,
+) {
+  otherwise = sent.sorted_by(it => it.turn).map(it => Sent { ..it, is_named: false })
+  expect findings(sent) == findings(otherwise)
 }
