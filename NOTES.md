@@ -37,11 +37,13 @@ The brief leaves these open. Each has the answer that the app gives today.
 - A gap gets predicted prints only when their number keeps left and right alternating.
 - A predicted print lies inside its gap, and never overlaps a reported one or another prediction.
 - Predictions never feed into the usual step, even once the scientist has checked them.
+- The step and the predictions don't depend on the order of the reports, or on which prints have names.
 
 ## Other rules that a user would notice
 - Distances are in meters, to the centimeter, from 0 to 2,000.
 - A print that has several reports lies at their median.
 - Two prints overlap if they're closer than the trackway's print length. That distance is never taken for a step.
+- Of two prints at one distance, the left one comes first.
 - The usual step is a median of the distances between neighboring prints of opposite feet. A first median picks out the distances that round to one step, and the usual step is the median of those.
 - A gap is divided by the nearest whole number of usual steps. If that number doesn't fit, or the feet don't alternate with it, no other is tried, and the gap is marked for a second look.
 - A report that's set aside stays in the list, with the reason, and counts for nothing until it's put back.

@@ -187,7 +187,8 @@ pub fn of(reported: [Print], print_length: StepLength) -> Trail {
     }
   }
 
-  prints = reported.sorted_by(print => print.place.at)
+  // The foot breaks a tie, or else the gaps would depend on the order that the prints came in.
+  prints = reported.sorted_by(print => (print.place.at, Int(print.place.foot)))
   beat = rhythm.of(prints.map(print => print.place), print_length)
   step = beat?.usual_step else return Trail { prints, rhythm: beat, gaps: [] }
   var found_gaps = List<Gap>()
