@@ -108,6 +108,18 @@ test "reports of one spot stay apart until the scientist joins them" with test_t
   })
 }
 
+test "two unnamed prints can be joined, whatever the others are called" with test_tabs {
+  play(() => {
+    park = open_park()
+    park.report(park.ann, "L0.00 R0.80 R0.82")
+    (earlier, next) = each(("P1 ", "P2"), ("Long Wash North no 9", "P10"))
+    park.name(0, earlier)
+    tab = park.open(park.scientist, tab: "review")
+    tab.click("The right print at 0.80 m is the same as the one at 0.82 m")
+    expect tab.is_visible("These are now one print, {next}.")
+  })
+}
+
 test "the review suggests a print that overlaps and is of the same foot, and no other"
     with test_tabs {
   play(() => {
