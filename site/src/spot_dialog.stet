@@ -45,7 +45,9 @@ view CheckRow(survey: Survey, check: ListedCheck?) {
     <VerdictBadge check={check}/>
     if check is some(made) {
       <CheckNote check={made}/>
-      if survey.may_decide { <ClearButton trackway_id={survey.trackway_id} check={made}/> }
+      if survey.may_decide {
+        <ClearButton trackway_id={survey.trackway_id} check={made}/>
+      }
     }
   </div>
 }
