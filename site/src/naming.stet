@@ -1,6 +1,8 @@
 // The scientist's form for naming a print.
 import calls
+import unicode
 import ../../src/prints
+import ../../src/records { PrintName }
 import ../../src/surveys { Survey }
 import ../../src/trail { Print }
 import ./wording
@@ -33,12 +35,15 @@ pub view NameForm(survey: Survey, print: Print) {
   </form>
 }
 
-pub fn next_name(survey: Survey) -> Text {
+pub fn next_name(survey: Survey) -> PrintName {
   following(survey.trail.prints.filter_map(print => print.name))
 }
 
 // Counts on from the name that ends in the highest number, in the scientist's own style.
-fn following(names: [Text]) -> Text {
+fn following(names: [Text]) -> PrintName {
+  // A join has no field for a name, so this has to be one that the server will take.
+  claim every name in names { unicode.name_key(name) != unicode.name_key(result) }
+
   (stem, digits, number) =
     names.filter_map(name => numbered(name)).max_by(parts => parts.2) else return "P1"
   "{stem}{(number + 1).zero_pad(digits)}"
