@@ -47,6 +47,7 @@ The brief leaves these open. Each has the answer that the app gives today.
 - The usual step is a median of the distances between neighboring prints of opposite feet. A first median picks out the distances that round to one step, and the usual step is the median of those.
 - A gap is divided by the nearest whole number of usual steps. If that number doesn't fit, or the feet don't alternate with it, no other is tried, and the gap is marked for a second look.
 - A report that's set aside stays in the list, with the reason, and counts for nothing until it's put back.
+- The name that's offered for a print counts on from the highest number, and skips any that's taken. It starts with "P" if the scientist's own style would be too long.
 - The scientist can release a report from its print. It then has no name, and its ranger can correct it. A print's name goes with its last report.
 - A check is of a place. It stays with a prediction of the same foot that overlaps that place, and says "Found" once a reported print does. A prediction that overlaps several checks goes by the latest, and its dialog lists the rest.
 - A spot where the scientist found nothing is still predicted, but is crossed out.

@@ -23,7 +23,7 @@ NOTES.md has the rules, and the questions that the brief left open.
 - Only the scientist changes a trackway, names a print, joins or releases reports, sets one aside, records a check or sets someone else's name.
 - Only a join puts reports together, so nothing else that the scientist does can. A join is also proved to take just the reports of the two prints that were sent, and to change no other.
 - A print's reports are all of one foot, and every named print has a report.
-- No two trackways, or prints of one trackway, share a name. That spellings such as "P1" and "p1" count as one is only tested.
+- No two trackways, or prints of one trackway, share a name. That spellings such as "P1" and "p1" count as one is only tested. The name that the page offers next is proved to differ from all those that it's given.
 - Only a report's own ranger makes, changes or withdraws its measurement, and nobody does while it's named or set aside.
 - A report is of a trackway that exists, and of a day that has begun somewhere on Earth.
 
