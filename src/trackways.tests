@@ -3,6 +3,7 @@ import server/scenarios { anonymous }
 import ./account { joined, signed_in }
 import ./main { play }
 import ./overview
+import ./people { invited }
 
 with scenarios
 
@@ -77,6 +78,20 @@ test "an edit from a screen that's out of date doesn't undo another" {
     _ = scientist.send(Server.trackways.update(id, Edit.of(wash, details("Dry Wash"))))
     expect scientist.send(Server.trackways.update(id, Edit.of(wash, details("Wet Wash")))) fails _
     expect scientist.send(Server.trackways.details_of(id)).name == "Dry Wash"
+  })
+}
+
+test "a trackway isn't removed if another scientist has just edited it" with test_tabs {
+  play(() => {
+    (scientist, sam) = (signed_in("admin"), invited("sam", :scientist).0)
+    id = scientist.send(Server.trackways.add(details("Test")))
+    tab = scientist.open_tab("/trackways/{id}")
+    tab.click("Edit")
+    tab.click("Remove trackway")
+    edge = Details { ..details("Dune Edge"), directions: "Behind the windmill" }
+    _ = sam.send(Server.trackways.update(id, Edit.of(details("Test"), edge)))
+    tab.click("Remove")
+    expect sam.send(Server.trackways.details_of(id)) == edge
   })
 }
 
