@@ -1,11 +1,15 @@
 // Scenes run the real main on a simulated network, disk and clock.
 import calls { Edit, Seen }
-import server/scenarios { TestClient, kill, start }
+import test_tabs { BrowserTab }
+import server/scenarios { TestClient, kill, start, wait }
 import ./account { joined }  // so that stet eval has it
 import ./fieldwork { Park, open_park, sighting }
+import ./overview
 import ./prints { Pair }
+import ./records { Sighting }
 import ./reports
 import ./rhythm { Place }
+import ./trackways { Details }
 import ./trail { Print }
 
 // Starts the server and runs a scene. Put any settings that the server needs here, as in "LIMIT=5".
@@ -199,4 +203,62 @@ test "the server agrees with the list while prints are joined, renamed and taken
     :release(0), :withdraw(:ann, 0), :set_aside(3), :join(3, 4, :p2), :correct(:ann, 4, 0),
     :release(0), :release(1), :name(4, :p1),
   ]))
+}
+
+// ## Deleting from a screen that's behind
+
+type Doomed = trackway | report | check
+
+// Opens the scientist's page where there's just one press left, and returns that button too.
+fn about_to_delete(doomed: Doomed, park: Park) -> (BrowserTab, Text) {
+  if doomed is not :trackway { park.report(park.scientist, "L0.00 R0.80 R2.40") }
+  if doomed is :check { park.check(0, :look_here) }
+  (buttons, last): (List<Text>, Text) = match doomed {
+    :trackway => (["Edit", "Remove trackway"], "Remove")
+    :report => (["left print at 0.00 m", "Withdraw"], "Withdraw it")
+    :check => (["Check the left print at 1.60 m"], "Clear the check of the left print at 1.60 m")
+  }
+
+  tab = park.open(park.scientist)
+  for button in buttons { tab.click(button) }
+  (tab, last)
+}
+
+fn write_on(doomed: Doomed, park: Park, note: Str) {
+  (scientist, id) = (park.scientist, park.trackway_id)
+  match doomed {
+    :trackway => {
+      was = scientist.send(Server.trackways.details_of(id))
+      _ = scientist.send(Server.trackways.update(id, Edit.of(was, Details {
+        ..was,
+        directions: note,
+      })))
+    }
+    :report => {
+      was = copy park.survey().reports[0]
+      change = Edit.of(was.sighting, Sighting { ..was.sighting, note })
+      _ = scientist.send(Server.reports.correct(id, was.id, change))
+    }
+    :check => park.check(0, :look_here, note)
+  }
+}
+
+fn is_there(doomed: Doomed, park: Park) -> Bool {
+  match doomed {
+    :trackway => park.scientist.send(Server.overview.list()).size == 1
+    :report => park.survey().reports.size == 3
+    :check => park.survey().spots[0].checked is not none
+  }
+}
+
+test "a thing is deleted just if it hasn't changed since it was shown" with scenarios, test_tabs {
+  play(() => {
+    (doomed, park) = (each(Doomed.all), open_park())
+    (tab, button) = about_to_delete(doomed, park)
+    has_changed = each(false, true)
+    if has_changed { write_on(doomed, park, "By the yucca") }
+    wait(each(0s, 20s))  // The page hears of the change only if it has the time.
+    tab.click(button)
+    expect is_there(doomed, park) == has_changed
+  })
 }
