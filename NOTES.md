@@ -54,4 +54,4 @@ The brief leaves these open. Each has the answer that the app gives today.
 - A day can be reported once it has begun anywhere on Earth.
 - The spreadsheet has no predictions, and no directions.
 - A ranger can't report the same foot at the same distance twice for one day.
-- A decision is refused if what it's about has changed since it was shown.
+- A decision about a trackway, a report, a print or a check is refused if that has changed since it was shown.

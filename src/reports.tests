@@ -155,7 +155,8 @@ test "nobody reports without signing in, or to a trackway that has gone" {
   play(() => {
     park = open_park()
     expect park.report(anonymous(), "L1.00") fails e and e.kind is :signed_out
-    park.scientist.send(Server.trackways.remove(park.trackway_id))
+    wash = Seen.of(trackways.details("Long Wash"))
+    park.scientist.send(Server.trackways.remove(park.trackway_id, wash))
     expect park.report(park.ann, "L1.00") fails e and e.message.contains("may have been removed")
   })
 }
@@ -164,7 +165,8 @@ test "a trackway that has reports can't be removed" {
   play(() => {
     park = open_park()
     park.report(park.ann, "L1.00")
-    expect park.scientist.send(Server.trackways.remove(park.trackway_id)) fails e
+    wash = Seen.of(trackways.details("Long Wash"))
+    expect park.scientist.send(Server.trackways.remove(park.trackway_id, wash)) fails e
       and e.message == "This trackway has reports, so it can't be removed."
   })
 }

@@ -1,5 +1,5 @@
 // The park's trackways, which the scientist names.
-import calls { Edit }
+import calls { Edit, Seen }
 import unicode
 import server/backend { Tx, User }
 import server/private_rows { Private }
@@ -40,9 +40,9 @@ export mutation update(
   details
 }
 
-export mutation remove(user: User, edit db: State, edit tx: Tx, id: Text) {
+export mutation remove(user: User, edit db: State, edit tx: Tx, id: Text, seen: Seen<Details>) {
   access.check_scientist(tx, "remove a trackway")
-  _ = access.trackway(db, user, id)
+  seen.check_unchanged(details_of(user, db, id))
   if db.reports.count_under(id) > 0 {
     fail calls.invalid("This trackway has reports, so it can't be removed.")
   }

@@ -66,7 +66,7 @@ test "a ranger isn't offered changes to a trackway, and the server refuses them"
       and e.message == "Only the scientist can add a trackway."
     expect ann.send(Server.trackways.update(id, Edit.of(wash, details("Mine")))) fails e
       and e.message == "Only the scientist can edit a trackway."
-    expect ann.send(Server.trackways.remove(id)) fails e
+    expect ann.send(Server.trackways.remove(id, Seen.of(wash))) fails e
       and e.message == "Only the scientist can remove a trackway."
   })
 }

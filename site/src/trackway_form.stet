@@ -1,4 +1,5 @@
 // The scientist's dialogs for adding a trackway and editing one.
+import calls
 import editing { Draft }
 import router
 import widgets/dialog { Dialog }
@@ -28,7 +29,15 @@ pub view NewTrackwayDialog(on.close) {
 }
 
 pub view EditTrackwayDialog(id: Text, details: Details, on.close) {
+  live decision = calls.deciding_on(details)
   var draft = Draft.of(details)
+
+  fn remove() {
+    if await dialog.confirm("Remove {details.name}?", accept: "Remove", is_destructive: true) {
+      await Server.trackways.remove(id, @decision.seen)
+      router.push("/")
+    }
+  }
 
   <Dialog aria-label="Edit trackway" on.close={on.close()}>
     <form
@@ -42,7 +51,7 @@ pub view EditTrackwayDialog(id: Text, details: Details, on.close) {
       <h2>"Edit trackway"</h2>
       <TrackwayFields draft={edit @draft}/>
       <footer>
-        <button type="button" class="ghost danger" on.click={await remove(id, details.name)}>
+        <button type="button" class="ghost danger" on.click={await remove()}>
           "Remove trackway"
         </button>
         <button type="button" on.click={on.close()}>"Cancel"</button>
@@ -50,13 +59,6 @@ pub view EditTrackwayDialog(id: Text, details: Details, on.close) {
       </footer>
     </form>
   </Dialog>
-}
-
-fn remove(id: Text, name: Text) {
-  if await dialog.confirm("Remove {name}?", accept: "Remove", is_destructive: true) {
-    await Server.trackways.remove(id)
-    router.push("/")
-  }
 }
 
 view TrackwayFields(edit draft: Draft<Details>) {
