@@ -13,7 +13,7 @@ NOTES.md has the rules, and the questions that the brief left open.
 
 **From reports to predictions.** These hold of the survey that the server sends. The first screen is proved to get that survey's prints, step and predictions.
 - Each saved report of a trackway is in exactly one print, unless it's set aside, when it's in none. Reports are one print only if they've been put in the same one. A print has its reports' foot, and lies at a median of their distances.
-- The usual step comes from those prints alone, so no prediction or check changes it. It's a median of the distances between neighboring prints of opposite feet that round to one step. If more than half of all such distances are alike, with the longest under 1.5 times the shortest, it lies among those. That a median of an even number lies just halfway between the middle two is only tested.
+- The usual step comes from those prints alone, so no prediction or check changes it. It's a median of the distances between neighboring prints of opposite feet that round to one step. If more than half of all such distances are alike, with the longest under 1.5 times the shortest, it lies among those. That a median of an even number lies just halfway between the middle two is only tested. It isn't proved to be the animal's true step, and NOTES.md has two cases where it isn't: reports that haven't been joined yet, and a trackway that's mostly hidden.
 - A gap gets predictions exactly when its nearest whole number of steps leaves 1 to 8 prints missing, those steps are within 15% of the usual one and no shorter than a print, and left and right alternate. The predictions alternate, and share the gap evenly, to the centimeter. The reason that any other gap is given is true of it, though its wording is only tested.
 - The survey's predictions are just those of its gaps. None overlaps a reported print or another prediction.
 - The field sheet has one row for each print and prediction, in order, and a prediction's row says "Predicted." Showing those rows, and all of the drawing, are only tested.
@@ -31,7 +31,7 @@ A new report is proved to be saved as it was sent, unless its trackway is gone, 
 
 **The compiler checks** that just one function reads the directions to a trackway, and that function takes a signed-in user. Only the scientist's query lists the accounts. Only `prints.join` declares a join, the server never makes up what the scientist has seen, and on the page only the join button's view sends one. That it waits for a press is only tested.
 
-**Everything else is only tested,** by `stet test --scripts`. That includes signing in and who has which role, what the screens show, the seasons, screens that are out of date, people acting at once, lost replies, crashes, and a 600 m trackway on the built server. Generated actions compare the server with a plain list of reports. Two tests play a scene with and without a secret, to see that no reply tells a ranger or a visitor an email address, or tells a visitor of a trackway, a report, a name or a check. They don't compare how long a reply takes, and the visitor's tries signing in only with a wrong password.
+**Everything else is only tested,** by `stet test --scripts`. That includes signing in and who has which role, what the screens show, the seasons, that the order of reports makes no difference, screens that are out of date, people acting at once, lost replies, crashes, and a 600 m trackway on the built server. Generated actions compare the server with a plain list of reports. Two tests play a scene with and without a secret, to see that no reply tells a ranger or a visitor an email address, or tells a visitor of a trackway, a report, a name or a check. They don't compare how long a reply takes, and the visitor's tries signing in only with a wrong password.
 
 ## Finding your way
 - src/ is the server. records.stet and state.stet have the saved data and its rules, and access.stet says who may do what. rhythm.stet, gaps.stet and trail.stet work out the step and the predictions, neither of which is ever saved.
