@@ -7,6 +7,7 @@ import ./fieldwork { Park, open_park, sighting }
 import ./main { play }
 import ./people { invited }
 import ./trackways
+import ./records { Verdict }
 import ./reports
 import ./prints
 import ./checks
@@ -136,7 +137,7 @@ fn do_fieldwork(ranger: TestClient, scientist: TestClient, name: Str) {
     Server.prints.set_aside(trackway_id, ids[0], Seen.of(sighting("L0.98")), "A crack")
   )
   park.report(ranger, "R1.80 R3.40")
-  park.check(0, :look_here)
+  for verdict in [Verdict.nothing_there, :look_here] { park.check(0, verdict) }
   checked = park.survey().spots[0].checked else panic("it was just checked")
   scientist.send(Server.checks.clear(trackway_id, Seen.of(checked)))
 }
