@@ -3,14 +3,9 @@
 ## Open questions
 The brief leaves these open. Each has the answer that the app gives today.
 
-- **When does a season begin?** A report's date decides, by the northern calendar: spring is March to May, and so on. A southern park would want the names swapped.
-- **Does a report count before the scientist has looked at it?** Yes. It's a print of its own, with no name, until the scientist names it, joins it to another or sets it aside.
 - **Should predictions wait until repeated reports are joined?** They don't. A step is measured between the nearest reports of two prints, so it comes out short until the scientist joins them. Two seasons that each measure 20 cm steps, on tapes 4 cm apart, give a step of 16 cm, and 8 predictions in a gap that hides 6. The overlaps are marked for a second look, but the step has no warning. The app could warn there, or predict nothing until they're joined.
-- **How well must missing prints fit a gap?** Their steps have to be within 15% of the usual one, and there may be at most 8 of them. The scientist may want other numbers.
-- **May a prediction overlap a reported print?** No. If an animal's step is barely longer than its print, steps within 15% of it can be shorter than a print. Such a gap gets no predictions, and is marked for a second look.
-- **What if sand hides most of a trackway?** The usual step needs at least half of the neighboring left and right prints to be one step apart. Otherwise it comes out too long, so hidden prints are missed, and a prediction can have the wrong place or foot. Any true steps are marked for a second look, but if none is in sight there may be no sign. The scientist could be asked for the longest step that the animal could take. A step from fewer than three distances is shown with a warning.
-- **May rangers see predictions?** Yes, since they do the looking. A report's form is never filled in from one.
-- **Can a park have two scientists?** Yes, so that one can hand over to the next. They have the same rights, and each can demote or disable the other. A change to an account is made even from a screen that's behind.
+- **What if sand hides most of a trackway?** The usual step needs at least half of the neighboring left and right prints to be one step apart. Otherwise it comes out too long, so hidden prints are missed, and a prediction can have the wrong place or foot. Any true steps are marked for a second look, but if none is in sight there may be no sign. The scientist could be asked for the longest step that the animal could take.
+- **Is a change to an account refused from a screen that's behind?** No, it's made.
 - **Do a scientist's invitations end when they're disabled?** No. One that they sent can still be accepted for up to a week, even as a scientist, so whoever disables them should look for it under People. The app could withdraw them instead.
 
 ## Rules that must always hold
@@ -43,12 +38,17 @@ The brief leaves these open. Each has the answer that the app gives today.
 
 ## Other rules that a user would notice
 - Distances are in meters, to the centimeter, from 0 to 2,000.
+- A report's date decides its season, by the northern calendar: spring is March to May, and so on.
+- A report counts at once. It's a print of its own, with no name, until the scientist names it, joins it to another or sets it aside.
 - A print that has several reports lies at their median.
 - Two prints overlap if they're closer than the trackway's print length. That distance is never taken for a step.
 - Of two prints at one distance, the left one comes first.
 - The usual step is a median of the distances between neighboring prints of opposite feet. A first median picks out the distances that round to one step, and the usual step is the median of those.
+- A step from fewer than three distances is shown with a warning.
 - Neighbors of opposite feet count as one step from half the usual one up to one and a half, and aren't marked.
 - A gap is divided by the nearest whole number of usual steps. If that number doesn't fit, or the feet don't alternate with it, no other is tried, and the gap is marked for a second look.
+- Missing prints fit a gap if their steps are within 15% of the usual one, and there are at most 8 of them. If those steps would be shorter than a print, the gap gets no predictions, and is marked for a second look.
+- A report's form is never filled in from a prediction.
 - A report that's set aside stays in the list, with the reason, and counts for nothing until it's put back.
 - The name that's offered for a print counts on from the highest number, and skips any that's taken. It starts with "P" if the scientist's own style would be too long.
 - The scientist can release a report from its print. It then has no name, and its ranger can correct it. A print's name goes with its last report.
@@ -57,4 +57,5 @@ The brief leaves these open. Each has the answer that the app gives today.
 - A day can be reported once it has begun anywhere on Earth.
 - The spreadsheet has no predictions, and no directions.
 - A ranger can't report the same foot at the same distance twice for one day.
+- A park can have several scientists, so that one can hand over to the next. They have the same rights, and each can demote or disable any other.
 - A decision about a trackway, a report, a print or a check is refused if that has changed since it was shown.
