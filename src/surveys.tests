@@ -1,6 +1,7 @@
 import calls { Edit, Seen }
 import test_tabs { BrowserTab, css }
 import server/scenarios
+import ../share/measures { Meters }
 import ./account { joined }
 import ./fieldwork { Park, column, has_style, is_at, open_park, sighting }
 import ./main { play }
@@ -90,16 +91,52 @@ test "predictions don't feed into the usual step, however many there are" {
   })
 }
 
+fn set_print_length(park: Park, print_length: PrintLength) {
+  was = park.scientist.send(Server.trackways.details_of(park.trackway_id))
+  change = Edit.of(was, Details { ..was, print_length })
+  _ = park.scientist.send(Server.trackways.update(park.trackway_id, change))
+}
+
+// The predictions, as in "L1.60 R2.40".
+fn spots_in(park: Park) -> Text {
+  park.survey().spots.map(it => "{it.foot.label()[..1]}{Meters.units(it.at)}").join(" ")
+}
+
 test "a small animal's steps count once the scientist gives its print's length" {
   play(() => {
     park = open_park()
     park.report(park.ann, "L0.00 R0.20 L0.40 L0.80")
     expect park.survey().trail.rhythm is none
 
-    wash = details("Long Wash")
-    shortening = Edit.of(wash, Details { ..wash, print_length: 6 })
-    _ = park.scientist.send(Server.trackways.update(park.trackway_id, shortening))
+    set_print_length(park, 6)
     expect predicted(park.open(park.ann)) == ["Right print at 0.60 m"]
+  })
+}
+
+test "a second season's reports don't shorten the step, before or after they're joined" {
+  play(() => {
+    park = open_park()
+    set_print_length(park, 6)
+    park.report(park.ann, "L0.00 R0.20 L0.40 R0.60 L2.00 R2.20", day: "2026-04-10")
+    park.report(joined("bo"), "L0.04 R0.24 L0.44 R0.64 L2.04 R2.24", day: "2026-10-02")
+    tab = park.open(park.ann)
+    expect figures(tab)[..4] == ["0.20 m", "from 4 steps", "12", "from 12 reports"]
+    expect tab.texts(css(".puzzles small")).count(reason => reason.contains("overlap")) == 6
+    expect spots_in(park) == "L0.83 R1.03 L1.22 R1.42 L1.61 R1.81"
+
+    for i in 0..6 { park.join(i, i + 1, "P{i}") }
+    tab.reload()
+    expect figures(tab)[..4] == ["0.20 m", "from 4 steps", "6", "from 12 reports"]
+    expect spots_in(park) == "L0.82 R1.02 L1.22 R1.42 L1.62 R1.82"
+  })
+}
+
+test "a step is measured from the median of prints that each overlap the next" {
+  play(() => {
+    park = open_park()
+    park.report(park.ann, "L1.00 L1.10 L1.30 R1.90")
+    expect figures(park.open(park.ann))[..3] == ["0.80 m", "from only 1 step", "4"]
+    expect park.survey().trail.gaps.map(gap => gap.reading) == [:overlap, :overlap]
   })
 }
 
