@@ -51,6 +51,32 @@ test "an untidy survey of a steady walk predicts just the buried prints" (middle
   }
 }
 
+// Tapes that are off by up to this much give reports that overlap.
+type Drift = Int where -12 <= it <= 12
+
+// How far off each report of one print is. A buried print has none.
+type Sightings = List<Drift> where it.size <= 4
+
+fn rhythm_of(walk: [Sightings], is_joined: Bool) -> Rhythm? {
+  var reports = Map<Text, Report>(), named = Map<Text, NamedPrint>()
+  for step, drifts in walk {
+    (id, foot) = ("P{step}", foot_of(step))
+    named[id] = NamedPrint { name: id, foot }
+    standing: Standing = if is_joined { :part_of(id) } else { :unnamed }
+    for drift in drifts {
+      distance = Meters.units(true_distance(step) + drift)
+      seen = Sighting { ..sighting("L0"), distance, foot }
+      reports["{reports.size}"] = Report { ranger_id: "ann", sighting: seen, standing }
+    }
+  }
+
+  of(prints_of(reports, named), 25).rhythm
+}
+
+test "repeated reports give the step that they will once they're joined" (walk: [Sightings; 8]) {
+  expect rhythm_of(walk, false) == rhythm_of(walk, true)
+}
+
 // There are few places, so that prints often meet.
 type Mark = Int where 0 <= it <= 5
 
