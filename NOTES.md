@@ -3,7 +3,6 @@
 ## Open questions
 The brief leaves these open. Each has the answer that the app gives today.
 
-- **Should predictions wait until repeated reports are joined?** They don't. A step is measured between the nearest reports of two prints, so it comes out short until the scientist joins them. Two seasons that each measure 20 cm steps, on tapes 4 cm apart, give a step of 16 cm, and 8 predictions in a gap that hides 6. The overlaps are marked for a second look, but the step has no warning. The app could warn there, or predict nothing until they're joined.
 - **What if sand hides most of a trackway?** The usual step needs at least half of the neighboring left and right prints to be one step apart. Otherwise it comes out too long, so hidden prints are missed, and a prediction can have the wrong place or foot. Any true steps are marked for a second look, but if none is in sight there may be no sign. The scientist could be asked for the longest step that the animal could take.
 - **Is a change to an account refused from a screen that's behind?** No, it's made.
 - **Do a scientist's invitations end when they're disabled?** No. One that they sent can still be accepted for up to a week, even as a scientist, so whoever disables them should look for it under People. The app could withdraw them instead.
@@ -16,7 +15,7 @@ The brief leaves these open. Each has the answer that the app gives today.
 - The scientist can do all that a ranger can, and also invites people and names them.
 - Only the scientist adds, names, edits or removes a trackway.
 - Only the scientist names a print.
-- Only the scientist declares two reported prints to be the same one, or takes that back. The app may suggest it, but never does it.
+- Only the scientist declares two reported prints to be the same one, or takes that back, however the step is measured. The app may suggest it, but never does it.
 - Only the scientist sets a report aside, or records a check of a prediction.
 - Only the scientist sees people's email addresses.
 
@@ -43,7 +42,9 @@ The brief leaves these open. Each has the answer that the app gives today.
 - A print that has several reports lies at their median.
 - Two prints overlap if they're closer than the trackway's print length. That distance is never taken for a step.
 - Of two prints at one distance, the left one comes first.
-- The usual step is a median of the distances between neighboring prints of opposite feet. A first median picks out the distances that round to one step, and the usual step is the median of those.
+- Neighboring prints of one foot are a run when each overlaps the next, and a lone print is a run of one. A run joins nothing: its prints stay separate, their overlaps are marked, and gaps lie between neighboring prints.
+- Neighboring runs of opposite feet are measured from median to median, unless their nearest prints overlap. A median that falls on half a centimeter is rounded up.
+- The usual step is a median of those distances. A first median picks out the distances that round to one step, and the usual step is the median of those.
 - A step from fewer than three distances is shown with a warning.
 - Neighbors of opposite feet count as one step from half the usual one up to one and a half, and aren't marked.
 - A gap is divided by the nearest whole number of usual steps. If that number doesn't fit, or the feet don't alternate with it, no other is tried, and the gap is marked for a second look.

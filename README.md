@@ -6,14 +6,16 @@ Rangers report the fossil prints that they can see along a trackway. The app dra
 
 That needs Node 22.15 or later. Open http://127.0.0.1:8081 and sign in with those details, which make you the scientist. Add a trackway, and invite rangers from People. `stet run` prints each invitation instead of mailing it. Nobody can join without one, and a scientist can demote or disable any other.
 
-NOTES.md has the rules, and the questions that the brief left open.
+Repeated reports that overlap are measured together, so they don't have to be joined for the step to be right. Repeats that are a print's length or more apart still shorten the step until they're joined.
+
+NOTES.md has the rules, and any open questions.
 
 ## What's proved, and what's tested
 `stet prove` proves these for every input, for calls that return. It takes the word of Stet's store for what its tables do.
 
 **From reports to predictions.** These hold of the survey that the server sends. The first screen is proved to get that survey's prints, step and predictions.
 - Each saved report of a trackway is in exactly one print, unless it's set aside, when it's in none. Reports are one print only if they've been put in the same one. A print has its reports' foot, and lies at a median of their distances.
-- The usual step comes from those prints alone, so no prediction or check changes it. It's a median of the distances between neighboring prints of opposite feet that round to one step. If more than half of all such distances are alike, with the longest under 1.5 times the shortest, it lies among those. That a median of an even number lies just halfway between the middle two is only tested. It isn't proved to be the animal's true step, and NOTES.md has two cases where it isn't: reports that haven't been joined yet, and a trackway that's mostly hidden.
+- The usual step comes from those prints alone, so no prediction or check changes it. Prints of one foot that each overlap the next are a run, and the distances are those between the medians of neighboring runs of opposite feet that don't overlap. The step is a median of the distances that round to one step. If more than half of all such distances are alike, with the longest under 1.5 times the shortest, it lies among those. That a median of an even number lies just halfway between the middle two is only tested. It isn't proved to be the animal's true step, and NOTES.md has a case where it isn't: a trackway that's mostly hidden.
 - A gap gets predictions exactly when its nearest whole number of steps leaves 1 to 8 prints missing, those steps are within 15% of the usual one and no shorter than a print, and left and right alternate. The predictions alternate, and share the gap evenly, to the centimeter. The reason that any other gap is given is true of it, though its wording is only tested.
 - The survey's predictions are just those of its gaps. None overlaps a reported print or another prediction.
 - The field sheet has one row for each print and prediction, in order, and a prediction's row says "Predicted." Showing those rows, and all of the drawing, are only tested.

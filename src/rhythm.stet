@@ -17,11 +17,11 @@ pub fn of(prints: [Place], print_length: StepLength) -> Rhythm? {
   claim (result is none)
     == not (any i in 1..prints.size { is_pace(prints[i - 1], prints[i], print_length) })
 
-  // Each step was measured between two reported prints.
+  // Each step was measured between two neighboring runs of reported prints.
   claim if result is some(found) {
     every step in found.steps {
       any i in 1..prints.size {
-        is_pace(prints[i - 1], prints[i], print_length) and step == prints[i].at - prints[i - 1].at
+        is_pace(prints[i - 1], prints[i], print_length) and step == pace_to(prints, i, print_length)
       }
     }
   }
@@ -45,22 +45,78 @@ spec fn is_pace(from: Place, to: Place, print_length: Int) -> Bool {
   from.foot != to.foot and to.at - from.at >= print_length
 }
 
-// The distances between neighbors of opposite feet, leaving out those that overlap.
+// From the middle of the run that's before a print to the middle of its own.
+spec fn pace_to(prints: [Place], position: Int, print_length: StepLength) -> Int {
+  middle_of_run(prints, position, print_length) - middle_of_run(prints, position - 1, print_length)
+}
+
+// The distances between neighboring runs of opposite feet, leaving out those that overlap.
 fn paces(prints: [Place], print_length: StepLength) -> List<StepLength> {
   claim result
     == range_list(1, prints.size)
       .filter(i => is_pace(prints[i - 1], prints[i], print_length))
-      .map(i => prints[i].at - prints[i - 1].at)
+      .map(i => pace_to(prints, i, print_length))
+  claim every distance in result { distance >= print_length }
 
   var distances = List<StepLength>()
   for i in 1..prints.size {
-    distance = Int(prints[i].at) - prints[i - 1].at
-    if prints[i].foot != prints[i - 1].foot and distance >= print_length {
-      distances.push(distance)
+    invariant distances
+      == range_list(1, i)
+        .filter(j => is_pace(prints[j - 1], prints[j], print_length))
+        .map(j => pace_to(prints, j, print_length))
+
+    (last, next) = (prints[i - 1], prints[i])
+    if next.foot != last.foot and Int(next.at) - last.at >= print_length {
+      from = middle_of_run(prints, i - 1, print_length)
+      distances.push(middle_of_run(prints, i, print_length) - from)
     }
   }
 
   distances
+}
+
+// A run is neighboring prints of one foot that each overlap the next. They may be reports of one
+// print, which only the scientist can say, so they're measured together and stay separate.
+spec fn is_run(prints: [Place], start: Int, end: Int, print_length: Int) -> Bool {
+  0 <= start < end <= prints.size
+    and (every i in start + 1..end { continues_run(prints, i, print_length) })
+    and not continues_run(prints, start, print_length)
+    and not continues_run(prints, end, print_length)
+}
+
+spec fn continues_run(prints: [Place], position: Int, print_length: Int) -> Bool {
+  0 < position < prints.size
+    and prints[position].foot == prints[position - 1].foot
+    and 0 <= prints[position].at - prints[position - 1].at < print_length
+}
+
+// Where the run that has the print at this position starts and ends.
+fn run_around(prints: [Place], position: Int, print_length: StepLength) -> (Int, Int) {
+  require 0 <= position < prints.size
+  claim is_run(prints, result.0, result.1, print_length) and result.0 <= position < result.1
+  claim every i in result.0..result.1 {
+    prints[result.0].at <= prints[i].at <= prints[result.1 - 1].at
+  }
+
+  var start = position, end = position + 1
+  while start > 0 and may_repeat(prints[start - 1], prints[start], print_length) { start -= 1 }
+  while end < prints.size and may_repeat(prints[end - 1], prints[end], print_length) { end += 1 }
+  (start, end)
+}
+
+fn may_repeat(last: Place, next: Place, print_length: Int) -> Bool {
+  next.foot == last.foot and last.at <= next.at < last.at + print_length
+}
+
+fn middle_of_run(prints: [Place], position: Int, print_length: StepLength) -> Length {
+  require 0 <= position < prints.size
+
+  // It's no earlier than the run's first print, and no later than its last.
+  claim continues_run(prints, position, print_length) or prints[position].at <= result
+  claim continues_run(prints, position + 1, print_length) or result <= prints[position].at
+
+  (start, end) = run_around(prints, position, print_length)
+  median(prints[start..end].map(print => print.at))
 }
 
 // Opposite feet may be three or five steps apart, with sand between. A first median tells those

@@ -25,8 +25,19 @@ test "a gap isn't a step, even between opposite feet" {
 }
 
 test "a print that was reported twice doesn't shorten the step, even with the wrong foot" {
-  expect usual_step("L0 L2 R82 R83 L163") == 80
+  expect usual_step("L0 L2 R82 R83 L163") == 81  // The medians are 1, 83 and 163.
   expect usual_step("R0 L2 R82 L84 R164") == 80
+}
+
+test "a step is measured between the medians of runs, unless their nearest prints overlap" {
+  expect of(places("L0 L20 L40 L60 R110 R111 R130 L190"), 25)?.steps == [81, 79]
+  expect usual_step("L0 L20 L40 R65 R85") == 55
+  expect usual_step("L0 L20 L40 R64 R85") is none
+}
+
+test "a run ends at a print of the other foot, or one that's a print's length away" {
+  expect usual_step("L0 L24 R104") == 92 and usual_step("L0 L25 R104") == 79
+  expect usual_step("L0 R10 L20 R100") == 80
 }
 
 test "a stray print or a slip of the pen doesn't move the step" {
