@@ -140,6 +140,22 @@ test "a step is measured from the median of prints that each overlap the next" {
   })
 }
 
+test "a mostly hidden trackway has no step until a true one is reported" {
+  play(() => {
+    park = open_park()
+    park.report(park.ann, "L0.00 R4.00 L9.60 R13.60 L19.20 L28.80")
+    tab = park.open(park.ann)
+    expect figures(tab)[0] == "Unknown" and predicted(tab).is_empty()
+    expect tab.screen().contains("too far apart")
+      and tab.screen().contains("raise the longest step")
+
+    park.report(park.ann, "R0.80")
+    tab.reload()
+    expect figures(tab)[0] == "0.80 m" and not tab.screen().contains("too far apart")
+    expect predicted(tab).size == 19 and spots_in(park).starts_with("L1.60 R2.40 L3.20 ")
+  })
+}
+
 test "one trackway's reports, names and checks have no bearing on another's" {
   play(() => {
     wash = open_park()
