@@ -13,7 +13,7 @@ The brief leaves these open. Each has the answer that the app gives today.
 - A visitor sees nothing about any trackway, and can't join without an invitation. Fossils get stolen.
 - A ranger sees every trackway, report and prediction, and reports prints.
 - The scientist can do all that a ranger can, and also invites people and names them.
-- Only the scientist adds, names, edits or removes a trackway.
+- Only the scientist adds, names, edits or removes a trackway, or sets its longest step.
 - Only the scientist names a print.
 - Only the scientist declares two reported prints to be the same one, or takes that back, however the step is measured. The app may suggest it, but never does it.
 - Only the scientist sets a report aside, or records a check of a prediction.
@@ -45,6 +45,7 @@ The brief leaves these open. Each has the answer that the app gives today.
 - Neighboring prints of one foot are a run when each overlaps the next, and a lone print is a run of one. A run joins nothing: its prints stay separate, their overlaps are marked, and gaps lie between neighboring prints.
 - Neighboring runs of opposite feet are measured from median to median, unless their nearest prints overlap. A median that falls on half a centimeter is rounded up.
 - The usual step is a median of those distances. A first median picks out the distances that round to one step, and the usual step is the median of those.
+- A trackway's longest step is optional, and is in whole centimeters from its print length to 2,000. A save that leaves it outside that range is refused. While it's empty, it's eight times the current print length. Everyone sees the value in force.
 - A step from fewer than three distances is shown with a warning.
 - Neighbors of opposite feet count as one step from half the usual one up to one and a half, and aren't marked.
 - A gap is divided by the nearest whole number of usual steps. If that number doesn't fit, or the feet don't alternate with it, no other is tried, and the gap is marked for a second look.

@@ -20,7 +20,23 @@ pub type Directions = Text where it.char_count() <= 2_000, "Keep this to 2,000 c
 // In centimeters.
 pub type PrintLength = Int where 1 <= it <= 200, "Enter a whole number from 1 to 200."
 
-pub data Trackway { name: TrackwayName, animal: Animal, print_length: PrintLength }
+// In centimeters. A trackway's is also at least its print length.
+pub type LongestStep = Int
+  where 1 <= it <= 2_000, "Enter a whole number from the print length to 2,000."
+
+pub data Trackway {
+  name: TrackwayName,
+  animal: Animal,
+  print_length: PrintLength,
+  longest_step: LongestStep? = none,
+}
+  where (longest_step else print_length) >= print_length
+
+pub fn Trackway.longest_step_in_force(self) -> LongestStep {
+  claim result >= @print_length
+
+  @longest_step else (8 * @print_length)
+}
 
 pub data TrackwayIndexes { name: store.Index<Text> }
 

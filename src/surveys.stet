@@ -2,7 +2,7 @@
 import server/backend { User }
 import ./access
 import ./account
-import ./records { Check, Key, PrintLength, Report, Sighting, Standing, Trackway }
+import ./records { Check, Key, LongestStep, PrintLength, Report, Sighting, Standing }
 import ./spots { PastCheck, Spot }
 import ./state { State }
 import ./trail { Trail }
@@ -19,6 +19,7 @@ pub data Survey {
   trackway_id: Text,
   name: Text,
   print_length: PrintLength,
+  longest_step: LongestStep,    // the one that's in force
   reports: List<ListedReport>,  // those that count
   set_aside: List<ListedReport>,
   trail: Trail,
@@ -30,7 +31,9 @@ pub data Survey {
 export query of(user: User, db: State, trackway_id: Text) -> Survey {
   claim succeeds == db.trackways.has(trackway_id)
   claim if succeeds {
-    db.trackways.row(trackway_id)?.print_length == result.print_length
+    db.trackways.row(trackway_id) is some(saved)
+      and result.print_length == saved.print_length
+      and result.longest_step == (saved.longest_step else (8 * saved.print_length))
   }
 
   // The prints, the usual step and the gaps come from this trackway's saved reports, as the
@@ -56,15 +59,17 @@ export query of(user: User, db: State, trackway_id: Text) -> Survey {
     }
   }
 
-  Trackway { name, print_length, .. } = access.trackway(db, user, trackway_id)
+  trackway = access.trackway(db, user, trackway_id)
+  (print_length, longest_step) = (trackway.print_length, trackway.longest_step_in_force())
   reports = access.reports(db, user, trackway_id).map((id, it) => listed(db, user, id, it))
   laid_out = trail.of(access.prints(db, user, trackway_id), print_length)
   checks = access.checks(db, user, trackway_id)
   predicted = spots.of(laid_out, checks, print_length)
   Survey {
     trackway_id,
-    name,
+    name: trackway.name,
     print_length,
+    longest_step,
     reports: reports.filter(report => report.standing is not :set_aside(_)),
     set_aside: reports.filter(report => report.standing is :set_aside(_)),
     trail: laid_out,

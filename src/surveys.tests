@@ -20,7 +20,7 @@ test "a trackway with no reports has no step, and says what it needs" {
     park = open_park()
     tab = park.open(park.ann)
     expect figures(tab)
-      == ["Unknown", "no step measured yet", "0", "from 0 reports", "0", "in 0 gaps", "0"]
+      == ["Unknown", "no step measured yet", "0", "from 0 reports", "0", "in 0 gaps", "0", "2.00 m"]
     expect tab.is_visible("Nothing but sand, so far") and tab.screen().contains("Predictions begin")
   })
 }
@@ -33,7 +33,8 @@ test "two rangers' seasons are pooled, in whatever order they're reported" {
 
     // The steps are 78, 82 and 80 cm.
     tab = park.open(park.ann)
-    expect figures(tab) == ["0.80 m", "from 3 steps", "6", "from 6 reports", "3", "in 2 gaps", "2"]
+    expect figures(tab)
+      == ["0.80 m", "from 3 steps", "6", "from 6 reports", "3", "in 2 gaps", "2", "2.00 m"]
     expect tab.texts(css(".gap h3")) == ["2.60 m to 4.20 m", "4.20 m to 6.60 m"]
     expect tab.texts(css(".gap header p"))
       == ["1.60 m makes 2 steps of 0.80 m.", "2.40 m makes 3 steps of 0.80 m."]

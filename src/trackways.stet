@@ -4,19 +4,20 @@ import unicode
 import server/backend { Tx, User }
 import server/private_rows { Private }
 import ./access
-import ./records { Animal, Directions, PrintLength, Trackway, TrackwayName }
+import ./records { Animal, Directions, LongestStep, PrintLength, Trackway, TrackwayName }
 import ./state { State }
 
 pub data Details {
   name: TrackwayName,
   animal: Animal,
   print_length: PrintLength = 25,
+  longest_step: LongestStep? = none,
   directions: Directions = "",
 }
 
 export query details_of(user: User, db: State, id: Text) -> Details {
-  Trackway { name, animal, print_length } = access.trackway(db, user, id)
-  Details { name, animal, print_length, directions: access.directions(db, user, id) }
+  Trackway { name, animal, print_length, longest_step } = access.trackway(db, user, id)
+  Details { name, animal, print_length, longest_step, directions: access.directions(db, user, id) }
 }
 
 // Returns the new trackway's id.
@@ -53,12 +54,16 @@ export mutation remove(user: User, edit db: State, edit tx: Tx, id: Text, seen: 
 }
 
 fn save(edit db: State, id: Str, details: Details) {
-  Details { name, animal, print_length, directions } = details
+  Details { name, animal, print_length, longest_step, directions } = details
   namesake = db.trackways.find(it => it.name, unicode.name_key(name))
   if namesake is some((other_id, _)) and other_id != id {
     fail calls.invalid("Another trackway has that name.", field: "name")
   }
 
-  db.trackways.put(id, Trackway { name, animal, print_length })
+  if longest_step is some(longest) and longest < print_length {
+    fail calls.invalid("The longest step can't be shorter than a print.", field: "longest_step")
+  }
+
+  db.trackways.put(id, Trackway { name, animal, print_length, longest_step })
   db.directions.put(id, Private(access.park, directions))
 }

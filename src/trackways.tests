@@ -1,9 +1,11 @@
 import test_tabs { css, open_tab }
 import server/scenarios { anonymous }
 import ./account { joined, signed_in }
+import ./fieldwork { open_park }
 import ./main { play }
 import ./overview
 import ./people { invited }
+import ./surveys { figures }
 
 with scenarios
 
@@ -53,6 +55,53 @@ test "the scientist adds a trackway, edits it and removes it" with test_tabs {
   })
 }
 
+test "the longest step is eight print lengths until the scientist sets it, and everyone sees it"
+    with test_tabs {
+  play(() => {
+    park = open_park()
+    (office, field) = (park.open(park.scientist), park.open(park.ann))
+    expect figures(field).last() == "2.00 m"
+    steps = [
+      ("Print length (cm)", "200", "16.00 m"),
+      ("Longest step (cm)", "2000", "20.00 m"),
+      ("Longest step (cm)", "200", "2.00 m"),
+      ("Print length (cm)", "26", "2.00 m"),
+      ("Longest step (cm)", "", "2.08 m"),
+    ]
+
+    for (label, typed, in_force) in steps {
+      office.click("Edit")
+      office.type(label, typed)
+      office.click("Save")
+      field.reload()
+      expect figures(field).last() == in_force
+    }
+  })
+}
+
+test "a save that leaves the longest step out of its range is refused" with test_tabs {
+  play(() => {
+    scientist = signed_in("admin")
+    wash = Details { ..details("Long Wash"), longest_step: 100 }
+    id = scientist.send(Server.trackways.add(wash))
+    (label, typed, reason) = each(
+      ("Longest step (cm)", "24", "The longest step can't be shorter than a print."),
+      ("Longest step (cm)", "2001", "Enter a whole number from the print length to 2,000."),
+      ("Print length (cm)", "101", "The longest step can't be shorter than a print."),
+    )
+
+    tab = scientist.open_tab("/trackways/{id}")
+    tab.click("Edit")
+    tab.type(label, typed)
+    tab.click("Save")
+    expect tab.is_visible(reason) and scientist.send(Server.trackways.details_of(id)) == wash
+    expect tab.attribute("Longest step (cm)", "aria-invalid") == "true"
+
+    edge = Details { ..details("Dune Edge"), longest_step: 24 }
+    expect scientist.send(Server.trackways.add(edge)) fails e and e.kind is :invalid
+  })
+}
+
 test "a ranger isn't offered changes to a trackway, and the server refuses them" with test_tabs {
   play(() => {
     (ann, wash) = (joined("ann"), details("Long Wash"))
@@ -66,6 +115,11 @@ test "a ranger isn't offered changes to a trackway, and the server refuses them"
       and e.message == "Only the scientist can add a trackway."
     expect ann.send(Server.trackways.update(id, Edit.of(wash, details("Mine")))) fails e
       and e.message == "Only the scientist can edit a trackway."
+    expect ann.send(Server.trackways.update(id, Edit.of(wash, Details {
+      ..wash,
+      longest_step: 100,
+    }))) fails e and e.message == "Only the scientist can edit a trackway."
+
     expect ann.send(Server.trackways.remove(id, Seen.of(wash))) fails e
       and e.message == "Only the scientist can remove a trackway."
   })

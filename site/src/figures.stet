@@ -38,5 +38,6 @@ pub view Figures(survey: Survey) {
       <dd>"in {@gap_count.with_noun("gap", "gaps")}"</dd>
     </div>
     <div><dt>"Seasons"</dt><dd>"{@season_count}"</dd></div>
+    <div><dt>"Longest step allowed"</dt><dd>{in_meters(survey.longest_step)}</dd></div>
   </dl>
 }

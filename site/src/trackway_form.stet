@@ -71,6 +71,13 @@ view TrackwayFields(edit draft: Draft<Details>) {
     value={edit @draft.print_length}
     required
   />
+  <Field
+    label="Longest step (cm)"
+    hint="A longer distance is never taken for a step. If this is empty, it's eight print lengths."
+    inputmode="numeric"
+    value={edit @draft.longest_step}
+    placeholder="Optional"
+  />
   <div>
     <label>
       "Directions"
