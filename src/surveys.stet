@@ -46,6 +46,11 @@ export query of(user: User, db: State, trackway_id: Text) -> Survey {
     result.trail == trail.of(saved, result.print_length)
   }
 
+  // The animal neither treads on its last print nor takes a longer step than it could.
+  claim if succeeds and result.trail.rhythm is some(found) {
+    result.print_length <= found.usual_step <= result.longest_step
+  }
+
   claim if succeeds { spots.are_predicted_by(result.trail, result.spots) }
 
   // Nobody is sent to dig where there's a print already, or twice in one place.
