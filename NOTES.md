@@ -1,9 +1,9 @@
 # Notes
 
 ## Open questions
-The brief leaves these open. Each has the answer that the app gives today.
+The brief and the tickets leave these open. Each has the answer that the app gives today.
 
-- **What if sand hides most of a trackway?** The usual step needs at least half of the neighboring left and right prints to be one step apart. Otherwise it comes out too long, so hidden prints are missed, and a prediction can have the wrong place or foot. Any true steps are marked for a second look, but if none is in sight there may be no sign. The scientist could be asked for the longest step that the animal could take.
+- **Should the longest step limit a gap's steps too?** It doesn't, since gaps are to be read as before. It only decides which distances give the usual step. So with a usual step of 1.90 m and a longest of 2.00 m, neighbors 2.10 m apart aren't marked, and a gap of 4.20 m is filled with two steps of 2.10 m. Both could be marked for a second look instead.
 - **Is a change to an account refused from a screen that's behind?** No, it's made.
 - **Do a scientist's invitations end when they're disabled?** No. One that they sent can still be accepted for up to a week, even as a scientist, so whoever disables them should look for it under People. The app could withdraw them instead.
 
@@ -30,6 +30,7 @@ The brief leaves these open. Each has the answer that the app gives today.
 - A trackway that has reports is never removed.
 
 ### Predictions
+- The usual step lies between the print length and the longest step.
 - A gap gets predicted prints only when their number keeps left and right alternating.
 - A predicted print lies inside its gap, and never overlaps a reported one or another prediction.
 - Predictions never feed into the usual step, even once the scientist has checked them.
@@ -44,8 +45,9 @@ The brief leaves these open. Each has the answer that the app gives today.
 - Of two prints at one distance, the left one comes first.
 - Neighboring prints of one foot are a run when each overlaps the next, and a lone print is a run of one. A run joins nothing: its prints stay separate, their overlaps are marked, and gaps lie between neighboring prints.
 - Neighboring runs of opposite feet are measured from median to median, unless their nearest prints overlap. A median that falls on half a centimeter is rounded up.
-- The usual step is a median of those distances. A first median picks out the distances that round to one step, and the usual step is the median of those.
+- The usual step is a median of those distances, leaving out any that's longer than the longest step. A first median picks out the distances that round to one step, and the usual step is the median of those.
 - A trackway's longest step is optional, and is in whole centimeters from its print length to 2,000. A save that leaves it outside that range is refused. While it's empty, it's eight times the current print length. Everyone sees the value in force.
+- If the longest step leaves no step, nothing is predicted and no gap is marked. The trackway's screen says that the prints are too far apart, and that the scientist can raise it.
 - A step from fewer than three distances is shown with a warning.
 - Neighbors of opposite feet count as one step from half the usual one up to one and a half, and aren't marked.
 - A gap is divided by the nearest whole number of usual steps. If that number doesn't fit, or the feet don't alternate with it, no other is tried, and the gap is marked for a second look.

@@ -8,6 +8,8 @@ That needs Node 22.15 or later. Open http://127.0.0.1:8081 and sign in with thos
 
 Repeated reports that overlap are measured together, so they don't have to be joined for the step to be right. Repeats that are a print's length or more apart still shorten the step until they're joined.
 
+A distance that's longer than the trackway's longest step is never taken for the usual step. That's eight print lengths, unless the scientist sets it. Where sand hides most of a trackway, several steps together can still pass for one if they're no longer than the longest, and the predictions can then be wrong with no warning.
+
 NOTES.md has the rules, and any open questions.
 
 ## What's proved, and what's tested
@@ -15,7 +17,8 @@ NOTES.md has the rules, and any open questions.
 
 **From reports to predictions.** These hold of the survey that the server sends. The first screen is proved to get that survey's prints, step and predictions.
 - Each saved report of a trackway is in exactly one print, unless it's set aside, when it's in none. Reports are one print only if they've been put in the same one. A print has its reports' foot, and lies at a median of their distances.
-- The usual step comes from those prints alone, so no prediction or check changes it. Prints of one foot that each overlap the next are a run, and the distances are those between the medians of neighboring runs of opposite feet that don't overlap. The step is a median of the distances that round to one step. If more than half of all such distances are alike, with the longest under 1.5 times the shortest, it lies among those. That a median of an even number lies just halfway between the middle two is only tested. It isn't proved to be the animal's true step, and NOTES.md has a case where it isn't: a trackway that's mostly hidden.
+- The usual step comes from those prints alone, so no prediction or check changes it. Prints of one foot that each overlap the next are a run, and the distances are those between the medians of neighboring runs of opposite feet that don't overlap, up to the longest step. The step is a median of the distances that round to one step. If more than half of all such distances are alike, with the longest under 1.5 times the shortest, it lies among those. That a median of an even number lies just halfway between the middle two is only tested. It isn't proved to be the animal's true step, and the top of this page has two cases where it isn't.
+- The usual step lies between the print length and the longest step, which is the saved one, or else eight print lengths. The survey says that the prints are too far apart exactly when there are distances to measure and all are longer than that. Showing it is only tested.
 - A gap gets predictions exactly when its nearest whole number of steps leaves 1 to 8 prints missing, those steps are within 15% of the usual one and no shorter than a print, and left and right alternate. The predictions alternate, and share the gap evenly, to the centimeter. The reason that any other gap is given is true of it, though its wording is only tested.
 - The survey's predictions are just those of its gaps. None overlaps a reported print or another prediction.
 - The field sheet has one row for each print and prediction, in order, and a prediction's row says "Predicted." Showing those rows, and all of the drawing, are only tested.

@@ -29,8 +29,7 @@ pub data Trackway {
   animal: Animal,
   print_length: PrintLength,
   longest_step: LongestStep? = none,
-}
-  where (longest_step else print_length) >= print_length
+} where (longest_step else print_length) >= print_length
 
 pub fn Trackway.longest_step_in_force(self) -> LongestStep {
   claim result >= @print_length

@@ -11,11 +11,14 @@ pub data Place { at: Length, foot: Foot }
 // `steps` has the distances that `usual_step` is the median of, in their order along the line.
 pub data Rhythm { usual_step: StepLength, steps: List<StepLength> }
 
-// `prints` are in their order along the line. There's no rhythm until two neighbors are of opposite
-// feet, and don't overlap.
-pub fn of(prints: [Place], print_length: StepLength) -> Rhythm? {
-  claim (result is none)
-    == not (any i in 1..prints.size { is_pace(prints[i - 1], prints[i], print_length) })
+// `prints` are in their order along the line. There's no rhythm until two neighboring runs are of
+// opposite feet, don't overlap, and are no further apart than the longest step.
+pub fn of(prints: [Place], print_length: StepLength, longest_step: StepLength) -> Rhythm? {
+  claim (result is none) == every i in 1..prints.size {
+    if is_pace(prints[i - 1], prints[i], print_length) {
+      pace_to(prints, i, print_length) > longest_step
+    }
+  }
 
   // Each step was measured between two neighboring runs of reported prints.
   claim if result is some(found) {
@@ -28,17 +31,32 @@ pub fn of(prints: [Place], print_length: StepLength) -> Rhythm? {
 
   claim if result is some(found) {
     found.steps.size > 0
-      and found.steps == single_steps(paces(prints, print_length))
+      and found.steps == single_steps(paces(prints, print_length).filter(it => it <= longest_step))
       and found.usual_step == median(found.steps)
   }
 
-  // The animal never treads on its last print.
-  claim if result is some(found) { found.usual_step >= print_length }
+  // The animal never treads on its last print, and never takes a longer step than it could.
+  claim if result is some(found) { print_length <= found.usual_step <= longest_step }
 
-  distances = paces(prints, print_length)
+  measured = paces(prints, print_length)
+  distances = measured.filter(distance => distance <= longest_step)
   if distances.is_empty() { return none }
   steps = single_steps(distances)
+  prove every step in steps { measured.has(step) and print_length <= step <= longest_step }
   Rhythm { usual_step: median(steps), steps }
+}
+
+// Whether there would be a rhythm if the longest step were longer.
+pub fn are_too_far_apart(
+  prints: [Place],
+  print_length: StepLength,
+  longest_step: StepLength,
+) -> Bool {
+  claim result
+    == (of(prints, print_length, longest_step) is none
+      and any i in 1..prints.size { is_pace(prints[i - 1], prints[i], print_length) })
+
+  paces(prints, print_length).min() is some(shortest) and shortest > longest_step
 }
 
 spec fn is_pace(from: Place, to: Place, print_length: Int) -> Bool {
@@ -57,6 +75,8 @@ fn paces(prints: [Place], print_length: StepLength) -> List<StepLength> {
       .filter(i => is_pace(prints[i - 1], prints[i], print_length))
       .map(i => pace_to(prints, i, print_length))
   claim every distance in result { distance >= print_length }
+  claim result.is_empty()
+    == not (any i in 1..prints.size { is_pace(prints[i - 1], prints[i], print_length) })
 
   var distances = List<StepLength>()
   for i in 1..prints.size {

@@ -6,7 +6,7 @@ pub fn places(prints: Str) -> List<Place> {
   })
 }
 
-fn usual_step(prints: Str) -> StepLength? { of(places(prints), 25)?.usual_step }
+fn usual_step(prints: Str) -> StepLength? { of(places(prints), 25, 2_000)?.usual_step }
 
 test "the usual step is the median of the steps" {
   expect usual_step("L0 R80") == 80
@@ -20,7 +20,7 @@ test "there's no usual step until a left print is beside a right one" {
 }
 
 test "a gap isn't a step, even between opposite feet" {
-  expect of(places("L0 R78 R238 L320 R560 L644 R884"), 25)?.steps == [78, 82, 84]
+  expect of(places("L0 R78 R238 L320 R560 L644 R884"), 25, 2_000)?.steps == [78, 82, 84]
   expect usual_step("L0 R80 L320") == 80
 }
 
@@ -30,7 +30,7 @@ test "a print that was reported twice doesn't shorten the step, even with the wr
 }
 
 test "a step is measured between the medians of runs, unless their nearest prints overlap" {
-  expect of(places("L0 L20 L40 L60 R110 R111 R130 L190"), 25)?.steps == [81, 79]
+  expect of(places("L0 L20 L40 L60 R110 R111 R130 L190"), 25, 2_000)?.steps == [81, 79]
   expect usual_step("L0 L20 L40 R65 R85") == 55
   expect usual_step("L0 L20 L40 R64 R85") is none
 }
@@ -43,4 +43,15 @@ test "a run ends at a print of the other foot, or one that's a print's length aw
 test "a stray print or a slip of the pen doesn't move the step" {
   expect usual_step("L0 R80 L110 L160 R240 L320") == 80
   expect usual_step("L0 R80 L160 R240 L32000") == 80
+}
+
+test "a distance that's longer than the longest step is never taken for one" {
+  expect of(places("L0 R200 L401"), 25, 200)?.steps == [200]
+  expect of(places("L0 R201"), 25, 200) is none
+  expect of(places("L0 L20 R215"), 25, 200) is none  // It's 205 cm from the run's median.
+}
+
+test "prints are too far apart only if a longer longest step would give them a step" {
+  expect are_too_far_apart(places(each("L0 R201", "L0 R10 L400")), 25, 200)
+  expect not are_too_far_apart(places(each("", "L0 L400", "L0 R24", "L0 R200 L900")), 25, 200)
 }

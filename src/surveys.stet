@@ -43,7 +43,7 @@ export query of(user: User, db: State, trackway_id: Text) -> Survey {
       access.reports(db, user, trackway_id),
       access.named_prints(db, user, trackway_id),
     )
-    result.trail == trail.of(saved, result.print_length)
+    result.trail == trail.of(saved, result.print_length, result.longest_step)
   }
 
   // The animal neither treads on its last print nor takes a longer step than it could.
@@ -67,7 +67,7 @@ export query of(user: User, db: State, trackway_id: Text) -> Survey {
   trackway = access.trackway(db, user, trackway_id)
   (print_length, longest_step) = (trackway.print_length, trackway.longest_step_in_force())
   reports = access.reports(db, user, trackway_id).map((id, it) => listed(db, user, id, it))
-  laid_out = trail.of(access.prints(db, user, trackway_id), print_length)
+  laid_out = trail.of(access.prints(db, user, trackway_id), print_length, longest_step)
   checks = access.checks(db, user, trackway_id)
   predicted = spots.of(laid_out, checks, print_length)
   Survey {

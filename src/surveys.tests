@@ -1,6 +1,6 @@
 import calls { Edit, Seen }
 import test_tabs { BrowserTab, css }
-import server/scenarios
+import server/scenarios { kill, start }
 import ../share/measures { Meters }
 import ./account { joined }
 import ./fieldwork { Park, column, has_style, is_at, open_park, sighting }
@@ -22,6 +22,7 @@ test "a trackway with no reports has no step, and says what it needs" {
     expect figures(tab)
       == ["Unknown", "no step measured yet", "0", "from 0 reports", "0", "in 0 gaps", "0", "2.00 m"]
     expect tab.is_visible("Nothing but sand, so far") and tab.screen().contains("Predictions begin")
+    expect not tab.screen().contains("too far apart")
   })
 }
 
@@ -92,9 +93,9 @@ test "predictions don't feed into the usual step, however many there are" {
   })
 }
 
-fn set_print_length(park: Park, print_length: PrintLength) {
+fn set_lengths(park: Park, print_length: PrintLength, longest_step: LongestStep? = none) {
   was = park.scientist.send(Server.trackways.details_of(park.trackway_id))
-  change = Edit.of(was, Details { ..was, print_length })
+  change = Edit.of(was, Details { ..was, print_length, longest_step })
   _ = park.scientist.send(Server.trackways.update(park.trackway_id, change))
 }
 
@@ -109,7 +110,7 @@ test "a small animal's steps count once the scientist gives its print's length" 
     park.report(park.ann, "L0.00 R0.20 L0.40 L0.80")
     expect park.survey().trail.rhythm is none
 
-    set_print_length(park, 6)
+    set_lengths(park, 6)
     expect predicted(park.open(park.ann)) == ["Right print at 0.60 m"]
   })
 }
@@ -117,7 +118,7 @@ test "a small animal's steps count once the scientist gives its print's length" 
 test "a second season's reports don't shorten the step, before or after they're joined" {
   play(() => {
     park = open_park()
-    set_print_length(park, 6)
+    set_lengths(park, 6)
     park.report(park.ann, "L0.00 R0.20 L0.40 R0.60 L2.00 R2.20", day: "2026-04-10")
     park.report(joined("bo"), "L0.04 R0.24 L0.44 R0.64 L2.04 R2.24", day: "2026-10-02")
     tab = park.open(park.ann)
@@ -154,6 +155,29 @@ test "a mostly hidden trackway has no step until a true one is reported" {
     tab.reload()
     expect figures(tab)[0] == "0.80 m" and not tab.screen().contains("too far apart")
     expect predicted(tab).size == 19 and spots_in(park).starts_with("L1.60 R2.40 L3.20 ")
+  })
+}
+
+test "a longest step that's empty follows the print length" {
+  play(() => {
+    park = open_park()
+    park.report(park.ann, "L0.00 R2.00 L4.01")
+    expect figures(park.open(park.ann))[..2] == ["2.00 m", "from only 1 step"]
+    set_lengths(park, 26)
+    expect figures(park.open(park.ann))[..2] == ["2.01 m", "from only 2 steps"]
+  })
+}
+
+test "the scientist's longest step tells steps from gaps, and outlasts a restart" {
+  play(() => {
+    park = open_park()
+    park.report(park.ann, "L0.00 R0.60 L2.40 R4.20 L6.00")
+    expect park.survey().trail.rhythm?.usual_step == 180 and spots_in(park) == ""
+    set_lengths(park, 25, longest_step: 100)
+    kill()
+    start([])
+    expect park.survey().trail.rhythm?.usual_step == 60
+    expect spots_in(park) == "L1.20 R1.80 R3.00 L3.60 L4.80 R5.40"
   })
 }
 

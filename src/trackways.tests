@@ -96,6 +96,9 @@ test "a save that leaves the longest step out of its range is refused" with test
     tab.click("Save")
     expect tab.is_visible(reason) and scientist.send(Server.trackways.details_of(id)) == wash
     expect tab.attribute("Longest step (cm)", "aria-invalid") == "true"
+    tab.type(label, "50")
+    tab.click("Save")
+    expect tab.count(css("dialog")) == 0
 
     edge = Details { ..details("Dune Edge"), longest_step: 24 }
     expect scientist.send(Server.trackways.add(edge)) fails e and e.kind is :invalid

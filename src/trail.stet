@@ -9,7 +9,8 @@ pub data Print { key id: Text, name: Text?, place: Place, report_ids: List<Text>
 // Two neighboring prints that aren't simply one step apart.
 pub data Gap { from: Print, to: Print, reading: Reading }
 
-pub data Trail { prints: List<Print>, rhythm: Rhythm?, gaps: List<Gap> }
+// `is_too_sparse` says that there's no rhythm only because of the longest step.
+pub data Trail { prints: List<Print>, rhythm: Rhythm?, is_too_sparse: Bool, gaps: List<Gap> }
 
 pub fn prints_of(reports: Map<Text, Report>, named: Map<Text, NamedPrint>) -> List<Print> {
   // Reports are only put together if the scientist has said so, however close they are, and one
@@ -136,11 +137,14 @@ fn print_from(reports: Map<Text, Report>, report_ids: [Text], name: Text?) -> Pr
   Print { id, name, place: Place { at, foot: reports[id].sighting.foot }, report_ids }
 }
 
-pub fn of(reported: [Print], print_length: StepLength) -> Trail {
+pub fn of(reported: [Print], print_length: StepLength, longest_step: StepLength) -> Trail {
   claim is_permutation(result.prints, reported)
 
   // The step comes from the reported prints, and from nothing else.
-  claim result.rhythm == rhythm.of(result.prints.map(print => print.place), print_length)
+  claim result.rhythm
+    == rhythm.of(result.prints.map(print => print.place), print_length, longest_step)
+  claim result.is_too_sparse
+    == rhythm.are_too_far_apart(result.prints.map(print => print.place), print_length, longest_step)
 
   // The prints and the gaps are in their order along the line, and each gap is between neighbors.
   claim every i in 1..result.prints.size {
@@ -189,8 +193,10 @@ pub fn of(reported: [Print], print_length: StepLength) -> Trail {
 
   // The foot breaks a tie, or else the gaps would depend on the order that the prints came in.
   prints = reported.sorted_by(print => (print.place.at, Int(print.place.foot)))
-  beat = rhythm.of(prints.map(print => print.place), print_length)
-  step = beat?.usual_step else return Trail { prints, rhythm: beat, gaps: [] }
+  places = prints.map(print => print.place)
+  beat = rhythm.of(places, print_length, longest_step)
+  is_too_sparse = rhythm.are_too_far_apart(places, print_length, longest_step)
+  step = beat?.usual_step else return Trail { prints, rhythm: beat, is_too_sparse, gaps: [] }
   var found_gaps = List<Gap>()
   for i in 1..prints.size {
     (from, to) = (prints[i - 1], prints[i])
@@ -198,7 +204,7 @@ pub fn of(reported: [Print], print_length: StepLength) -> Trail {
     if reading != :one_step { found_gaps.push(Gap { from, to, reading }) }
   }
 
-  Trail { prints, rhythm: beat, gaps: found_gaps }
+  Trail { prints, rhythm: beat, is_too_sparse, gaps: found_gaps }
 }
 
 pub spec fn predictions_in(stretches: [Gap]) -> [Prediction] {

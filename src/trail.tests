@@ -37,7 +37,7 @@ fn reports_for(walk: [Fate]) -> Map<Text, Report> {
 test "an untidy survey of a steady walk predicts just the buried prints" (middle: [Fate; 8]) {
   clear_ground = List.filled(4, Fate.seen(0))
   walk = clear_ground + middle[..] + [Fate.seen(0)]
-  trail = of(prints_of(reports_for(walk), Map()), 25)
+  trail = of(prints_of(reports_for(walk), Map()), 25, 200)
   predicted = trail.gaps.flat_map(gap => gap.reading.predictions())
 
   var buried = List<Int>()
@@ -70,7 +70,7 @@ fn rhythm_of(walk: [Sightings], is_joined: Bool) -> Rhythm? {
     }
   }
 
-  of(prints_of(reports, named), 25).rhythm
+  of(prints_of(reports, named), 25, 200).rhythm
 }
 
 test "repeated reports give the step that they will once they're joined" (walk: [Sightings; 8]) {
@@ -94,7 +94,7 @@ fn findings(sent: [Sent]) -> (Rhythm?, List<(Place, Place, Reading)>) {
     reports[id] = Report { ranger_id: "ann", sighting: seen, standing }
   }
 
-  trail = of(prints_of(reports, named), 25)
+  trail = of(prints_of(reports, named), 25, 200)
   (trail.rhythm, trail.gaps.map(gap => (gap.from.place, gap.to.place, gap.reading)))
 }
 

@@ -40,4 +40,9 @@ pub view Figures(survey: Survey) {
     <div><dt>"Seasons"</dt><dd>"{@season_count}"</dd></div>
     <div><dt>"Longest step allowed"</dt><dd>{in_meters(survey.longest_step)}</dd></div>
   </dl>
+  if @trail.is_too_sparse {
+    <p class="alert warning" role="status">
+      "The prints are too far apart to give a step, so nothing is predicted. If the animal could take steps of over {in_meters(survey.longest_step)}, the scientist can raise the longest step."
+    </p>
+  }
 }
