@@ -1,5 +1,5 @@
 import test_tabs { css, open_tab }
-import server/scenarios { TestClient, anonymous, checkpoint }
+import server/scenarios { TestClient, anonymous, checkpoint, wait }
 import ./account { mailed_code, signed_in }
 import ./main { play }
 import ./people
@@ -70,5 +70,46 @@ test "a scientist can disable another, even the first, but not themselves" with 
     ann.send(Server.people.set_disabled(id_of(ann, "admin"), true))
     expect first.send(Server.people.list()) fails e and e.kind is :signed_out
     expect ann.send(Server.people.set_disabled(ann_id, true)) fails e and e.kind is :forbidden
+  })
+}
+
+// ## Invitations whose sender has gone
+
+// Returns the code in their link.
+fn send_invitation(sender: TestClient, name: Str, role: Role = :ranger) -> Text {
+  since = checkpoint()
+  sender.send(Server.people.invite(name, "{name}@example.com", role))
+  mailed_code(name, since)
+}
+
+// Returns whether the link worked.
+fn accept(code: Str) -> Bool {
+  anonymous().post_call(Server.reset.set_password(code, "a-password")).status() < 300
+}
+
+test "a scientist's invitations are withdrawn as they're disabled or demoted"
+    with scenarios, test_tabs {
+  play(() => {
+    (removing, restoring) = each(("Disable", "Enable"), ("Make a ranger", "Make a scientist"))
+    (first, cy) = (signed_in("admin"), invited("cy", :scientist).0)
+    (di, gus) = (send_invitation(cy, "di", role: :scientist), send_invitation(cy, "gus"))
+    expect accept(send_invitation(cy, "ed"))
+    _ = send_invitation(cy, "flo")
+    flo = send_invitation(first, "flo")
+
+    tab = first.open_tab("/people")
+    tab.click("Change cy@example.com")
+    tab.click(removing)
+    expect tab.texts(css(".people small")).join(" ").replace("@example.com", "")
+      == "admin cy ed flo"
+    expect tab.is_visible("2 invitations were withdrawn.")
+
+    wait(1m)
+    tab.click("Change cy@example.com")
+    tab.click(restoring)
+    expect not tab.screen().contains("withdrawn")
+    expect not accept(di) and not accept(gus) and accept(flo)
+    expect signed_in("ed").send(Server.account.me()).name == "ed"
+    expect accept(send_invitation(first, "di"))
   })
 }
