@@ -1,5 +1,5 @@
 import test_tabs { css, open_tab }
-import server/scenarios { TestClient, anonymous, checkpoint, wait }
+import server/scenarios { TestClient, anonymous, checkpoint, kill, start, wait }
 import ./account { mailed_code, signed_in }
 import ./main { play }
 import ./people
@@ -111,5 +111,92 @@ test "a scientist's invitations are withdrawn as they're disabled or demoted"
     expect not accept(di) and not accept(gus) and accept(flo)
     expect signed_in("ed").send(Server.account.me()).name == "ed"
     expect accept(send_invitation(first, "di"))
+  })
+}
+
+// There are few people, so that events often meet.
+type Sender = cy | sam
+type Guest = di | ed | flo
+
+type Event =
+  | invite(Sender, Guest, Role)
+  | accept(Guest)
+  | set_role(Sender, Role)
+  | set_disabled(Sender, Bool)
+  | crash
+
+type Events = List<Event> where it.size <= 8
+
+data Link { sender: Sender, code: Text }
+
+// What has to be true of the park's people, kept as plain lists.
+type Roster {
+  demoted: Set<Sender> = Set(),
+  disabled: Set<Sender> = Set(),
+  links: Map<Guest, Link> = Map(),
+  ended_codes: List<Text> = [],
+  accepted: Set<Guest> = Set(),
+}
+
+fn Roster.may_invite(self, sender: Sender) -> Bool {
+  not @demoted.has(sender) and not @disabled.has(sender)
+}
+
+// Plays an event on the server, and follows it in the lists.
+fn Roster.play(edit self, event: Event, first: TestClient) {
+  match event {
+    :invite(sender, guest, role) => {
+      if not @may_invite(sender) or @accepted.has(guest) { return }
+      @links[guest] = Link {
+        sender,
+        code: send_invitation(signed_in(sender.name), guest.name, role: role),
+      }
+    }
+    :accept(guest) => {
+      link = @links.swap_remove(guest) else return
+      expect accept(link.code)
+      @accepted.add(guest)
+    }
+    :set_role(sender, role) => {
+      first.send(Server.people.set_role(id_of(first, sender.name), role))
+      if role is :ranger { @demoted.add(sender) } else { @demoted.swap_remove(sender) }
+    }
+    :set_disabled(sender, is_disabled) => {
+      first.send(Server.people.set_disabled(id_of(first, sender.name), is_disabled))
+      if is_disabled { @disabled.add(sender) } else { @disabled.swap_remove(sender) }
+    }
+    :crash => {
+      kill()
+      start([])
+    }
+  }
+
+  for guest, link in copy @links {
+    if not @may_invite(link.sender) {
+      @ended_codes.push(link.code)
+      _ = @links.swap_remove(guest)
+    }
+  }
+}
+
+test "a link works just if its sender has been a scientist ever since" (events: Events)
+    with scenarios {
+  set_time_limit(2m)
+  play(() => {
+    first = signed_in("admin")
+    for sender in Sender.all { _ = invited(sender.name, role: :scientist) }
+    opening: List<Event> = [:invite(:cy, :di, :scientist), :invite(:sam, :ed, :ranger)]
+    leaving = each(Event.set_disabled(:cy, true), Event.set_role(:cy, :ranger))
+    closing: List<Event> = [leaving, :set_role(:cy, :scientist), :set_disabled(:cy, false)]
+    var roster = Roster {}
+    for event in opening + events + closing { roster.play(event, first) }
+
+    for code in roster.ended_codes { expect not accept(code) }
+    listed = first.send(Server.people.list()).map(person => person.name)
+    for guest in Guest.all {
+      expect listed.has(guest.name) == (roster.links.has(guest) or roster.accepted.has(guest))
+    }
+
+    for _, link in roster.links { expect accept(link.code) }
   })
 }
