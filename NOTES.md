@@ -5,7 +5,6 @@ The brief and the tickets leave these open. Each has the answer that the app giv
 
 - **Should the longest step limit a gap's steps too?** It doesn't, since gaps are to be read as before. It only decides which distances give the usual step. So with a usual step of 1.90 m and a longest of 2.00 m, neighbors 2.10 m apart aren't marked, and a gap of 4.20 m is filled with two steps of 2.10 m. Both could be marked for a second look instead.
 - **Is a change to an account refused from a screen that's behind?** No, it's made.
-- **Do a scientist's invitations end when they're disabled?** No. One that they sent can still be accepted for up to a week, even as a scientist, so whoever disables them should look for it under People. The app could withdraw them instead.
 
 ## Rules that must always hold
 
@@ -13,6 +12,7 @@ The brief and the tickets leave these open. Each has the answer that the app giv
 - A visitor sees nothing about any trackway, and can't join without an invitation. Fossils get stolen.
 - A ranger sees every trackway, report and prediction, and reports prints.
 - The scientist can do all that a ranger can, and also invites people and names them.
+- An invitation stops working once its sender is disabled or demoted.
 - Only the scientist adds, names, edits or removes a trackway, or sets its longest step.
 - Only the scientist names a print.
 - Only the scientist declares two reported prints to be the same one, or takes that back, however the step is measured. The app may suggest it, but never does it.
@@ -62,4 +62,5 @@ The brief and the tickets leave these open. Each has the answer that the app giv
 - The spreadsheet has no predictions, and no directions.
 - A ranger can't report the same foot at the same distance twice for one day.
 - A park can have several scientists, so that one can hand over to the next. They have the same rights, and each can demote or disable any other.
+- The change that disables a scientist, or makes them a ranger, withdraws every unaccepted invitation that they were the last to send, whatever its role. Its address is then free, and restoring the scientist doesn't bring it back. Whoever made the change is told how many, if any. An invitation that was sent before senders were recorded stays.
 - A decision about a trackway, a report, a print or a check is refused if that has changed since it was shown.

@@ -4,7 +4,7 @@ Rangers report the fossil prints that they can see along a trackway. The app dra
 
     ADMIN_EMAIL=you@example.com ADMIN_PASSWORD=… stet run --watch
 
-That needs Node 22.15 or later. Open http://127.0.0.1:8081 and sign in with those details, which make you the scientist. Add a trackway, and invite rangers from People. `stet run` prints each invitation instead of mailing it. Nobody can join without one, and a scientist can demote or disable any other.
+That needs Node 22.15 or later. Open http://127.0.0.1:8081 and sign in with those details, which make you the scientist. Add a trackway, and invite rangers from People. `stet run` prints each invitation instead of mailing it. Nobody can join without one, and a scientist can demote or disable any other, which withdraws the invitations that they have out.
 
 Repeated reports that overlap are measured together, so they don't have to be joined for the step to be right. Repeats that are a print's length or more apart still shorten the step until they're joined.
 
@@ -34,9 +34,11 @@ NOTES.md has the rules, and any open questions.
 
 A new report is proved to be saved as it was sent, unless its trackway is gone, its day hasn't begun, or it repeats one of that ranger's. That other valid changes are accepted is only tested. Rows that another release saved are checked at start-up for their trackway, their feet and empty prints.
 
+**The server checks on every change** that each invitation's recorded sender is still a scientist, and isn't disabled. That isn't proved. Recording the sender, and that a withdrawn link stops working, are only tested.
+
 **The compiler checks** that just one function reads the directions to a trackway, and that function takes a signed-in user. Only the scientist's query lists the accounts. Only `prints.join` declares a join, the server never makes up what the scientist has seen, and on the page only the join button's view sends one. That it waits for a press is only tested.
 
-**Everything else is only tested,** by `stet test --scripts`. That includes signing in and who has which role, what the screens show, the seasons, that the order of reports makes no difference, screens that are out of date, people acting at once, lost replies, crashes, and a 600 m trackway on the built server. Generated actions compare the server with a plain list of reports. Two tests play a scene with and without a secret, to see that no reply tells a ranger or a visitor an email address, or tells a visitor of a trackway, a report, a name or a check. They don't compare how long a reply takes, and the visitor's tries signing in only with a wrong password.
+**Everything else is only tested,** by `stet test --scripts`. That includes signing in and who has which role, what the screens show, the seasons, that the order of reports makes no difference, screens that are out of date, people acting at once, lost replies, crashes, and a 600 m trackway on the built server. Generated actions compare the server with plain lists of reports and of invitations. Two tests play a scene with and without a secret, to see that no reply tells a ranger or a visitor an email address, or tells a visitor of a trackway, a report, a name or a check. They don't compare how long a reply takes, and the visitor's tries signing in only with a wrong password.
 
 ## Finding your way
 - src/ is the server. records.stet and state.stet have the saved data and its rules, and access.stet says who may do what. rhythm.stet, gaps.stet and trail.stet work out the step and the predictions, neither of which is ever saved.

@@ -1,3 +1,4 @@
+import tasks
 import test_tabs { css, open_tab }
 import server/scenarios { TestClient, anonymous, checkpoint, kill, start, wait }
 import ./account { mailed_code, signed_in }
@@ -67,7 +68,7 @@ test "a ranger can't invite, rename, promote or disable anyone" with scenarios {
 test "a scientist can disable another, even the first, but not themselves" with scenarios {
   play(() => {
     ((ann, ann_id), first) = (invited("ann", :scientist), signed_in("admin"))
-    ann.send(Server.people.set_disabled(id_of(ann, "admin"), true))
+    _ = ann.send(Server.people.set_disabled(id_of(ann, "admin"), true))
     expect first.send(Server.people.list()) fails e and e.kind is :signed_out
     expect ann.send(Server.people.set_disabled(ann_id, true)) fails e and e.kind is :forbidden
   })
@@ -111,6 +112,52 @@ test "a scientist's invitations are withdrawn as they're disabled or demoted"
     expect not accept(di) and not accept(gus) and accept(flo)
     expect signed_in("ed").send(Server.account.me()).name == "ed"
     expect accept(send_invitation(first, "di"))
+  })
+}
+
+test "an invitation goes with its sender even if it's disabled or has expired" with scenarios {
+  play(() => {
+    (first, (cy, cy_id)) = (signed_in("admin"), invited("cy", role: :scientist))
+    for name in ["di", "ed"] { _ = send_invitation(cy, name) }
+    _ = first.send(Server.people.set_disabled(id_of(first, "di"), true))
+    first.send(Server.people.withdraw(id_of(first, "ed")))
+    wait(each(0s, 200h))
+    expect first.send(Server.people.set_disabled(cy_id, true)) == 1
+    expect first.send(Server.people.list()).size == 2
+  })
+}
+
+test "an invitation that's sent or accepted as its sender is removed never slips through"
+    with scenarios {
+  play(() => {
+    (first, (cy, cy_id)) = (signed_in("admin"), invited("cy", role: :scientist))
+    code = send_invitation(cy, "di")
+    removing = each(Server.people.set_disabled(cy_id, true), Server.people.set_role(cy_id, :ranger))
+    inviting = Server.people.invite("ed", "ed@example.com", :scientist)
+    statuses = simulate(only: [], () => tasks.map_index(3, i => match i {
+      0 => first.post_call(removing).status()
+      1 => cy.post_call(inviting).status()
+      else => anonymous().post_call(Server.reset.set_password(code, "a-password")).status()
+    }))
+
+    expect statuses[0] == 200 and statuses.all(status => status < 500)
+    everyone = first.send(Server.people.list())
+    expect not everyone.any(person => person.is_invited)
+    expect everyone.any(person => person.name == "di") == (statuses[2] < 300)
+  })
+}
+
+test "a scientist is disabled and their invitations withdrawn in one change, even in a crash"
+    with scenarios {
+  play(() => {
+    (first, (cy, cy_id)) = (signed_in("admin"), invited("cy", role: :scientist))
+    _ = send_invitation(cy, "di")
+    disabling = Server.people.set_disabled(cy_id, true)
+    same_call = first.with_header("idempotency-key", "the-disabling")
+    _ = simulate(() => same_call.post_call(disabling))
+    everyone = first.send(Server.people.list())
+    expect everyone.size == (if everyone[1].is_disabled { 2 } else { 3 })
+    expect same_call.send(disabling) == 1
   })
 }
 
@@ -158,11 +205,11 @@ fn Roster.play(edit self, event: Event, first: TestClient) {
       @accepted.add(guest)
     }
     :set_role(sender, role) => {
-      first.send(Server.people.set_role(id_of(first, sender.name), role))
+      _ = first.send(Server.people.set_role(id_of(first, sender.name), role))
       if role is :ranger { @demoted.add(sender) } else { @demoted.swap_remove(sender) }
     }
     :set_disabled(sender, is_disabled) => {
-      first.send(Server.people.set_disabled(id_of(first, sender.name), is_disabled))
+      _ = first.send(Server.people.set_disabled(id_of(first, sender.name), is_disabled))
       if is_disabled { @disabled.add(sender) } else { @disabled.swap_remove(sender) }
     }
     :crash => {

@@ -14,6 +14,11 @@ import ./roles { Role }
 pub type State {
   // By user id. Show these to others, and not email addresses.
   pub names: store.Table<Text, UserName> = store.Table(),
+
+  // The id of whoever last sent each unaccepted invitation, by its user's id. One that was sent
+  // before these were recorded has no row.
+  pub senders: store.Table<Text, Text> = store.Table(),
+
   pub trackways: store.Table<Text, Trackway, store.InMemory, TrackwayIndexes> = store.Table(),
 
   // By trackway id. These would lead a thief to the fossils, so they're private to the park.
@@ -52,13 +57,22 @@ pub State is saved_state.Stored {
   // This runs after every change, whichever mutation, job or sign-up made it. If a rule is broken,
   // nothing is saved. `stet prove` shows that no mutation breaks one that has a `proved require`.
   fn rules(before: State, after: State, edit tx: saved_state.Tx) {
-    State { names, trackways, directions, reports, prints, checks, joins } = after
+    State { names, senders, trackways, directions, reports, prints, checks, joins } = after
     is_scientist = tx.role >= Role.scientist.rank()
 
     only_own_name = names.all_changes(before.names, (member_id, _, _) => member_id == tx.user_id)
     kept_names =
       tx.keeps_rule("only the scientist sets someone else's name", is_scientist or only_own_name)
     proved require kept_names
+
+    // Accounts aren't in the State, so any change may have disabled or demoted a sender.
+    senders_may_invite = senders.all().values().all(id => {
+      tx.members.get(id) is some(sender)
+        and not sender.disabled
+        and sender.role >= Role.scientist.rank()
+    })
+
+    tx.guard_rule("no invitation outlives its sender", senders_may_invite)
 
     same_trackways = trackways.all_changes(before.trackways, (_, _, _) => false)
       and directions.all_changes(before.directions, (_, _, _) => false)

@@ -42,6 +42,12 @@ test "only the scientist sets someone else's name" {
     == "only the scientist sets someone else's name"
 }
 
+// This Tx has no members, so no sender is a scientist. The scenes in people.tests have some who
+// are.
+test "no invitation outlives its sender" {
+  expect broken_by("sam", db => db.senders.put("di", "cy")) == "no invitation outlives its sender"
+}
+
 test "only the scientist changes a trackway" {
   (id, renamed) = (each("wash", "new"), Trackway { ..wash, name: "Dune Edge" })
   expect broken_by("sam", db => db.trackways.put(id, renamed)) is none

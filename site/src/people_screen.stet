@@ -70,11 +70,11 @@ view PersonRow(person: Person) {
 
 view AccountChanges(person: Person) {
   for role in Role.all if role != person.role {
-    <MenuItem on.click={await Server.people.set_role(person.id, role)}>
+    <MenuItem on.click={tell_withdrawn(await Server.people.set_role(person.id, role))}>
       "Make a {role.name}"
     </MenuItem>
   }
-  <MenuItem on.click={await Server.people.set_disabled(person.id, not person.is_disabled)}>
+  <MenuItem on.click={tell_withdrawn(await Server.people.set_disabled(person.id, not person.is_disabled))}>
     if person.is_disabled { "Enable" } else { "Disable" }
   </MenuItem>
   if person.is_invited {
@@ -82,6 +82,10 @@ view AccountChanges(person: Person) {
       "Withdraw the invitation"
     </MenuItem>
   }
+}
+
+fn tell_withdrawn(count: Int) {
+  if count > 0 { toasts.show("{count.with_noun("invitation was", "invitations were")} withdrawn.") }
 }
 
 view RenameDialog(person: Person, on.close) {
