@@ -15,9 +15,20 @@ pub fn invited(name: Str, role: Role = :ranger) -> (TestClient, Text) {
   (signed_in(name), id_of(admin, name))
 }
 
-fn id_of(staff: TestClient, name: Str) -> Text {
+fn person_called(staff: TestClient, name: Str) -> Person {
   everyone = staff.send(Server.people.list())
-  copy (everyone.first_where(it => it.email == "{name}@example.com") else panic("not listed")).id
+  copy (everyone.first_where(it => it.email == "{name}@example.com") else panic("not listed"))
+}
+
+fn id_of(staff: TestClient, name: Str) -> Text { copy person_called(staff, name).id }
+
+// These two act from a screen that's up to date, and return how many invitations were withdrawn.
+fn give_role(staff: TestClient, name: Str, role: Role) -> Int {
+  staff.send(Server.people.set_role(id_of(staff, name), role))
+}
+
+fn shut_out(staff: TestClient, name: Str, is_disabled: Bool) -> Int {
+  staff.send(Server.people.set_disabled(id_of(staff, name), is_disabled))
 }
 
 test "the scientist invites another, demotes them, and disables them" with scenarios, test_tabs {
@@ -68,7 +79,7 @@ test "a ranger can't invite, rename, promote or disable anyone" with scenarios {
 test "a scientist can disable another, even the first, but not themselves" with scenarios {
   play(() => {
     ((ann, ann_id), first) = (invited("ann", :scientist), signed_in("admin"))
-    _ = ann.send(Server.people.set_disabled(id_of(ann, "admin"), true))
+    _ = shut_out(ann, "admin", true)
     expect first.send(Server.people.list()) fails e and e.kind is :signed_out
     expect ann.send(Server.people.set_disabled(ann_id, true)) fails e and e.kind is :forbidden
   })
@@ -119,7 +130,7 @@ test "an invitation goes with its sender even if it's disabled or has expired" w
   play(() => {
     (first, (cy, cy_id)) = (signed_in("admin"), invited("cy", role: :scientist))
     for name in ["di", "ed"] { _ = send_invitation(cy, name) }
-    _ = first.send(Server.people.set_disabled(id_of(first, "di"), true))
+    _ = shut_out(first, "di", true)
     first.send(Server.people.withdraw(id_of(first, "ed")))
     wait(each(0s, 200h))
     expect first.send(Server.people.set_disabled(cy_id, true)) == 1
@@ -205,11 +216,11 @@ fn Roster.play(edit self, event: Event, first: TestClient) {
       @accepted.add(guest)
     }
     :set_role(sender, role) => {
-      _ = first.send(Server.people.set_role(id_of(first, sender.name), role))
+      _ = give_role(first, sender.name, role)
       if role is :ranger { @demoted.add(sender) } else { @demoted.swap_remove(sender) }
     }
     :set_disabled(sender, is_disabled) => {
-      _ = first.send(Server.people.set_disabled(id_of(first, sender.name), is_disabled))
+      _ = shut_out(first, sender.name, is_disabled)
       if is_disabled { @disabled.add(sender) } else { @disabled.swap_remove(sender) }
     }
     :crash => {
@@ -245,5 +256,28 @@ test "a link works just if its sender has been a scientist ever since" (events: 
     }
 
     for _, link in roster.links { expect accept(link.code) }
+  })
+}
+
+// ## Screens that are behind
+
+test "a disabled ranger isn't enabled once they've become a disabled scientist"
+    with scenarios, test_tabs {
+  play(() => {
+    (first, cy, _) = (signed_in("admin"), invited("cy", role: :scientist).0, invited("bo"))
+    _ = shut_out(first, "bo", true)
+    tab = first.open_tab("/people")
+    _ = shut_out(cy, "bo", false)
+    _ = give_role(cy, "bo", :scientist)
+    _ = shut_out(cy, "bo", true)
+    wait(each(0s, 20s))  // The page hears of the change only if it has the time.
+    tab.click("Change bo@example.com")
+    tab.click("Enable")
+    expect person_called(first, "bo").is_disabled
+
+    tab.reload()
+    tab.click("Change bo@example.com")
+    tab.click("Enable")
+    expect not person_called(first, "bo").is_disabled
   })
 }
