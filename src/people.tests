@@ -281,3 +281,56 @@ test "a disabled ranger isn't enabled once they've become a disabled scientist"
     expect not person_called(first, "bo").is_disabled
   })
 }
+
+// What another scientist does about Bo, who is an invited ranger.
+table Meanwhile       | changes_account: Bool {
+  nothing             | false
+  rename              | false
+  send_again          | false
+  give_the_same_role  | false
+  promote             | true
+  invite_as_scientist | true
+  disable             | true
+  have_them_accept    | true
+  promote_and_demote  | true
+  disable_and_enable  | true
+  invite_as_both      | true
+}
+
+fn Meanwhile.happen(self, cy: TestClient, code: Str) {
+  match self {
+    :nothing => {}
+    :rename => _ = cy.send(Server.people.rename(id_of(cy, "bo"), Edit.of("bo", "Bo B.")))
+    :send_again => _ = send_invitation(cy, "bo")
+    :give_the_same_role => _ = give_role(cy, "bo", :ranger)
+    :promote => _ = give_role(cy, "bo", :scientist)
+    :invite_as_scientist => _ = send_invitation(cy, "bo", role: :scientist)
+    :disable => _ = shut_out(cy, "bo", true)
+    :have_them_accept => expect accept(code)
+    :promote_and_demote => for role in [Role.scientist, :ranger] { _ = give_role(cy, "bo", role) }
+    :disable_and_enable => for is_disabled in [true, false] { _ = shut_out(cy, "bo", is_disabled) }
+    :invite_as_both => for role in [Role.scientist, :ranger] {
+      _ = send_invitation(cy, "bo", role: role)
+    }
+  }
+}
+
+test "an account is changed just if it hasn't changed since it was shown"
+    with scenarios, test_tabs {
+  set_time_limit(2m)
+  play(() => {
+    (first, cy) = (signed_in("admin"), invited("cy", role: :scientist).0)
+    code = send_invitation(first, "bo")
+    tab = first.open_tab("/people")
+    tab.click("Change bo@example.com")
+    tab.set_network(:offline)
+    meanwhile = each(Meanwhile.all)
+    meanwhile.happen(cy, code)
+
+    before = first.send(Server.people.list())
+    tab.click(each("Make a scientist", "Disable", "Withdraw the invitation"))
+    tab.set_network(:ok)
+    wait(20s)
+    expect (first.send(Server.people.list()) == before) == meanwhile.changes_account
+  })
+}
