@@ -4,7 +4,6 @@
 The brief and the tickets leave these open. Each has the answer that the app gives today.
 
 - **Should the longest step limit a gap's steps too?** It doesn't, since gaps are to be read as before. It only decides which distances give the usual step. So with a usual step of 1.90 m and a longest of 2.00 m, neighbors 2.10 m apart aren't marked, and a gap of 4.20 m is filled with two steps of 2.10 m. Both could be marked for a second look instead.
-- **Is a change to an account refused from a screen that's behind?** No, it's made.
 
 ## Rules that must always hold
 
@@ -63,4 +62,5 @@ The brief and the tickets leave these open. Each has the answer that the app giv
 - A ranger can't report the same foot at the same distance twice for one day.
 - A park can have several scientists, so that one can hand over to the next. They have the same rights, and each can demote or disable any other.
 - The change that disables a scientist, or makes them a ranger, withdraws every unaccepted invitation that they were the last to send, whatever its role. Its address is then free, and restoring the scientist doesn't bring it back. Whoever made the change is told how many, if any. An invitation that was sent before senders were recorded stays.
-- A decision about a trackway, a report, a print or a check is refused if that has changed since it was shown.
+- Any decision is refused if what it's about has changed since it was shown.
+- For a change of role, a disabling, an enabling or a withdrawal, that means the person's role, or whether they're disabled or still invited, even if it has changed back. Their name doesn't count. Inviting someone again isn't such a decision, and gives them the role that's on the form.

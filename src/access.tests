@@ -5,7 +5,7 @@ import server/two_worlds
 import ./account { joined, signed_in }
 import ./fieldwork { Park, open_park, sighting }
 import ./main { play }
-import ./people { invited }
+import ./people { invited, shown }
 import ./trackways
 import ./records { Verdict }
 import ./reports
@@ -104,6 +104,7 @@ fn set_up_users(name: Str) -> Customer {
   (user, signed_out, admin) = (joined(name), joined("old-{name}"), signed_in("admin"))
   expect signed_out.post("/_calls/sign_out", "").status() == 204
   (leaver, leaver_id) = invited("left-{name}", :scientist)
+  disabling = Server.people.set_disabled(leaver_id, shown(admin, "left-{name}"), true)
   _ = admin.send(Server.people.rename(leaver_id, Edit.of("left-{name}", "gone-{name}")))
   do_fieldwork(user, admin, name)
   Customer {
@@ -114,7 +115,7 @@ fn set_up_users(name: Str) -> Customer {
       "/_calls/trackways/update", "/_calls/trackways/remove",
     ],
     refused: [(signed_out, "/_calls/account/me")],
-    leavers: [(leaver, admin.new_call(Server.people.set_disabled(leaver_id, true)))],
+    leavers: [(leaver, admin.new_call(disabling))],
   }
 }
 

@@ -1,8 +1,9 @@
 // What the scenes share: a park with one trackway, and short ways to report its prints.
 import calls { Seen }
+import tasks
 import test_tabs { BrowserTab, css }
 import time
-import server/scenarios { TestClient }
+import server/scenarios { Reply, TestClient }
 import ../share/measures { Distance, Foot, Meters }
 import ./account { joined, signed_in }
 import ./checks
@@ -75,4 +76,14 @@ pub fn has_style(tab: BrowserTab, selector: Str, wanted: Str) -> Bool {
 // Whether something in a drawing is this far across it.
 pub fn is_at(tab: BrowserTab, selector: Str, percent: Int) -> Bool {
   has_style(tab, selector, "left: {percent}%")
+}
+
+// Makes two calls at once, in many orders. Just one may be saved, and the other is refused.
+pub fn first_wins(first: concurrent fn() -> Reply, second: concurrent fn() -> Reply) -> Bool {
+  statuses = simulate(
+    only: [],
+    () => tasks.map_index(2, i => (if i == 0 { first() } else { second() }).status()),
+  )
+  expect statuses.count(it => it < 300) == 1 and statuses.count(it => 400 <= it < 500) == 1
+  statuses[0] < 300
 }

@@ -2,6 +2,7 @@ import tasks
 import test_tabs { css, open_tab }
 import server/scenarios { TestClient, anonymous, checkpoint, kill, start, wait }
 import ./account { mailed_code, signed_in }
+import ./fieldwork { first_wins }
 import ./main { play }
 import ./people
 import ./reset
@@ -22,13 +23,18 @@ fn person_called(staff: TestClient, name: Str) -> Person {
 
 fn id_of(staff: TestClient, name: Str) -> Text { copy person_called(staff, name).id }
 
+// What a screen that's up to date shows of someone's account.
+pub fn shown(staff: TestClient, name: Str) -> Seen<Status> {
+  Seen.of(person_called(staff, name).status)
+}
+
 // These two act from a screen that's up to date, and return how many invitations were withdrawn.
 fn give_role(staff: TestClient, name: Str, role: Role) -> Int {
-  staff.send(Server.people.set_role(id_of(staff, name), role))
+  staff.send(Server.people.set_role(id_of(staff, name), shown(staff, name), role))
 }
 
 fn shut_out(staff: TestClient, name: Str, is_disabled: Bool) -> Int {
-  staff.send(Server.people.set_disabled(id_of(staff, name), is_disabled))
+  staff.send(Server.people.set_disabled(id_of(staff, name), shown(staff, name), is_disabled))
 }
 
 test "the scientist invites another, demotes them, and disables them" with scenarios, test_tabs {
@@ -43,6 +49,7 @@ test "the scientist invites another, demotes them, and disables them" with scena
 
     ann = signed_in("ann")
     expect ann.send(Server.people.list()).size == 2
+    office.reload()  // Ann has accepted since she was shown.
     office.click("Change ann@example.com")
     office.click("Make a ranger")
     expect ann.send(Server.people.list()) fails e and e.kind is :forbidden
@@ -67,12 +74,14 @@ test "the first scientist gives themselves a name" with scenarios, test_tabs {
 test "a ranger can't invite, rename, promote or disable anyone" with scenarios {
   play(() => {
     ((ann, ann_id), (_, bo_id)) = (invited("ann"), invited("bo"))
+    seen = shown(signed_in("admin"), "bo")  // Ann's account is just the same.
     inviting = Server.people.invite("cy", "cy@example.com", :ranger)
     expect ann.send(inviting) fails e and e.kind is :forbidden
-    expect ann.send(Server.people.set_role(ann_id, :scientist)) fails e and e.kind is :forbidden
+    expect ann.send(Server.people.set_role(ann_id, seen, :scientist)) fails e
+      and e.kind is :forbidden
     expect ann.send(Server.people.rename(ann_id, Edit.of("ann", "bo"))) fails e
       and e.kind is :forbidden
-    expect ann.send(Server.people.set_disabled(bo_id, true)) fails e and e.kind is :forbidden
+    expect ann.send(Server.people.set_disabled(bo_id, seen, true)) fails e and e.kind is :forbidden
   })
 }
 
@@ -81,7 +90,8 @@ test "a scientist can disable another, even the first, but not themselves" with 
     ((ann, ann_id), first) = (invited("ann", :scientist), signed_in("admin"))
     _ = shut_out(ann, "admin", true)
     expect first.send(Server.people.list()) fails e and e.kind is :signed_out
-    expect ann.send(Server.people.set_disabled(ann_id, true)) fails e and e.kind is :forbidden
+    expect ann.send(Server.people.set_disabled(ann_id, shown(ann, "ann"), true)) fails e
+      and e.kind is :forbidden
   })
 }
 
@@ -131,9 +141,9 @@ test "an invitation goes with its sender even if it's disabled or has expired" w
     (first, (cy, cy_id)) = (signed_in("admin"), invited("cy", role: :scientist))
     for name in ["di", "ed"] { _ = send_invitation(cy, name) }
     _ = shut_out(first, "di", true)
-    first.send(Server.people.withdraw(id_of(first, "ed")))
+    first.send(Server.people.withdraw(id_of(first, "ed"), shown(first, "ed")))
     wait(each(0s, 200h))
-    expect first.send(Server.people.set_disabled(cy_id, true)) == 1
+    expect first.send(Server.people.set_disabled(cy_id, shown(first, "cy"), true)) == 1
     expect first.send(Server.people.list()).size == 2
   })
 }
@@ -143,7 +153,10 @@ test "an invitation that's sent or accepted as its sender is removed never slips
   play(() => {
     (first, (cy, cy_id)) = (signed_in("admin"), invited("cy", role: :scientist))
     code = send_invitation(cy, "di")
-    removing = each(Server.people.set_disabled(cy_id, true), Server.people.set_role(cy_id, :ranger))
+    removing = each(
+      Server.people.set_disabled(cy_id, shown(first, "cy"), true),
+      Server.people.set_role(cy_id, shown(first, "cy"), :ranger),
+    )
     inviting = Server.people.invite("ed", "ed@example.com", :scientist)
     statuses = simulate(only: [], () => tasks.map_index(3, i => match i {
       0 => first.post_call(removing).status()
@@ -153,7 +166,7 @@ test "an invitation that's sent or accepted as its sender is removed never slips
 
     expect statuses[0] == 200 and statuses.all(status => status < 500)
     everyone = first.send(Server.people.list())
-    expect not everyone.any(person => person.is_invited)
+    expect not everyone.any(person => person.status.is_invited)
     expect everyone.any(person => person.name == "di") == (statuses[2] < 300)
   })
 }
@@ -163,11 +176,11 @@ test "a scientist is disabled and their invitations withdrawn in one change, eve
   play(() => {
     (first, (cy, cy_id)) = (signed_in("admin"), invited("cy", role: :scientist))
     _ = send_invitation(cy, "di")
-    disabling = Server.people.set_disabled(cy_id, true)
+    disabling = Server.people.set_disabled(cy_id, shown(first, "cy"), true)
     same_call = first.with_header("idempotency-key", "the-disabling")
     _ = simulate(() => same_call.post_call(disabling))
     everyone = first.send(Server.people.list())
-    expect everyone.size == (if everyone[1].is_disabled { 2 } else { 3 })
+    expect everyone.size == (if everyone[1].status.is_disabled { 2 } else { 3 })
     expect same_call.send(disabling) == 1
   })
 }
@@ -273,12 +286,12 @@ test "a disabled ranger isn't enabled once they've become a disabled scientist"
     wait(each(0s, 20s))  // The page hears of the change only if it has the time.
     tab.click("Change bo@example.com")
     tab.click("Enable")
-    expect person_called(first, "bo").is_disabled
+    expect person_called(first, "bo").status.is_disabled
 
     tab.reload()
     tab.click("Change bo@example.com")
     tab.click("Enable")
-    expect not person_called(first, "bo").is_disabled
+    expect not person_called(first, "bo").status.is_disabled
   })
 }
 
@@ -332,5 +345,17 @@ test "an account is changed just if it hasn't changed since it was shown"
     tab.set_network(:ok)
     wait(20s)
     expect (first.send(Server.people.list()) == before) == meanwhile.changes_account
+  })
+}
+
+test "of two scientists who change one account at once, just one succeeds" with scenarios {
+  play(() => {
+    (first, cy, (_, id)) = (signed_in("admin"), invited("cy", role: :scientist).0, invited("bo"))
+    seen = shown(first, "bo")
+    (promoting, disabling) =
+      (Server.people.set_role(id, seen, :scientist), Server.people.set_disabled(id, seen, true))
+    is_promoted = first_wins(() => first.post_call(promoting), () => cy.post_call(disabling))
+    status = person_called(first, "bo").status
+    expect (status.role is :scientist) == is_promoted and status.is_disabled != is_promoted
   })
 }

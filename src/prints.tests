@@ -1,9 +1,9 @@
 import calls { Edit }
 import tasks
 import test_tabs { css, in_row }
-import server/scenarios { Reply }
+import server/scenarios
 import ./account { joined }
-import ./fieldwork { column, open_park, sighting }
+import ./fieldwork { column, first_wins, open_park, sighting }
 import ./main { play }
 import ./people { invited }
 import ./reports
@@ -241,16 +241,6 @@ test "a report isn't joined to a left print while its ranger makes it a right on
     expect park.survey().trail.prints.map(it => it.place.foot.name).join(" ")
       == (if is_joined { "left" } else { "left right" })
   })
-}
-
-// Makes two calls at once, in many orders. Just one may be saved, and the other is refused.
-fn first_wins(first: concurrent fn() -> Reply, second: concurrent fn() -> Reply) -> Bool {
-  statuses = simulate(
-    only: [],
-    () => tasks.map_index(2, i => (if i == 0 { first() } else { second() }).status()),
-  )
-  expect statuses.count(it => it < 300) == 1 and statuses.count(it => 400 <= it < 500) == 1
-  statuses[0] < 300
 }
 
 test "of two scientists who join one report to different prints at once, just one succeeds" {

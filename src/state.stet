@@ -19,6 +19,10 @@ pub type State {
   // before these were recorded has no row.
   pub senders: store.Table<Text, Text> = store.Table(),
 
+  // By user id, how often their role has changed or they've been disabled or enabled. A screen can
+  // then be found to be behind even if a change has been undone.
+  pub revisions: store.Table<Text, Int> = store.Table(),
+
   pub trackways: store.Table<Text, Trackway, store.InMemory, TrackwayIndexes> = store.Table(),
 
   // By trackway id. These would lead a thief to the fossils, so they're private to the park.
@@ -57,7 +61,7 @@ pub State is saved_state.Stored {
   // This runs after every change, whichever mutation, job or sign-up made it. If a rule is broken,
   // nothing is saved. `stet prove` shows that no mutation breaks one that has a `proved require`.
   fn rules(before: State, after: State, edit tx: saved_state.Tx) {
-    State { names, senders, trackways, directions, reports, prints, checks, joins } = after
+    State { names, senders, revisions: _, trackways, directions, reports, prints, checks, joins } = after
     is_scientist = tx.role >= Role.scientist.rank()
 
     only_own_name = names.all_changes(before.names, (member_id, _, _) => member_id == tx.user_id)

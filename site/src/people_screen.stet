@@ -1,12 +1,13 @@
 // The scientist's list of accounts. For anyone else the query is refused, and they get the error
 // page.
 import avatar { Avatar }
+import calls { Seen }
 import editing { Draft }
 import icons { Icon }
 import widgets/dialog { Dialog }
 import widgets/menus { Menu, MenuItem }
 import widgets/toasts
-import ../../src/people { Person }
+import ../../src/people { Person, Status }
 import ../../src/roles { Role }
 import ./layout { Field, Shell }
 
@@ -49,18 +50,19 @@ view InvitationForm() {
 }
 
 view PersonRow(person: Person) {
+  live decision = calls.deciding_on(person.status)
   var is_renaming = false
 
   <li tabindex="-1">
     <Avatar name={person.name}/>
     <div>{person.name}<small>{person.email}</small></div>
-    if person.is_disabled { <span class="badge danger">"disabled"</span> }
-    if person.is_invited { <span class="badge warning">"invited"</span> }
-    <span class="badge" class.primary={person.role is :scientist}>{person.role.name}</span>
+    if person.status.is_disabled { <span class="badge danger">"disabled"</span> }
+    if person.status.is_invited { <span class="badge warning">"invited"</span> }
+    <span class="badge" class.primary={person.status.role is :scientist}>{person.status.role.name}</span>
     <Menu class="icon ghost" aria-label="Change {person.email}">
       view label() { <Icon name={icons.ellipsis}/> }
       <MenuItem on.click={@is_renaming = true}>"Rename"</MenuItem>
-      if person.may_change { <AccountChanges person={person}/> }
+      if person.may_change { <AccountChanges person={person} seen={@decision.seen}/> }
     </Menu>
     if @is_renaming {
       <RenameDialog person={person} on.close={@is_renaming = false}/>
@@ -68,17 +70,17 @@ view PersonRow(person: Person) {
   </li>
 }
 
-view AccountChanges(person: Person) {
-  for role in Role.all if role != person.role {
-    <MenuItem on.click={tell_withdrawn(await Server.people.set_role(person.id, role))}>
+view AccountChanges(person: Person, seen: Seen<Status>) {
+  for role in Role.all if role != person.status.role {
+    <MenuItem on.click={tell_withdrawn(await Server.people.set_role(person.id, seen, role))}>
       "Make a {role.name}"
     </MenuItem>
   }
-  <MenuItem on.click={tell_withdrawn(await Server.people.set_disabled(person.id, not person.is_disabled))}>
-    if person.is_disabled { "Enable" } else { "Disable" }
+  <MenuItem on.click={tell_withdrawn(await Server.people.set_disabled(person.id, seen, not person.status.is_disabled))}>
+    if person.status.is_disabled { "Enable" } else { "Disable" }
   </MenuItem>
-  if person.is_invited {
-    <MenuItem on.click={await Server.people.withdraw(person.id)}>
+  if person.status.is_invited {
+    <MenuItem on.click={await Server.people.withdraw(person.id, seen)}>
       "Withdraw the invitation"
     </MenuItem>
   }
