@@ -279,6 +279,30 @@ test "the field sheet has prints and predictions in their order along the line" 
   })
 }
 
+const link = "https://maps.example.com/park/long_wash/north_bank/survey2026/sheet14?marker=prediction240&layer=sand_depth&zoom=19"
+
+fn set_directions(park: Park, directions: Str) {
+  was = park.scientist.send(Server.trackways.details_of(park.trackway_id))
+  change = Edit.of(was, Details { ..was, directions })
+  _ = park.scientist.send(Server.trackways.update(park.trackway_id, change))
+}
+
+test "the field sheet wraps a long link, and keeps its column for measurements" {
+  play(() => {
+    park = drawn_park()
+    park.check(0, :look_here, note: "See {link}")
+    set_directions(park, "See {link}")
+    tab = park.ann.open_tab("/trackways/{park.trackway_id}/sheet")
+    tab.resize(760, 1_000)
+    tab.set_printing(each(false, true))
+    expect column(tab, 3)[3] == "Predicted. Look here. See {link}"
+    expect tab.texts(css(".directions")) == ["See {link}"]
+    expect not tab.overflows_horizontally(css("html, .directions, td, td *"))
+    measured = tab.bounding_box(css("th:last-child"))
+    expect measured.width >= 170.0 and measured.x + measured.width <= 760.0
+  })
+}
+
 test "the spreadsheet has every report and no prediction, and can't run a note" {
   play(() => {
     park = open_park()
