@@ -303,6 +303,45 @@ test "the field sheet wraps a long link, and keeps its column for measurements" 
   })
 }
 
+// Each place that shows a note, a reason or directions, and a button to press there.
+table Showing | path: Str                   | button: Str {
+  home        | "/"                         | ""
+  sheet       | "/trackways/ID/sheet"       | ""
+  gaps        | "/trackways/ID"             | ""
+  review      | "/trackways/ID?tab=review"  | ""
+  reports     | "/trackways/ID?tab=reports" | ""
+  prediction  | "/trackways/ID"             | "Check the left print at 1.60 m"
+  print       | "/trackways/ID?tab=reports" | "3.20 m"
+  set_aside   | "/trackways/ID?tab=reports" | "9.00 m"
+}
+
+test "the longest word that can be saved is shown whole, wherever it's shown" {
+  set_time_limit(2m)
+  play(() => {
+    (park, word) = (open_park(), "W".repeat(300))
+    park.report(park.ann, "L0.00 R0.80 R2.40 R9.00")
+    park.ann.send(Server.reports.add(park.trackway_id, Sighting {
+      ..sighting("L3.20"),
+      note: word,
+    }))
+
+    stray = Seen.of(sighting("R9"))
+    park.scientist.send(Server.prints.set_aside(park.trackway_id, park.print(4).id, stray, word))
+    park.check(0, :look_here, note: word)
+    set_directions(park, "W".repeat(2_000))
+
+    showing = each(Showing.all)
+    tab = park.scientist.open_tab(showing.path.replace("ID", park.trackway_id))
+    if not showing.button.is_empty() { tab.click(showing.button) }
+    texts = css("p, small, q, td", showing: word)
+    for width in [390, 760, 1_280] {
+      tab.resize(width, 800)
+      expect not tab.overflows_horizontally(texts)
+      expect tab.bounding_boxes(texts).all(box => box.x + box.width <= F64(width))
+    }
+  })
+}
+
 test "the spreadsheet has every report and no prediction, and can't run a note" {
   play(() => {
     park = open_park()
