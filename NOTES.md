@@ -58,6 +58,7 @@ The brief and the tickets leave these open. Each has the answer that the app giv
 - A check is of a place. It stays with a prediction of the same foot that overlaps that place, and says "Found" once a reported print does. A prediction that overlaps several checks goes by the latest, and its dialog lists the rest.
 - A spot where the scientist found nothing is still predicted, but is crossed out.
 - A day can be reported once it has begun anywhere on Earth.
+- Notes, reasons and directions appear whole, on the field sheet and on every screen. A long word is wrapped.
 - The spreadsheet has no predictions, and no directions.
 - A ranger can't report the same foot at the same distance twice for one day.
 - A park can have several scientists, so that one can hand over to the next. They have the same rights, and each can demote or disable any other.

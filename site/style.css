@@ -21,9 +21,11 @@
 [role=tab] .badge { margin-inline-start: 0.4rem }
 button.row-link { color: var(--primary-text); font-weight: 600 }
 
-/* The look cuts a row's second line short, but these are notes that have to be read. */
-.list small { white-space: normal; overflow-wrap: anywhere }
-.list q { display: block; font-style: italic; overflow-wrap: anywhere }
+/* Notes and directions have to be read whole, even a long link or a row's second line. */
+.directions, td.wrap, .list :is(small, q), .print-dialog small, .dialog-header p { overflow-wrap: anywhere }
+td.wrap { min-width: 7rem }
+.list small { white-space: normal }
+.list q { display: block; font-style: italic }
 
 /* Lists */
 .cards { margin: 0; padding: 0; list-style: none }
