@@ -152,6 +152,8 @@ fn single_steps(distances: [StepLength]) -> List<StepLength> {
     }
   } by {
     middle_is_among_most(distances, lower_median(distances), shortest, longest)
+
+    // All of those are kept, so they're most of the result too.
     prove result.count(it => shortest <= it <= longest)
       == distances.count(it => shortest <= it <= longest)
     middle_is_among_most(result, median(result), shortest, longest)

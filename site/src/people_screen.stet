@@ -58,7 +58,9 @@ view PersonRow(person: Person) {
     <div>{person.name}<small>{person.email}</small></div>
     if person.status.is_disabled { <span class="badge danger">"disabled"</span> }
     if person.status.is_invited { <span class="badge warning">"invited"</span> }
-    <span class="badge" class.primary={person.status.role is :scientist}>{person.status.role.name}</span>
+    <span class="badge" class.primary={person.status.role is :scientist}>
+      {person.status.role.name}
+    </span>
     <Menu class="icon ghost" aria-label="Change {person.email}">
       view label() { <Icon name={icons.ellipsis}/> }
       <MenuItem on.click={@is_renaming = true}>"Rename"</MenuItem>
@@ -76,7 +78,11 @@ view AccountChanges(person: Person, seen: Seen<Status>) {
       "Make a {role.name}"
     </MenuItem>
   }
-  <MenuItem on.click={tell_withdrawn(await Server.people.set_disabled(person.id, seen, not person.status.is_disabled))}>
+  <MenuItem
+    on.click={tell_withdrawn(
+      await Server.people.set_disabled(person.id, seen, not person.status.is_disabled)
+    )}
+  >
     if person.status.is_disabled { "Enable" } else { "Disable" }
   </MenuItem>
   if person.status.is_invited {
@@ -87,7 +93,9 @@ view AccountChanges(person: Person, seen: Seen<Status>) {
 }
 
 fn tell_withdrawn(count: Int) {
-  if count > 0 { toasts.show("{count.with_noun("invitation was", "invitations were")} withdrawn.") }
+  if count > 0 {
+    toasts.show("{count.with_noun("invitation was", "invitations were")} withdrawn.")
+  }
 }
 
 view RenameDialog(person: Person, on.close) {
