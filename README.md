@@ -6,7 +6,7 @@ Rangers report the fossil prints that they can see along a trackway. The app dra
 
 That needs Node 22.15 or later. Open http://127.0.0.1:8081 and sign in with those details, which make you the scientist. Add a trackway, and invite rangers from People. `stet run` prints each invitation instead of mailing it. Nobody can join without one, and a scientist can demote or disable any other, which withdraws the invitations that they have out.
 
-Repeated reports that overlap are measured together, so they don't have to be joined for the step to be right. Repeats that are a print's length or more apart still shorten the step until they're joined.
+Repeated reports that overlap are measured together, from their median, even before they're joined. Repeats that are a print's length or more apart still shorten the step until they're joined.
 
 A distance that's longer than the trackway's longest step is never taken for the usual step. That's eight print lengths, unless the scientist sets it. Where sand hides most of a trackway, several steps together can still pass for one if they're no longer than the longest, and the predictions can then be wrong with no warning.
 
@@ -34,7 +34,7 @@ NOTES.md has the rules, and any open questions.
 
 A new report is proved to be saved as it was sent, unless its trackway is gone, its day hasn't begun, or it repeats one of that ranger's. That other valid changes are accepted is only tested. Rows that another release saved are checked at start-up for their trackway, their feet and empty prints.
 
-**The server checks on every change** that each invitation's recorded sender is still a scientist, and isn't disabled. That isn't proved. Recording the sender, and that a withdrawn link stops working, are only tested.
+**The server checks on every change** that each invitation's recorded sender is still a scientist, and isn't disabled. That isn't proved. Recording the sender, and that a withdrawn link stops working, are only tested. An invitation that was sent before senders were recorded is never withdrawn by itself.
 
 **The compiler checks** that just one function reads the directions to a trackway, and that function takes a signed-in user. Only the scientist's query lists the accounts. Only `prints.join` declares a join, the server never makes up what the scientist has seen, and on the page only the join button's view sends one. That it waits for a press is only tested.
 

@@ -130,6 +130,9 @@ fn may_repeat(last: Place, next: Place, print_length: Int) -> Bool {
 
 fn middle_of_run(prints: [Place], position: Int, print_length: StepLength) -> Length {
   require 0 <= position < prints.size
+  spec run = run_around(prints, position, print_length)
+  claim 2 * prints[run.0..run.1].count(print => print.at <= result) >= run.1 - run.0
+  claim 2 * prints[run.0..run.1].count(print => print.at >= result) >= run.1 - run.0
 
   // It's no earlier than the run's first print, and no later than its last.
   claim continues_run(prints, position, print_length) or prints[position].at <= result
