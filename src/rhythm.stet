@@ -75,6 +75,12 @@ fn paces(prints: [Place], print_length: StepLength) -> List<StepLength> {
       .filter(i => is_pace(prints[i - 1], prints[i], print_length))
       .map(i => pace_to(prints, i, print_length))
   claim every distance in result { distance >= print_length }
+  claim every i in 1..prints.size {
+    if is_pace(prints[i - 1], prints[i], print_length) {
+      result.any(distance => distance == pace_to(prints, i, print_length))
+    }
+  }
+
   claim result.is_empty()
     == not (any i in 1..prints.size { is_pace(prints[i - 1], prints[i], print_length) })
 
