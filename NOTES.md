@@ -3,7 +3,7 @@
 ## Open questions
 The brief and the tickets leave these open. Each has the answer that the app gives today.
 
-- **Should the longest step limit a gap's steps too?** It doesn't, since gaps are to be read as before. It only decides which distances give the usual step. So with a usual step of 1.90 m and a longest of 2.00 m, neighbors 2.10 m apart aren't marked, and a gap of 4.20 m is filled with two steps of 2.10 m. Both could be marked for a second look instead.
+- **Should the counts of what's to review be of groups?** The badges on "To review" and on the first screen count unnamed prints, and the list says how many groups it has. So a badge of 8 can stand over 6 rows.
 
 ## Rules that must always hold
 
@@ -20,6 +20,8 @@ The brief and the tickets leave these open. Each has the answer that the app giv
 
 ### Reports
 - Nobody reports in someone else's name.
+- A day is saved whole or not at all, in the name of whoever entered it, and joins nothing.
+- A confirmation joins just the reports that the scientist was shown together and ticked, and changes no measurement.
 - Nobody changes or withdraws someone else's measurement, not even the scientist.
 - A report that the scientist has named or set aside stays as it was measured.
 - Nobody reports a print for a day that hasn't come yet.
@@ -46,6 +48,7 @@ The brief and the tickets leave these open. Each has the answer that the app giv
 - Neighboring runs of opposite feet are measured from median to median, unless their nearest prints overlap. A median that falls on half a centimeter is rounded up.
 - The usual step is a median of those distances, leaving out any that's longer than the longest step. A first median picks out the distances that round to one step, and the usual step is the median of those.
 - A trackway's longest step is optional, and is in whole centimeters from its print length to 2,000. A save that leaves it outside that range is refused. While it's empty, it's eight times the current print length. Everyone sees the value in force.
+- The longest step doesn't limit a gap's steps. With a usual step of 1.90 m and a longest of 2.00 m, a gap of 4.20 m is filled with two steps of 2.10 m.
 - If the longest step leaves no step, nothing is predicted and no gap is marked. The trackway's screen says that the prints are too far apart, and that the scientist can raise it.
 - A step from fewer than three distances is shown with a warning.
 - Neighbors of opposite feet count as one step from half the usual one up to one and a half, and aren't marked.
@@ -65,3 +68,19 @@ The brief and the tickets leave these open. Each has the answer that the app giv
 - The change that disables a scientist, or makes them a ranger, withdraws every unaccepted invitation that they were the last to send, whatever its role. Its address is then free, and restoring the scientist doesn't bring it back. Whoever made the change is told how many, if any. An invitation that was sent before senders were recorded stays.
 - Any decision is refused if what it's about has changed since it was shown.
 - For a change of role, a disabling, an enabling or a withdrawal, that means the person's role, or whether they're disabled or still invited, even if it has changed back. Their name doesn't count. Inviting someone again isn't such a decision, and gives them the role that's on the form.
+
+### Reporting a day
+- Anyone who can report a print can report a day, which is one date and 1 to 500 lines. Blank lines count in line numbers, but not toward the 500.
+- A line has a distance in meters, a foot and an optional note, separated by spaces or tabs. The foot is L, R, left or right, in any case. The note is the rest of the line, trimmed.
+- Each line follows the rules for a single report, and mustn't repeat the distance and foot of an earlier line, even one that's wrong itself. If any line is wrong, nothing is saved, the text stays, and every wrong line is listed with its number and reason.
+- Before saving, each line has the first label that fits the trackway as it stands, without the day's other lines: "Check the foot" if it overlaps a print of the other foot, "Seen before" if it overlaps one of its own, "As predicted" if it overlaps a prediction of its foot, or else "New". Labels never stop a save or change a measurement.
+- The lines become ordinary reports, and the ranger is told how many.
+
+### Reviewing
+- Neighbors among one foot's prints are in one group if they're less than two print lengths apart, and a lone print is a group of one. "To review" has a row for each group that has an unnamed print, in the order of their first prints.
+- A group is doubtful if two of its prints don't overlap, two have names, two were reported by one ranger for one day, or one overlaps a print of the other foot. Reports that are already one print raise no doubt about each other.
+- A doubtful row gives all its reasons, and offers a name or a join for each unnamed print. Any print in any row opens its dialog, where it can be named, joined or set aside.
+- Every other group is clear, and has a box, unticked at first. A page has up to 100 rows, and "Tick all" and "Confirm" cover only that page. Ticks on another page wait there.
+- "Confirm" makes each ticked group one named print, and says how many. A group keeps its name if it has one. The others get the names that would be offered one after another, in order along the line, and show them before the press.
+- The whole press is refused, with the reason, if a ticked group's reports or name have changed since it was shown, if it's no longer clear, or if the name shown for it has been taken. A report's day and note count, and its ranger's name doesn't. Changes elsewhere don't matter.
+- A group that changes on screen loses its tick, even if it changes back. It keeps it if only the name that it would get changes.
