@@ -303,6 +303,23 @@ test "the field sheet wraps a long link, and keeps its column for measurements" 
   })
 }
 
+test "the field sheet gives its spare width to what to expect, and cuts no distance short" {
+  play(() => {
+    park = open_park()
+    park.report(park.ann, "L0.00 R2000.00")
+    tab = park.ann.open_tab("/trackways/{park.trackway_id}/sheet")
+    tab.set_printing(each(false, true))
+
+    // A phone has no width to spare, so there the column has just the least that it's allowed.
+    for (width, least) in [(390, 112.0), (760, 330.0), (1_280, 750.0)] {
+      tab.resize(width, 1_000)
+      widths = tab.bounding_boxes(css("th")).map(box => box.width)
+      expect widths[1] < 100.0 and widths[2] >= least
+      expect not tab.overflows_horizontally(css("html, td, td *, th, th *"))
+    }
+  })
+}
+
 // Each place that shows a note, a reason or directions, and a button to press there.
 table Showing | path: Str                   | button: Str {
   home        | "/"                         | ""

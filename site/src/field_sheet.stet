@@ -17,8 +17,8 @@ view FieldSheet(id: Text) at "/trackways/{id}/sheet" in Shell {
   live survey = await Server.surveys.of(id)
   live rows = rows_of(@survey)
   live columns = [
-    column("at", "Distance", sortable: false),
-    column("foot", "Foot", sortable: false),
+    column("at", "Distance", sortable: false, width: 104),
+    column("foot", "Foot", sortable: false, width: 96),
     column("expected", "What to expect", sortable: false, cell_class: "wrap"),
     column("measured", "Measured today", width: 170, cell_class: "blank", has_data: false),
   ]
