@@ -2,8 +2,9 @@
 // distance that someone has measured.
 import calls { Seen }
 import server/backend { Tx, User }
+import ../share/measures { Note }
 import ./access
-import ./records { Check, Note, Verdict }
+import ./records { Check, Verdict }
 import ./spots { ListedCheck, Spot }
 import ./state { State }
 import ./surveys

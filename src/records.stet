@@ -2,7 +2,7 @@
 import time
 import unicode
 import server/store
-import ../share/measures { Distance, Foot }
+import ../share/measures { Distance, Foot, Note }
 
 pub type UserName = Text
   where not it.is_blank() and it.char_count() <= 100, "Enter a name of up to 100 characters."
@@ -46,8 +46,6 @@ pub TrackwayIndexes is store.Indexes<Text, Trackway> {
 }
 
 // ## Reports
-
-pub type Note = Text where it.char_count() <= 300, "Keep the note to 300 characters."
 
 // The limit catches a year that was typed with two digits.
 pub type Day = time.Date where it.year >= 1900, "Enter a day since 1900."
