@@ -23,12 +23,14 @@ pub fn open_park() -> Park {
   Park { scientist, ann: joined("ann"), trackway_id }
 }
 
+pub fn date(day: Str) -> time.Date { time.Date.parse(day) else panic("that isn't a date") }
+
 // Reads a print such as "L4.20", which is a left one at 4.20 m.
 pub fn sighting(print: Str, day: Str = "2027-02-10") -> Sighting {
   Sighting {
     foot: if print.starts_with("L") { Foot.left } else { Foot.right },
     distance: Meters.read(print[1..]) else panic("that isn't a distance"),
-    seen_on: time.Date.parse(day) else panic("that isn't a date"),
+    seen_on: date(day),
     note: "",
   }
 }
@@ -39,6 +41,21 @@ pub fn Park.report(self, ranger: TestClient, prints: Str, day: Str = "2027-02-10
     ranger.send(Server.reports.add(@trackway_id, sighting(print, day)))
   }
 }
+
+// Reports lines such as "4.20 L heel only", and returns how many were saved.
+pub fn Park.report_day(self, ranger: TestClient, text: Str, day: Str = "2026-04-12") -> Int {
+  ranger.send(Server.reports.add_day(@trackway_id, date(day), text))
+}
+
+pub const april_lines = "0.40 L\n1.2\tr\theel only\n\n2 Left   half under sand\n4.40 RIGHT"
+
+// The lines "0.00 L", "0.80 R", "1.60 L" and so on.
+pub fn steady_lines(count: Int) -> Text {
+  List.filled_by(count, i => "{Meters.units(80 * i)} {if i % 2 == 0 { "L" } else { "R" }}").join("\n")
+}
+
+// Writes a print as `sighting` reads it.
+pub fn written(foot: Foot, at: Int) -> Text { "{foot.label()[..1]}{Meters.units(at)}" }
 
 pub fn Park.survey(self) -> Survey { @scientist.send(Server.surveys.of(@trackway_id)) }
 

@@ -1,8 +1,9 @@
 // What rangers have measured.
 import calls { Edit, Seen }
 import server/backend { Tx, User }
+import ../share/notebook { Line, Mark }
 import ./access
-import ./records { Report, Sighting }
+import ./records { Day, Report, Sighting }
 import ./state { State }
 
 export mutation add(
@@ -26,9 +27,50 @@ export mutation add(
       and not is_reported(old db, trackway_id, tx.user_id, sighting))
 
   _ = access.trackway(db, user, trackway_id)
-  check_date(tx, sighting)
+  check_date(tx, sighting.seen_on)
   check_is_news(access.reports(db, user, trackway_id), tx.user_id, sighting)
   db.reports.insert((trackway_id, tx.new_id()), Report { ranger_id: tx.user_id, sighting })
+}
+
+// Saves a report for each line of `text`, or else none. Returns how many.
+export mutation add_day(
+  user: User,
+  edit db: State,
+  edit tx: Tx,
+  trackway_id: Text,
+  seen_on: Day,
+  text: Text,
+) -> Int {
+  _ = access.trackway(db, user, trackway_id)
+  check_date(tx, seen_on)
+  lines = checked_lines(text, marks_of(access.reports(db, user, trackway_id), tx.user_id, seen_on))
+  for line in lines {
+    Mark { distance, foot } = line.mark
+    sighting = Sighting { distance, foot, seen_on, note: line.note }
+    db.reports.insert((trackway_id, tx.new_id()), Report { ranger_id: tx.user_id, sighting })
+  }
+
+  lines.size
+}
+
+// What a ranger has already reported for a day, even if it has been set aside.
+fn marks_of(reports: Map<Text, Report>, ranger_id: Str, day: Day) -> Set<Mark> {
+  own = reports.values().filter(it => it.ranger_id == ranger_id and it.sighting.seen_on == day)
+  Set.of(own.map(it => Mark { distance: it.sighting.distance, foot: it.sighting.foot }))
+}
+
+fn checked_lines(text: Str, reported: Set<Mark>) -> List<Line> {
+  entries = notebook.read(text, reported)
+    else fail calls.invalid("Enter at most {notebook.max_lines} lines.", field: "text")
+  if not entries.wrong.is_empty() {
+    fail calls.invalid_fields(entries.wrong.map(line => calls.invalid(line.message())))
+  }
+
+  if entries.lines.is_empty() {
+    fail calls.invalid("Enter at least one line.", field: "text")
+  }
+
+  entries.lines
 }
 
 export mutation correct(
@@ -46,7 +88,7 @@ export mutation correct(
   sighting = change.over(report.sighting)
   var others = access.reports(db, user, trackway_id)
   _ = others.swap_remove(id)
-  check_date(tx, sighting)
+  check_date(tx, sighting.seen_on)
   check_is_news(others, tx.user_id, sighting)
   db.reports.put((trackway_id, id), Report { ..report, sighting })
   sighting
@@ -73,8 +115,8 @@ spec fn is_reported(db: State, trackway_id: Str, ranger_id: Str, sighting: Sight
   }
 }
 
-fn check_date(tx: Tx, sighting: Sighting) {
-  if not records.has_begun(sighting.seen_on, tx.now) {
+fn check_date(tx: Tx, day: Day) {
+  if not records.has_begun(day, tx.now) {
     fail calls.invalid("That day hasn't come yet.", field: "seen_on")
   }
 }

@@ -2,9 +2,12 @@ import tasks
 import test_tabs { css }
 import server/scenarios { anonymous, becomes_true, kill, start, wait }
 import ./account { joined }
-import ./fieldwork { column, open_park, sighting }
+import ./fieldwork {
+  Park, april_lines, column, date, first_wins, open_park, sighting, steady_lines, written,
+}
 import ./main { play }
 import ./trackways
+import ./surveys
 
 with scenarios
 
@@ -168,5 +171,110 @@ test "a trackway that has reports can't be removed" {
     wash = Seen.of(trackways.details("Long Wash"))
     expect park.scientist.send(Server.trackways.remove(park.trackway_id, wash)) fails e
       and e.message == "This trackway has reports, so it can't be removed."
+  })
+}
+
+// ## A day at once
+
+// Each report as in "ann 2026-04-12 R1.20 heel only", oldest first.
+fn saved_reports(park: Park) -> List<Text> {
+  park.survey().reports.map(report => {
+    Sighting { distance, foot, seen_on, note } = report.sighting
+    "{report.ranger} {seen_on} {written(foot, distance.units)} {note}".trim()
+  })
+}
+
+const april_reports: List<Text> = [
+  "ann 2026-04-12 L0.40",
+  "ann 2026-04-12 R1.20 heel only",
+  "ann 2026-04-12 L2.00 half under sand",
+  "ann 2026-04-12 R4.40",
+]
+
+test "a day's lines become ordinary reports, and outlast a restart" {
+  play(() => {
+    park = open_park()
+    expect park.report_day(park.ann, april_lines) == 4
+    kill()
+    start([])
+    survey = park.ann.send(Server.surveys.of(park.trackway_id))
+    expect saved_reports(park) == april_reports and survey.reports.all(it => it.may_change)
+    expect survey.trail.rhythm?.usual_step == 80
+    expect survey.spots.map(it => written(it.foot, it.at)) == ["R2.80", "L3.60"]
+  })
+}
+
+const untidy_lines =
+  "0.40 L\n1,20 R\n\n2.00 X\n2.805 R\n0.4 left again\n2000.01 R\n4.40\n5.20 L\n6.00 R"
+
+const untidy_reasons: List<Text> = [
+  "Line 2: Begin with a distance in meters, to the centimeter, such as 4.20.",
+  "Line 4: Put L, R, left or right after the distance.",
+  "Line 5: Begin with a distance in meters, to the centimeter, such as 4.20.",
+  "Line 6: This has the same distance and foot as line 1.",
+  "Line 7: Enter a distance from 0 to 2,000 meters.",
+  "Line 8: Put L, R, left or right after the distance.",
+  "Line 9: You've already reported that print for that day.",
+]
+
+test "the server saves none of a day that has wrong lines, and lists them all" {
+  play(() => {
+    park = open_park()
+    park.report(park.ann, "L5.20", day: "2026-04-12")
+    expect park.report_day(park.ann, untidy_lines) fails e
+      and e.message == untidy_reasons[0]
+      and (e.others else []).map(it => it.message) == untidy_reasons[1..]
+    expect park.survey().reports.size == 1
+    expect park.report_day(joined("bo"), "5.20 L") == 1
+    expect park.report_day(park.ann, "5.20 L", day: "2026-04-13") == 1
+    expect park.report_day(park.ann, "5.20 R") == 1
+  })
+}
+
+test "a day has 1 to 500 lines, has begun, and is of a trackway" {
+  play(() => {
+    park = open_park()
+    expect park.report_day(park.ann, steady_lines(501)) fails e
+      and e.message == "Enter at most 500 lines."
+    expect park.report_day(park.ann, "\n \n\t") fails e and e.message == "Enter at least one line."
+    expect park.report_day(park.ann, "1 L", day: "2027-03-02") fails e
+      and e.message == "That day hasn't come yet."
+    expect park.report_day(anonymous(), "1 L") fails e and e.kind is :signed_out
+    expect Park { ..park, trackway_id: "gone" }.report_day(park.ann, "1 L") fails e
+      and e.kind is :not_found
+    expect park.survey().reports.is_empty()
+    expect park.report_day(park.ann, steady_lines(500)) == 500 and park.survey().reports.size == 500
+  })
+}
+
+test "a day joins nothing, even if it's the scientist's" {
+  play(() => {
+    park = open_park()
+    park.report(park.ann, "L1.00")
+    park.name(0, "P1")
+    _ = park.report_day(park.scientist, "1.01 L\n1.02 L")
+    expect park.survey().trail.prints.map(it => it.name else "-") == ["P1", "-", "-"]
+  })
+}
+
+test "of two days that share a line and are sent at once, just one is saved" {
+  play(() => {
+    park = open_park()
+    short = Server.reports.add_day(park.trackway_id, date("2026-04-12"), "1 L\n2 R")
+    long = Server.reports.add_day(park.trackway_id, date("2026-04-12"), "3 L\n4 R\n2 R")
+    is_short = first_wins(() => park.ann.post_call(short), () => park.ann.post_call(long))
+    expect park.survey().reports.size == (if is_short { 2 } else { 3 })
+  })
+}
+
+test "a day is saved whole or not at all, even if the server crashes or its disk fails" {
+  play(() => {
+    park = open_park()
+    adding = Server.reports.add_day(park.trackway_id, date("2026-04-12"), april_lines)
+    same_call = park.ann.with_header("idempotency-key", "the-day")
+    _ = simulate(() => same_call.post_call(adding))
+    kept = saved_reports(park)
+    expect kept.is_empty() or kept == april_reports
+    expect same_call.send(adding) == 4 and saved_reports(park) == april_reports
   })
 }
