@@ -70,6 +70,8 @@ pub fn report(db: State, trackway_id: Str, id: Str) -> Report {
   db.reports.get((trackway_id, id)) else fail calls.not_found("That report has been withdrawn.")
 }
 
+pub fn is_own(user: User, saved: Report) -> Bool { saved.ranger_id == user.id }
+
 // Returns why this person may not correct or withdraw a report, or none if they may. The survey
 // asks this too, so the page offers only what the server would allow.
 pub fn change_refusal(user_id: Str, saved: Report) -> Str? {

@@ -51,7 +51,9 @@ pub const april_lines = "0.40 L\n1.2\tr\theel only\n\n2 Left   half under sand\n
 
 // The lines "0.00 L", "0.80 R", "1.60 L" and so on.
 pub fn steady_lines(count: Int) -> Text {
-  List.filled_by(count, i => "{Meters.units(80 * i)} {if i % 2 == 0 { "L" } else { "R" }}").join("\n")
+  List
+    .filled_by(count, i => "{Meters.units(80 * i)} {if i % 2 == 0 { "L" } else { "R" }}")
+    .join("\n")
 }
 
 // Writes a print as `sighting` reads it.

@@ -1,6 +1,6 @@
 import tasks
-import test_tabs { css }
-import server/scenarios { anonymous, becomes_true, kill, start, wait }
+import test_tabs { BrowserTab, css }
+import server/scenarios { TestClient, anonymous, becomes_true, kill, start, wait }
 import ./account { joined }
 import ./fieldwork {
   Park, april_lines, column, date, first_wins, open_park, sighting, steady_lines, written,
@@ -8,6 +8,7 @@ import ./fieldwork {
 import ./main { play }
 import ./trackways
 import ./surveys
+import ./prints
 
 with scenarios
 
@@ -276,5 +277,79 @@ test "a day is saved whole or not at all, even if the server crashes or its disk
     kept = saved_reports(park)
     expect kept.is_empty() or kept == april_reports
     expect same_call.send(adding) == 4 and saved_reports(park) == april_reports
+  })
+}
+
+fn enter_day(park: Park, ranger: TestClient, text: Str, day: Str = "2026-04-12") -> BrowserTab {
+  tab = park.open(ranger)
+  tab.click("Report a day")
+  tab.type("Day seen", day)
+  tab.type("Lines", text)
+  tab
+}
+
+test "a ranger sees a day's lines, saves them once, and is told how many" with test_tabs {
+  play(() => {
+    park = open_park()
+    tab = enter_day(park, park.ann, april_lines)
+    expect tab.texts(css(".lines b")) == [
+      "Left print at 0.40 m",
+      "Right print at 1.20 m",
+      "Left print at 2.00 m",
+      "Right print at 4.40 m",
+    ]
+    expect tab.texts(css(".lines small")) == ["Line 1", "Line 2", "Line 4", "Line 5"]
+    expect tab.texts(css(".lines q")) == ["heel only", "half under sand"]
+
+    tab.set_network(each(:ok, :lost_request(1), :lost_reply(1), :repeat(5s)))
+    tab.click("Save the day")
+    expect becomes_true(45s, () => tab.is_visible("Saved 4 reports."))
+    wait(10s)
+    expect saved_reports(park) == april_reports and tab.is_visible("from 4 reports")
+    tab.click("Report a day")
+    expect tab.value("Lines") == "" and tab.value("Day seen") == "2027-03-01"
+  })
+}
+
+test "a day's wrong lines are listed, and its text stays, even through a reload" with test_tabs {
+  play(() => {
+    park = open_park()
+    park.report(park.ann, "L5.20", day: "2026-04-12")
+    (id, seen) = (park.print(0).id, Seen.of(sighting("L5.20", day: "2026-04-12")))
+    if each(false, true) {
+      park.scientist.send(Server.prints.set_aside(park.trackway_id, id, seen, "A crack"))
+    }
+
+    tab = enter_day(park, park.ann, untidy_lines)
+    before = park.survey()
+    tab.click("Save the day")
+    expect tab.is_visible("Nothing was saved. Correct the wrong lines first.")
+    expect tab.texts(css(".wrong-lines li")) == untidy_reasons
+    expect tab.value("Lines") == untidy_lines and park.survey() == before
+    tab.reload()
+    expect tab.value("Lines") == untidy_lines and tab.value("Day seen") == "2026-04-12"
+
+    other_tab = enter_day(park, joined("bo"), "5.20 L")
+    other_tab.click("Save the day")
+    expect other_tab.is_visible("Saved 1 report.")
+  })
+}
+
+test "a day that's too long, empty or wrongly dated is explained" with test_tabs {
+  set_time_limit(2m)
+  play(() => {
+    park = open_park()
+    (text, day, reason) = each(
+      (steady_lines(501), "2026-04-12", "Enter at most 500 lines."),
+      (Text("\n \n"), "2026-04-12", "Enter at least one line."),
+      (Text("1 L"), "2027-03-02", "That day hasn't come yet."),
+      (Text("1 L"), "0026-04-12", "Enter the year in full."),
+      (Text("1 L"), "1899-04-12", "Enter a day since 1900."),
+    )
+
+    tab = enter_day(park, park.ann, text, day)
+    tab.click("Save the day")
+    expect tab.is_visible(reason) and tab.value("Lines") == text
+    expect park.survey().reports.is_empty()
   })
 }

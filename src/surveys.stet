@@ -12,6 +12,7 @@ pub data ListedReport {
   sighting: Sighting,
   standing: Standing,
   ranger: Text,
+  is_own: Bool,
   may_change: Bool,
 }
 
@@ -90,6 +91,7 @@ fn listed(db: State, user: User, id: Text, report: Report) -> ListedReport {
     sighting: report.sighting,
     standing: report.standing,
     ranger: account.name_of(db, report.ranger_id),
+    is_own: access.is_own(user, report),
     may_change: access.change_refusal(user.id, report) is none,
   }
 }

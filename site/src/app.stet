@@ -5,6 +5,7 @@ import site
 import ../../src/prints
 import ./layout { Layout }
 import ./account_screen
+import ./day_screen
 import ./field_sheet
 import ./home_screen
 import ./joining

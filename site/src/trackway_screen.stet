@@ -38,6 +38,9 @@ view TrackwayScreen(id: Text, edit tab: Tab = :gaps) at "/trackways/{id}" in She
     <a class="button ghost" href="/trackways/{id}/sheet">
       <Icon name={icons.printer}/>"Field sheet"
     </a>
+    <a class="button" href="/trackways/{id}/day">
+      <Icon name={icons.notebook_pen}/>"Report a day"
+    </a>
     <button class="primary" on.click={@popup = :new_report}>
       <Icon name={icons.plus}/>"Report a print"
     </button>

@@ -1,0 +1,4 @@
+.day { max-width: 40rem }
+textarea { min-height: 9rem; max-height: 50vh; font-variant-numeric: tabular-nums }
+.wrong-lines { margin: 0; padding: 0; list-style: none }
+.lines > li { align-items: center }

@@ -1,0 +1,92 @@
+// Where a ranger enters a whole day's prints, typed from a notebook or pasted from a spreadsheet.
+import calls
+import locale
+import router
+import widgets/toasts
+import ../../share/notebook { Line, Mark, WrongLine, max_lines }
+import ../../src/records { Day }
+import ../../src/reports
+import ../../src/surveys { Survey }
+import ./footprint { Footprint }
+import ./layout { Field, Shell }
+import ./wording
+
+view DayScreen(id: Text) at "/trackways/{id}/day" in Shell {
+  live survey = await Server.surveys.of(id)
+  var day: Day? = today()
+  var text = ""
+  live reported = own_marks(@survey, @day)
+  live entries = notebook.read(@text, @reported)
+
+  fn save(seen_on: Day) {
+    if @entries is some(found) and not found.wrong.is_empty() {
+      fail calls.invalid("Nothing was saved. Correct the wrong lines first.", field: "text")
+    }
+
+    count = await Server.reports.add_day(id, seen_on, @text)
+    toasts.show("Saved {count.with_noun("report", "reports")}.", kind: :success)
+    @text = ""
+    router.push("/trackways/{id}")
+  }
+
+  <title>"Report a day at {@survey.name}"</title>
+  <header><hgroup><h1>"Report a day"</h1><p>{@survey.name}</p></hgroup></header>
+  // allow(unchecked-edit): It only adds reports, and only suggests today's date.
+  <form class="day" key={id} on.submit={await save(form)}>
+    <Field label="Day seen" type="date" name="seen_on" value={edit @day} required/>
+    <div>
+      <label>
+        "Lines"
+        <textarea
+          name="text"
+          value={edit @text}
+          aria-describedby="lines-hint"
+          placeholder="4.20 L heel only"
+          spellcheck="false"
+        ></textarea>
+      </label>
+      <small id="lines-hint" class="muted">
+        "Type or paste a line for each print: its distance in meters, L or R, and a note if you like."
+      </small>
+    </div>
+    if @entries is some(found) {
+      if not found.wrong.is_empty() { <WrongLines lines={found.wrong}/> }
+      <ul class="list lines" aria-label="Lines to save">
+        for line in found.lines { <LineRow line={line}/> }
+      </ul>
+    } else {
+      <p class="alert danger">"That's more than {max_lines} lines. Save them in parts."</p>
+    }
+    <footer>
+      <button type="button" on.click={router.push("/trackways/{id}")}>"Cancel"</button>
+      <button class="primary">"Save the day"</button>
+    </footer>
+  </form>
+}
+
+fn today() -> Day? { Day.of(try locale.local_date(Clock.now())) }
+
+// What this person has already reported for a day.
+fn own_marks(survey: Survey, day: Day?) -> Set<Mark> {
+  own = (survey.reports + survey.set_aside).filter(it => it.is_own and it.sighting.seen_on == day)
+  Set.of(own.map(it => Mark { distance: it.sighting.distance, foot: it.sighting.foot }))
+}
+
+view WrongLines(lines: List<WrongLine>) {
+  <div class="alert danger">
+    <ul class="wrong-lines" aria-label="Wrong lines">
+      for line in lines { <li>{line.message()}</li> }
+    </ul>
+  </div>
+}
+
+view LineRow(line: Line) {
+  <li>
+    <Footprint foot={line.mark.foot} look={:unnamed}/>
+    <div>
+      <b>{wording.title_for(line.mark.foot, line.mark.distance.units)}</b>
+      <small>"Line {line.number}"</small>
+      if not line.note.is_empty() { <q>{line.note}</q> }
+    </div>
+  </li>
+}
