@@ -302,7 +302,7 @@ test "a ranger sees a day's lines, saves them once, and is told how many" with t
     expect tab.texts(css(".lines q")) == ["heel only", "half under sand"]
 
     tab.set_network(each(:ok, :lost_request(1), :lost_reply(1), :repeat(5s)))
-    tab.click("Save the day")
+    tab.click("Save reports")
     expect becomes_true(45s, () => tab.is_visible("Saved 4 reports."))
     wait(10s)
     expect saved_reports(park) == april_reports and tab.is_visible("from 4 reports")
@@ -322,7 +322,7 @@ test "a day's wrong lines are listed, and its text stays, even through a reload"
 
     tab = enter_day(park, park.ann, untidy_lines)
     before = park.survey()
-    tab.click("Save the day")
+    tab.click("Save reports")
     expect tab.is_visible("Nothing was saved. Correct the wrong lines first.")
     expect tab.texts(css(".wrong-lines li")) == untidy_reasons
     expect tab.value("Lines") == untidy_lines and park.survey() == before
@@ -330,8 +330,22 @@ test "a day's wrong lines are listed, and its text stays, even through a reload"
     expect tab.value("Lines") == untidy_lines and tab.value("Day seen") == "2026-04-12"
 
     other_tab = enter_day(park, joined("bo"), "5.20 L")
-    other_tab.click("Save the day")
+    other_tab.click("Save reports")
     expect other_tab.is_visible("Saved 1 report.")
+  })
+}
+
+test "a line that was refused for its day is saved once the day is corrected" with test_tabs {
+  play(() => {
+    park = open_park()
+    tab = enter_day(park, park.ann, "5.20 L")
+    park.report(park.ann, "L5.20", day: "2026-04-12")
+    wait(each(0s, 20s))  // The page hears of that only if it has the time.
+    tab.click("Save reports")
+    expect tab.is_visible("Line 1: You've already reported that print for that day.")
+    tab.type("Day seen", "2026-04-13")
+    tab.click("Save reports")
+    expect tab.is_visible("Saved 1 report.")
   })
 }
 
@@ -348,8 +362,60 @@ test "a day that's too long, empty or wrongly dated is explained" with test_tabs
     )
 
     tab = enter_day(park, park.ann, text, day)
-    tab.click("Save the day")
+    tab.click("Save reports")
     expect tab.is_visible(reason) and tab.value("Lines") == text
     expect park.survey().reports.is_empty()
+  })
+}
+
+fn labels_in(tab: BrowserTab) -> List<Text> { tab.texts(css(".lines .badge")) }
+
+test "each line is labeled before it's saved, and is saved as it was measured" with test_tabs {
+  play(() => {
+    park = open_park()
+    first = enter_day(park, park.ann, april_lines)
+    expect labels_in(first) == ["New", "New", "New", "New"]
+    first.click("Save reports")
+
+    tab = enter_day(park, joined("bo"), "0.44 L\n1.18 R\n2.83 R\n4.30 L\n5.20 L", day: "2026-10-03")
+    expect labels_in(tab) == ["Seen before", "Seen before", "As predicted", "Check the foot", "New"]
+    tab.type("Lines", "0.44 L\n1.18 R\n2.83 R\n5.20 L")
+    tab.click("Save reports")
+    park.report(park.ann, "L0.41", day: "2026-10-04")
+    saved = park.survey().trail.prints
+    expect saved.map(it => written(it.place.foot, it.place.at)).join(" ")
+      == "L0.40 L0.41 L0.44 R1.18 R1.20 L2.00 R2.83 R4.40 L5.20"
+    expect saved.all(print => print.name is none)
+  })
+}
+
+test "a line has the first label that fits, which follows the trackway and stops no save"
+    with test_tabs {
+  play(() => {
+    park = open_park()
+    _ = park.report_day(park.ann, april_lines)
+    tab = enter_day(park, park.scientist, "0.64 L\n0.65 L\n2.80 L\n3.36 L\n3.35 L")
+    expect labels_in(tab) == ["Seen before", "New", "New", "As predicted", "New"]
+    park.report(park.ann, "R0.40")
+    expect becomes_true(15s, () => labels_in(tab)[..2] == ["Check the foot", "New"])
+    tab.click("Save reports")
+    expect tab.is_visible("Saved 5 reports.")
+  })
+}
+
+test "a day can be reported on a phone, with the longest word in a note" with test_tabs {
+  play(() => {
+    (park, word) = (open_park(), "W".repeat(300))
+    park.report(park.ann, "R1999.90")
+    tab = park.open(park.scientist)
+    tab.resize(360, 740)
+    expect not tab.overflows_horizontally(css("html"))
+    tab.click("Report a day")
+    tab.type("Lines", "2000 L {word}\n{word}")
+    expect tab.texts(css(".lines q")) == [word] and tab.count(css(".wrong-lines li")) == 1
+    expect not tab.overflows_horizontally(css("html, form, form :is(ul, li, div, q)"))
+    tab.type("Lines", "2000 L {word}")
+    tab.click("Save reports")
+    expect tab.is_visible("Saved 1 report.")
   })
 }

@@ -8,6 +8,7 @@ import ../../src/records { Day }
 import ../../src/reports
 import ../../src/surveys { Survey }
 import ./footprint { Footprint }
+import ./labels
 import ./layout { Field, Shell }
 import ./wording
 
@@ -31,6 +32,7 @@ view DayScreen(id: Text) at "/trackways/{id}/day" in Shell {
 
   <title>"Report a day at {@survey.name}"</title>
   <header><hgroup><h1>"Report a day"</h1><p>{@survey.name}</p></hgroup></header>
+
   // allow(unchecked-edit): It only adds reports, and only suggests today's date.
   <form class="day" key={id} on.submit={await save(form)}>
     <Field label="Day seen" type="date" name="seen_on" value={edit @day} required/>
@@ -52,14 +54,14 @@ view DayScreen(id: Text) at "/trackways/{id}/day" in Shell {
     if @entries is some(found) {
       if not found.wrong.is_empty() { <WrongLines lines={found.wrong}/> }
       <ul class="list lines" aria-label="Lines to save">
-        for line in found.lines { <LineRow line={line}/> }
+        for line in found.lines { <LineRow survey={@survey} line={line}/> }
       </ul>
     } else {
       <p class="alert danger">"That's more than {max_lines} lines. Save them in parts."</p>
     }
     <footer>
       <button type="button" on.click={router.push("/trackways/{id}")}>"Cancel"</button>
-      <button class="primary">"Save the day"</button>
+      <button class="primary">"Save reports"</button>
     </footer>
   </form>
 }
@@ -80,7 +82,9 @@ view WrongLines(lines: List<WrongLine>) {
   </div>
 }
 
-view LineRow(line: Line) {
+view LineRow(survey: Survey, line: Line) {
+  live label = labels.of(survey, line.mark.foot, line.mark.distance.units)
+
   <li>
     <Footprint foot={line.mark.foot} look={:unnamed}/>
     <div>
@@ -88,5 +92,6 @@ view LineRow(line: Line) {
       <small>"Line {line.number}"</small>
       if not line.note.is_empty() { <q>{line.note}</q> }
     </div>
+    <span class="badge {@label.tone}">{@label.words}</span>
   </li>
 }
