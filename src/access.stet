@@ -4,6 +4,7 @@
 import calls
 import server/backend { Tx, User }
 import server/private_rows
+import ./groups { Group }
 import ./records { Directions, NamedPrint, Report, Trackway }
 import ./roles { Role }
 import ./spots { ListedCheck }
@@ -59,6 +60,12 @@ pub fn prints(db: State, user: User, trackway_id: Str) -> List<Print> {
   }
 
   trail.prints_of(reports(db, user, trackway_id), named_prints(db, user, trackway_id))
+}
+
+// The groups of a trackway's prints that have an unnamed one.
+pub fn groups_to_review(db: State, user: User, trackway_id: Str) -> List<Group> {
+  print_length = trackway(db, user, trackway_id).print_length
+  groups.of(prints(db, user, trackway_id), reports(db, user, trackway_id), print_length)
 }
 
 // A trackway's checks, oldest first.

@@ -108,12 +108,13 @@ fn set_up_users(name: Str) -> Customer {
   disabling = Server.people.set_disabled(leaver_id, shown(admin, "left-{name}"), true)
   _ = admin.send(Server.people.rename(leaver_id, Edit.of("left-{name}", "gone-{name}")))
   do_fieldwork(user, admin, name)
+  review_own_report(admin, name)
   Customer {
     people: [user],
     staff: [copy admin],  // They may see every user's data.
     staff_only: [
       "/_calls/people/*", "/_calls/prints/*", "/_calls/checks/*", "/_calls/trackways/add",
-      "/_calls/trackways/update", "/_calls/trackways/remove",
+      "/_calls/trackways/update", "/_calls/trackways/remove", "/_calls/reviews/*",
     ],
     refused: [(signed_out, "/_calls/account/me")],
     leavers: [(leaver, admin.new_call(disabling))],
@@ -143,4 +144,13 @@ fn do_fieldwork(ranger: TestClient, scientist: TestClient, name: Str) {
   for verdict in [Verdict.nothing_there, :look_here] { park.check(0, verdict) }
   checked = park.survey().spots[0].checked else panic("it was just checked")
   scientist.send(Server.checks.clear(trackway_id, Seen.of(checked)))
+}
+
+// A review has its reporters' ids. If the ranger's came up here, the test would take their set-up
+// to be unfinished until then, and wouldn't have them try the earlier calls.
+fn review_own_report(scientist: TestClient, name: Str) {
+  trackway_id = scientist.send(Server.trackways.add(trackways.details("Dune of {name}")))
+  park = Park { scientist, ann: scientist, trackway_id }
+  park.report(scientist, "L1.00")
+  _ = park.confirm([prints.Ticked { group: park.groups()[0], name: "P1" }])
 }

@@ -7,9 +7,11 @@ import server/scenarios { Reply, TestClient }
 import ../share/measures { Distance, Foot, Meters }
 import ./account { joined, signed_in }
 import ./checks
-import ./prints
+import ./groups { Group }
+import ./prints { Ticked }
 import ./records { Sighting, Verdict }
 import ./reports
+import ./reviews
 import ./surveys { Survey }
 import ./trackways
 import ./trail { Print }
@@ -71,6 +73,12 @@ pub fn Park.name(self, position: Int, name: Str) {
 pub fn Park.join(self, one: Int, other: Int, name: Str) {
   pair = prints.Pair { one: @print(one), other: @print(other) }
   @scientist.send(Server.prints.join(@trackway_id, Seen.of(pair), name))
+}
+
+pub fn Park.groups(self) -> List<Group> { @scientist.send(Server.reviews.of(@trackway_id)).groups }
+
+pub fn Park.confirm(self, ticked: List<Ticked>) -> Int {
+  @scientist.send(Server.prints.confirm(@trackway_id, Seen.of(ticked)))
 }
 
 // Checks a prediction, by its position along the line.

@@ -21,6 +21,8 @@ pub data Group {
   doubts: List<Doubt>,
 }
 
+pub fn Group.report_ids(self) -> List<Text> { @members.flat_map(member => member.print.report_ids) }
+
 // The groups that have an unnamed print, in their order along the line.
 pub fn of(prints: [Print], reports: Map<Text, Report>, print_length: StepLength) -> List<Group> {
   (lefts, rights) = (members_of(prints, reports, :left), members_of(prints, reports, :right))
@@ -85,7 +87,7 @@ fn share_a_day(members: [Member]) -> Bool {
   for member in members {
     days = member.reports.map(report => (report.ranger_id, report.sighting.seen_on))
     if days.any(day => earlier.has(day)) { return true }
-    for day in days { earlier.add(day) }
+    earlier.extend(days)
   }
 
   false

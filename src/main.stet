@@ -26,9 +26,9 @@ claim never uses private_rows.read_as except [access.directions]
 // Only the scientist's own screen lists the accounts, which have people's email addresses.
 claim never uses members.Members.list except [people.list]
 
-// Only the scientist's request joins two prints. The server can't make up what they've seen, so no
+// Only the scientist's request joins prints. The server can't make up what they've seen, so no
 // other mutation can ask for a join in their name.
-claim never uses state.State.declare_join except [prints.join]
+claim never uses state.State.declare_join except [prints.join, prints.confirm]
 claim never uses calls.Seen.of
 
 fn main() {

@@ -2,12 +2,17 @@
 import calls { Seen }
 import unicode
 import server/backend { Tx, User }
+import ../share/measures { in_meters }
 import ./access
+import ./groups { Group }
 import ./records { Key, NamedPrint, PrintName, Reason, Sighting, Standing }
 import ./state { State }
 import ./trail { Print }
 
 pub data Pair { one: Print, other: Print }
+
+// A group that the scientist has ticked, and the name that was shown for it.
+pub data Ticked { group: Group, name: PrintName }
 
 // Names a print, or renames it.
 export mutation set_name(
@@ -61,6 +66,47 @@ export mutation join(
   db.declare_join()
   joined = NamedPrint { name, foot: one.place.foot }
   gather(edit db, trackway_id, one.report_ids + other.report_ids, tx.new_id(), joined)
+}
+
+// Makes each ticked group one named print, or else none of them. Returns how many.
+export mutation confirm(
+  user: User,
+  edit db: State,
+  edit tx: Tx,
+  trackway_id: Text,
+  seen: Seen<List<Ticked>>,
+) -> Int {
+  access.check_scientist(tx, "confirm a group")
+  waiting = access.groups_to_review(db, user, trackway_id)
+  db.declare_join()
+  var confirmed = Set<Text>()
+  for ticked in seen.value {
+    check_is_as_shown(db, trackway_id, waiting, ticked)
+    report_ids = ticked.group.report_ids()
+    if report_ids.any(id => confirmed.has(id)) { fail refusal(ticked.group, "was sent twice") }
+    print = NamedPrint { name: ticked.name, foot: ticked.group.place.foot }
+    gather(edit db, trackway_id, report_ids, tx.new_id(), print)
+    confirmed.extend(report_ids)
+  }
+
+  seen.value.size
+}
+
+fn check_is_as_shown(db: State, trackway_id: Str, waiting: [Group], ticked: Ticked) {
+  Ticked { group, name } = ticked
+  now = waiting.first_where(it => it.id == group.id) else fail refusal(group, "has changed")
+  if not now.doubts.is_empty() { fail refusal(group, "is no longer clear") }
+  if now != group { fail refusal(group, "has changed") }
+  if group.name is some(kept) {
+    if name != kept { fail refusal(group, "has to keep its name") }
+  } else if db.prints.count_by(it => it.name, (trackway_id, unicode.name_key(name))) > 0 {
+    fail refusal(group, "needs another name, since another print is now called {name}")
+  }
+}
+
+fn refusal(group: Group, reason: Str) -> calls.CallError {
+  place = "{group.place.foot.name} print at {in_meters(group.place.at)}"
+  calls.invalid("Nothing was confirmed. The group with the {place} {reason}.")
 }
 
 // For a report that isn't of this animal, or is wrong and can't be corrected.

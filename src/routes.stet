@@ -9,6 +9,7 @@ import ./people
 import ./prints
 import ./reports
 import ./reset
+import ./reviews
 import ./state { database }
 import ./surveys
 import ./trackways
@@ -29,6 +30,7 @@ pub fn add(edit router: backend.Router) {
   prints.add_routes(edit router)
   reports.add_routes(edit router)
   reset.add_routes(edit router)
+  reviews.add_routes(edit router)
   surveys.add_routes(edit router)
   trackways.add_routes(edit router)
   backend.add_sign_out(edit router, database)

@@ -32,7 +32,7 @@ pub type State {
   pub prints: store.Table<Key, NamedPrint, store.InMemory, PrintIndexes> = store.Table(),
   pub checks: store.Table<Key, Check> = store.Table(),
 
-  // How often the scientist has declared two prints to be the same. The rules tell a join by this.
+  // How often the scientist has declared prints to be the same. The rules tell a join by this.
   joins: Int = 0,
 }
 

@@ -1,0 +1,222 @@
+import calls { Edit, Seen }
+import server/scenarios { TestClient }
+import ./account { joined }
+import ./fieldwork { Park, april_lines, first_wins, open_park, sighting, written }
+import ./groups { described }
+import ./main { play }
+import ./people { invited }
+import ./prints { Ticked }
+import ./records { Sighting }
+import ./reports
+import ./surveys { ListedReport }
+
+with scenarios
+
+// Ann, Bo and Ann again have each reported a day, and the scientist has named one print.
+pub fn three_days() -> (Park, TestClient) {
+  (park, bo) = (open_park(), joined("bo"))
+  _ = park.report_day(park.ann, april_lines)
+  _ = park.report_day(bo, "0.44 L\n1.18 R\n2.83 R\n5.20 L", day: "2026-10-03")
+  park.report(park.ann, "L0.41", day: "2026-10-04")
+  park.name(4, "LW-07")
+  (park, bo)
+}
+
+pub fn doubtful_park() -> Park {
+  park = open_park()
+  park.report(park.ann, "L1.00 R3.00 L5.00 L5.10 R7.00 L9.00 R11.00 L13.00", day: "2026-04-12")
+  park.report(joined("bo"), "L1.25 L3.10 R7.24 L9.50 R11.49 L13.05", day: "2026-10-03")
+  park.report(park.ann, "L13.10", day: "2026-10-04")
+  park.name(12, "Deep")
+  park.name(13, "Faint")
+  park
+}
+
+// Ticks each group that's given a name, and not one that's given "-".
+fn ticks(park: Park, names: Str) -> Seen<List<Ticked>> {
+  (waiting, words) = (park.groups(), names.words().list())
+  all = List.filled_by(words.size, i => Ticked { group: waiting[i], name: words[i] })
+  Seen.of(all.filter(ticked => ticked.name != "-"))
+}
+
+const all_six = "LW-08 LW-07 LW-09 LW-10 LW-11 LW-12"
+
+// As in "P1 L0.41, - R1.20".
+fn prints_in(park: Park) -> Text {
+  saved = park.survey().trail.prints
+  saved.map(it => "{it.name else "-"} {written(it.place.foot, it.place.at)}").join(", ")
+}
+
+const five_confirmed = "LW-08 L0.41, LW-07 R1.19, LW-09 L2.00, LW-10 R2.83, - R4.40, LW-11 L5.20"
+
+test "a confirmation makes each ticked group one print, and only the scientist can send one" {
+  play(() => {
+    park = three_days().0
+    expect described(park.groups())
+      == ["L0.40 L0.41 L0.44", "R1.18 R1.20", "L2.00", "R2.83", "R4.40", "L5.20"]
+    measured = park.survey().reports.map(it => it.sighting)
+    confirming =
+      Server.prints.confirm(park.trackway_id, ticks(park, "LW-08 LW-07 LW-09 LW-10 - LW-11"))
+    expect park.ann.send(Server.reviews.of(park.trackway_id)) fails e and e.kind is :forbidden
+    expect park.ann.send(confirming) fails e and e.kind is :forbidden
+    expect park.scientist.send(confirming) == 5 and prints_in(park) == five_confirmed
+
+    survey = park.survey()
+    expect survey.reports.map(it => it.sighting) == measured
+      and survey.trail.rhythm?.usual_step == 81
+    expect survey.spots.map(it => written(it.foot, it.at)) == ["L3.62"]
+
+    last = report_at(park, "L0.41")
+    park.scientist.send(Server.prints.release(park.trackway_id, last.id, Seen.of(last.standing)))
+    expect described(park.groups()) == ["L0.41 L0.42", "R4.40"]
+  })
+}
+
+fn report_at(park: Park, print: Str) -> ListedReport {
+  park.survey().reports
+      .first_where(it => written(it.sighting.foot, it.sighting.distance.units) == print)
+    else panic("there's no such report")
+}
+
+// What may happen just before a press arrives, and part of the reason if it's then refused.
+table Meanwhile  | reason: Str? {
+  neighbor       | "left print at 2.00 m has changed"
+  other_foot     | "left print at 2.00 m is no longer clear"
+  correction     | "left print at 2.00 m has changed"
+  new_day        | "left print at 2.00 m has changed"
+  withdrawal     | "left print at 0.40 m has changed"
+  setting_aside  | "left print at 2.00 m has changed"
+  naming         | "left print at 2.00 m has changed"
+  renaming       | "right print at 1.18 m has changed"
+  name_taken     | "is now called LW-09"
+  far_report     | none
+  far_name       | none
+  ranger_renamed | none
+}
+
+fn bring_about(meanwhile: Meanwhile, park: Park, bo: TestClient) {
+  (id, lone, last) = (park.trackway_id, report_at(park, "L2.00"), report_at(park, "L0.41"))
+  match meanwhile {
+    :neighbor => park.report(bo, "L2.05")
+    :other_foot => park.report(bo, "R2.10")
+    :correction | :new_day => {
+      moved = if meanwhile is :new_day {
+        sighting("L2.00")
+      } else {
+        sighting("L2.01", day: "2026-04-12")
+      }
+
+      change = Edit.of(lone.sighting, Sighting { ..moved, note: lone.sighting.note })
+      _ = park.ann.send(Server.reports.correct(id, lone.id, change))
+    }
+    :withdrawal => park.ann.send(Server.reports.withdraw(id, last.id, Seen.of(last.sighting)))
+    :setting_aside =>
+      park.scientist.send(Server.prints.set_aside(id, lone.id, Seen.of(lone.sighting), "A crack"))
+    :naming => park.name(5, "Holotype")
+    :renaming => park.name(4, "Holotype")
+    :name_taken | :far_name => {
+      park.report(bo, "L9.00")
+      sams = Park { ..park, scientist: invited("sam", :scientist).0 }
+      sams.name(9, if meanwhile is :name_taken { "LW-09" } else { "LW-20" })
+    }
+    :far_report => park.report(bo, "L9.00")
+    :ranger_renamed => {
+      ann_id = park.groups()[0].members[0].reports[0].ranger_id
+      _ = park.scientist.send(Server.people.rename(ann_id, Edit.of("ann", "Anna")))
+    }
+  }
+}
+
+test "a whole confirmation is refused just if something that was ticked has changed" {
+  set_time_limit(2m)
+  play(() => {
+    ((park, bo), meanwhile) = (three_days(), each(Meanwhile.all))
+    confirming = Server.prints.confirm(park.trackway_id, ticks(park, all_six))
+    bring_about(meanwhile, park, bo)
+    before = park.survey()
+    if meanwhile.reason is some(reason) {
+      expect park.scientist.send(confirming) fails e and e.message.contains(reason)
+      expect park.survey() == before
+    } else {
+      expect park.scientist.send(confirming) == 6
+      expect park.survey().trail.prints[..6].filter_map(it => it.name).join(" ") == all_six
+      expect described(park.groups()).join(" ")
+        == (if meanwhile is :far_report { "L9.00" } else { "" })
+    }
+  })
+}
+
+test "the server confirms no doubtful group, even one that's sent as clear" {
+  play(() => {
+    park = doubtful_park()
+    expect described(park.groups()) == [
+      "L1.00 L1.25: apart",
+      "R3.00: other_foot",
+      "L3.10: other_foot",
+      "L5.00 L5.10: one_rangers_day",
+      "R7.00 R7.24",
+      "L9.00",
+      "L9.50",
+      "R11.00 R11.49: apart",
+      "L13.00 L13.05 L13.10: two_names",
+    ]
+
+    before = park.survey()
+    for doubtful in park.groups().filter(group => not group.doubts.is_empty()) {
+      for group in [doubtful, Group { ..doubtful, doubts: [] }] {
+        expect park.confirm([Ticked { group, name: group.name else "P1" }]) fails e
+          and e.message.contains("is no longer clear")
+      }
+    }
+
+    expect park.survey() == before
+  })
+}
+
+test "a confirmation can't rename a print, repeat a group or a name, or make up a group" {
+  play(() => {
+    park = three_days().0
+    (before, all) = (park.survey(), ticks(park, all_six).value)
+    (first, named, lone) = (all[0], all[1], all[2])
+    expect park.confirm([first, Ticked { ..named, name: "P1" }]) fails e and e.kind is :invalid
+    expect park.confirm([first, Ticked { ..first, name: "P1" }]) fails e and e.kind is :invalid
+    expect park.confirm([first, Ticked { ..lone, name: "lw-08" }]) fails e and e.kind is :invalid
+    for members in [first.group.members + lone.group.members, first.group.members[..2].list(), []] {
+      made_up = Ticked { ..first, group: Group { ..first.group, members } }
+      expect park.confirm([made_up]) fails e and e.message.contains("has changed")
+    }
+
+    expect park.confirm([]) == 0 and park.survey() == before
+  })
+}
+
+test "a confirmation and a change to one of its groups aren't both saved, if they come at once" {
+  play(() => {
+    park = three_days().0
+    (id, last, sam) = (park.trackway_id, report_at(park, "L0.41"), invited("sam", :scientist).0)
+    confirming = Server.prints.confirm(id, ticks(park, all_six))
+    rival = Server.prints.confirm(id, ticks(park, "- - - - - Sam's"))
+    withdrawing = Server.reports.withdraw(id, last.id, Seen.of(last.sighting))
+    is_rival = each(false, true)
+    is_confirmed = first_wins(
+      () => park.scientist.post_call(confirming),
+      () => if is_rival { sam.post_call(rival) } else { park.ann.post_call(withdrawing) },
+    )
+
+    expect park.groups().size == (if is_confirmed { 0 } else if is_rival { 5 } else { 6 })
+  })
+}
+
+test "a confirmation is saved whole or not at all, even if the server crashes or its disk fails" {
+  play(() => {
+    park = three_days().0
+    before = prints_in(park)
+    confirming =
+      Server.prints.confirm(park.trackway_id, ticks(park, "LW-08 LW-07 LW-09 LW-10 - LW-11"))
+    same_call = park.scientist.with_header("idempotency-key", "the-press")
+    _ = simulate(() => same_call.post_call(confirming))
+    kept = prints_in(park)
+    expect kept == before or kept == five_confirmed
+    expect same_call.send(confirming) == 5 and prints_in(park) == five_confirmed
+  })
+}
