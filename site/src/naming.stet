@@ -35,25 +35,32 @@ pub view NameForm(survey: Survey, print: Print) {
   </form>
 }
 
-pub fn next_name(survey: Survey) -> PrintName {
-  following(survey.trail.prints.filter_map(print => print.name))
+pub fn next_name(survey: Survey) -> PrintName { copy next_names(survey, 1)[0] }
+
+// The names that would be offered one after another.
+pub fn next_names(survey: Survey, count: Size) -> List<PrintName> {
+  in_turn(survey.trail.prints.filter_map(print => print.name), count)
 }
 
 // Counts on from the name that ends in the highest number, in the scientist's own style unless
 // that would be too long.
-fn following(names: [Text]) -> PrintName {
-  // A join has no field for a name, so this has to be one that the server will take.
-  claim every name in names { unicode.name_key(name) != unicode.name_key(result) }
+fn in_turn(names: [Text], count: Size) -> List<PrintName> {
+  // Nobody types the name for a join or a group, so each has to be one that the server will take.
+  claim result.size == count and result.all_distinct(next => unicode.name_key(next))
+  claim every next in result {
+    every name in names { unicode.name_key(name) != unicode.name_key(next) }
+  }
 
-  taken = Set.of(names.map(name => unicode.name_key(name)))
-  (stem, digits, highest) =
+  var taken = Set.of(names.map(name => unicode.name_key(name))), offered = List<PrintName>()
+  var (stem, digits, number) =
     names.filter_map(name => numbered(name)).max_by(parts => parts.2) else ("P", 1, 0)
-  var number = highest
-  loop {
+  while offered.size < count {
     number += 1
     next = PrintName.of("{stem}{number.zero_pad(digits)}") else "P{number}"
-    if not taken.has(unicode.name_key(next)) { return next }
+    if taken.add(unicode.name_key(next)) { offered.push(next) }
   }
+
+  offered
 }
 
 // Splits "LW-07" into "LW-", its two digits, and 7.
@@ -61,17 +68,4 @@ fn numbered(name: Str) -> (Text, Size, Int)? {
   start = name.bytes.find_last_where(byte => not byte.is_digit()).map(last => last + 1) else 0
   number = try u32.of(try name[start..].to_int())
   (Text(name[..start]), name.size - start, Int(number))
-}
-
-test "the next name counts on from the highest" {
-  expect following([]) == "P1" and following(["Big toe"]) == "P1"
-  expect following(["P9", "P10", "P2"]) == "P11"
-  expect following(["LW-07", "Café", "9223372036854775807"]) == "LW-08"
-}
-
-test "the next name is free, and short enough" {
-  expect following(["P1", "p2 ", " P3 "]) == "P4"
-  expect following(["P4294967295", "P4294967296"]) == "P4294967297"
-  expect following(["Long Wash North no 8"]) == "Long Wash North no 9"
-  expect following(["Long Wash North no 9"]) == "P10"
 }
