@@ -35,8 +35,11 @@ td.wrap { min-width: 7rem }
 .people > li { align-items: center }
 
 /* On a phone, a row's badge and buttons drop to a line of their own. */
-:is(.gap, .past, .review) li { flex-wrap: wrap; align-items: center; justify-content: end; gap: 0.5rem 0.75rem }
-:is(.gap, .past, .review) li > div { flex: 1 1 14rem }
+:is(.gap, .past) li { flex-wrap: wrap; align-items: center; justify-content: end; gap: 0.5rem 0.75rem }
+:is(.gap, .past) li > div { flex: 1 1 14rem }
+
+/* A page of the review is long, so its buttons stay in view, under the top bar. */
+.review-bar { position: sticky; top: 3.25rem; z-index: 1; flex-wrap: nowrap; padding-block: 0.5rem; background: var(--background) }
 
 /* Forms and dialogs */
 .name-form { flex-wrap: nowrap; align-items: start }

@@ -3,7 +3,7 @@ import tasks
 import test_tabs { css, in_row }
 import server/scenarios
 import ./account { joined }
-import ./fieldwork { column, first_wins, open_park, sighting }
+import ./fieldwork { column, first_wins, open_park, sighting, steady_lines }
 import ./main { play }
 import ./people { invited }
 import ./reports
@@ -69,15 +69,17 @@ test "a print isn't named if its report was corrected or withdrawn meanwhile" {
 }
 
 test "a long review comes in pages, and steps back when the last is done" with test_tabs {
+  set_time_limit(2m)
   play(() => {
     park = open_park()
-    for meters in 1..=26 { park.report(park.ann, "L{meters}") }
+    _ = park.report_day(park.ann, steady_lines(101))
     tab = park.open(park.scientist, tab: "review")
-    expect tab.count(css(".review li")) == 25
+    expect tab.count(css(".review li")) == 100
     tab.click(css("[role=tabpanel] nav button", text: "2"))
-    expect tab.texts(css(".review .link")) == ["Left print at 26.00 m"]
-    tab.click("Name the left print at 26.00 m")
-    expect tab.count(css(".review li")) == 25 and tab.count(css("[role=tabpanel] nav")) == 0
+    expect tab.texts(css(".review .link")) == ["Left print at 80.00 m"]
+    tab.click("Tick all")
+    tab.click("Confirm")
+    expect tab.count(css(".review li")) == 100 and tab.count(css("[role=tabpanel] nav")) == 0
   })
 }
 
@@ -91,13 +93,25 @@ test "reports of one spot stay apart until the scientist joins them" with test_t
     park.report(park.ann, "L1.20", day: "2026-07-01")
     tab = park.open(park.scientist, tab: "review")
     expect tab.texts(css("[role=tab] .badge")) == ["4"]
-    expect tab.texts(css(".review .badge"))
-      == ["4 cm from another", "4 cm from another", "16 cm from another"]
+    expect tab.texts(css(".review .link")) == [
+      "Left print at 1.00 m",
+      "Left print at 1.04 m",
+      "Left print at 1.20 m",
+      "Right print at 1.80 m",
+    ]
 
+    tab.click("Left print at 1.00 m")
+    expect tab.is_visible("At 1.04 m, which is 0.04 m away")
     tab.click("The left print at 1.00 m is the same as the one at 1.04 m")
-    expect tab.is_visible("These are now one print, P1.") and tab.is_visible("18 cm from P1")
+    expect tab.is_visible("These are now one print, P1.")
+    expect tab.is_visible("At 1.20 m, which is 0.18 m away")
+    tab.click("Close")
+    tab.click("Left print at 1.20 m")
     tab.click("The left print at 1.20 m is the same as P1")
+    tab.click("Close")
+    tab.click("Right print at 1.80 m")
     tab.click("Name the right print at 1.80 m")
+    tab.click("Close")
     expect tab.is_visible("There's no print waiting for a name.")
 
     // The print lies at the median of its reports, and the step is measured from there.
@@ -128,7 +142,8 @@ test "the review suggests a print that overlaps and is of the same foot, and no 
     park.name(0, "P1")
     park.name(1, "P2")
     tab = park.open(park.scientist, tab: "review")
-    expect tab.texts(css(".review li > button"))
+    expect tab.texts(css(".review .badge")) == ["24 cm from another", "24 cm from another"]
+    expect tab.texts(css(".review .member > button"))
       == ["Same as the one at 4.44 m", "Same as the one at 4.20 m"]
   })
 }

@@ -1,7 +1,8 @@
 import calls { Edit, Seen }
-import server/scenarios { TestClient }
+import test_tabs { BrowserTab, css }
+import server/scenarios { TestClient, becomes_true, wait }
 import ./account { joined }
-import ./fieldwork { Park, april_lines, first_wins, open_park, sighting, written }
+import ./fieldwork { Park, april_lines, first_wins, open_park, sighting, steady_lines, written }
 import ./groups { described }
 import ./main { play }
 import ./people { invited }
@@ -218,5 +219,165 @@ test "a confirmation is saved whole or not at all, even if the server crashes or
     kept = prints_in(park)
     expect kept == before or kept == five_confirmed
     expect same_call.send(confirming) == 5 and prints_in(park) == five_confirmed
+  })
+}
+
+// ## On the screen
+
+fn box(print: Str) -> Text {
+  "The group with the {sighting(print).foot.name} print at {print[1..]} m"
+}
+
+fn names_shown(tab: BrowserTab) -> Text { tab.texts(css(".new-name")).join(" ") }
+
+fn with_all_ticked(park: Park) -> BrowserTab {
+  tab = park.open(park.scientist, tab: "review")
+  tab.click("Tick all")
+  tab
+}
+
+test "the scientist ticks groups, sees their names, and confirms them once" with test_tabs {
+  play(() => {
+    park = three_days().0
+    tab = park.open(park.scientist, tab: "review")
+    expect tab.count(css(".review input[type=checkbox]")) == 6
+      and tab.count(css(".review :checked")) == 0
+    expect tab.is_visible("6 groups, 0 ticked") and tab.is_disabled("Confirm")
+    expect tab.texts(css(".review li:nth-child(2) :is(.link, b, small, q)")) == [
+      "Right print at 1.18 m",
+      "bo, Oct 3, 2026",
+      "Right print at 1.20 m",
+      "LW-07",
+      "ann, Apr 12, 2026",
+      "heel only",
+    ]
+
+    tab.click("Tick all")
+    expect names_shown(tab) == all_six
+    tab.click(box("R4.40"))
+    expect names_shown(tab) == "LW-08 LW-07 LW-09 LW-10 LW-11"
+    tab.set_network(each(:ok, :lost_reply(1), :repeat(5s)))
+    tab.click("Confirm")
+    expect becomes_true(45s, () => tab.is_visible("Confirmed 5 prints."))
+    wait(10s)
+    expect prints_in(park) == five_confirmed and tab.is_visible("1 group, 0 ticked")
+  })
+}
+
+test "a press from a screen that's behind is refused, and can be made again" with test_tabs {
+  play(() => {
+    (park, bo) = three_days()
+    tab = with_all_ticked(park)
+    park.report(bo, "R2.10")
+    tab.click("Confirm")
+    expect tab.screen().contains(
+      "Nothing was confirmed. The group with the left print at 2.00 m is no longer clear."
+    )
+    expect park.groups().size == 7
+    expect becomes_true(15s, () => tab.is_visible("7 groups, 5 ticked"))
+    tab.click("Confirm")
+    expect described(park.groups()) == ["L2.00: other_foot", "R2.10: other_foot"]
+  })
+}
+
+test "a group that changes on screen loses its tick, even if it changes back" with test_tabs {
+  play(() => {
+    (park, bo) = three_days()
+    tab = with_all_ticked(park)
+    park.report(bo, "L2.05")
+    expect becomes_true(15s, () => tab.is_visible("Left print at 2.05 m"))
+    changes_back = each(false, true)
+    if changes_back {
+      late = report_at(park, "L2.05")
+      bo.send(Server.reports.withdraw(park.trackway_id, late.id, Seen.of(late.sighting)))
+      expect becomes_true(15s, () => not tab.is_visible("Left print at 2.05 m"))
+    }
+
+    expect not tab.is_checked(box("L2.00")) and tab.count(css(".review :checked")) == 5
+    tab.click("Confirm")
+    expect tab.is_visible("Confirmed 5 prints.")
+    expect described(park.groups()) == [if changes_back { "L2.00" } else { "L2.00 L2.05" }]
+  })
+}
+
+test "ticks outlast a change elsewhere and an outage, and the names that are shown stay free"
+    with test_tabs {
+  play(() => {
+    (park, bo) = three_days()
+    tab = with_all_ticked(park)
+    tab.set_network(each(:ok, :offline))
+    bring_about(:name_taken, park, bo)
+    bring_about(:ranger_renamed, park, bo)
+    wait(2m)
+    tab.set_network(:ok)
+    expect becomes_true(1m, () => names_shown(tab) == "LW-10 LW-07 LW-11 LW-12 LW-13 LW-14")
+    expect tab.is_visible("Anna, Oct 4, 2026")
+    tab.click("Confirm")
+    expect prints_in(park).starts_with("LW-10 L0.41, LW-07 R1.19, LW-11 L2.00")
+  })
+}
+
+test "a doubtful row says why, has no box, and is decided a print at a time" with test_tabs {
+  play(() => {
+    park = doubtful_park()
+    tab = with_all_ticked(park)
+    expect tab.texts(css(".doubts")) == [
+      "Two of these prints don't overlap.",
+      "A print here overlaps one of the other foot.",
+      "A print here overlaps one of the other foot.",
+      "One ranger reported two of these prints for the same day.",
+      "Two of these prints don't overlap.",
+      "Two of these prints have names.",
+    ]
+
+    expect tab.count(css(".review input[type=checkbox]")) == 3
+    tab.click("Confirm")
+    expect prints_in(park).contains("- L5.10, P1 R7.12, P2 L9.00, P3 L9.50, - R11.00")
+
+    tab.click("The left print at 5.00 m is the same as the one at 5.10 m")
+    tab.click("Name the right print at 3.00 m")
+    expect tab.is_visible("5 cm from Faint")
+    tab.click("Left print at 1.25 m")
+    tab.click("Set aside")
+    tab.type("Reason", "A crack")
+    tab.click("Set it aside")
+    tab.click("Close")
+    expect prints_in(park).starts_with("- L1.00, P5 R3.00, - L3.10, P4 L5.05")
+    expect not tab.is_checked(box("L1.00"))
+  })
+}
+
+test "ticking all and confirming cover only the page that's shown" with test_tabs {
+  set_time_limit(3m)
+  play(() => {
+    park = open_park()
+    expect park.report_day(park.ann, steady_lines(500)) == 500
+    tab = with_all_ticked(park)
+    tab.click(css("[role=tabpanel] nav button", text: "2"))
+    tab.click(box("L80.00"))
+    expect tab.is_visible("500 groups, 1 ticked on this page") and names_shown(tab) == "P1"
+    tab.click(css("[role=tabpanel] nav button", text: "1"))
+    tab.click("Confirm")
+    expect tab.is_visible("Confirmed 100 prints.")
+      and tab.is_visible("400 groups, 1 ticked on this page")
+    named = park.survey().trail.prints.filter(print => print.name is not none)
+    expect named.map(it => "{it.name else ""} {it.place.at}")
+      == List.filled_by(100, i => "P{i + 1} {80 * i}")
+  })
+}
+
+test "the review works on a phone, with the longest name" with test_tabs {
+  play(() => {
+    park = doubtful_park()
+    park.name(13, "{"W".repeat(19)}1")
+    tab = park.open(park.scientist, tab: "review")
+    tab.resize(360, 740)
+    tab.click("Tick all")
+    tab.click(box("L9.50"))
+    expect not tab.overflows_horizontally(css("html, .review-bar, .review, .review :is(li, div)"))
+    expect tab.bounding_boxes(css(".review :is(button, input, .badge)"))
+      .all(it => it.x >= 0.0 and it.x + it.width <= 360.0)
+    tab.click("Confirm")
+    expect tab.is_visible("Confirmed 2 prints.")
   })
 }

@@ -11,11 +11,13 @@ import ./home_screen
 import ./joining
 import ./people_screen
 import ./reset_screens
+import ./review_panel
 import ./trackway_screen
 import ./welcome { Welcome }
 
 // The page may suggest a join, but only the button that offers one sends it.
 claim never uses prints.join except [joining.JoinButton]
+claim never uses prints.confirm except [review_panel.ConfirmButton]
 
 // The page's settings, which an ordinary app leaves as they are.
 const config = site.Config {}

@@ -19,9 +19,8 @@ pub fn overlap(survey: Survey, one: Print, other: Print) -> Bool {
 
 // The two prints of the same foot that are nearest to this one. A named one that overlaps it comes
 // first.
-pub fn candidates(survey: Survey, print: Print) -> List<Print> {
-  var others =
-    survey.trail.prints.filter(it => it.id != print.id and it.place.foot == print.place.foot)
+pub fn candidates(survey: Survey, print: Print, among: [Print]) -> List<Print> {
+  var others = among.filter(it => it.id != print.id and it.place.foot == print.place.foot)
   others.sort_by(
     it => (it.name is none or not overlap(survey, print, it), distance_between(print, it))
   )
@@ -62,7 +61,7 @@ pub view JoinButton(survey: Survey, print: Print, other: Print) {
 
 // The part of a print's dialog that offers its nearest neighbors.
 pub view JoinChoices(survey: Survey, print: Print) {
-  live others = candidates(survey, print)
+  live others = candidates(survey, print, survey.trail.prints)
 
   if not @others.is_empty() {
     <details open={@others.any(other => overlap(survey, print, other))}>

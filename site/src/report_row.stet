@@ -22,7 +22,7 @@ pub view ReportRow(trackway_id: Text, report: ListedReport, may_decide: Bool) {
   <li class="report">
     <div>
       <b>{in_meters(@sighting.distance.units)}</b>
-      <small>{wording.byline(report)}</small>
+      <small>{wording.byline(report.ranger, @sighting.seen_on)}</small>
       if not @sighting.note.is_blank() { <q>{@sighting.note}</q> }
     </div>
     if report.may_change {

@@ -1,8 +1,8 @@
 // How the screens speak of prints and gaps.
 import locale
+import time
 import ../../share/fitting { max_missing, tolerance_percent }
 import ../../share/measures { Foot, in_meters }
-import ../../src/surveys { ListedReport }
 import ../../src/trail { Gap, Print }
 
 // As in "left print at 4.20 m".
@@ -17,9 +17,7 @@ pub fn describe(print: Print) -> Text {
   if print.name is some(name) { "{name}, {place}" } else { place }
 }
 
-pub fn byline(report: ListedReport) -> Text {
-  "{report.ranger}, {locale.date(report.sighting.seen_on)}"
-}
+pub fn byline(ranger: Str, seen_on: time.Date) -> Text { "{ranger}, {locale.date(seen_on)}" }
 
 pub fn span_of(gap: Gap) -> Text {
   "{in_meters(gap.from.place.at)} to {in_meters(gap.to.place.at)}"
