@@ -3,9 +3,10 @@ import calls { Edit, Seen }
 import test_tabs { BrowserTab }
 import server/scenarios { TestClient, kill, start, wait }
 import ./account { joined }  // so that stet eval has it
-import ./fieldwork { Park, open_park, sighting }
+import ./fieldwork { Park, date, open_park, sighting }
+import ./groups { Group, Member }
 import ./overview
-import ./prints { Pair }
+import ./prints { Pair, Ticked }
 import ./records { Sighting }
 import ./reports
 import ./rhythm { Place }
@@ -37,10 +38,12 @@ type Name = p1 | p2
 // A Pick is the position of a mark to report, or of a report that has been made.
 type Action =
   | report(Reporter, Pick)
+  | report_day(Reporter, Pick, Pick)
   | correct(Reporter, Pick, Pick)
   | withdraw(Reporter, Pick)
   | name(Pick, Name)
   | join(Pick, Pick, Name)
+  | confirm(Pick, Name)
   | set_aside(Pick)
   | release(Pick)
   | crash
@@ -54,6 +57,9 @@ data Entry { reporter: Reporter, mark: Text, name: Name? = none, is_aside: Bool 
 fn after(action: Action, take entries: List<Entry>) -> List<Entry>? {
   match action {
     :report(reporter, mark) => entries.push(Entry { reporter, mark: marks[mark] })
+    :report_day(reporter, one, other) => {
+      for mark in [one, other] { entries.push(Entry { reporter, mark: marks[mark] }) }
+    }
     :correct(reporter, i, mark) => {
       if not is_free(entries[i]) or entries[i].reporter != reporter { return none }
       entries[i].mark = marks[mark]
@@ -66,6 +72,11 @@ fn after(action: Action, take entries: List<Entry>) -> List<Entry>? {
     :join(i, j, name) => {
       if print_with(entries, i).has(j) or entries[i].mark[0] != entries[j].mark[0] { return none }
       return named(entries, print_with(entries, i) + print_with(entries, j), name)
+    }
+    :confirm(i, name) => {
+      group = near(entries, i)
+      if not group.has(i) or not is_clear(entries, group) { return none }
+      return named(entries, group, group.filter_map(j => entries[j].name).first() else name)
     }
     :set_aside(i) => {
       if not is_free(entries[i]) { return none }
@@ -85,6 +96,24 @@ fn is_free(entry: Entry) -> Bool { entry.name is none and not entry.is_aside }
 fn print_with(entries: [Entry], position: Int) -> List<Int> {
   name = entries[position].name else return [position]
   List.filled_by(entries.size, i => Int(i)).filter(i => entries[i].name == name)
+}
+
+// The reports that count and overlap this one. Any other mark is over two print lengths from it.
+fn near(entries: [Entry], position: Int) -> List<Int> {
+  along = entries.map(entry => sighting(entry.mark).distance.units)
+  all = List.filled_by(entries.size, i => Int(i))
+  all.filter(i => not entries[i].is_aside and (along[i] - along[position]).abs() < 25)
+}
+
+// All the reports are of one day.
+fn is_clear(entries: [Entry], group: [Int]) -> Bool {
+  group.any(i => entries[i].name is none) and group.all(i => group.all(j => {
+    (one, other) = (entries[i], entries[j])
+    print_with(entries, i).has(j)
+      or (one.mark[0] == other.mark[0]
+        and one.reporter != other.reporter
+        and (one.name is none or other.name is none))
+  }))
 }
 
 fn named(take entries: List<Entry>, positions: [Int], name: Name) -> List<Entry>? {
@@ -122,6 +151,10 @@ fn send(action: Action, park: Park) -> Int {
   reply = match action {
     :report(reporter, mark) =>
       client_of(reporter, park).post_call(Server.reports.add(id, sighting(marks[mark])))
+    :report_day(reporter, one, other) => {
+      text = [one, other].map(mark => "{marks[mark][1..]} {marks[mark][..1]}").join("\n")
+      client_of(reporter, park).post_call(Server.reports.add_day(id, date("2027-02-10"), text))
+    }
     :correct(reporter, i, mark) => {
       change = Edit.of(saved[i].sighting, sighting(marks[mark]))
       client_of(reporter, park).post_call(Server.reports.correct(id, saved[i].id, change))
@@ -138,6 +171,11 @@ fn send(action: Action, park: Park) -> Int {
       one = print_of(survey.trail.prints, saved[i].id)
       other = print_of(survey.trail.prints, saved[j].id)
       sam.post_call(Server.prints.join(id, Seen.of(Pair { one, other }), name.name))
+    }
+    :confirm(i, name) => {
+      group = group_of(park.groups(), print_of(survey.trail.prints, saved[i].id))
+      ticked: List<Ticked> = [Ticked { group, name: group.name else name.name }]
+      sam.post_call(Server.prints.confirm(id, Seen.of(ticked)))
     }
     :set_aside(i) =>
       sam.post_call(Server.prints.set_aside(id, saved[i].id, Seen.of(saved[i].sighting), "A crack"))
@@ -162,10 +200,18 @@ fn print_of(shown: [Print], id: Text) -> Print {
     else Print { id, name: none, place: Place { at: 100, foot: :left }, report_ids: [id] }
 }
 
+// In the same way, such a screen may show a group that's no longer waiting.
+fn group_of(shown: [Group], print: Print) -> Group {
+  Print { id, place, name, .. } = print
+  shown.first_where(group => group.report_ids().has(id))
+    else Group { id, place, name, members: [Member { print, reports: [] }], doubts: [] }
+}
+
 fn picks_a_report(action: Action, count: Int) -> Bool {
   match action {
-    :report(_, _) | :crash => true
-    :correct(_, i, _) | :withdraw(_, i) | :name(i, _) | :set_aside(i) | :release(i) => i < count
+    :report(_, _) | :report_day(_, _, _) | :crash => true
+    :correct(_, i, _) | :withdraw(_, i) => i < count
+    :name(i, _) | :confirm(i, _) | :set_aside(i) | :release(i) => i < count
     :join(i, j, _) => i < count and j < count
   }
 }
@@ -202,6 +248,16 @@ test "the server agrees with the list while prints are joined, renamed and taken
     :join(0, 3, :p1), :name(0, :p1), :crash, :release(3), :name(0, :p1), :report(:scientist, 0),
     :release(0), :withdraw(:ann, 0), :set_aside(3), :join(3, 4, :p2), :correct(:ann, 4, 0),
     :release(0), :release(1), :name(4, :p1),
+  ]))
+}
+
+test "the server agrees with the list while days are reported and groups are confirmed"
+    with scenarios {
+  play(() => compare([
+    :report_day(:scientist, 0, 0), :report_day(:scientist, 1, 4), :report_day(:scientist, 2, 1),
+    :confirm(4, :p1), :join(4, 5, :p1), :confirm(4, :p2), :confirm(4, :p2), :set_aside(1),
+    :set_aside(2), :confirm(0, :p2), :set_aside(3), :confirm(3, :p2), :confirm(0, :p1), :crash,
+    :confirm(0, :p2), :release(0), :confirm(0, :p1),
   ]))
 }
 

@@ -1,5 +1,6 @@
 #!/usr/bin/env python3
-"""Has the built server survey 600 m of trackway, about the longest known, over four seasons."""
+"""Has the built server survey 600 m of trackway, about the longest known, over four seasons, and
+take four of the longest days from their lines to named prints."""
 import http.cookiejar
 import json
 import os
@@ -56,11 +57,30 @@ def survey_it():
     assert b"Long Wash" in browser.open(f"{URL}/trackways/{trackway_id}", timeout=30).read()
 
 
+def review_it():
+    details = {"name": "Dune Edge", "animal": "", "print_length": 25, "directions": ""}
+    trackway_id = call("trackways/add", details=details)
+    for drift, day in enumerate(DAYS):
+        lines = [f"{(step * 80 + drift) / 100}\t{foot_of(step)}\t{'é' * 300}" for step in range(500)]
+        assert call("reports/add_day", trackway_id=trackway_id, seen_on=day, text="\n".join(lines)) == 500
+
+    for done in range(0, 500, 100):
+        groups = call("reviews/of", trackway_id=trackway_id)["groups"]
+        assert len(groups) == 500 - done
+        page = [{"group": group, "name": f"P{done + i}"} for i, group in enumerate(groups[:100])]
+        assert call("prints/confirm", trackway_id=trackway_id, seen=page) == 100
+
+    prints = call("surveys/of", trackway_id=trackway_id)["trail"]["prints"]
+    found = [(it["name"], it["place"]["at"], len(it["report_ids"])) for it in prints]
+    assert found == [(f"P{step}", step * 80 + 2, len(DAYS)) for step in range(500)]
+
+
 settings = {"ADMIN_EMAIL": "admin@example.com", "ADMIN_PASSWORD": "a-password", "DATA": "data"}
 server = subprocess.Popen([os.environ["PROGRAM"]], env=os.environ | settings, stderr=subprocess.DEVNULL)
 try:
     wait_for_server()
     survey_it()
+    review_it()
 finally:
     server.terminate()
     server.wait()
