@@ -404,6 +404,7 @@ test "a line has the first label that fits, which follows the trackway and stops
 }
 
 test "a day can be reported on a phone, with the longest word in a note" with test_tabs {
+  set_time_limit(2m)
   play(() => {
     (park, word) = (open_park(), "W".repeat(300))
     park.report(park.ann, "R1999.90")

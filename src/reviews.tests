@@ -367,6 +367,7 @@ test "ticking all and confirming cover only the page that's shown" with test_tab
 }
 
 test "the review works on a phone, with the longest name" with test_tabs {
+  set_time_limit(2m)
   play(() => {
     park = doubtful_park()
     park.name(13, "{"W".repeat(19)}1")

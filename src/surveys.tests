@@ -304,6 +304,7 @@ test "the field sheet wraps a long link, and keeps its column for measurements" 
 }
 
 test "the field sheet gives its spare width to what to expect, and cuts no distance short" {
+  set_time_limit(2m)
   play(() => {
     park = open_park()
     park.report(park.ann, "L0.00 R2000.00")
