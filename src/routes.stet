@@ -27,7 +27,9 @@ pub fn add(edit router: backend.Router) {
   checks.add_routes(edit router)
   overview.add_routes(edit router)
   people.add_routes(edit router)
-  prints.add_routes(edit router)
+
+  // A confirmation sends back every report of 100 groups, with its note.
+  router.with(http.Options { max_body: 16_000_000 }, group => prints.add_routes(edit group))
   reports.add_routes(edit router)
   reset.add_routes(edit router)
   reviews.add_routes(edit router)

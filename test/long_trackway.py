@@ -1,6 +1,6 @@
 #!/usr/bin/env python3
 """Has the built server survey 600 m of trackway, about the longest known, over four seasons, and
-take four of the longest days from their lines to named prints."""
+take 20 of the longest days from their lines to named prints."""
 import http.cookiejar
 import json
 import os
@@ -60,8 +60,9 @@ def survey_it():
 def review_it():
     details = {"name": "Dune Edge", "animal": "", "print_length": 25, "directions": ""}
     trackway_id = call("trackways/add", details=details)
-    for drift, day in enumerate(DAYS):
-        lines = [f"{(step * 80 + drift) / 100}\t{foot_of(step)}\t{'é' * 300}" for step in range(500)]
+    for drift in range(20):
+        day = f"{2006 + drift}-04-12"
+        lines = [f"{(step * 80 + drift) / 100}\t{foot_of(step)}\t{'🦖' * 300}" for step in range(500)]
         assert call("reports/add_day", trackway_id=trackway_id, seen_on=day, text="\n".join(lines)) == 500
 
     for done in range(0, 500, 100):
@@ -72,7 +73,7 @@ def review_it():
 
     prints = call("surveys/of", trackway_id=trackway_id)["trail"]["prints"]
     found = [(it["name"], it["place"]["at"], len(it["report_ids"])) for it in prints]
-    assert found == [(f"P{step}", step * 80 + 2, len(DAYS)) for step in range(500)]
+    assert found == [(f"P{step}", step * 80 + 10, 20) for step in range(500)]
 
 
 settings = {"ADMIN_EMAIL": "admin@example.com", "ADMIN_PASSWORD": "a-password", "DATA": "data"}
