@@ -39,11 +39,24 @@ pub data Entries { lines: List<Line> = [], wrong: List<WrongLine> = [] }
 // `reported` is what this ranger has already reported for the day. Returns none if there are too
 // many lines.
 pub fn read(text: Str, reported: Set<Mark>) -> Entries? {
+  spec count = text.lines().count(line => not unicode.trim(line).is_empty())
+  claim (result is none) == (count > 500)
+  claim if result is some(found) { found.lines.size + found.wrong.size == count }
+  claim if result is some(found) {
+    found.lines.all_distinct(line => line.mark)
+      and every line in found.lines { not reported.has(line.mark) }
+  }
+
   typed = text.lines().map(line => unicode.trim(line))
   if typed.count(line => not line.is_empty()) > max_lines { return none }
 
   var entries = Entries {}, earlier = Map<Mark, Int>()
   for index, line in typed {
+    invariant entries.lines.size + entries.wrong.size
+      == typed[..index].count(it => not it.is_empty())
+    invariant entries.lines.all_distinct(it => it.mark)
+    invariant every it in entries.lines { earlier.has(it.mark) and not reported.has(it.mark) }
+
     if line.is_empty() { continue }
     number = index + 1
     right = read_line(line, number, reported, edit earlier) catch mistake {

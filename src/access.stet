@@ -64,8 +64,30 @@ pub fn prints(db: State, user: User, trackway_id: Str) -> List<Print> {
 
 // The groups of a trackway's prints that have an unnamed one.
 pub fn groups_to_review(db: State, user: User, trackway_id: Str) -> List<Group> {
+  claim if succeeds and db.has_one_foot_each() {
+    every group in result { is_of_one_foot(db, trackway_id, group) }
+  }
+
   print_length = trackway(db, user, trackway_id).print_length
-  groups.of(prints(db, user, trackway_id), reports(db, user, trackway_id), print_length)
+  saved = prints(db, user, trackway_id)
+  found = groups.of(saved, reports(db, user, trackway_id), print_length)
+  prove every print in saved { print.report_ids.size > 0 }
+  prove every group in found {
+    if db.has_one_foot_each() { is_of_one_foot(db, trackway_id, group) }
+  } by {
+    prove groups.is_made_of(group, saved)
+    prove group.has_report(group.members[0].print.report_ids[0])
+  }
+
+  found
+}
+
+pub spec fn is_of_one_foot(db: State, trackway_id: Str, group: Group) -> Bool {
+  (any id: Text { group.has_report(id) }) and every id: Text {
+    if group.has_report(id) {
+      db.reports.row((trackway_id, id))?.sighting.foot == group.place.foot
+    }
+  }
 }
 
 // A trackway's checks, oldest first.

@@ -76,23 +76,176 @@ export mutation confirm(
   trackway_id: Text,
   seen: Seen<List<Ticked>>,
 ) -> Int {
+  // Each group that was ticked is still waiting, just as it was shown, and is clear.
+  claim if succeeds {
+    access.groups_to_review(old db, user, trackway_id) returns current
+      and every ticked in seen.value { may_confirm(ticked, current) }
+  }
+
+  // It joins just the reports that were shown together, and changes no measurement.
+  claim if succeeds and (old db).is_valid() {
+    (every ticked in seen.value { is_one_print(db, trackway_id, ticked) })
+      and has_touched_only(old db, db, trackway_id, seen.value)
+  }
+
+  claim if succeeds {
+    result == seen.value.size and has_same_measurements(old db, db)
+  }
+
   access.check_scientist(tx, "confirm a group")
   waiting = access.groups_to_review(db, user, trackway_id)
   db.declare_join()
-  var confirmed = Set<Text>()
-  for ticked in seen.value {
-    check_is_as_shown(db, trackway_id, waiting, ticked)
-    report_ids = ticked.group.report_ids()
-    if report_ids.any(id => confirmed.has(id)) { fail refusal(ticked.group, "was sent twice") }
-    print = NamedPrint { name: ticked.name, foot: ticked.group.place.foot }
-    gather(edit db, trackway_id, report_ids, tx.new_id(), print)
-    confirmed.extend(report_ids)
-  }
-
+  gather_each(edit db, edit tx, trackway_id, seen.value, waiting)
   seen.value.size
 }
 
+fn gather_each(edit db: State, edit tx: Tx, trackway_id: Text, all: [Ticked], waiting: [Group]) {
+  spec is_sound = (old db).is_valid()
+    and every group in waiting { access.is_of_one_foot(old db, trackway_id, group) }
+  claim if succeeds {
+    every it in all { may_confirm(it, waiting) }
+  }
+
+  claim if succeeds {
+    has_same_measurements(old db, db) and has_distinct_new_names(old db, db)
+  }
+
+  claim if succeeds and is_sound {
+    db.is_valid() and has_touched_only(old db, db, trackway_id, all)
+  }
+
+  claim if succeeds and is_sound {
+    every it in all { is_one_print(db, trackway_id, it) }
+  }
+
+  var confirmed = Set<Text>()
+  for done, ticked in all {
+    invariant every it in all[..done] { may_confirm(it, waiting) }
+    invariant every id: Text {
+      confirmed.has(id) == any it in all[..done] { it.group.has_report(id) }
+    }
+
+    invariant has_same_measurements(old db, db)
+    invariant if is_sound { db.is_valid() }
+    invariant if is_sound { has_touched_only(old db, db, trackway_id, all[..done]) }
+
+    invariant if is_sound {
+      every it in all[..done] { is_one_print(db, trackway_id, it) }
+    }
+
+    invariant has_distinct_new_names(old db, db)
+
+    check_is_as_shown(db, trackway_id, waiting, ticked)
+    report_ids = ticked.group.report_ids()
+    if report_ids.any(it => confirmed.has(it)) { fail refusal(ticked.group, "was sent twice") }
+    (id, print) = (tx.new_id(), NamedPrint { name: ticked.name, foot: ticked.group.place.foot })
+    spec before = db
+    gather(edit db, trackway_id, report_ids, id, print)
+    proof names_stay_distinct(old db, before, db, (trackway_id, id), print)
+    prove if is_sound { db.is_valid() }
+    prove every it in all[..done + 1] {
+      if is_sound { is_one_print(db, trackway_id, it) }
+    } by {
+      is_one_print_after(before, db, trackway_id, id, print, report_ids, it)
+    }
+
+    confirmed.extend(report_ids)
+  }
+}
+
+spec fn may_confirm(ticked: Ticked, waiting: [Group]) -> Bool {
+  waiting.has(ticked.group)
+    and ticked.group.doubts.is_empty()
+    and (ticked.group.name is none or ticked.group.name == ticked.name)
+}
+
+// A print has the name that was shown, and the group's reports, and no others.
+spec fn is_one_print(db: State, trackway_id: Text, ticked: Ticked) -> Bool {
+  every id: Text {
+    if ticked.group.has_report(id) {
+      db.reports.row((trackway_id, id))?.standing is some(:part_of(print_id))
+        and db.prints.row((trackway_id, print_id))?.name == ticked.name
+        and every key: Key {
+          db.is_in(key, (trackway_id, print_id))
+            == (key.0 == trackway_id and ticked.group.has_report(key.1))
+        }
+    }
+  }
+}
+
+spec fn has_touched_only(before: State, after: State, trackway_id: Text, ticked: [Ticked]) -> Bool {
+  every key: Key {
+    after.reports.row(key) == before.reports.row(key)
+      or (key.0 == trackway_id and any it in ticked { it.group.has_report(key.1) })
+  }
+}
+
+spec fn has_same_measurements(before: State, after: State) -> Bool {
+  every key: Key {
+    after.reports.row(key)?.sighting == before.reports.row(key)?.sighting
+      and after.reports.row(key)?.ranger_id == before.reports.row(key)?.ranger_id
+  }
+}
+
+// Gathering a group's reports makes it one print, and leaves any other group as one.
+proof fn is_one_print_after(
+  before: State,
+  after: State,
+  trackway_id: Text,
+  id: Text,
+  print: NamedPrint,
+  report_ids: [Text],
+  ticked: Ticked,
+) {
+  spec is_gathered = after.is_valid()
+    and has_gathered(before, after, (trackway_id, id), report_ids)
+    and has_added_only(before, after, (trackway_id, id), print)
+  claim if is_gathered
+      and print.name == ticked.name
+      and (every it: Text { report_ids.has(it) == ticked.group.has_report(it) }) {
+    is_one_print(after, trackway_id, ticked)
+  }
+
+  claim if is_gathered
+      and is_one_print(before, trackway_id, ticked)
+      and (every it in report_ids { not ticked.group.has_report(it) }) {
+    is_one_print(after, trackway_id, ticked)
+  }
+}
+
+spec fn has_distinct_new_names(before: State, after: State) -> Bool {
+  every key: Key {
+    if after.prints.row(key) is some(row) and before.prints.row(key) != row {
+      namesakes(after, (key.0, unicode.name_key(row.name))) <= 1
+    }
+  }
+}
+
+spec fn adds_no_namesake(before: State, after: State) -> Bool {
+  every name: Key {
+    namesakes(after, name) <= 1 or namesakes(after, name) <= namesakes(before, name)
+  }
+}
+
+proof fn names_stay_distinct(
+  first: State,
+  before: State,
+  after: State,
+  added: Key,
+  print: NamedPrint,
+) {
+  require has_distinct_new_names(first, before) and has_added_only(before, after, added, print)
+  require adds_no_namesake(before, after)
+    and namesakes(after, (added.0, unicode.name_key(print.name))) <= 1
+  claim has_distinct_new_names(first, after)
+}
+
+// How many prints have this key in the index of names.
+spec fn namesakes(db: State, name: Key) -> Int { db.prints.rows_with(it => it.name, name).size() }
+
 fn check_is_as_shown(db: State, trackway_id: Str, waiting: [Group], ticked: Ticked) {
+  claim if succeeds { may_confirm(ticked, waiting) }
+
   Ticked { group, name } = ticked
   now = waiting.first_where(it => it.id == group.id) else fail refusal(group, "has changed")
   if not now.doubts.is_empty() { fail refusal(group, "is no longer clear") }
@@ -159,6 +312,12 @@ fn gather(edit db: State, trackway_id: Str, report_ids: [Text], id: Text, print:
   }
 
   claim if succeeds { has_added_only(old db, db, (trackway_id, id), print) }
+  claim if succeeds { has_same_measurements(old db, db) }
+  claim if succeeds {
+    namesakes(db, (trackway_id, unicode.name_key(print.name))) <= 1
+  }
+
+  claim if succeeds { adds_no_namesake(old db, db) }
 
   db.prints.insert((trackway_id, id), print)
   for done, report_id in report_ids {
@@ -178,8 +337,10 @@ fn gather(edit db: State, trackway_id: Str, report_ids: [Text], id: Text, print:
       has_gathered(old db, db, (trackway_id, id), report_ids[..done])
     }
 
-    invariant every key: Key {
-      db.reports.row(key)?.sighting == (old db).reports.row(key)?.sighting
+    invariant has_same_measurements(old db, db)
+    invariant every name: Key {
+      name == (trackway_id, unicode.name_key(print.name))
+        or namesakes(db, name) <= namesakes(old db, name)
     }
 
     invariant has_added_only(old db, db, (trackway_id, id), print)

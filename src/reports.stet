@@ -3,7 +3,7 @@ import calls { Edit, Seen }
 import server/backend { Tx, User }
 import ../share/notebook { Line, Mark }
 import ./access
-import ./records { Day, Report, Sighting }
+import ./records { Day, Key, Report, Sighting }
 import ./state { State }
 
 export mutation add(
@@ -41,10 +41,34 @@ export mutation add_day(
   seen_on: Day,
   text: Text,
 ) -> Int {
+  spec marks = marks_of(access.reports(old db, user, trackway_id), (old tx).user_id, seen_on)
+  spec entries = notebook.read(text, marks) else notebook.Entries {}
+  claim succeeds
+    == (db.trackways.row(trackway_id) is not none
+      and records.has_begun(seen_on, tx.now)
+      and entries.wrong.is_empty()
+      and entries.lines.size > 0)
+
+  // A day is saved whole or not at all, in the name of whoever entered it, and joins nothing.
+  claim if fails { identical(db, old db) }
+  claim if succeeds {
+    result == entries.lines.size
+      and has_added(old db, db, trackway_id, entries.lines, tx.user_id, seen_on)
+  }
+
+  // No print is reported twice by one ranger for one day.
+  claim if succeeds {
+    entries.lines.all_distinct(line => line.mark) and every line in entries.lines {
+      not is_reported(old db, trackway_id, tx.user_id, sighting_in(line, seen_on))
+    }
+  }
+
   _ = access.trackway(db, user, trackway_id)
   check_date(tx, seen_on)
   lines = checked_lines(text, marks_of(access.reports(db, user, trackway_id), tx.user_id, seen_on))
-  for line in lines {
+  for done, line in lines {
+    invariant has_added(old db, db, trackway_id, lines[..done], tx.user_id, seen_on)
+
     Mark { distance, foot } = line.mark
     sighting = Sighting { distance, foot, seen_on, note: line.note }
     db.reports.insert((trackway_id, tx.new_id()), Report { ranger_id: tx.user_id, sighting })
@@ -53,10 +77,57 @@ export mutation add_day(
   lines.size
 }
 
+// Each line has become one report, with no name, and no other report has changed.
+spec fn has_added(
+  before: State,
+  after: State,
+  trackway_id: Text,
+  lines: [Line],
+  ranger_id: Text,
+  day: Day,
+) -> Bool {
+  after.reports.count_in(:all) == before.reports.count_in(:all) + lines.size
+    and (every line in lines {
+      any id: Text {
+        before.reports.row((trackway_id, id)) is none
+          and after.reports.row((trackway_id, id))
+            == Report { ranger_id, sighting: sighting_in(line, day), standing: :unnamed }
+      }
+    })
+    and every key: Key {
+      before.reports.row(key) is none or after.reports.row(key) == before.reports.row(key)
+    }
+}
+
+spec fn sighting_in(line: Line, day: Day) -> Sighting {
+  Sighting { distance: line.mark.distance, foot: line.mark.foot, seen_on: day, note: line.note }
+}
+
 // What a ranger has already reported for a day, even if it has been set aside.
 fn marks_of(reports: Map<Text, Report>, ranger_id: Str, day: Day) -> Set<Mark> {
-  own = reports.values().filter(it => it.ranger_id == ranger_id and it.sighting.seen_on == day)
-  Set.of(own.map(it => Mark { distance: it.sighting.distance, foot: it.sighting.foot }))
+  claim every mark: Mark {
+    result.has(mark) == any _, it in reports { is_of(it, ranger_id, day, mark) }
+  }
+
+  var marks = Set<Mark>()
+  for _, report in reports {
+    invariant every mark: Mark {
+      marks.has(mark)
+        == any id, it in reports { not _rest.has(id) and is_of(it, ranger_id, day, mark) }
+    }
+
+    Sighting { distance, foot, seen_on, .. } = report.sighting
+    if report.ranger_id == ranger_id and seen_on == day { marks.add(Mark { distance, foot }) }
+  }
+
+  marks
+}
+
+spec fn is_of(report: Report, ranger_id: Str, day: Day, mark: Mark) -> Bool {
+  report.ranger_id == ranger_id
+    and report.sighting.seen_on == day
+    and report.sighting.distance == mark.distance
+    and report.sighting.foot == mark.foot
 }
 
 fn checked_lines(text: Str, reported: Set<Mark>) -> List<Line> {

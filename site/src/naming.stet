@@ -55,6 +55,13 @@ fn in_turn(names: [Text], count: Size) -> List<PrintName> {
   var (stem, digits, number) =
     names.filter_map(name => numbered(name)).max_by(parts => parts.2) else ("P", 1, 0)
   while offered.size < count {
+    invariant offered.size <= count and offered.all_distinct(it => unicode.name_key(it))
+    invariant every name in names { taken.has(unicode.name_key(name)) }
+    invariant every it in offered {
+      taken.has(unicode.name_key(it))
+        and every name in names { unicode.name_key(name) != unicode.name_key(it) }
+    }
+
     number += 1
     next = PrintName.of("{stem}{number.zero_pad(digits)}") else "P{number}"
     if taken.add(unicode.name_key(next)) { offered.push(next) }
