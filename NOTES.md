@@ -84,3 +84,4 @@ The brief and the tickets leave these open. Each has the answer that the app giv
 - "Confirm" makes each ticked group one named print, and says how many. A group keeps its name if it has one. The others get the names that would be offered one after another, in order along the line, and show them before the press.
 - The whole press is refused, with the reason, if a ticked group's reports or name have changed since it was shown, if it's no longer clear, or if the name shown for it has been taken. A report's day and note count, and its ranger's name doesn't. Changes elsewhere don't matter.
 - A group that changes on screen loses its tick, even if it changes back. It keeps it if only the name that it would get changes.
+- A press is refused as too large if its groups' reports come to over 16 MB, which takes about 10,000 with the longest notes. Ticking fewer gets round that.
