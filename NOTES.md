@@ -3,7 +3,7 @@
 ## Open questions
 The brief and the tickets leave these open. Each has the answer that the app gives today.
 
-- **Should the counts of what's to review be of groups?** The badges on "To review" and on the first screen count unnamed prints, and the list says how many groups it has. So a badge of 8 can stand over 6 rows.
+- **Should a day be shifted once the scientist has named or set aside one of its reports?** The ticket moves all of a day's reports, but such a report has to stay as it was measured, and a shift can't move just some. So the whole shift is refused, and the ranger is told which reports are in the way. The scientist has to release them or put them back first, one at a time, which is slow after a whole day has been confirmed.
 
 ## Rules that must always hold
 
@@ -22,6 +22,8 @@ The brief and the tickets leave these open. Each has the answer that the app giv
 - Nobody reports in someone else's name.
 - A day is saved whole or not at all, in the name of whoever entered it, and joins nothing.
 - A confirmation joins just the reports that the scientist was shown together and ticked, and changes no measurement.
+- A shift moves all of one person's reports for that trackway and day by the same amount, or none of them.
+- A shift changes nothing but those distances, and joins nothing.
 - Nobody changes or withdraws someone else's measurement, not even the scientist.
 - A report that the scientist has named or set aside stays as it was measured.
 - Nobody reports a print for a day that hasn't come yet.
@@ -74,10 +76,21 @@ The brief and the tickets leave these open. Each has the answer that the app giv
 - A line has a distance in meters, a foot and an optional note, separated by spaces or tabs. The foot is L, R, left or right, in any case. The note is the rest of the line, trimmed.
 - Each line follows the rules for a single report, and mustn't repeat the distance and foot of an earlier line, even one that's wrong itself. If any line is wrong, nothing is saved, the text stays, and every wrong line is listed with its number and reason.
 - Before saving, each line has the first label that fits the trackway as it stands, without the day's other lines: "Check the foot" if it overlaps a print of the other foot, "Seen before" if it overlaps one of its own, "As predicted" if it overlaps a prediction of its foot, or else "New". Labels never stop a save or change a measurement.
+- Pressing a wrong line's message selects that whole line in the text, without its line break, and brings it into view.
 - The lines become ordinary reports, and the ranger is told how many.
+
+### Shifting a day
+- "Shift a day" is offered to anyone who has a report on the trackway, even one that's named or set aside. They pick one of their own days there. The latest comes first, and is picked to begin with.
+- The amount is in meters, to the centimeter, and may be negative. Before saving, each of their reports for that day is shown with its distance now and afterward.
+- Saving adds the amount to those distances, and says how many reports moved. A report may land where another of that day's was before the shift. The scientist's checks stay where they are.
+- A shift is refused, with the reason, if the amount is zero or finer than a centimeter, if a distance would end up outside 0 to 2,000 m, or if one of the reports is named or set aside.
+- It's also refused if one of that person's reports for the day has been added, withdrawn or corrected since they were shown, even in its note. The server compares them as they stand, so a change that has been undone doesn't count. Nor do changes elsewhere.
+- If such a change reaches the screen while the day is shown, the next press is stopped and says so. A press after that shifts the distances that are now shown.
+- A shift is refused as too large if the day's reports come to over 16 MB, which takes about 10,000 with the longest notes.
 
 ### Reviewing
 - Neighbors among one foot's prints are in one group if they're less than two print lengths apart, and a lone print is a group of one. "To review" has a row for each group that has an unnamed print, in the order of their first prints.
+- The badges on "To review" and on the first screen count unnamed prints, and not groups.
 - A group is doubtful if two of its prints don't overlap, two have names, two were reported by one ranger for one day, or one overlaps a print of the other foot. Reports that are already one print raise no doubt about each other.
 - A doubtful row gives all its reasons, and offers a name or a join for each unnamed print. Any print in any row opens its dialog, where it can be named, joined or set aside.
 - Every other group is clear, and has a box, unticked at first. A page has up to 100 rows, and "Tick all" and "Confirm" cover only that page. Ticks on another page wait there.
