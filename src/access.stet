@@ -5,7 +5,7 @@ import calls
 import server/backend { Tx, User }
 import server/private_rows
 import ./groups { Group }
-import ./records { Directions, NamedPrint, Report, Trackway }
+import ./records { Day, Directions, NamedPrint, Report, Trackway }
 import ./roles { Role }
 import ./spots { ListedCheck }
 import ./state { State }
@@ -116,4 +116,24 @@ pub fn report_to_change(db: State, tx: Tx, trackway_id: Str, id: Str) -> Report 
   saved = report(db, trackway_id, id)
   if change_refusal(tx.user_id, saved) is some(reason) { fail calls.forbidden(reason) }
   saved
+}
+
+// All of this person's reports of a trackway for one day, by id. They're changed together, so one
+// that may not be changed refuses them all.
+pub fn day_to_change(
+  db: State,
+  user: User,
+  tx: Tx,
+  trackway_id: Str,
+  day: Day,
+) -> Map<Text, Report> {
+  var own = reports(db, user, trackway_id)
+  own.retain((_, saved) => saved.ranger_id == tx.user_id and saved.sighting.seen_on == day)
+  if own.any((_, saved) => change_refusal(tx.user_id, saved) is not none) {
+    fail calls.forbidden(
+      "Nothing was shifted. A report that the scientist has named or set aside stays as it was measured. Ask them to release it or put it back."
+    )
+  }
+
+  own
 }

@@ -140,7 +140,8 @@ fn do_fieldwork(ranger: TestClient, scientist: TestClient, name: Str) {
     Server.prints.set_aside(trackway_id, ids[0], Seen.of(sighting("L0.98")), "A crack")
   )
   park.report(ranger, "R1.80 R3.40")
-  _ = park.report_day(ranger, "4.20 L")
+  _ = park.report_day(ranger, "4.50 L")
+  _ = park.shift(ranger, "2026-04-12", -0.30)
   for verdict in [Verdict.nothing_there, :look_here] { park.check(0, verdict) }
   checked = park.survey().spots[0].checked else panic("it was just checked")
   scientist.send(Server.checks.clear(trackway_id, Seen.of(checked)))

@@ -5,6 +5,7 @@ import test_tabs { BrowserTab, css }
 import time
 import server/scenarios { Reply, TestClient }
 import ../share/measures { Distance, Foot, Meters }
+import ../share/shifting { Amount }
 import ./account { joined, signed_in }
 import ./checks
 import ./groups { Group }
@@ -12,6 +13,7 @@ import ./prints { Ticked }
 import ./records { Sighting, Verdict }
 import ./reports
 import ./reviews
+import ./shifts { Shown }
 import ./surveys { Survey }
 import ./trackways
 import ./trail { Print }
@@ -56,6 +58,19 @@ pub fn steady_lines(count: Int) -> Text {
   List
     .filled_by(count, i => "{Meters.units(80 * i)} {if i % 2 == 0 { "L" } else { "R" }}")
     .join("\n")
+}
+
+// A ranger's reports for a day, as they'd be shown before a shift.
+pub fn Park.shown_day(self, ranger: TestClient, day: Str) -> Seen<List<Shown>> {
+  survey = ranger.send(Server.surveys.of(@trackway_id))
+  all = (survey.reports + survey.set_aside).sorted_by(it => it.id[..])
+  own = all.filter(it => it.is_own and it.sighting.seen_on == date(day))
+  Seen.of(own.map(it => Shown { id: it.id, sighting: it.sighting }))
+}
+
+// Returns how many reports moved.
+pub fn Park.shift(self, ranger: TestClient, day: Str, amount: Amount) -> Int {
+  ranger.send(Server.shifts.save(@trackway_id, date(day), @shown_day(ranger, day), amount))
 }
 
 // Writes a print as `sighting` reads it.

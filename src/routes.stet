@@ -10,6 +10,7 @@ import ./prints
 import ./reports
 import ./reset
 import ./reviews
+import ./shifts
 import ./state { database }
 import ./surveys
 import ./trackways
@@ -28,8 +29,12 @@ pub fn add(edit router: backend.Router) {
   overview.add_routes(edit router)
   people.add_routes(edit router)
 
-  // A confirmation sends back every report of 100 groups, with its note.
-  router.with(http.Options { max_body: 16_000_000 }, group => prints.add_routes(edit group))
+  // A confirmation sends back every report of 100 groups, with its note, and a shift those of a day.
+  router.with(http.Options { max_body: 16_000_000 }, group => {
+    prints.add_routes(edit group)
+    shifts.add_routes(edit group)
+  })
+
   reports.add_routes(edit router)
   reset.add_routes(edit router)
   reviews.add_routes(edit router)
