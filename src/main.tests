@@ -2,14 +2,16 @@
 import calls { Edit, Seen }
 import test_tabs { BrowserTab }
 import server/scenarios { TestClient, kill, start, wait }
+import ../share/shifting { Amount }
 import ./account { joined }  // so that stet eval has it
-import ./fieldwork { Park, date, open_park, sighting }
+import ./fieldwork { Park, date, open_park, sighting, written }
 import ./groups { Group, Member }
 import ./overview
 import ./prints { Pair, Ticked }
 import ./records { Sighting }
 import ./reports
 import ./rhythm { Place }
+import ./shifts
 import ./trackways { Details }
 import ./trail { Print }
 
@@ -35,12 +37,20 @@ type Pick = Int where 0 <= it < 6
 type Reporter = ann | scientist
 type Name = p1 | p2
 
+// These are long, so that marks either overlap or stay far apart. The last takes L1.20 to the end.
+table Shift  | amount: Amount {
+  back       | -10.00
+  forward    | 10.00
+  to_the_end | 1998.80
+}
+
 // A Pick is the position of a mark to report, or of a report that has been made.
 type Action =
   | report(Reporter, Pick)
   | report_day(Reporter, Pick, Pick)
   | correct(Reporter, Pick, Pick)
   | withdraw(Reporter, Pick)
+  | shift(Reporter, Shift)
   | name(Pick, Name)
   | join(Pick, Pick, Name)
   | confirm(Pick, Name)
@@ -67,6 +77,16 @@ fn after(action: Action, take entries: List<Entry>) -> List<Entry>? {
     :withdraw(reporter, i) => {
       if not is_free(entries[i]) or entries[i].reporter != reporter { return none }
       _ = entries.remove(i)
+    }
+    :shift(reporter, shift) => {
+      if not entries.any(it => it.reporter == reporter) { return none }
+      for edit entry in entries {
+        if entry.reporter != reporter { continue }
+        was = sighting(entry.mark)
+        at = was.distance.units + shift.amount.units
+        if not is_free(entry) or at < 0 or at > 200_000 { return none }
+        entry.mark = written(was.foot, at)
+      }
     }
     :name(i, name) => return named(entries, print_with(entries, i), name)
     :join(i, j, name) => {
@@ -163,6 +183,11 @@ fn send(action: Action, park: Park) -> Int {
       seen = Seen.of(saved[i].sighting)
       client_of(reporter, park).post_call(Server.reports.withdraw(id, saved[i].id, seen))
     }
+    :shift(reporter, shift) => {
+      ranger = client_of(reporter, park)
+      seen = park.shown_day(ranger, "2027-02-10")
+      ranger.post_call(Server.shifts.save(id, date("2027-02-10"), seen, shift.amount))
+    }
     :name(i, name) => {
       print = print_of(survey.trail.prints, saved[i].id)
       sam.post_call(Server.prints.set_name(id, Seen.of(print), name.name))
@@ -209,7 +234,7 @@ fn group_of(shown: [Group], print: Print) -> Group {
 
 fn picks_a_report(action: Action, count: Int) -> Bool {
   match action {
-    :report(_, _) | :report_day(_, _, _) | :crash => true
+    :report(_, _) | :report_day(_, _, _) | :shift(_, _) | :crash => true
     :correct(_, i, _) | :withdraw(_, i) => i < count
     :name(i, _) | :confirm(i, _) | :set_aside(i) | :release(i) => i < count
     :join(i, j, _) => i < count and j < count
@@ -258,6 +283,16 @@ test "the server agrees with the list while days are reported and groups are con
     :confirm(4, :p1), :join(4, 5, :p1), :confirm(4, :p2), :confirm(4, :p2), :set_aside(1),
     :set_aside(2), :confirm(0, :p2), :set_aside(3), :confirm(3, :p2), :confirm(0, :p1), :crash,
     :confirm(0, :p2), :release(0), :confirm(0, :p1),
+  ]))
+}
+
+test "the server agrees with the list while days are shifted" with scenarios {
+  play(() => compare([
+    :shift(:scientist, :forward), :report_day(:scientist, 0, 2), :shift(:ann, :back),
+    :shift(:ann, :to_the_end), :shift(:ann, :forward), :report(:ann, 0), :shift(:ann, :back),
+    :name(5, :p1), :shift(:scientist, :forward), :shift(:ann, :forward), :release(5),
+    :set_aside(4), :shift(:ann, :forward), :release(4), :crash, :shift(:ann, :forward),
+    :shift(:scientist, :back), :shift(:scientist, :to_the_end), :shift(:scientist, :forward),
   ]))
 }
 

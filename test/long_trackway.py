@@ -1,6 +1,6 @@
 #!/usr/bin/env python3
-"""Has the built server survey 600 m of trackway, about the longest known, over four seasons, and
-take 20 of the longest days from their lines to named prints."""
+"""Has the built server survey 600 m of trackway, about the longest known, over four seasons,
+take 20 of the longest days from their lines to named prints, and shift a day of 10,000 reports."""
 import http.cookiejar
 import json
 import os
@@ -17,9 +17,10 @@ browser = urllib.request.build_opener(
 )
 
 
-def call(export, **arguments):
+def call(export, ensure_ascii=True, **arguments):
     headers = {"content-type": "application/json", "origin": URL}
-    request = urllib.request.Request(f"{URL}/_calls/{export}", json.dumps(arguments).encode(), headers)
+    body = json.dumps(arguments, ensure_ascii=ensure_ascii).encode()
+    request = urllib.request.Request(f"{URL}/_calls/{export}", body, headers)
     return json.loads(browser.open(request, timeout=30).read() or "null")
 
 
@@ -76,12 +77,31 @@ def review_it():
     assert found == [(f"P{step}", step * 80 + 10, 20) for step in range(500)]
 
 
+def shift_it():
+    details = {"name": "Salt Flat", "animal": "", "print_length": 5, "directions": ""}
+    trackway_id = call("trackways/add", details=details)
+    for done in range(0, 10_000, 500):
+        lines = [f"{step / 10} {foot_of(step)} {'🦖' * 300}" for step in range(done, done + 500)]
+        call("reports/add_day", trackway_id=trackway_id, seen_on=DAYS[0], text="\n".join(lines))
+
+    before = call("surveys/of", trackway_id=trackway_id)["reports"]
+    seen = [{"id": it["id"], "sighting": it["sighting"]} for it in before]
+    started = time.monotonic()
+    shift = {"trackway_id": trackway_id, "seen_on": DAYS[0], "seen": seen, "amount": 0.2}
+    assert call("shifts/save", ensure_ascii=False, **shift) == 10_000  # in UTF-8, as a page sends it
+    print(f"shifted 10,000 reports in {time.monotonic() - started:.2f} s")
+    for step, report in enumerate(before):
+        report["sighting"]["distance"] = (step + 2) / 10
+    assert call("surveys/of", trackway_id=trackway_id)["reports"] == before
+
+
 settings = {"ADMIN_EMAIL": "admin@example.com", "ADMIN_PASSWORD": "a-password", "DATA": "data"}
 server = subprocess.Popen([os.environ["PROGRAM"]], env=os.environ | settings, stderr=subprocess.DEVNULL)
 try:
     wait_for_server()
     survey_it()
     review_it()
+    shift_it()
 finally:
     server.terminate()
     server.wait()
