@@ -29,7 +29,8 @@ pub fn add(edit router: backend.Router) {
   overview.add_routes(edit router)
   people.add_routes(edit router)
 
-  // A confirmation sends back every report of 100 groups, with its note, and a shift those of a day.
+  // A confirmation sends back every report of 100 groups, with its note, and a shift those of a
+  // day.
   router.with(http.Options { max_body: 16_000_000 }, group => {
     prints.add_routes(edit group)
     shifts.add_routes(edit group)

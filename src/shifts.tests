@@ -1,8 +1,9 @@
 import calls { Edit }
-import server/scenarios { TestClient, anonymous, kill, start }
+import test_tabs { BrowserTab, css }
+import server/scenarios { TestClient, anonymous, becomes_true, kill, start, wait }
 import ../share/measures { Meters }
 import ./account { joined }
-import ./fieldwork { Park, date, first_wins, open_park, sighting, steady_lines, written }
+import ./fieldwork { Park, column, date, first_wins, open_park, sighting, steady_lines, written }
 import ./groups { described }
 import ./main { play }
 import ./prints
@@ -243,5 +244,168 @@ test "a day is shifted whole or not at all, even if the server crashes or its di
     kept = prints_of(park, bo)
     expect kept == as_measured or kept == put_right
     expect same_call.send(saving) == 5 and prints_of(park, bo) == put_right
+  })
+}
+
+// ## On the screen
+
+fn about_to_shift(park: Park, ranger: TestClient, amount: Str) -> BrowserTab {
+  tab = park.open(ranger)
+  tab.click("Shift a day")
+  tab.type("Amount to add (m)", amount)
+  tab
+}
+
+test "a ranger sees each distance now and afterward, saves once, and is told how many moved"
+    with test_tabs {
+  play(() => {
+    (park, bo) = two_days()
+    tab = about_to_shift(park, bo, "-0.30")
+    expect tab.texts(css("option")) == ["Oct 3, 2026"]
+    expect column(tab, 2) == ["0.72 m", "1.48 m", "2.30 m", "4.70 m", "5.52 m"]
+    expect column(tab, 3) == ["0.42 m", "1.18 m", "2.00 m", "4.40 m", "5.22 m"]
+    expect tab.texts(css("tbody tr:nth-child(2) q")) == ["heel only"]
+    expect prints_of(park, bo) == as_measured
+
+    tab.set_network(each(:ok, :lost_request(1), :lost_reply(1), :repeat(5s)))
+    tab.click("Save shift")
+    expect becomes_true(45s, () => tab.is_visible("Moved 5 reports."))
+    wait(10s)
+    expect prints_of(park, bo) == put_right and tab.texts(css(".stats dd"))[0] == "0.81 m"
+    tab.click("Shift a day")
+    expect tab.value("Amount to add (m)") == "" and column(tab, 3) == [""; 5]
+  })
+}
+
+test "a person is offered just their own days, and shifts the one that they pick" with test_tabs {
+  play(() => {
+    (park, bo) = two_days()
+    expect not park.open(park.scientist).is_visible("Shift a day")
+    direct = park.scientist.open_tab("/trackways/{park.trackway_id}/shift")
+    expect direct.is_visible("You have no reports on this trackway.")
+
+    park.report(bo, "L7.10", day: "2026-10-04")
+    park.report(bo, "R8.00 L0.10", day: "2025-01-01")
+    park.report(park.ann, "R6.30", day: october)
+    tab = about_to_shift(park, bo, "+.3")
+    expect tab.texts(css("option")) == ["Oct 4, 2026", "Oct 3, 2026", "Jan 1, 2025"]
+    expect column(tab, 3) == ["7.40 m"]
+    tab.type("Day seen", october)
+    expect column(tab, 2).size == 5
+    tab.type("Day seen", "2025-01-01")
+    expect column(tab, 1) == ["Left", "Right"] and column(tab, 3) == ["0.40 m", "8.30 m"]
+    tab.click("Save shift")
+    expect tab.is_visible("Moved 2 reports.")
+    expect prints_of(park, bo, day: "2025-01-01") == "R8.30 L0.40"
+    expect prints_of(park, bo) == as_measured and prints_of(park, bo, day: "2026-10-04") == "L7.10"
+  })
+}
+
+test "an amount that's refused is explained, and can be corrected" with test_tabs {
+  play(() => {
+    (park, bo) = two_days()
+    (amount, reason, afterward) = each(
+      ("0", "Enter an amount other than zero.", ""),
+      ("0.305", "Enter a plain number such as 1.50, with at most 2 decimal places.", ""),
+      ("-0.73", "The left print at 0.72 m would end up outside 0 to 2,000 meters.", "Off the line"),
+      ("1994.49", "The left print at 5.52 m would end up outside 0 to 2,000 meters.", "1995.21 m"),
+    )
+
+    tab = about_to_shift(park, bo, "1")
+    tab.type("Amount to add (m)", amount)
+    tab.click("Save shift")
+    expect tab.is_visible(reason) and column(tab, 3)[0] == afterward
+    expect prints_of(park, bo) == as_measured
+    tab.type("Amount to add (m)", "-0.72")
+    tab.click("Save shift")
+    expect prints_of(park, bo) == "L0.00 R0.76 L1.58 R3.98 L4.80"
+  })
+}
+
+test "two open screens don't shift a day twice" with test_tabs {
+  play(() => {
+    (park, bo) = two_days()
+    (first, second) = (about_to_shift(park, bo, "-0.30"), about_to_shift(park, bo, "-0.30"))
+    has_heard = each(false, true)
+    if not has_heard { second.set_network(:offline) }
+    first.click("Save shift")
+    wait(20s)
+    expect column(second, 2)[0] == (if has_heard { "0.42 m" } else { "0.72 m" })
+    second.set_network(:ok)
+    second.click("Save shift")
+    wait(5s)
+    expect second.screen().contains("changed since") and column(second, 2)[0] == "0.42 m"
+    expect prints_of(park, bo) == put_right
+  })
+}
+
+test "a press is stopped just if that day has changed, whether or not the page has heard"
+    with test_tabs {
+  set_time_limit(2m)
+  play(() => {
+    (park, bo) = two_days()
+    tab = about_to_shift(park, bo, "-0.30")
+    meanwhile = each(Meanwhile.added, :corrected, :withdrawn, :added_next_day, :anns_corrected)
+    bring_about(meanwhile, park, bo)
+    before = park.survey()
+    wait(each(0s, 20s))
+    tab.click("Save shift")
+    if meanwhile.stops_it {
+      expect tab.screen().contains("changed since") and park.survey() == before
+      wait(20s)
+      tab.click("Save shift")
+    }
+
+    expect prints_of(park, bo).starts_with("L0.42 R1.18")
+  })
+}
+
+test "if the picked day's reports go, no other day takes its place" with test_tabs {
+  play(() => {
+    (park, bo) = two_days()
+    park.report(bo, "L7.10", day: "2026-10-04")
+    (tab, last) = (about_to_shift(park, bo, "-0.30"), report_at(park, "L7.10"))
+    bo.send(Server.reports.withdraw(park.trackway_id, last.id, Seen.of(last.sighting)))
+    expect becomes_true(15s, () => tab.is_visible("You have no reports left for that day."))
+    for _ in 0..2 { tab.click("Save shift") }
+    expect tab.is_visible("You have no reports here for that day.")
+    expect prints_of(park, bo) == as_measured
+  })
+}
+
+test "the screen says which of a day's reports keep it from being shifted" with test_tabs {
+  play(() => {
+    (park, bo) = two_days()
+    stray = report_at(park, "R1.48")
+    park.name(9, "P1")
+    park.scientist.send(
+      Server.prints.set_aside(park.trackway_id, stray.id, Seen.of(stray.sighting), "A crack")
+    )
+
+    tab = about_to_shift(park, bo, "-0.30")
+    expect column(tab, 3) == ["0.42 m", "Set aside", "2.00 m", "4.40 m", "Named"]
+    expect tab.screen().contains("has named or set aside 2 of its reports")
+    tab.click("Save shift")
+    expect tab.screen().contains("Nothing was shifted.") and prints_of(park, bo) == as_measured
+  })
+}
+
+test "a long day can be shifted on a phone, with the longest word in a note" with test_tabs {
+  set_time_limit(3m)
+  play(() => {
+    (park, word) = (open_park(), "W".repeat(300))
+    _ = park.report_day(park.scientist, "{steady_lines(500)} {word}", day: april)
+    tab = park.open(park.scientist)
+    tab.resize(360, 740)
+    expect not tab.overflows_horizontally(css("html"))
+    tab.click("Shift a day")
+    tab.type("Amount to add (m)", "1600")
+    expect tab.attribute("Amount to add (m)", "inputmode") is none and column(tab, 3).size == 100
+    tab.click(css("form nav button", text: "5"))
+    expect column(tab, 3).last() == "1999.20 m" and tab.texts(css("tbody q")) == [word]
+    expect not tab.overflows_horizontally(css("html, td, q"))
+    expect tab.bounding_boxes(css("td, select, input")).all(it => it.x + it.width <= 360.0)
+    tab.click("Save shift")
+    expect tab.is_visible("Moved 500 reports.") and park.print(0).place.at == 160_000
   })
 }

@@ -12,6 +12,7 @@ import ./joining
 import ./people_screen
 import ./reset_screens
 import ./review_panel
+import ./shift_screen
 import ./trackway_screen
 import ./welcome { Welcome }
 

@@ -12,6 +12,7 @@ import ./prints_table { PrintsTable }
 import ./report_form { NewReportDialog }
 import ./reports_table { ReportsTable }
 import ./review_panel { ReviewPanel }
+import ./shift_screen
 import ./spot_dialog { SpotDialog }
 import ./trackway_form { EditTrackwayDialog }
 
@@ -38,6 +39,11 @@ view TrackwayScreen(id: Text, edit tab: Tab = :gaps) at "/trackways/{id}" in She
     <a class="button ghost" href="/trackways/{id}/sheet">
       <Icon name={icons.printer}/>"Field sheet"
     </a>
+    if not shift_screen.own_reports(@survey).is_empty() {
+      <a class="button ghost" href="/trackways/{id}/shift">
+        <Icon name={icons.move_horizontal}/>"Shift a day"
+      </a>
+    }
     <a class="button" href="/trackways/{id}/day">
       <Icon name={icons.notebook_pen}/>"Report a day"
     </a>

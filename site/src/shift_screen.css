@@ -1,0 +1,2 @@
+.shift { max-width: 40rem }
+q { display: block; font-style: italic }
