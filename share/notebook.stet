@@ -86,6 +86,13 @@ fn read_line(line: Str, number: Int, reported: Set<Mark>, edit earlier: Map<Mark
   Line { number, mark, note: Note.of(note) else fail Mistake.long_note }
 }
 
+// Where the line with this number starts and ends in the text, in bytes, without its line break.
+pub fn span_of_line(text: Str, number: Int) -> (Int, Int)? {
+  var from = 0
+  for _ in 1..number { from += (try text[from..].find('\n')) + 1 }
+  (from, from + text[from..].cut('\n').0.size)
+}
+
 const separators = ascii_set(" \t")
 
 // The first word, and the rest, trimmed.

@@ -87,3 +87,13 @@ test "any text can be read, and no line goes missing" (text: Text) {
   expect entries.lines.size + entries.wrong.size
     == "1 L {text}".lines().count(line => not unicode.words(line).is_empty())
 }
+
+test "a line is found by the number that it's read with" (lines: List<Text>) {
+  typed = lines.map(line => line.replace("\n", "").replace("\r", "")) + ["the last"]
+  text = typed.join("\n")
+  for index, line in typed {
+    expect span_of_line(text, index + 1) is some((from, to)) and text[from..to] == line
+  }
+
+  expect text.lines().size == typed.size and span_of_line(text, typed.size + 1) is none
+}

@@ -420,3 +420,56 @@ test "a day can be reported on a phone, with the longest word in a note" with te
     expect tab.is_visible("Saved 1 report.")
   })
 }
+
+// The number of the line that's this far down the field, which it finds by typing a mark there.
+fn line_shown_at(tab: BrowserTab, y: F64) -> Int {
+  tab.point_at("Lines", 20.0, y)
+  tab.pointer_down()
+  tab.pointer_up()
+  tab.press("#")
+  index = tab.value("Lines").lines().find_where(it => it.has('#')) else panic("it was just typed")
+  tab.press("backspace")
+  index + 1
+}
+
+test "pressing a wrong line's message selects just that line, and brings it into view"
+    with test_tabs {
+  set_time_limit(3m)
+  play(() => {
+    park = open_park()
+    (width, note) = each((1_280, Text("")), (360, " 🦖 café, {"half under sand ".repeat(5)}"))
+    right = steady_lines(200).replace(" L", " L{note}")
+    tab = enter_day(park, park.ann, "")
+    tab.paste("Lines", right.replace("\n93.60 R", "\n93,60 R"))
+    tab.resize(width, 740)
+    message = "Line 118: Begin with a distance in meters, to the centimeter, such as 4.20."
+    tab.scroll_by(css("h1"), 0.0, 450.0)
+    tab.click(message)
+    field = tab.bounding_box("Lines")
+    expect tab.is_focused("Lines") and field.y >= 60.0 and field.y + field.height <= 680.0
+    expect line_shown_at(tab, 15.0) < 118 and line_shown_at(tab, field.height - 15.0) > 118
+
+    tab.click(message)
+    for key in "93.60 R".chars {
+      tab.press(if key == ' ' { "space" } else { "{key}" })
+    }
+
+    expect tab.value("Lines") == right
+    tab.click("Save reports")
+    expect tab.is_visible("Saved 200 reports.")
+  })
+}
+
+test "the first line, the last and one after blank ones can each be selected" with test_tabs {
+  set_time_limit(2m)
+  play(() => {
+    park = open_park()
+    tab = enter_day(park, park.ann, "é\n\n \n  1 X \n2 L\n1 Y")
+    for position in [2, 3, 1] {
+      tab.click(css(".wrong-lines li:nth-child({position}) button"))
+      tab.press("{position}")
+    }
+
+    expect tab.value("Lines") == "1\n\n \n2\n2 L\n3"
+  })
+}

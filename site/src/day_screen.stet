@@ -1,4 +1,5 @@
 // Where a ranger enters a whole day's prints, typed from a notebook or pasted from a spreadsheet.
+import browser
 import calls
 import locale
 import router
@@ -10,6 +11,7 @@ import ../../src/surveys { Survey }
 import ./footprint { Footprint }
 import ./labels
 import ./layout { Field, Shell }
+import ./text_lines
 import ./wording
 
 view DayScreen(id: Text) at "/trackways/{id}/day" in Shell {
@@ -40,6 +42,7 @@ view DayScreen(id: Text) at "/trackways/{id}/day" in Shell {
       <label>
         "Lines"
         <textarea
+          id="lines"
           name="text"
           value={edit @text}
           aria-describedby="lines-hint"
@@ -77,9 +80,19 @@ fn own_marks(survey: Survey, day: Day?) -> Set<Mark> {
 view WrongLines(lines: List<WrongLine>) {
   <div class="alert danger">
     <ul class="wrong-lines" aria-label="Wrong lines">
-      for line in lines { <li>{line.message()}</li> }
+      for line in lines {
+        <li>
+          <button type="button" class="link" on.click={go_to(line)}>{line.message()}</button>
+        </li>
+      }
     </ul>
   </div>
+}
+
+fn go_to(line: WrongLine) {
+  field = document.get_element_by_id("lines")?.as<HTMLTextAreaElement>()
+    else panic("the form has that field")
+  text_lines.select(field, line.number)
 }
 
 view LineRow(survey: Survey, line: Line) {
