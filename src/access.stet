@@ -127,8 +127,21 @@ pub fn day_to_change(
   trackway_id: Str,
   day: Day,
 ) -> Map<Text, Report> {
-  var own = reports(db, user, trackway_id)
-  own.retain((_, saved) => saved.ranger_id == tx.user_id and saved.sighting.seen_on == day)
+  claim if succeeds {
+    every id: Text {
+      result.get(id)
+        == if db.reports.row((trackway_id, id)) is some(saved)
+            and saved.ranger_id == tx.user_id
+            and saved.sighting.seen_on == day {
+              some(saved)
+            } else {
+              none
+            }
+    }
+  }
+
+  own = reports(db, user, trackway_id)
+    .filter((_, saved) => saved.ranger_id == tx.user_id and saved.sighting.seen_on == day)
   if own.any((_, saved) => change_refusal(tx.user_id, saved) is not none) {
     fail calls.forbidden(
       "Nothing was shifted. A report that the scientist has named or set aside stays as it was measured. Ask them to release it or put it back."

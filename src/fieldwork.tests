@@ -13,7 +13,7 @@ import ./prints { Ticked }
 import ./records { Sighting, Verdict }
 import ./reports
 import ./reviews
-import ./shifts { Shown }
+import ./shifts
 import ./surveys { Survey }
 import ./trackways
 import ./trail { Print }
@@ -61,11 +61,11 @@ pub fn steady_lines(count: Int) -> Text {
 }
 
 // A ranger's reports for a day, as they'd be shown before a shift.
-pub fn Park.shown_day(self, ranger: TestClient, day: Str) -> Seen<List<Shown>> {
+pub fn Park.shown_day(self, ranger: TestClient, day: Str) -> Seen<Map<Text, Sighting>> {
   survey = ranger.send(Server.surveys.of(@trackway_id))
   all = (survey.reports + survey.set_aside).sorted_by(it => it.id[..])
   own = all.filter(it => it.is_own and it.sighting.seen_on == date(day))
-  Seen.of(own.map(it => Shown { id: it.id, sighting: it.sighting }))
+  Seen.of(Map.of(own, it => (it.id, it.sighting)))
 }
 
 // Returns how many reports moved.

@@ -30,7 +30,7 @@ fn two_days() -> (Park, TestClient) {
 // A ranger's reports for a day, as in "L0.72 R1.48", oldest first.
 fn prints_of(park: Park, ranger: TestClient, day: Str = october) -> Text {
   shown = park.shown_day(ranger, day).value
-  shown.map(it => written(it.sighting.foot, it.sighting.distance.units)).join(" ")
+  shown.map((_, it) => written(it.foot, it.distance.units)).join(" ")
 }
 
 fn report_at(park: Park, print: Str) -> ListedReport {
@@ -114,8 +114,7 @@ test "the server refuses an amount that's zero or finer than a centimeter" {
     (park, bo) = (open_park(), joined("bo"))
     park.report(bo, "L0.72", day: october)
     arguments = `{"trackway_id": "TRACKWAY", "seen_on": "2026-10-03", "amount": AMOUNT, "seen": `
-      + `[{"id": "REPORT", "sighting": `
-      + `{"distance": 0.72, "foot": "left", "seen_on": "2026-10-03", "note": ""}}]}`
+      + `{"REPORT": {"distance": 0.72, "foot": "left", "seen_on": "2026-10-03", "note": ""}}}`
     body = arguments.replace("TRACKWAY", park.trackway_id).replace("REPORT", park.print(0).id)
     for (amount, status) in [("0", 400), ("0.305", 400), ("0.30", 200)] {
       expect prints_of(park, bo) == "L0.72"

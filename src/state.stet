@@ -246,6 +246,10 @@ pub spec fn State.share_a_print(self, one: Key, other: Key) -> Bool {
     and @reports.row(other)?.standing == some(:part_of(print_id))
 }
 
+pub spec fn State.differs_only_in_reports(self, before: State) -> Bool {
+  identical(self, State { ..before, reports: @reports })
+}
+
 pub proof fn new_state_is_valid() { claim State {}.is_valid() }
 
 fn is_own_or_none(report: Report?, user_id: Str) -> Bool {

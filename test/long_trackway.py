@@ -85,7 +85,7 @@ def shift_it():
         call("reports/add_day", trackway_id=trackway_id, seen_on=DAYS[0], text="\n".join(lines))
 
     before = call("surveys/of", trackway_id=trackway_id)["reports"]
-    seen = [{"id": it["id"], "sighting": it["sighting"]} for it in before]
+    seen = {it["id"]: it["sighting"] for it in before}
     started = time.monotonic()
     shift = {"trackway_id": trackway_id, "seen_on": DAYS[0], "seen": seen, "amount": 0.2}
     assert call("shifts/save", ensure_ascii=False, **shift) == 10_000  # in UTF-8, as a page sends it

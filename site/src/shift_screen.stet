@@ -8,13 +8,13 @@ import widgets/toasts
 import ../../share/measures { Distance, Meters, in_meters }
 import ../../share/shifting { Amount }
 import ../../src/records { Day }
-import ../../src/shifts { Shown }
+import ../../src/shifts
 import ../../src/surveys { ListedReport, Survey }
 import ./layout { Field, Shell }
 
-// This person's reports, even those that are set aside, in the order of their ids.
+// This person's reports, even those that are set aside.
 pub fn own_reports(survey: Survey) -> List<ListedReport> {
-  (survey.reports + survey.set_aside).filter(it => it.is_own).sorted_by(it => it.id[..])
+  (survey.reports + survey.set_aside).filter(it => it.is_own)
 }
 
 view ShiftScreen(id: Text) at "/trackways/{id}/shift" in Shell {
@@ -52,7 +52,7 @@ view ShiftScreen(id: Text) at "/trackways/{id}/shift" in Shell {
 
 // This starts over for each day, so that picking another isn't taken for a change to its reports.
 view ShiftForm(trackway_id: Text, day: Day, reports: List<ListedReport>, edit amount: Amount?) {
-  live decision = calls.deciding_on(reports.map(it => Shown { id: it.id, sighting: it.sighting }))
+  live decision = calls.deciding_on(Map.of(reports, it => (it.id, it.sighting)))
   live held = reports.count(it => not it.may_change)
 
   fn save(amount: Amount) {
