@@ -81,7 +81,7 @@ The brief and the tickets leave these open. Each has the answer that the app giv
 
 ### Shifting a day
 - "Shift a day" is offered to anyone who has a report on the trackway, even one that's named or set aside. They pick one of their own days there. The latest comes first, and is picked to begin with.
-- The amount is in meters, to the centimeter, and may be negative. Before saving, each of their reports for that day is shown with its distance now and afterward.
+- The amount is in meters, to the centimeter, and may be negative. Before saving, each of their reports for that day is shown with its distance now and afterward, in order along the line and 100 to a page. A shift covers every page.
 - Saving adds the amount to those distances, and says how many reports moved. A report may land where another of that day's was before the shift. The scientist's checks stay where they are.
 - A shift is refused, with the reason, if the amount is zero or finer than a centimeter, if a distance would end up outside 0 to 2,000 m, or if one of the reports is named or set aside.
 - It's also refused if one of that person's reports for the day has been added, withdrawn or corrected since they were shown, even in its note. The server compares them as they stand, so a change that has been undone doesn't count. Nor do changes elsewhere.

@@ -1,6 +1,6 @@
 # The Missing Footprint
 
-Rangers report the fossil prints that they can see along a trackway. The app draws all the seasons together, works out the animal's usual step, and marks where missing prints would fit. The park's scientist names the prints, says which reports are of the same one, and checks the predictions. A ranger can paste in a whole day, and the scientist can confirm a page of clear groups at one press. There's a field sheet to print, and a spreadsheet of the reports.
+Rangers report the fossil prints that they can see along a trackway. The app draws all the seasons together, works out the animal's usual step, and marks where missing prints would fit. The park's scientist names the prints, says which reports are of the same one, and checks the predictions. A ranger can paste in a whole day, or shift one that was measured from the wrong zero, and the scientist can confirm a page of clear groups at one press. There's a field sheet to print, and a spreadsheet of the reports.
 
     ADMIN_EMAIL=you@example.com ADMIN_PASSWORD=… stet run --watch
 
@@ -25,10 +25,16 @@ NOTES.md has the rules, and any open questions.
 - A prediction has just the checks of its foot that overlap it, and goes by the latest. Any other check is listed, as found exactly when a reported print of its foot overlaps it. Fetching the checks and passing them on to the page are only tested.
 
 **A day, and its review.**
-- A day is saved exactly when its trackway exists, it has begun, and it has 1 to 500 lines with none wrong. Each line then becomes one unnamed report of whoever sent it, which repeats none of theirs, and no other report changes. Otherwise nothing does. No line is skipped unless it's blank. Reading a line's distance, foot and note, and that a right line is never called wrong, are only tested.
+- A day is saved exactly when its trackway exists, it has begun, and it has 1 to 500 lines with none wrong. Each line then becomes one unnamed report of whoever sent it, which repeats none of theirs, and no other report changes. Otherwise nothing does. No line is skipped unless it's blank. Reading a line's distance, foot and note, and that a right line is never called wrong, are only tested. So is selecting a wrong line, in Chromium alone.
 - A line's label is the first that fits the survey that the page has.
 - Every unnamed print is in a group. A group's prints are of one foot, each is less than two print lengths from the next, and no other print of that foot is so near to one. It has each of the four doubts exactly when that's true of it. That it's listed once, and has its prints' own name, rangers and days, is only tested.
 - A confirmation is only saved if each group that was sent is still waiting, just as it was sent, and is clear. Each then becomes one print, with just its reports and the name that was sent, which is the group's own if it has one. No other report changes, and no measurement. That any other confirmation is accepted is only tested, as are the ticks, the pages, and that the names come in turn.
+
+**A shift.** These hold of the server. The days that are offered, the distances that are shown beforehand, and that the page sends what it showed, are only tested.
+- A shift is saved exactly when its trackway exists, the sender has reports there for that day, those are just the ones that were sent and are as they were sent, none is named or set aside, and each would end up from 0 to 2,000 m. That an amount is turned away if it's zero or finer than a centimeter is only tested.
+- Each of those reports then moves by the amount, and the count that's returned is theirs. No other report changes. If it's refused, nothing does.
+- It changes nothing but distances, so it joins nothing. It never makes one of a ranger's reports repeat another.
+- Once a shift is saved, another that was shown the same distances is refused if it comes next, whatever its amount.
 
 **Saved data.** No mutation can break these. The server also checks them on every change.
 - Only the scientist changes a trackway, names a print, joins or releases reports, sets one aside, records a check or sets someone else's name.
@@ -44,12 +50,12 @@ A new report is proved to be saved as it was sent, unless its trackway is gone, 
 
 **The compiler checks** that just one function reads the directions to a trackway, and that function takes a signed-in user. Only the scientist's query lists the accounts. Only `prints.join` and `prints.confirm` declare a join, the server never makes up what the scientist has seen, and on the page only their own buttons' views send them. That those wait for a press is only tested.
 
-**Everything else is only tested,** by `stet test --scripts`. That includes signing in and who has which role, what the screens show, the seasons, that the order of reports makes no difference, screens that are out of date, people acting at once, lost replies, crashes, and, on the built server, a 600 m trackway and 20 days of 500 lines. Generated actions compare the server with plain lists of reports and of invitations, and generated prints compare the groups with a slow model. Two tests play a scene with and without a secret, to see that no reply tells a ranger or a visitor an email address, or tells a visitor of a trackway, a report, a name or a check. They don't compare how long a reply takes, and the visitor's tries signing in only with a wrong password.
+**Everything else is only tested,** by `stet test --scripts`. That includes signing in and who has which role, what the screens show, the seasons, that the order of reports makes no difference, screens that are out of date, people acting at once, lost replies, crashes, and, on the built server, a 600 m trackway, 20 days of 500 lines and a shift of 10,000 reports. Generated actions compare the server with plain lists of reports and of invitations, and generated prints compare the groups with a slow model. Two tests play a scene with and without a secret, to see that no reply tells a ranger or a visitor an email address, or tells a visitor of a trackway, a report, a name or a check. They don't compare how long a reply takes, and the visitor's tries signing in only with a wrong password.
 
 ## Finding your way
 - src/ is the server. records.stet and state.stet have the saved data and its rules, and access.stet says who may do what. rhythm.stet, gaps.stet and trail.stet work out the step and the predictions, neither of which is ever saved. Nor are the groups, which groups.stet finds.
-- site/ is the page, which starts in site/src/app.stet. share/ has what both use, such as notebook.stet, which reads a day's lines.
-- The page uses Stet's look, data tables, dialogs, tabs, menus and toasts. The drawing doesn't use extra/zoomable, which enlarges both ways at once. A trackway is long and thin, so it scrolls sideways instead, and the seasons' names stay in view. The review and a day's lines are lists, and not data tables. A table's selection gives every row a box and goes by id, where only a clear group has one, and loses its tick when it changes. A day is typed as text, and not in the table's grid, so that a wrong line can stay as it was written.
+- site/ is the page, which starts in site/src/app.stet. share/ has what both use, such as notebook.stet, which reads a day's lines, and shifting.stet, which says where a shift puts a report.
+- The page uses Stet's look, data tables, dialogs, tabs, menus and toasts. The drawing doesn't use extra/zoomable, which enlarges both ways at once. A trackway is long and thin, so it scrolls sideways instead, and the seasons' names stay in view. The review and a day's lines are lists, and not data tables. A table's selection gives every row a box and goes by id, where only a clear group has one, and loses its tick when it changes. A day is typed as text, and not in the table's grid, so that a wrong line can stay as it was written. A shift's table is in pages of 100, since as one scrolling list it was too wide for a phone.
 - proofs/found/ has the proofs that took a long search. Commit what `stet prove` saves there.
 - After changing a saved type, run `stet accept`. `stet release` writes a release to out/.
 
