@@ -13,34 +13,40 @@ A distance that's longer than the trackway's longest step is never taken for the
 NOTES.md has the rules, and any open questions.
 
 ## What's proved, and what's tested
-`stet prove` proves these for every input, for calls that return. It takes the word of Stet's store for what its tables do.
+`stet prove` proves these for every input, for calls that return. It takes the word of Stet's store for what its tables do. Two gaps apply throughout:
+- What a screen shows, and what it sends, are only tested. So "as it was sent" doesn't prove that it's what the person saw or typed.
+- A request can be turned away before these rules apply, as when it's too large or its sender is signed out.
 
-**From reports to predictions.** These hold of the survey that the server sends. The first screen is proved to get that survey's prints, step and predictions.
+**From reports to predictions.** These hold of the survey, which is what the server sends for a trackway's screen. The first screen is proved to get that survey's prints, step and predictions.
 - Each saved report of a trackway is in exactly one print, unless it's set aside, when it's in none. Reports are one print only if they've been put in the same one. A print has its reports' foot, and lies at a median of their distances.
-- The usual step comes from those prints alone, so no prediction or check changes it. Prints of one foot that each overlap the next are a run, and the distances are those between the medians of neighboring runs of opposite feet that don't overlap, up to the longest step. The step is a median of the distances that round to one step. If more than half of all such distances are alike, with the longest under 1.5 times the shortest, it lies among those. That a median of an even number lies just halfway between the middle two is only tested. It isn't proved to be the animal's true step, and the top of this page has two cases where it isn't.
-- The usual step lies between the print length and the longest step, which is the saved one, or else eight print lengths. The survey says that the prints are too far apart exactly when there are distances to measure and all are longer than that. Showing it is only tested.
-- A gap gets predictions exactly when its nearest whole number of steps leaves 1 to 8 prints missing, those steps are within 15% of the usual one and no shorter than a print, and left and right alternate. The predictions alternate, and share the gap evenly, to the centimeter. The reason that any other gap is given is true of it, though its wording is only tested.
+- The usual step comes from those prints alone, so no prediction or check changes it. It isn't proved to be the animal's true step, and the top of this page has two cases where it isn't.
+- The step is measured between runs, which are prints of one foot that each overlap the next. Neighboring runs of opposite feet that don't overlap give a distance, from median to median, which counts unless it's over the longest step. A first median picks out the distances that round to one step, and the usual step is a median of those. That the median of an even number of values is halfway between the middle two is only tested.
+- If more than half of the distances that count are alike, the usual step lies among them. Alike means that the longest is under 1.5 times the shortest.
+- The usual step lies between the print length and the longest step, which is the saved one, or else eight print lengths. The survey says that the prints are too far apart exactly when there are distances to measure and all are longer than that.
+- A gap gets predictions exactly when its nearest whole number of steps leaves 1 to 8 prints missing, those steps are within 15% of the usual one and no shorter than a print, and left and right alternate. The predictions alternate, and share the gap evenly, to the centimeter. Any other gap is given a reason that's true of it.
 - The survey's predictions are just those of its gaps. None overlaps a reported print or another prediction.
-- The field sheet has one row for each print and prediction, in order, and a prediction's row says "Predicted." Showing those rows, and all of the drawing, are only tested.
-- A prediction has just the checks of its foot that overlap it, and goes by the latest. Any other check is listed, as found exactly when a reported print of its foot overlaps it. Fetching the checks and passing them on to the page are only tested.
+- The field sheet has one row for each print and prediction, in order, and a prediction's row says "Predicted."
+- A prediction has just the checks of its foot that overlap it, and goes by the latest. Any other check is listed, and counts as found exactly when a reported print of its foot overlaps it. Fetching the checks and passing them on to the page are only tested.
 
 **A day, and its review.**
-- A day is saved exactly when its trackway exists, it has begun, and it has 1 to 500 lines with none wrong. Each line then becomes one unnamed report of whoever sent it, which repeats none of theirs, and no other report changes. Otherwise nothing does. No line is skipped unless it's blank. Reading a line's distance, foot and note, and that a right line is never called wrong, are only tested. So is selecting a wrong line, in Chromium alone.
+- A day is saved exactly when its trackway exists, the day has begun, and it has 1 to 500 lines with none wrong. Each line then becomes one unnamed report of whoever sent it, which repeats none of theirs, and no other report changes. Otherwise nothing does. No line is skipped unless it's blank. Reading a line's distance, foot and note, and that a right line is never called wrong, are only tested.
 - A line's label is the first that fits the survey that the page has.
-- Every unnamed print is in a group. A group's prints are of one foot, each is less than two print lengths from the next, and no other print of that foot is so near to one. It has each of the four doubts exactly when that's true of it. That it's listed once, and has its prints' own name, rangers and days, is only tested.
-- A confirmation is only saved if each group that was sent is still waiting, just as it was sent, and is clear. Each then becomes one print, with just its reports and the name that was sent, which is the group's own if it has one. No other report changes, and no measurement. That any other confirmation is accepted is only tested, as are the ticks, the pages, and that the names come in turn.
+- Every unnamed print is in a group. A group's prints are of one foot, each is less than two print lengths from the next, and no other print of that foot is so near to one. A group has each of the four doubts in NOTES.md exactly when that's true of it.
+- That is proved of the grouping alone. That it's given all of the trackway's prints and the right print length, and that each group reaches the page once, with its prints' own name, rangers and days, is only tested.
+- A confirmation is only saved if each group that was sent is still waiting, just as it was sent, and that grouping finds no doubt about it. Each then becomes one print, with just its reports and the name that was sent, which is the group's own if it has one. No other report changes, and no measurement. That a valid confirmation is accepted is only tested.
+- The names that the page offers next differ from each other, and from a list of those in use. Making that list, and that the names count on in turn, are only tested.
 
-**A shift.** These hold of the server. The days that are offered, the distances that are shown beforehand, and that the page sends what it showed, are only tested.
+**A shift.**
 - A shift is saved exactly when its trackway exists, the sender has reports there for that day, those are just the ones that were sent and are as they were sent, none is named or set aside, and each would end up from 0 to 2,000 m. That an amount is turned away if it's zero or finer than a centimeter is only tested.
 - Each of those reports then moves by the amount, and the count that's returned is theirs. No other report changes. If it's refused, nothing does.
 - It changes nothing but distances, so it joins nothing. It never makes one of a ranger's reports repeat another.
-- Once a shift is saved, another that was shown the same distances is refused if it comes next, whatever its amount.
+- Straight after a shift, another that sends the old distances is refused, whatever its amount. A screen that has caught up sends the new ones, and so can shift the day again.
 
-**Saved data.** No mutation can break these. The server also checks them on every change.
+**Saved data.** No change that the app makes can break these. The server also checks them on every change.
 - Only the scientist changes a trackway, names a print, joins or releases reports, sets one aside, records a check or sets someone else's name.
 - Only a join or a confirmation puts reports together, so nothing else that the scientist does can. A join is also proved to take just the reports of the two prints that were sent, and to change no other.
 - A print's reports are all of one foot, and every named print has a report.
-- No two trackways, or prints of one trackway, share a name. That spellings such as "P1" and "p1" count as one is only tested. The names that the page offers next are proved to differ from each other, and from all those that it's given.
+- No two trackways, or prints of one trackway, share a name. Which spellings count as one is only tested. "P1" and "p1" do, but names that differ in the spaces between their words don't, even if they look the same.
 - Only a report's own ranger makes, changes or withdraws its measurement, and nobody does while it's named or set aside.
 - A report is of a trackway that exists, and of a day that has begun somewhere on Earth.
 
@@ -48,9 +54,9 @@ A new report is proved to be saved as it was sent, unless its trackway is gone, 
 
 **The server checks on every change** that each invitation's recorded sender is still a scientist, and isn't disabled. That isn't proved. Recording the sender, and that a withdrawn link stops working, are only tested. An invitation that was sent before senders were recorded is never withdrawn by itself.
 
-**The compiler checks** that just one function reads the directions to a trackway, and that function takes a signed-in user. Only the scientist's query lists the accounts. Only `prints.join` and `prints.confirm` declare a join, the server never makes up what the scientist has seen, and on the page only their own buttons' views send them. That those wait for a press is only tested.
+**The compiler checks** that just one function reads the directions to a trackway, and that just one query lists the accounts. That the first is only for people who are signed in, and the second only for the scientist, is tested. It also checks that only a request to join or confirm can declare a join, that the server never makes up what the scientist has seen, and that only the code of those two buttons sends such a request. That the buttons wait for a press is only tested.
 
-**Everything else is only tested,** by `stet test --scripts`. That includes signing in and who has which role, what the screens show, the seasons, that the order of reports makes no difference, screens that are out of date, people acting at once, lost replies, crashes, and, on the built server, a 600 m trackway, 20 days of 500 lines and a shift of 10,000 reports. Generated actions compare the server with plain lists of reports and of invitations, and generated prints compare the groups with a slow model. Two tests play a scene with and without a secret, to see that no reply tells a ranger or a visitor an email address, or tells a visitor of a trackway, a report, a name or a check. They don't compare how long a reply takes, and the visitor's tries signing in only with a wrong password.
+**Everything else is only tested,** by `stet test --scripts`. That includes signing in and who has which role, the drawing, selecting a wrong line (in Chromium alone), the seasons, that the order of reports makes no difference, screens that are out of date, people acting at once, lost replies, crashes, and, on the built server, a 600 m trackway, 20 days of 500 lines and a shift of 10,000 reports. Generated actions compare the server with plain lists of reports and of invitations, and generated prints compare the groups with a slow model. Two tests play a scene with and without a secret, to see that no reply tells a ranger or a visitor an email address, or tells a visitor of a trackway, a report, a name or a check. They don't compare how long a reply takes, and the visitor's tries signing in only with a wrong password.
 
 ## Finding your way
 - src/ is the server. records.stet and state.stet have the saved data and its rules, and access.stet says who may do what. rhythm.stet, gaps.stet and trail.stet work out the step and the predictions, neither of which is ever saved. Nor are the groups, which groups.stet finds.
