@@ -23,3 +23,28 @@ Each of these could hurt a user, and none breaks a rule as it's written.
 - **Who puts right a day that its ranger can't shift?** A day that has been confirmed is refused until each report has been released, which is NOTES.md's open question. And nobody can shift the day of a ranger who has left, so the scientist can only set its reports aside, one at a time.
 - **Should a second screen keep its amount once the day has been shifted?** Type -0.30 on two screens, and save on the first. A press on the second is stopped, as it should be. But if the second is reloaded first, or left and reached by Back, -0.30 is put back with no notice, and its first press moves the day again, from 7.10 to 6.80 to 6.50. The table does show the new distances.
 - **Should a comma be accepted in a distance?** In an English browser, "Report a print" saves `1,200` as 1,200.00 m, and "Shift a day" reads it that way too, though the ranger may mean 1.2 m. "Report a day" refuses it, and all three refuse a comma with two digits after it.
+
+## January 9, 2027, at 87114e5
+This one looked where the review above didn't, on the built server and in Chromium. The code hasn't changed since, so the two bugs above are still open.
+- **Accounts and mail:** two scientists demoting each other at once, requests that are still arriving as their sender is demoted or disabled, restarts with a different `ADMIN_EMAIL`, sessions and links after a change of password, and a local mail relay that refuses or defers.
+- **Saved data:** an upgrade from the data of 3e25a26, a journal that's cut short or altered, a second server on the same folder, and a missing folder.
+- **Screens:** German, French, Spanish and Arabic browsers, a time zone that's a day behind the server's, typing during a slow save, ticks after Back, dialogs whose subject changes while they're open, odd names to count on from, searching and sorting the tables, the downloaded spreadsheet, and printing in dark mode.
+- **Size:** a review whose two groups have 2,425 prints opened in 1.3 s, and a first screen of 30 trackways, with about 49,000 prints drawn, in 4.2 s.
+
+I didn't try a backup, since `stet deploy` needs a tool that this copy of Stet lacks, nor another browser or a real phone.
+
+### Bugs
+I found one, which is small and loses no saved data.
+
+**1. An open prediction is said to be gone when it has only moved by a centimeter.**
+- Input: Ann has reported L0.40 R1.20 L2.00 R4.40 L5.20, with 25 cm prints, and the scientist has asked rangers to look at the prediction R2.80. Ann opens that prediction. While it's open, Bo reports L2.02.
+- Right answer: the dialog shows the prediction at 2.81 m, or says that it has moved. A print is still predicted there: NOTES.md keeps a check with a prediction of the same foot that overlaps its place, and the list behind the dialog says "Right print at 2.81 m" and "Look here".
+- What it did: the dialog says only "The reports have changed, and no print is predicted there now.", so Ann is told that there's nothing to look for. The scientist gets the same in the middle of a check, whose form goes, with its note only quoted.
+
+### For the owner to decide
+Each of these could hurt a user, and none breaks a rule as it's written.
+- **Should invitations from before senders were recorded be withdrawn?** On 3e25a26, a scientist invites a second address of her own as a scientist. After the upgrade she's disabled, which withdraws nothing. She opens the link, and is a scientist again. README.md and NOTES.md name this gap. It only matters until such links expire, a week after they were sent.
+- **Should leaving "Report a day" ask first?** Type 60 lines, press the browser's Back, and close the tab. Nothing asks, and the lines are gone with no notice, though closing the tab on the form itself keeps them. "Cancel", which is beside "Save reports", also discards them at one press, and Back doesn't bring them back.
+- **Should joining two named prints ask first?** With LW-2 at R0.80 and LW-3 at R0.82, "Same as LW-2" drops the name LW-3 at one press, and says only "These are now one print, LW-2." If LW-3 had the highest number, it's then offered for the next print, L1.60, so an older field sheet or spreadsheet has that name for a different print.
+- **Should a second check keep the first?** Check R2.80 as "There's nothing there", with the note "Dug 40 cm, bare rock". Check it again as "Ask rangers to look", where the note starts empty. The first check and its note are erased, with no warning. A test expects this, but NOTES.md doesn't mention it.
+- **Should People show an invitation that can't be used?** If the relay refuses the address, the scientist is told "The invitation is on its way.", the row says "invited", and only the server's log says otherwise. The row also says "invited" once that person has been disabled and enabled again, though their link is dead, and "Forgot your password?" sends them nothing.
