@@ -1,5 +1,6 @@
 // What becomes of a day's lines until they're saved or discarded.
 import test_tabs { BrowserTab }
+import time
 import server/scenarios { wait }
 import ./account { joined, sign_in_by_form }
 import ./fieldwork { Park, open_park, steady_lines }
@@ -123,4 +124,123 @@ test "Cancel asks before it discards lines, unless they're blank" {
     tab.click("Cancel")
     expect reopened(tab) == ("2027-03-01", "")
   })
+}
+
+// ## The form against a plain map of unsaved lines
+
+type Departure = reload | back | link | closed_tab | other_trackway | other_person
+
+type Step =
+  | add_line
+  | delete_lines
+  | type_date
+  | pass_midnight
+  | fail_to_save
+  | save
+  | cancel(is_sure: Bool)
+  | leave(Departure)
+
+type Steps = List<Step> where it.size <= 8
+
+fn today() -> Text { "{time.date(Clock.now())}" }
+
+// One device, with the form open.
+data Device { tab: BrowserTab, person: Text = "ann", trackway: Text = "Long Wash" }
+
+fn Device.open_form(self) {
+  @tab.click("Trackways")
+  @tab.click(@trackway)
+  @tab.click("Report a day")
+}
+
+// Leaves the form, and comes to one again.
+fn Device.leave(edit self, departure: Departure, park: Park) {
+  match departure {
+    :reload => @tab.reload()
+    :back => {
+      @tab.back()
+      wait(5s)  // For 2 s after Back, Stet's page can drop what's typed into an emptied field.
+      @tab.forward()
+    }
+    :link => @open_form()
+    :closed_tab => {
+      @tab.close()
+      @tab = park.ann.open_tab("/")
+      @open_form()
+    }
+    :other_trackway => {
+      @trackway = if @trackway == "Long Wash" { "Dune Edge" } else { "Long Wash" }
+      @open_form()
+    }
+    :other_person => {
+      @person = if @person == "ann" { "admin" } else { "ann" }
+      change_to(@tab, @person)
+      @open_form()
+    }
+  }
+}
+
+// Plays the steps after Ann has typed two lines, and compares the form with the map after each.
+fn compare(steps: [Step]) {
+  wait(14h + 50m)  // until just before midnight, since a night with a page open is slow to play
+  park = open_park()
+  _ = park.scientist.send(Server.trackways.add(trackways.details("Dune Edge")))
+  var device = Device { tab: typing(park, two_lines) }
+
+  // By person and trackway, the date and the lines as they were last typed.
+  var unsaved = Map<(Text, Text), (Text, Text)>()
+  unsaved[("ann", "Long Wash")] = ("2027-03-01", two_lines)
+  for number, step in steps {
+    tab = copy device.tab
+    owner = (copy device.person, copy device.trackway)
+    lines = tab.value("Lines")
+    match step {
+      :add_line => {
+        tab.type("Lines", "{lines}\n{number} L")
+        expect tab.value("Lines") == "{lines}\n{number} L"
+      }
+      :delete_lines => tab.type("Lines", "")
+      :type_date => tab.type("Day seen", "2027-02-1{number}")
+      :pass_midnight => if today() == "2027-03-01" { wait(10m) }
+      :leave(departure) => device.leave(departure, park)
+      :fail_to_save | :save | :cancel(false) if lines.is_empty() => continue
+      :fail_to_save => {
+        tab.set_network(:offline)
+        tab.click("Save reports")
+        wait(1m)
+        tab.set_network(:ok)
+      }
+      :cancel(false) => {
+        tab.click("Cancel")
+        tab.click("Keep them")
+      }
+      :save | :cancel(true) => {
+        tab.click(if step is :save { "Save reports" } else { "Cancel" })
+        if step is not :save and not lines.is_empty() { tab.click("Discard them") }
+        expect reopened(tab) == (today(), "")
+        _ = unsaved.swap_remove(owner)
+      }
+    }
+
+    shown = form_in(device.tab)
+    if step is :add_line | :delete_lines | :type_date { unsaved[owner] = shown }
+    if unsaved.get((device.person, device.trackway)) is some(kept) and not kept.1.is_empty() {
+      expect shown == kept
+    } else {
+      expect shown.1 == ""
+    }
+  }
+}
+
+test "unsaved lines always come back, with their own date, trackway and person" (steps: Steps) {
+  set_time_limit(5m)
+  play(() => compare(steps + [:pass_midnight, :leave(:reload)]))
+}
+
+test "lines come back as they were after any change, and any way of leaving, around midnight" {
+  set_time_limit(5m)
+  change = each(Step.add_line, :delete_lines, :type_date, :fail_to_save, :save, :cancel(true))
+  departure = Step.leave(each(Departure.all))
+  (first, second) = each((change, Step.pass_midnight), (Step.pass_midnight, change))
+  play(() => compare([first, second, :add_line, departure, departure]))
 }
