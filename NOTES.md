@@ -21,6 +21,7 @@ The brief and the tickets leave these open. Each has the answer that the app giv
 ### Reports
 - Nobody reports in someone else's name.
 - A day is saved whole or not at all, in the name of whoever entered it, and joins nothing.
+- A day's lines never come back under another date, trackway or person.
 - A confirmation joins just the reports that the scientist was shown together and ticked, and changes no measurement.
 - A shift moves all of one person's reports for that trackway and day by the same amount, or none of them.
 - A shift changes nothing but those distances, and joins nothing.
@@ -78,6 +79,10 @@ The brief and the tickets leave these open. Each has the answer that the app giv
 - Before saving, each line has the first label that fits the trackway as it stands, without the day's other lines: "Check the foot" if it overlaps a print of the other foot, "Seen before" if it overlaps one of its own, "As predicted" if it overlaps a prediction of its foot, or else "New". Labels never stop a save or change a measurement.
 - Pressing a wrong line's message selects that whole line in the text, without its line break, and brings it into view.
 - The lines become ordinary reports, and the ranger is told how many.
+- Unsaved lines stay on the device, for that person and trackway, until they're saved or discarded, even through a sign-out. They're erased if nobody opens them for six months.
+- They come back with the date that they had, whether it was suggested or typed. That's at once, or at "Continue here" if the form now suggests another day or they're open in another tab. If their trackway has been removed, its form's address shows them, to copy or discard.
+- "Cancel" asks before it discards the form's lines, unless they're blank. It leaves alone any that are waiting for "Continue here".
+- After a save or a discard, the form starts empty, with today's date. Deleting the lines by hand leaves the date as it is.
 
 ### Shifting a day
 - "Shift a day" is offered to anyone who has a report on the trackway, even one that's named or set aside. They pick one of their own days there. The latest comes first, and is picked to begin with.

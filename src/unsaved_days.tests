@@ -1,4 +1,5 @@
 // What becomes of a day's lines until they're saved or discarded.
+import calls { Seen }
 import test_tabs { BrowserTab }
 import time
 import server/scenarios { wait }
@@ -123,6 +124,48 @@ test "Cancel asks before it discards lines, unless they're blank" {
     tab.type("Lines", each("", " \n\t\u{a0}"))
     tab.click("Cancel")
     expect reopened(tab) == ("2027-03-01", "")
+  })
+}
+
+test "a form that was left open overnight gets today's date at a discard, and not at a deletion" {
+  play(() => {
+    tab = typing(open_park(), two_lines)
+    tab.reload()
+    wait(24h)
+    is_discarded = each(false, true)
+    if is_discarded { tab.click("Discard") } else { tab.type("Lines", "") }
+    day = if is_discarded { "2027-03-02" } else { "2027-03-01" }
+    expect form_in(tab) == (day, "")
+    tab.type("Lines", "1 L")
+    tab.reload()
+    expect form_in(tab) == (day, "1 L")
+  })
+}
+
+test "a second tab takes over the first one's lines, with their date" {
+  play(() => {
+    park = open_park()
+    first = typing(park, two_lines)
+    wait(24h)
+    second = park.open(park.ann)
+    expect reopened(second) == ("2027-03-01", two_lines)
+    second.click("Save reports")
+    expect days_reported(park) == ["2027-03-01", "2027-03-01"]
+    expect form_in(first) == ("2027-03-02", "")
+    first.type("Lines", "1 L")
+    first.reload()
+    expect form_in(first) == ("2027-03-02", "1 L")
+  })
+}
+
+test "lines can still be read if their trackway has been removed" {
+  play(() => {
+    park = open_park()
+    tab = typing(park, two_lines)
+    wash = Seen.of(trackways.details("Long Wash"))
+    park.scientist.send(Server.trackways.remove(park.trackway_id, wash))
+    tab.reload()
+    expect tab.screen().contains("no such trackway") and tab.screen().contains("6.80 L")
   })
 }
 

@@ -1,6 +1,7 @@
 // The page. Each screen is a view with an address. To add one, write it in a file of its own and
 // import that file here.
 import calls { CallError }
+import drafts
 import site
 import ../../src/prints
 import ./layout { Layout }
@@ -32,6 +33,8 @@ view ErrorPage(error: CallError) at else in Layout {
   } else {
     <main class="flow narrow">
       <h1>{error.message}</h1>
+      // The lines that were typed for a trackway that has since been removed.
+      <drafts.UnsavedDrafts/>
       <a href="/">"Go to the trackways"</a>
     </main>
   }

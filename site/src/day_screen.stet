@@ -1,8 +1,12 @@
 // Where a ranger enters a whole day's prints, typed from a notebook or pasted from a spreadsheet.
 import browser
 import calls
+import drafts
+import editing { Draft }
 import locale
 import router
+import unicode
+import widgets/dialog
 import widgets/toasts
 import ../../share/notebook { Line, Mark, WrongLine, max_lines }
 import ../../src/records { Day }
@@ -14,37 +18,82 @@ import ./layout { Field, Shell }
 import ./text_lines
 import ./wording
 
+// The date is kept with the lines, so that they never come back without it.
+data Entered { seen_on: Day, text: Text }
+
 view DayScreen(id: Text) at "/trackways/{id}/day" in Shell {
   live survey = await Server.surveys.of(id)
-  var day: Day? = today()
-  var text = ""
-  live reported = own_marks(@survey, @day)
-  live entries = notebook.read(@text, @reported)
-
-  fn save(seen_on: Day) {
-    if @entries is some(found) and not found.wrong.is_empty() {
-      fail calls.invalid("Nothing was saved. Correct the wrong lines first.", field: "text")
-    }
-
-    count = await Server.reports.add_day(id, seen_on, @text)
-    toasts.show("Saved {count.with_noun("report", "reports")}.", kind: :success)
-    @text = ""
-    router.push("/trackways/{id}")
-  }
+  var suggested = today()
 
   <title>"Report a day at {@survey.name}"</title>
   <header><hgroup><h1>"Report a day"</h1><p>{@survey.name}</p></hgroup></header>
 
-  // allow(unchecked-edit): It only adds reports, and only suggests today's date.
-  <form class="day" key={id} on.submit={await save(form)}>
-    <Field label="Day seen" type="date" name="seen_on" value={edit @day} required/>
+  // The form starts over for a new date. If its preset changed while it was open, it could show one
+  // date and keep its lines with another.
+  <DayForm
+    key={@suggested}
+    survey={@survey}
+    suggested={@suggested}
+    on.empty={@suggested = today()}
+  />
+}
+
+view DayForm(survey: Survey, suggested: Day?, on.empty) {
+  var draft = Draft<Entered>.blank().preset((edit new) => {
+    if suggested is some(day) { new.seen_on.set(day) }
+  })
+
+  var is_cleared_by_hand = false
+  live id = survey.trackway_id
+  live reported = own_marks(survey, @draft.seen_on.value())
+  live entries = notebook.read(@draft.text.text(), @reported)
+
+  // The draft's own "Discard" empties the form, which may have been open since yesterday. Someone
+  // who deletes their lines to type them again keeps their date.
+  task notice_discard {
+    run while @draft.text.text().is_empty() and not @is_cleared_by_hand
+
+    on.empty()
+  }
+
+  fn save(entered: Entered) {
+    if @entries is some(found) and not found.wrong.is_empty() {
+      fail calls.invalid("Nothing was saved. Correct the wrong lines first.", field: "text")
+    }
+
+    count = await Server.reports.add_day(@id, entered.seen_on, entered.text)
+    toasts.show("Saved {count.with_noun("report", "reports")}.", kind: :success)
+  }
+
+  fn may_discard() -> Bool {
+    unicode.trim(@draft.text.text()).is_empty()
+      or await dialog.confirm(
+        "Discard these lines?",
+        accept: "Discard them",
+        decline: "Keep them",
+        is_destructive: true,
+      )
+  }
+
+  <form
+    class="day"
+    edits={edit @draft}
+    key={@id}
+    on.submit={
+      await save(form)
+      form.reset()
+      router.push("/trackways/{@id}")
+    }
+  >
+    <drafts.Autosave name="day"/>
+    <Field label="Day seen" type="date" value={edit @draft.seen_on} required/>
     <div>
       <label>
         "Lines"
         <textarea
           id="lines"
-          name="text"
-          value={edit @text}
+          value={edit @draft.text}
+          on.input={@is_cleared_by_hand = value.is_empty()}
           aria-describedby="lines-hint"
           placeholder="4.20 L heel only"
           spellcheck="false"
@@ -57,13 +106,23 @@ view DayScreen(id: Text) at "/trackways/{id}/day" in Shell {
     if @entries is some(found) {
       if not found.wrong.is_empty() { <WrongLines lines={found.wrong}/> }
       <ul class="list lines" aria-label="Lines to save">
-        for line in found.lines { <LineRow survey={@survey} line={line}/> }
+        for line in found.lines { <LineRow survey={survey} line={line}/> }
       </ul>
     } else {
       <p class="alert danger">"That's more than {max_lines} lines. Save them in parts."</p>
     }
     <footer>
-      <button type="button" on.click={router.push("/trackways/{id}")}>"Cancel"</button>
+      <button
+        type="button"
+        on.click={
+          if await may_discard() {
+            form.reset()
+            router.push("/trackways/{@id}")
+          }
+        }
+      >
+        "Cancel"
+      </button>
       <button class="primary">"Save reports"</button>
     </footer>
   </form>
