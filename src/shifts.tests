@@ -338,6 +338,22 @@ test "two open screens don't shift a day twice" with test_tabs {
   })
 }
 
+test "a second screen that's reloaded or returned to doesn't shift a day again" with test_tabs {
+  play(() => {
+    (park, bo, day) = (open_park(), joined("bo"), "2027-02-10")
+    park.report(bo, "L7.10 R7.90", day)
+    (first, second) = (about_to_shift(park, bo, "-0.30"), about_to_shift(park, bo, "-0.30"))
+    has_left = each(false, true)
+    if has_left { second.click("Trackways") }
+    first.click("Save shift")
+    if has_left { second.back() } else { second.reload() }
+    second.click("Save shift")
+    expect prints_of(park, bo, day) == "L6.80 R7.60"
+    about_to_shift(park, bo, "-0.30").click("Save shift")
+    expect prints_of(park, bo, day) == "L6.50 R7.30"
+  })
+}
+
 test "a press is stopped just if that day has changed, whether or not the page has heard"
     with test_tabs {
   set_time_limit(2m)
