@@ -424,3 +424,113 @@ test "a long day can be shifted on a phone, with the longest word in a note" wit
     expect tab.is_visible("Moved 500 reports.") and park.print(0).place.at == 160_000
   })
 }
+
+// ## An amount that's older than a change
+
+type Return = by_reload | by_back | by_forward | by_link | by_picking
+
+// What can happen once an amount has been typed. The Bool chooses between Bo's two days.
+type Event =
+  | type_amount
+  | pick(is_april: Bool)
+  | shift_elsewhere(is_april: Bool)
+  | hear
+  | come_back(Return)
+  | press
+  | press_while_named
+
+type Events = List<Event> where it.size <= 8
+
+fn come_back(tab: BrowserTab, way: Return) {
+  match way {
+    :by_reload => tab.reload()
+    :by_back => {
+      tab.click("Trackways")
+      tab.back()
+    }
+    :by_forward => {
+      tab.back()
+      wait(5s)
+      tab.forward()
+    }
+    :by_link => for link in ["Trackways", "Long Wash", "Shift a day"] { tab.click(link) }
+    :by_picking => {
+      day = tab.value("Day seen")
+      tab.type("Day seen", if day == april { october } else { april })
+      tab.type("Day seen", day)
+    }
+  }
+}
+
+// Fails if a press moves a day that has changed since the amount was typed, with no warning since.
+fn check_warnings(events: [Event]) {
+  (park, bo) = (open_park(), joined("bo"))
+  park.report(bo, "L7.10", day: april)
+  park.report(bo, "R907.90", day: october)
+  var tab = about_to_shift(park, bo, "-0.30"), unwarned = Set<Text>()
+  for event in events {
+    match event {
+      :type_amount => {
+        tab.type("Amount to add (m)", "-0.30")
+        unwarned = Set()
+      }
+      :pick(is_april) => tab.type("Day seen", if is_april { april } else { october })
+      :shift_elsewhere(is_april) => {
+        day = if is_april { april } else { october }
+        _ = park.shift(bo, day, 1.00)
+        unwarned.add(day)
+      }
+      :hear => wait(20s)
+      :come_back(way) => come_back(tab, way)
+      :press | :press_while_named => {
+        day = tab.value("Day seen")
+        (before, position) = (prints_of(park, bo, day), if day == april { 0 } else { 1 })
+        if event is :press_while_named {
+          park.name(position, "P1")
+          tab.click("Save shift")
+          named = report_at(park, before)
+          park.scientist.send(
+            Server.prints.release(park.trackway_id, named.id, Seen.of(named.standing))
+          )
+        } else {
+          tab.click("Save shift")
+        }
+
+        wait(1s)
+        if prints_of(park, bo, day) != before {
+          expect not unwarned.has(day)
+          tab.click("Shift a day")
+          unwarned.add(day)
+        } else if tab.screen().contains("changed since") {
+          _ = unwarned.swap_remove(day)
+        }
+      }
+    }
+  }
+
+  // An amount that's typed afresh still shifts the day.
+  come_back(tab, :by_link)
+  tab.type("Amount to add (m)", "-0.30")
+  tab.click("Save shift")
+  expect tab.address() == "/trackways/{park.trackway_id}"
+}
+
+test "an amount from before a day changed never shifts it without a warning" (events: Events)
+    with test_tabs {
+  set_time_limit(5m)
+  play(() => check_warnings(events + [:press]))
+}
+
+test "no way back to a day that has changed gets round the warning" with test_tabs {
+  set_time_limit(2m)
+  way = Event.come_back(each(Return.all))
+  play(() => check_warnings([:shift_elsewhere(false), each(Event.hear, :pick(false)), way, :press]))
+}
+
+test "picking a day after it has changed doesn't get round the warning" with test_tabs {
+  play(() => check_warnings([:shift_elsewhere(true), :hear, :pick(true), :press]))
+}
+
+test "a refusal for another reason doesn't count as the warning" with test_tabs {
+  play(() => check_warnings([:shift_elsewhere(false), :press_while_named, :press]))
+}
