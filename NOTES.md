@@ -25,6 +25,7 @@ The brief and the tickets leave these open. Each has the answer that the app giv
 - A confirmation joins just the reports that the scientist was shown together and ticked, and changes no measurement.
 - A shift moves all of one person's reports for that trackway and day by the same amount, or none of them.
 - A shift changes nothing but those distances, and joins nothing.
+- An amount that was typed before a day changed never shifts it without a warning.
 - Nobody changes or withdraws someone else's measurement, not even the scientist.
 - A report that the scientist has named or set aside stays as it was measured.
 - Nobody reports a print for a day that hasn't come yet.
@@ -91,6 +92,7 @@ The brief and the tickets leave these open. Each has the answer that the app giv
 - A shift is refused, with the reason, if the amount is zero or finer than a centimeter, if a distance would end up outside 0 to 2,000 m, or if one of the reports is named or set aside.
 - It's also refused if one of that person's reports for the day has been added, withdrawn or corrected since they were shown, even in its note. The server compares them as they stand, so a change that has been undone doesn't count. Nor do changes elsewhere.
 - If such a change reaches the screen while the day is shown, the next press is stopped and says so. A press after that shifts the distances that are now shown.
+- A screen that's reloaded, reopened or returned to has no amount. Picking another day keeps the amount, unless that day has changed since it was typed.
 - A shift is refused as too large if the day's reports come to over 16 MB, which takes about 10,000 with the longest notes.
 
 ### Reviewing

@@ -2,12 +2,13 @@
 import calls
 import fields
 import locale
+import page
 import router
 import extra/data_table { Query, column }
 import widgets/toasts
 import ../../share/measures { Distance, Meters, in_meters }
 import ../../share/shifting { Amount }
-import ../../src/records { Day }
+import ../../src/records { Day, Sighting }
 import ../../src/shifts
 import ../../src/surveys { ListedReport, Survey }
 import ./layout { Field, Shell }
@@ -17,11 +18,29 @@ pub fn own_reports(survey: Survey) -> List<ListedReport> {
   (survey.reports + survey.set_aside).filter(it => it.is_own)
 }
 
+// By id, what was measured on a day.
+fn sightings_on(day: Day?, reports: [ListedReport]) -> Map<Text, Sighting> {
+  Map.of(reports.filter(it => it.sighting.seen_on == day), it => (it.id, it.sighting))
+}
+
 view ShiftScreen(id: Text) at "/trackways/{id}/shift" in Shell {
   live survey = await Server.surveys.of(id)
   live own = own_reports(@survey)
   var picked: Day? = @own.map(it => it.sighting.seen_on).max()
   var amount: Amount? = none
+
+  // The reports as they were when the amount was typed.
+  var typed_for = @own
+  task note_typing {
+    restart on @amount
+
+    @typed_for = @own
+  }
+
+  // A day's form only warns of the changes that come while it's shown.
+  fn drop_outdated_amount() {
+    if sightings_on(@picked, @typed_for) != sightings_on(@picked, @own) { @amount = none }
+  }
 
   <title>"Shift a day at {@survey.name}"</title>
   <header><hgroup><h1>"Shift a day"</h1><p>{@survey.name}</p></hgroup></header>
@@ -31,7 +50,7 @@ view ShiftScreen(id: Text) at "/trackways/{id}/shift" in Shell {
     <div class="shift stack">
       <label>
         "Day seen"
-        <select value={edit @picked}>
+        <select value={edit @picked} on.change={drop_outdated_amount()}>
           for offered in days.keys().sorted().reversed() key offered {
             <option value="{offered}">{locale.date(offered)}</option>
           }
@@ -52,8 +71,12 @@ view ShiftScreen(id: Text) at "/trackways/{id}/shift" in Shell {
 
 // This starts over for each day, so that picking another isn't taken for a change to its reports.
 view ShiftForm(trackway_id: Text, day: Day, reports: List<ListedReport>, edit amount: Amount?) {
-  live decision = calls.deciding_on(Map.of(reports, it => (it.id, it.sighting)))
+  live decision = calls.deciding_on(sightings_on(day, reports))
   live held = reports.count(it => not it.may_change)
+
+  // The page puts typing back into a form that has the same key, as after Back. The day may have
+  // changed meanwhile, so no two openings share one.
+  var opening = page.uuid()
 
   fn save(amount: Amount) {
     count = await Server.shifts.save(trackway_id, day, @decision.seen, amount)
@@ -62,7 +85,7 @@ view ShiftForm(trackway_id: Text, day: Day, reports: List<ListedReport>, edit am
   }
 
   // allow(unchecked-edit): The amount starts blank, and what it changes is sent as it was seen.
-  <form key={day} on.submit={await save(form)}>
+  <form key={@opening} data-never-store="" on.submit={await save(form)}>
     // This has no inputmode, since a phone's number pad may have no minus sign.
     <Field
       label="Amount to add (m)"
