@@ -3,11 +3,12 @@ import tasks
 import test_tabs { css, in_row }
 import server/scenarios
 import ./account { joined }
-import ./fieldwork { column, first_wins, open_park, sighting, steady_lines }
+import ./fieldwork { Park, column, first_wins, open_park, sighting, steady_lines }
 import ./main { play }
 import ./people { invited }
 import ./reports
 import ./surveys
+import ./trackways
 
 with scenarios
 
@@ -31,6 +32,24 @@ test "the scientist names prints from the drawing, and renames one" with test_ta
     tab.click("Rename")
     expect tab.texts(css(".mark.print")) == ["LW-1", "lw-2", ""]
     expect tab.count(css(".print .named")) == 2
+  })
+}
+
+test "a print's name is taken however it's spaced, but only on its own trackway" {
+  play(() => {
+    park = open_park()
+    park.report(park.ann, "L0.00 R0.80 R2.40")
+    park.name(0, "LW 1")
+    taken = "Another print on this trackway has that name."
+    expect park.name(1, "LW  1") fails e and e.message == taken
+    expect park.join(1, 2, "LW  1") fails e and e.message == taken
+    expect park.confirm([Ticked { group: park.groups()[0], name: "LW  1" }]) fails e
+      and e.message.contains("another print is now called")
+
+    other_id = park.scientist.send(Server.trackways.add(trackways.details("Dune Edge")))
+    other = Park { ..park, trackway_id: other_id }
+    other.report(park.ann, "R0.80")
+    other.name(0, "LW  1")
   })
 }
 

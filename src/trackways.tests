@@ -160,3 +160,26 @@ test "no two trackways share a name, however it's typed" {
       and e.message == "Another trackway has that name."
   })
 }
+
+test "a trackway's name is taken however it's spaced" {
+  play(() => {
+    scientist = signed_in("admin")
+    _ = scientist.send(Server.trackways.add(details("Long Wash")))
+    id = scientist.send(Server.trackways.add(details("Dune Edge")))
+    twins: List<Text> = [
+      "Long  Wash",
+      "long\u{a0}wash",
+      "long\twash",
+      "Long Wash\u{200b}",
+      "Long Wa\u{ad}sh",
+    ]
+    for twin in twins {
+      expect scientist.send(Server.trackways.add(details(twin))) fails e
+        and e.message == "Another trackway has that name."
+      renaming = Server.trackways.update(id, Edit.of(details("Dune Edge"), details(twin)))
+      expect scientist.send(renaming) fails e and e.message == "Another trackway has that name."
+    }
+
+    _ = scientist.send(Server.trackways.add(details("LongWash")))
+  })
+}

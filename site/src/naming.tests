@@ -13,6 +13,10 @@ test "the next name is free, and short enough" {
   expect following(["Long Wash North no 9"]) == "P10"
 }
 
+test "the next name isn't one that's taken, spaced another way" {
+  expect following(["LW 1", "LW  2 ", "LW\u{a0}3\u{200b}"]) == "LW 4"
+}
+
 table Stem | text: Str {
   bare     | ""
   plain    | "P"
