@@ -89,6 +89,46 @@ fn name_the_other(edit db: State, name: PrintName) {
   db.reports.put(("wash", "1"), Report { ..by("ann", "L1.00"), standing: :part_of("q") })
 }
 
+// What can come between a name's letters and not be seen as one.
+table Filler                | text: Str  | is_space: Bool {
+  space                     | " "        | true
+  tab                       | "\t"       | true
+  line_feed                 | "\n"       | true
+  carriage_return           | "\r"       | true
+  next_line                 | "\u{85}"   | true
+  no_break_space            | "\u{a0}"   | true
+  thin_space                | "\u{2009}" | true
+  line_separator            | "\u{2028}" | true
+  narrow_no_break_space     | "\u{202f}" | true
+  ideographic_space         | "\u{3000}" | true
+  soft_hyphen               | "\u{ad}"   | false
+  zero_width_space          | "\u{200b}" | false
+  word_joiner               | "\u{2060}" | false
+  zero_width_no_break_space | "\u{feff}" | false
+}
+
+type Fillers = List<Filler> where it.size <= 3
+
+fn spelled(fillers: [Filler]) -> Text { fillers.map(it => Text(it.text)).join("") }
+
+test "two names are one just if a reader would see the same words" (
+  before: Fillers,
+  between: Fillers,
+  inside: Fillers,
+  after: Fillers,
+) {
+  name = "{spelled(before)}LONG{spelled(between)}wa{spelled(inside)}sh{spelled(after)}"
+  is_twin = between.any(it => it.is_space) and not inside.any(it => it.is_space)
+  as_trackway = broken_by("sam", db => db.trackways.put("new", Trackway { ..wash, name }))
+  as_print = broken_by("sam", db => {
+    db.prints.put(("wash", "p"), NamedPrint { name: "Long Wash", foot: :left })
+    name_the_other(edit db, name)
+  })
+
+  expect (as_trackway == "no two trackways share a name") == is_twin
+  expect (as_print == "no two prints of a trackway share a name") == is_twin
+}
+
 test "nobody reports a day that hasn't come" {
   early = Report { ..by("ann", "L2.00"), sighting: sighting("L2.00", day: "2027-03-02") }
   expect broken_by("ann", db => db.reports.put(("wash", each("1", "2")), early))
