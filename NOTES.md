@@ -31,7 +31,7 @@ The brief and the tickets leave these open. Each has the answer that the app giv
 - Nobody reports a print for a day that hasn't come yet.
 - A left print and a right print are never the same print.
 - Every named print has been reported by someone.
-- No two trackways share a name, and nor do two prints of one trackway.
+- No trackway, or print of one trackway, is given a name that differs from another's only in case or spacing.
 - A trackway that has reports is never removed.
 
 ### Predictions
@@ -60,6 +60,8 @@ The brief and the tickets leave these open. Each has the answer that the app giv
 - Missing prints fit a gap if their steps are within 15% of the usual one, and there are at most 8 of them. If those steps would be shorter than a print, the gap gets no predictions, and is marked for a second look.
 - A report's form is never filled in from a prediction.
 - A report that's set aside stays in the list, with the reason, and counts for nothing until it's put back.
+- When names are compared, any run of spaces, tabs or line breaks, of whatever kind, counts as one space, and as none at either end. Zero-width spaces, word joiners and soft hyphens count for nothing. A name is saved as it was typed.
+- Names that an earlier release saved stay, even if they now count as one. Each keeps its exact name through an edit, a join or a confirmation, and can be renamed to any that's free.
 - The name that's offered for a print counts on from the highest number, and skips any that's taken. It starts with "P" if the scientist's own style would be too long.
 - The scientist can release a report from its print. It then has no name, and its ranger can correct it. A print's name goes with its last report.
 - A check is of a place. It stays with a prediction of the same foot that overlaps that place, and says "Found" once a reported print does. A prediction that overlaps several checks goes by the latest, and its dialog lists the rest.

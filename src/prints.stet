@@ -1,8 +1,8 @@
 // The scientist's decisions about which print each report is of.
 import calls { Seen }
-import unicode
 import server/backend { Tx, User }
 import ../share/measures { in_meters }
+import ../share/spelling
 import ./access
 import ./groups { Group }
 import ./records { Key, NamedPrint, PrintName, Reason, Sighting, Standing }
@@ -141,7 +141,6 @@ fn gather_each(edit db: State, edit tx: Tx, trackway_id: Text, all: [Ticked], wa
     (id, print) = (tx.new_id(), NamedPrint { name: ticked.name, foot: ticked.group.place.foot })
     spec before = db
     gather(edit db, trackway_id, report_ids, id, print)
-    proof names_stay_distinct(old db, before, db, (trackway_id, id), print)
     prove if is_sound { db.is_valid() }
     prove every it in all[..done + 1] {
       if is_sound { is_one_print(db, trackway_id, it) }
@@ -213,11 +212,11 @@ proof fn is_one_print_after(
   }
 }
 
+// If more prints have just this name than before, no other print's looks like it.
 spec fn has_distinct_new_names(before: State, after: State) -> Bool {
-  every key: Key {
-    if after.prints.row(key) is some(row) and before.prints.row(key) != row {
-      namesakes(after, (key.0, unicode.name_key(row.name))) <= 1
-    }
+  adds_no_namesake(before, after) and every name: Key {
+    called(after, name) <= called(before, name)
+      or namesakes(after, (name.0, spelling.name_key(name.1))) <= 1
   }
 }
 
@@ -227,21 +226,15 @@ spec fn adds_no_namesake(before: State, after: State) -> Bool {
   }
 }
 
-proof fn names_stay_distinct(
-  first: State,
-  before: State,
-  after: State,
-  added: Key,
-  print: NamedPrint,
-) {
-  require has_distinct_new_names(first, before) and has_added_only(before, after, added, print)
-  require adds_no_namesake(before, after)
-    and namesakes(after, (added.0, unicode.name_key(print.name))) <= 1
-  claim has_distinct_new_names(first, after)
+// How many prints have just this name, as far as the store counts.
+spec fn called(db: State, name: Key) -> Int {
+  min(db.prints.rows_with(it => it.exact_name, name).size(), 1 << 50)
 }
 
 // How many prints have this key in the index of names.
-spec fn namesakes(db: State, name: Key) -> Int { db.prints.rows_with(it => it.name, name).size() }
+spec fn namesakes(db: State, name: Key) -> Int {
+  min(db.prints.rows_with(it => it.name, name).size(), 1 << 50)
+}
 
 fn check_is_as_shown(db: State, trackway_id: Str, waiting: [Group], ticked: Ticked) {
   claim if succeeds { may_confirm(ticked, waiting) }
@@ -252,7 +245,7 @@ fn check_is_as_shown(db: State, trackway_id: Str, waiting: [Group], ticked: Tick
   if now != group { fail refusal(group, "has changed") }
   if group.name is some(kept) {
     if name != kept { fail refusal(group, "has to keep its name") }
-  } else if db.prints.count_by(it => it.name, (trackway_id, unicode.name_key(name))) > 0 {
+  } else if db.prints.count_by(it => it.name, (trackway_id, spelling.name_key(name))) > 0 {
     fail refusal(group, "needs another name, since another print is now called {name}")
   }
 }
@@ -313,12 +306,12 @@ fn gather(edit db: State, trackway_id: Str, report_ids: [Text], id: Text, print:
 
   claim if succeeds { has_added_only(old db, db, (trackway_id, id), print) }
   claim if succeeds { has_same_measurements(old db, db) }
-  claim if succeeds {
-    namesakes(db, (trackway_id, unicode.name_key(print.name))) <= 1
-  }
+  claim if succeeds { has_distinct_new_names(old db, db) }
 
-  claim if succeeds { adds_no_namesake(old db, db) }
-
+  exact_name = (trackway_id, print.name)
+  name_key = (trackway_id, spelling.name_key(print.name))
+  had_name = db.prints.count_by(it => it.exact_name, exact_name)
+  had_key = db.prints.count_by(it => it.name, name_key)
   db.prints.insert((trackway_id, id), print)
   for done, report_id in report_ids {
     invariant if is_sound {
@@ -339,8 +332,8 @@ fn gather(edit db: State, trackway_id: Str, report_ids: [Text], id: Text, print:
 
     invariant has_same_measurements(old db, db)
     invariant every name: Key {
-      name == (trackway_id, unicode.name_key(print.name))
-        or namesakes(db, name) <= namesakes(old db, name)
+      (name == name_key or namesakes(db, name) <= namesakes(old db, name))
+        and (name == exact_name or called(db, name) <= called(old db, name))
     }
 
     invariant has_added_only(old db, db, (trackway_id, id), print)
@@ -348,7 +341,10 @@ fn gather(edit db: State, trackway_id: Str, report_ids: [Text], id: Text, print:
     set_standing(edit db, trackway_id, report_id, :part_of(id))
   }
 
-  if db.prints.count_by(it => it.name, (trackway_id, unicode.name_key(print.name))) > 1 {
+  // A print may keep its name, even if an earlier release let another look the same.
+  has_key = db.prints.count_by(it => it.name, name_key)
+  is_kept = has_key <= had_key and db.prints.count_by(it => it.exact_name, exact_name) <= had_name
+  if has_key > 1 and not is_kept {
     fail calls.invalid("Another print on this trackway has that name.", field: "name")
   }
 }

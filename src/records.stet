@@ -1,8 +1,8 @@
 // The rows that the server saves. A form shows the message that follows each `where`.
 import time
-import unicode
 import server/store
 import ../share/measures { Distance, Foot, Note }
+import ../share/spelling
 
 pub type UserName = Text
   where not it.is_blank() and it.char_count() <= 100, "Enter a name of up to 100 characters."
@@ -37,11 +37,13 @@ pub fn Trackway.longest_step_in_force(self) -> LongestStep {
   @longest_step else (8 * @print_length)
 }
 
+// An earlier release may have saved names that have one key, so no index of names is unique.
+// `State.rules` lets no change add such a name.
 pub data TrackwayIndexes { name: store.Index<Text> }
 
 pub TrackwayIndexes is store.Indexes<Text, Trackway> {
   fn add_keys(edit self, _id: Text, trackway: Trackway) {
-    @name.add_unique(unicode.name_key(trackway.name))
+    @name.add(spelling.name_key(trackway.name))
   }
 }
 
@@ -92,11 +94,12 @@ pub type PrintName = Text
 // Where a print lies isn't saved, since that follows from its reports.
 pub data NamedPrint { name: PrintName, foot: Foot }
 
-pub data PrintIndexes { name: store.Index<(Text, Text)> }
+pub data PrintIndexes { name: store.Index<(Text, Text)>, exact_name: store.Index<(Text, Text)> }
 
 pub PrintIndexes is store.Indexes<Key, NamedPrint> {
   fn add_keys(edit self, key: Key, print: NamedPrint) {
-    @name.add_unique((key.0, unicode.name_key(print.name)))
+    @name.add((key.0, spelling.name_key(print.name)))
+    @exact_name.add((key.0, print.name))
   }
 }
 

@@ -1,10 +1,10 @@
 // What the server saves, and the rules that every change has to follow. Rows are held in memory,
 // and each change is synced to a log on disk before the reply is sent.
-import unicode
 import server/members
 import server/private_rows { Private }
 import server/saved_state
 import server/store
+import ../share/spelling
 import ./records {
   Check, Directions, Key, NamedPrint, PrintIndexes, Report, ReportIndexes, Trackway,
   TrackwayIndexes, UserName,
@@ -135,14 +135,19 @@ pub State is saved_state.Stored {
     names_differ = trackways.all_new_values(
       before.trackways,
       it => it.name,
-      name => trackways.count_by(it => it.name, unicode.name_key(name)) <= 1,
+      name => trackways.count_by(it => it.name, spelling.name_key(name)) <= 1,
     )
     kept_trackway_names = tx.keeps_rule("no two trackways share a name", names_differ)
     proved require kept_trackway_names
 
+    // A print gets a new row when it's joined, so it has kept its name if no more have just that
+    // one.
     print_names_differ = prints.all_changes(before.prints, (key, _, changed) => {
       print = changed else return true
-      prints.count_by(it => it.name, (key.0, unicode.name_key(print.name))) <= 1
+      exact = (key.0, print.name)
+      prints.count_by(it => it.name, (key.0, spelling.name_key(print.name))) <= 1
+        or prints.count_by(it => it.exact_name, exact)
+          <= before.prints.count_by(it => it.exact_name, exact)
     })
 
     kept_print_names = tx.keeps_rule("no two prints of a trackway share a name", print_names_differ)

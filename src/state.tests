@@ -129,6 +129,21 @@ test "two names are one just if a reader would see the same words" (
   expect (as_print == "no two prints of a trackway share a name") == is_twin
 }
 
+test "a print that already has a twin may keep its name, but isn't given another like it" {
+  var before = sample_state()
+  var tx = saved_state.fake_tx("sam", Moment.epoch(), Role.scientist.rank())
+  name_the_other(edit before, "P2\u{200b}")
+  before.prints.put(("wash", "p"), NamedPrint { name: "P2", foot: :left })
+  name = each("P2", "p2", "P2\u{200b}")
+  var after = copy before
+  after.prints.remove(("wash", "p"))
+  after.prints.insert(("wash", "r"), NamedPrint { name, foot: :left })
+  after.reports.put(("wash", "named"), Report { ..in_print("L1.02"), standing: :part_of("r") })
+  saved_state.run_rules(before, after, edit tx)
+  expect tx.broken_rule.map(rule => "{rule.text()}")
+    == (if name == "P2" { none } else { some("no two prints of a trackway share a name") })
+}
+
 test "nobody reports a day that hasn't come" {
   early = Report { ..by("ann", "L2.00"), sighting: sighting("L2.00", day: "2027-03-02") }
   expect broken_by("ann", db => db.reports.put(("wash", each("1", "2")), early))

@@ -1,8 +1,8 @@
 // The park's trackways, which the scientist names.
 import calls { Edit, Seen }
-import unicode
 import server/backend { Tx, User }
 import server/private_rows { Private }
+import ../share/spelling
 import ./access
 import ./records { Animal, Directions, LongestStep, PrintLength, Trackway, TrackwayName }
 import ./state { State }
@@ -55,8 +55,11 @@ export mutation remove(user: User, edit db: State, edit tx: Tx, id: Text, seen: 
 
 fn save(edit db: State, id: Str, details: Details) {
   Details { name, animal, print_length, longest_step, directions } = details
-  namesake = db.trackways.find(it => it.name, unicode.name_key(name))
-  if namesake is some((other_id, _)) and other_id != id {
+  (old_name, key) = (db.trackways.get(id)?.name, spelling.name_key(name))
+  own = if old_name.map(it => spelling.name_key(it)) == key { 1 } else { 0 }
+
+  // A trackway may keep its name, even if an earlier release let another look the same.
+  if old_name != name and db.trackways.count_by(it => it.name, key) > own {
     fail calls.invalid("Another trackway has that name.", field: "name")
   }
 

@@ -1,36 +1,12 @@
 #!/usr/bin/env python3
 """Has the built server survey 600 m of trackway, about the longest known, over four seasons,
 take 20 of the longest days from their lines to named prints, and shift a day of 10,000 reports."""
-import http.cookiejar
-import json
-import os
-import subprocess
 import time
-import urllib.request
 
-URL = os.environ["URL"]
+from server import URL, browser, call, running_server
+
 STEPS = 750
 DAYS = ["2025-01-10", "2025-04-10", "2025-07-10", "2025-10-10"]
-browser = urllib.request.build_opener(
-    urllib.request.ProxyHandler({}),
-    urllib.request.HTTPCookieProcessor(http.cookiejar.CookieJar()),
-)
-
-
-def call(export, ensure_ascii=True, **arguments):
-    headers = {"content-type": "application/json", "origin": URL}
-    body = json.dumps(arguments, ensure_ascii=ensure_ascii).encode()
-    request = urllib.request.Request(f"{URL}/_calls/{export}", body, headers)
-    return json.loads(browser.open(request, timeout=30).read() or "null")
-
-
-def wait_for_server():
-    for _ in range(300):
-        try:
-            return browser.open(f"{URL}/healthz", timeout=5)
-        except OSError:
-            time.sleep(0.1)
-    raise SystemExit("the server didn't start")
 
 
 def foot_of(step):
@@ -95,13 +71,7 @@ def shift_it():
     assert call("surveys/of", trackway_id=trackway_id)["reports"] == before
 
 
-settings = {"ADMIN_EMAIL": "admin@example.com", "ADMIN_PASSWORD": "a-password", "DATA": "data"}
-server = subprocess.Popen([os.environ["PROGRAM"]], env=os.environ | settings, stderr=subprocess.DEVNULL)
-try:
-    wait_for_server()
+with running_server():
     survey_it()
     review_it()
     shift_it()
-finally:
-    server.terminate()
-    server.wait()

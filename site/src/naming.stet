@@ -1,6 +1,6 @@
 // The scientist's form for naming a print.
 import calls
-import unicode
+import ../../share/spelling
 import ../../src/prints
 import ../../src/records { PrintName }
 import ../../src/surveys { Survey }
@@ -46,25 +46,25 @@ pub fn next_names(survey: Survey, count: Size) -> List<PrintName> {
 // that would be too long.
 fn in_turn(names: [Text], count: Size) -> List<PrintName> {
   // Nobody types the name for a join or a group, so each has to be one that the server will take.
-  claim result.size == count and result.all_distinct(next => unicode.name_key(next))
+  claim result.size == count and result.all_distinct(next => spelling.name_key(next))
   claim every next in result {
-    every name in names { unicode.name_key(name) != unicode.name_key(next) }
+    every name in names { spelling.name_key(name) != spelling.name_key(next) }
   }
 
-  var taken = Set.of(names.map(name => unicode.name_key(name))), offered = List<PrintName>()
+  var taken = Set.of(names.map(name => spelling.name_key(name))), offered = List<PrintName>()
   var (stem, digits, number) =
     names.filter_map(name => numbered(name)).max_by(parts => parts.2) else ("P", 1, 0)
   while offered.size < count {
-    invariant offered.size <= count and offered.all_distinct(it => unicode.name_key(it))
-    invariant every name in names { taken.has(unicode.name_key(name)) }
+    invariant offered.size <= count and offered.all_distinct(it => spelling.name_key(it))
+    invariant every name in names { taken.has(spelling.name_key(name)) }
     invariant every it in offered {
-      taken.has(unicode.name_key(it))
-        and every name in names { unicode.name_key(name) != unicode.name_key(it) }
+      taken.has(spelling.name_key(it))
+        and every name in names { spelling.name_key(name) != spelling.name_key(it) }
     }
 
     number += 1
     next = PrintName.of("{stem}{number.zero_pad(digits)}") else "P{number}"
-    if taken.add(unicode.name_key(next)) { offered.push(next) }
+    if taken.add(spelling.name_key(next)) { offered.push(next) }
   }
 
   offered
