@@ -1,7 +1,8 @@
 import calls { Edit }
-import test_tabs { css }
+import test_tabs { BrowserTab, css }
 import server/scenarios { becomes_true }
-import ./fieldwork { Park, open_park, sighting }
+import ./account { joined }
+import ./fieldwork { Park, open_park, sighting, written }
 import ./main { play }
 import ./reports
 
@@ -139,5 +140,63 @@ test "a ranger can't record a check, or clear one" {
     checked = spot.checked else panic("it was just checked")
     expect park.ann.send(Server.checks.clear(trackway_id, Seen.of(checked))) fails e
       and e.message == "Only the scientist can clear a check."
+  })
+}
+
+// ## A prediction that moves while it's open
+
+// R2.80 and L3.60 are predicted.
+fn park_with_two_predictions() -> Park {
+  park = open_park()
+  park.report(park.ann, "L0.40 R1.20 L2.00 R4.40 L5.20")
+  park
+}
+
+const is_gone = "The reports have changed, and no print is predicted there now."
+const has_changed = "Nothing was saved. The prediction has changed, so look at it and save again."
+
+fn place_in(tab: BrowserTab) -> List<Text> { tab.texts(css("dialog hgroup p")) }
+
+test "a dialog follows its prediction, until a print is found there" with test_tabs {
+  play(() => {
+    (park, bo) = (park_with_two_predictions(), joined("bo"))
+    park.check(0, :look_here)
+    tab = park.open(park.ann)
+    tab.click("Open the right print at 2.80 m")
+    park.report(bo, "L2.02")
+    expect becomes_true(15s, () => place_in(tab) == ["Right print at 2.81 m"])
+    expect tab.texts(css("dialog .badge")) == ["Look here"]
+    park.report(bo, "R2.80")
+    expect becomes_true(15s, () => tab.is_visible(is_gone))
+  })
+}
+
+fn begin_check(park: Park) -> BrowserTab {
+  tab = park.open(park.scientist)
+  tab.click("Check the right print at 2.80 m")
+  tab.click(css("label", text: "Ask rangers to look"))
+  tab.type("Note for the rangers", "Brush the north side")
+  tab
+}
+
+// As in "R2.81 look_here Brush the north side".
+fn checks_in(park: Park) -> List<Text> {
+  survey = park.survey()
+  all = survey.spots.filter_map(it => it.checked) + survey.past_checks.map(it => it.checked)
+  all.map(it => "{written(it.foot, it.at)} {it.verdict.name} {it.note}")
+}
+
+test "a half-written check moves with its prediction, and is stopped once" with test_tabs {
+  play(() => {
+    park = park_with_two_predictions()
+    tab = begin_check(park)
+    park.report(joined("bo"), "L2.02")
+    expect becomes_true(15s, () => place_in(tab) == ["Right print at 2.81 m"])
+    expect tab.is_checked("Ask rangers to look")
+    expect tab.value("Note for the rangers") == "Brush the north side"
+    tab.click("Save check")
+    expect tab.is_visible(has_changed) and checks_in(park).is_empty()
+    tab.click("Save check")
+    expect checks_in(park) == ["R2.81 look_here Brush the north side"]
   })
 }
