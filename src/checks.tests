@@ -1,6 +1,7 @@
 import calls { Edit }
 import test_tabs { BrowserTab, css }
-import server/scenarios { becomes_true }
+import server/scenarios { becomes_true, wait }
+import ../share/measures { Foot, Meters }
 import ./account { joined }
 import ./fieldwork { Park, open_park, sighting, written }
 import ./main { play }
@@ -153,7 +154,8 @@ fn park_with_two_predictions() -> Park {
 }
 
 const is_gone = "The reports have changed, and no print is predicted there now."
-const has_changed = "Nothing was saved. The prediction has changed, so look at it and save again."
+const has_changed =
+  "Nothing was saved, because the prediction has changed since you opened it. Please check it and try again."
 
 fn place_in(tab: BrowserTab) -> List<Text> { tab.texts(css("dialog hgroup p")) }
 
@@ -198,5 +200,64 @@ test "a half-written check moves with its prediction, and is stopped once" with 
     expect tab.is_visible(has_changed) and checks_in(park).is_empty()
     tab.click("Save check")
     expect checks_in(park) == ["R2.81 look_here Brush the north side"]
+  })
+}
+
+// In centimeters.
+type Along = Int where 150 <= it <= 500
+type Slide = Int where -40 <= it <= 100 and it != 0
+
+// The second shifts every print, and so every prediction.
+type News = report(Foot, Along) | shift(Slide)
+
+// The scientist begins a check of R2.80 before the news, and presses "Save check" after it.
+fn check_despite(news: News, has_heard: Bool) {
+  park = park_with_two_predictions()
+  tab = begin_check(park)
+  match news {
+    :report(foot, at) => park.report(park.ann, written(foot, at), day: "2027-02-11")
+    :shift(slide) => _ = park.shift(park.ann, "2027-02-10", Meters.units(slide))
+  }
+
+  near = park.survey().spots.filter(it => it.foot == :right and 255 < it.at < 305)
+  if has_heard { wait(20s) }
+  if tab.is_visible("Save check") { tab.click("Save check") }
+  spot = near.first() else {
+    expect tab.has_text(css("dialog"), is_gone) and place_in(tab).is_empty()
+    expect checks_in(park).is_empty()
+    return
+  }
+
+  expect not tab.screen().contains(is_gone)
+  if spot.at != 280 {
+    expect place_in(tab) == ["Right print at {Meters.units(spot.at)} m"]
+    expect tab.is_visible(has_changed) and checks_in(park).is_empty()
+    tab.click("Save check")
+  }
+
+  expect checks_in(park) == ["{written(:right, spot.at)} look_here Brush the north side"]
+}
+
+test "a prediction is said to be gone just if none of its foot overlaps the place that was opened" (
+  news: News,
+  has_heard: Bool,
+) with test_tabs {
+  set_time_limit(2m)
+  play(() => check_despite(news, has_heard))
+}
+
+test "a prediction is followed until it's a print's length away" with test_tabs {
+  set_time_limit(2m)
+  play(() => check_despite(:shift(each(-25, -24, 24, 25)), each(false, true)))
+}
+
+test "a prediction of the other foot doesn't take its place" with test_tabs {
+  play(() => {
+    park = park_with_two_predictions()
+    tab = park.open(park.ann)
+    tab.click("Open the left print at 3.60 m")
+    _ = park.shift(park.ann, "2027-02-10", 0.80)
+    expect park.survey().spots.map(it => written(it.foot, it.at)) == ["R3.60", "L4.40"]
+    expect becomes_true(15s, () => tab.is_visible(is_gone))
   })
 }
