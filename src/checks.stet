@@ -20,8 +20,17 @@ export mutation record(
   note: Note,
 ) {
   access.check_scientist(tx, "check a prediction")
-  spot = surveys.of(user, db, trackway_id).spots.first_where(it => it.at == seen.value.at)
-    else fail calls.not_found("The reports have changed, and no print is predicted there now.")
+  (survey, shown) = (surveys.of(user, db, trackway_id), seen.value)
+  near = survey.spots.first_where(it => {
+    it.foot == shown.foot and it.at - survey.print_length < shown.at < it.at + survey.print_length
+  })
+
+  // Whether it has gone or only moved, the page gets the same code.
+  spot = near else {
+    gone = calls.not_found("The reports have changed, and no print is predicted there now.")
+    fail gone.with_code("changed_elsewhere")
+  }
+
   seen.check_unchanged(spot)
   id = spot.checked?.id else tx.new_id()
   db.checks.put((trackway_id, id), Check {

@@ -154,8 +154,7 @@ fn park_with_two_predictions() -> Park {
 }
 
 const is_gone = "The reports have changed, and no print is predicted there now."
-const has_changed =
-  "Nothing was saved, because the prediction has changed since you opened it. Please check it and try again."
+const has_changed = "Nothing was saved, because the prediction has changed since you opened it. Please check it and try again."
 
 fn place_in(tab: BrowserTab) -> List<Text> { tab.texts(css("dialog hgroup p")) }
 
@@ -249,6 +248,23 @@ test "a prediction is said to be gone just if none of its foot overlaps the plac
 test "a prediction is followed until it's a print's length away" with test_tabs {
   set_time_limit(2m)
   play(() => check_despite(:shift(each(-25, -24, 24, 25)), each(false, true)))
+}
+
+test "a prediction is followed by the place that was opened, and not by where it last was"
+    with test_tabs {
+  play(() => {
+    park = park_with_two_predictions()
+    tab = begin_check(park)
+    _ = park.shift(park.ann, "2027-02-10", -0.20)
+    wait(20s)
+    tab.click("Save check")
+    wait(each(0s, 20s))
+    _ = park.shift(park.ann, "2027-02-10", 0.40)
+    tab.click("Save check")
+    expect tab.is_visible(has_changed) and not tab.screen().contains(is_gone)
+    tab.click("Save check")
+    expect checks_in(park) == ["R3.00 look_here Brush the north side"]
+  })
 }
 
 test "a prediction of the other foot doesn't take its place" with test_tabs {

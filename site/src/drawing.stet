@@ -10,8 +10,8 @@ import ./axis { Axis }
 import ./footprint { Footprint, look_of }
 import ./wording
 
-// `on.print` gets the id of the print that's pressed, and `on.spot` the distance of a prediction.
-pub view Drawing(survey: Survey, on.print: Text, on.spot: Int) {
+// `on.print` gets the id of the print that's pressed, and `on.spot` the prediction.
+pub view Drawing(survey: Survey, on.print: Text, on.spot: Spot) {
   if survey.trail.prints.first() is some(first) and survey.trail.prints.last() is some(last) {
     <Lanes
       survey={survey}
@@ -31,7 +31,7 @@ pub view Drawing(survey: Survey, on.print: Text, on.spot: Int) {
   }
 }
 
-view Lanes(survey: Survey, from: Int, to: Int, on.print: Text, on.spot: Int) {
+view Lanes(survey: Survey, from: Int, to: Int, on.print: Text, on.spot: Spot) {
   var chosen: Season? = none
   var shows_all = false
   live seasons_seen = Set.of(survey.reports.map(season_of)).keys().sorted()
@@ -50,7 +50,7 @@ view Lanes(survey: Survey, from: Int, to: Int, on.print: Text, on.spot: Int) {
           <div class="strip ground">
             for gap in survey.trail.gaps key gap.from.id { <Band gap={gap} axis={axis}/> }
             for spot in survey.spots {
-              <SpotMark spot={spot} axis={axis} on.open={on.spot(spot.at)}/>
+              <SpotMark spot={spot} axis={axis} on.open={on.spot(spot)}/>
             }
             for print in survey.trail.prints {
               <PrintMark

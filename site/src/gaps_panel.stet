@@ -9,8 +9,8 @@ import ./spot_dialog { CheckNote, ClearButton, VerdictBadge }
 import ./step_card { StepCard }
 import ./wording
 
-// `on.open` gets the distance of the prediction that's pressed.
-pub view GapsPanel(survey: Survey, on.open: Int) {
+// `on.open` gets the prediction that's pressed.
+pub view GapsPanel(survey: Survey, on.open: Spot) {
   live fitting = survey.trail.gaps.filter(gap => gap.reading is :hidden(_))
   live puzzling = survey.trail.gaps.filter(gap => gap.reading is not :hidden(_))
 
@@ -43,7 +43,7 @@ pub view GapsPanel(survey: Survey, on.open: Int) {
   </div>
 }
 
-view FittingGap(survey: Survey, gap: Gap, on.open: Int) {
+view FittingGap(survey: Survey, gap: Gap, on.open: Spot) {
   <article class="card gap">
     <header>
       <h3>{wording.span_of(gap)}</h3>
@@ -51,7 +51,7 @@ view FittingGap(survey: Survey, gap: Gap, on.open: Int) {
     </header>
     <ul class="list">
       for spot in survey.spots if gap.from.place.at < spot.at < gap.to.place.at {
-        <SpotRow spot={spot} may_decide={survey.may_decide} on.open={on.open(spot.at)}/>
+        <SpotRow spot={spot} may_decide={survey.may_decide} on.open={on.open(spot)}/>
       }
     </ul>
   </article>

@@ -3,6 +3,7 @@ import calls
 import icons { Icon }
 import locale
 import widgets/dialog { Dialog }
+import ../../share/measures { Note }
 import ../../src/checks
 import ../../src/records { Verdict }
 import ../../src/spots { ListedCheck, Spot }
@@ -13,9 +14,14 @@ import ./wording
 
 // `on.found` asks for an empty report form. Filling it in would let a prediction pass for a
 // measurement.
-pub view SpotDialog(survey: Survey, at: Int, on.found, on.close) {
+pub view SpotDialog(survey: Survey, opened: Spot, on.found, on.close) {
+  // Each new report can move a prediction a little, so this goes by its place, as a check does.
+  live current = survey.spots.first_where(it => {
+    it.foot == opened.foot and (it.at - opened.at).abs() < survey.print_length
+  })
+
   <Dialog aria-label="Predicted print" class="stack print-dialog" on.close={on.close()}>
-    if survey.spots.first_where(it => it.at == at) is some(spot) {
+    if @current is some(spot) {
       <DialogHeader
         title="Predicted print"
         subtitle={wording.title_for(spot.foot, spot.at)}
@@ -55,12 +61,19 @@ view CheckRow(survey: Survey, check: ListedCheck?) {
 view CheckForm(trackway_id: Text, spot: Spot, on.save) {
   live decision = calls.deciding_on(spot)
 
-  <form
-    on.submit={
-      await Server.checks.record(trackway_id, @decision.seen, form)
-      on.save()
+  // Only the dialog can say that the prediction has gone, since it knows the place that was opened.
+  fn save(verdict: Verdict, note: Note) {
+    await Server.checks.record(trackway_id, @decision.seen, verdict, note) catch error {
+      if error.code != "changed_elsewhere" { fail error }
+      fail calls.invalid(
+        "Nothing was saved, because the prediction has changed since you opened it. Please check it and try again."
+      )
     }
-  >
+
+    on.save()
+  }
+
+  <form on.submit={await save(form)}>
     <fieldset class="choices">
       <legend>"Your check"</legend>
       for verdict in Verdict.all {

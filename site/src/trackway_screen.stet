@@ -1,6 +1,7 @@
 // One trackway: its figures, its drawing, and the lists behind them.
 import icons { Icon }
 import widgets/tabs
+import ../../src/spots { Spot }
 import ../../src/surveys { Survey }
 import ../../src/trackways
 import ./drawing { Drawing }
@@ -23,7 +24,7 @@ table Tab | label: Str {
   reports | "Reports"
 }
 
-type Popup = editor | new_report | print(report_id: Text) | spot(at: Int)
+type Popup = editor | new_report | print(report_id: Text) | spot(opened: Spot)
 
 view TrackwayScreen(id: Text, edit tab: Tab = :gaps) at "/trackways/{id}" in Shell {
   live details = await Server.trackways.details_of(id)
@@ -65,10 +66,10 @@ view TrackwayScreen(id: Text, edit tab: Tab = :gaps) at "/trackways/{id}" in She
     some(:print(report_id)) => {
       <PrintDialog survey={@survey} report_id={report_id} key={report_id} on.close={@popup = none}/>
     }
-    some(:spot(at)) => {
+    some(:spot(opened)) => {
       <SpotDialog
         survey={@survey}
-        at={at}
+        opened={opened}
         on.found={@popup = :new_report}
         on.close={@popup = none}
       />
