@@ -49,6 +49,12 @@ td.wrap { min-width: 7rem }
 .dialog-header { --footprint-size: 2.6rem; flex-wrap: nowrap }
 .found { padding-top: 1rem; border-top: 1px solid var(--border); color: var(--muted-foreground) }
 
+/* Unsaved lines scroll, so that the button that brings them back stays in view. */
+.draft { padding: 0.9rem; border: 1px solid var(--border); border-radius: var(--radius) }
+.draft dl { max-height: 9rem; overflow-y: auto; overflow-wrap: anywhere }
+.draft dd { margin: 0 }
+.draft button { margin: 0.5rem 1rem 0 0 }
+
 /* These radio buttons are large enough to press in the field. */
 .choices { display: grid; grid-template-columns: 1fr 1fr; gap: 0.6rem }
 .choices label {

@@ -1,6 +1,6 @@
 // What becomes of a day's lines until they're saved or discarded.
 import calls { Seen }
-import test_tabs { BrowserTab }
+import test_tabs { BrowserTab, css }
 import time
 import server/scenarios { wait }
 import ./account { joined, sign_in_by_form }
@@ -166,6 +166,20 @@ test "lines can still be read if their trackway has been removed" {
     park.scientist.send(Server.trackways.remove(park.trackway_id, wash))
     tab.reload()
     expect tab.screen().contains("no such trackway") and tab.screen().contains("6.80 L")
+  })
+}
+
+test "many waiting lines fit a phone, with the longest word in a note" {
+  set_time_limit(2m)
+  play(() => {
+    (park, lines) = (open_park(), "90 L {"W".repeat(300)}\n{steady_lines(60)}")
+    first = typing(park, "")
+    first.paste("Lines", lines)
+    tab = park.open(park.ann)
+    tab.resize(360, 740)
+    tab.click("Report a day")
+    expect not tab.overflows_horizontally(css("html, dl"))
+    expect tab.bounding_box("Continue here").y < 600.0 and form_in(tab) == ("2027-03-01", lines)
   })
 }
 
