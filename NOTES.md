@@ -64,8 +64,10 @@ The brief and the tickets leave these open. Each has the answer that the app giv
 - Names that an earlier release saved stay, even if they now count as one. Each keeps its exact name through an edit, a join or a confirmation, and can be renamed to any that's free.
 - The name that's offered for a print counts on from the highest number, and skips any that's taken. It starts with "P" if the scientist's own style would be too long.
 - The scientist can release a report from its print. It then has no name, and its ranger can correct it. A print's name goes with its last report.
+- Joining two named prints keeps one name, and frees the other, which can then be offered for a different print.
 - A check is of a place. It stays with a prediction of the same foot that overlaps that place, and says "Found" once a reported print does. A prediction that overlaps several checks goes by the latest, and its dialog lists the rest.
 - An open prediction's dialog follows the prediction of the same foot that overlaps the place that was opened, and says that it's gone only if there's none. A half-written check keeps its choice and note, and its next save is stopped once.
+- A second check of a prediction replaces the first, with its note.
 - A spot where the scientist found nothing is still predicted, but is crossed out.
 - A day can be reported once it has begun anywhere on Earth.
 - Notes, reasons and directions appear whole, on the field sheet and on every screen. A long word is wrapped.

@@ -4,7 +4,9 @@ Rangers report the fossil prints that they can see along a trackway. The app dra
 
     ADMIN_EMAIL=you@example.com ADMIN_PASSWORD=… stet run --watch
 
-That needs Node 22.15 or later. Open http://127.0.0.1:8081 and sign in with those details, which make you the scientist. Add a trackway, and invite rangers from People. `stet run` prints each invitation instead of mailing it. Nobody can join without one, and a scientist can demote or disable any other, which withdraws the invitations that they have out.
+That needs Node 22.15 or later. Open http://127.0.0.1:8081 and sign in with those details, which make you the scientist. Add a trackway, and invite rangers from People. `stet run` prints each invitation instead of mailing it. Nobody can join without one, and a scientist can demote or disable any other, which withdraws the invitations that they have out. On People, "invited" doesn't show whether the mail arrived or its link works. Inviting someone again sends a new one.
+
+Names that differ only in case or spacing count as one. Look-alike letters from different alphabets still differ, so a Latin "P1" and a Cyrillic "Р1" can both be given.
 
 Repeated reports that overlap are measured together, from their median, even before they're joined. Repeats that are a print's length or more apart still shorten the step until they're joined.
 
@@ -40,13 +42,13 @@ NOTES.md has the rules, and any open questions.
 - A shift is saved exactly when its trackway exists, the sender has reports there for that day, those are just the ones that were sent and are as they were sent, none is named or set aside, and each would end up from 0 to 2,000 m. That an amount is turned away if it's zero or finer than a centimeter is only tested.
 - Each of those reports then moves by the amount, and the count that's returned is theirs. No other report changes. If it's refused, nothing does.
 - It changes nothing but distances, so it joins nothing. It never makes one of a ranger's reports repeat another.
-- Straight after a shift, another that sends the old distances is refused, whatever its amount. A screen that has caught up sends the new ones, and so can shift the day again.
+- Straight after a shift, another that sends the old distances is refused, whatever its amount. A screen that has caught up sends the new ones. That it first warns, or drops an amount that was typed before the change, is only tested.
 
 **Saved data.** No change that the app makes can break these. The server also checks them on every change.
 - Only the scientist changes a trackway, names a print, joins or releases reports, sets one aside, records a check or sets someone else's name.
 - Only a join or a confirmation puts reports together, so nothing else that the scientist does can. A join is also proved to take just the reports of the two prints that were sent, and to change no other.
 - A print's reports are all of one foot, and every named print has a report.
-- No two trackways, or prints of one trackway, share a name. Which spellings count as one is only tested. "P1" and "p1" do, but names that differ in the spaces between their words don't, even if they look the same.
+- No trackway, or print of one trackway, is given a name that counts as the same as another's. Two such names that an earlier release saved can stay. Which spellings count as one, and that such data opens, are only tested.
 - Only a report's own ranger makes, changes or withdraws its measurement, and nobody does while it's named or set aside.
 - A report is of a trackway that exists, and of a day that has begun somewhere on Earth.
 
@@ -56,12 +58,12 @@ A new report is proved to be saved as it was sent, unless its trackway is gone, 
 
 **The compiler checks** that just one function reads the directions to a trackway, and that just one query lists the accounts. That the first is only for people who are signed in, and the second only for the scientist, is tested. It also checks that only a request to join or confirm can declare a join, that the server never makes up what the scientist has seen, and that only the code of those two buttons sends such a request. That the buttons wait for a press is only tested.
 
-**Everything else is only tested,** by `stet test --scripts`. That includes signing in and who has which role, the drawing, selecting a wrong line (in Chromium alone), the seasons, that the order of reports makes no difference, screens that are out of date, people acting at once, lost replies, crashes, and, on the built server, a 600 m trackway, 20 days of 500 lines and a shift of 10,000 reports. Generated actions compare the server with plain lists of reports and of invitations, and generated prints compare the groups with a slow model. Two tests play a scene with and without a secret, to see that no reply tells a ranger or a visitor an email address, or tells a visitor of a trackway, a report, a name or a check. They don't compare how long a reply takes, and the visitor's tries signing in only with a wrong password.
+**Everything else is only tested,** by `stet test --scripts`. That includes signing in and who has which role, the drawing, selecting a wrong line (in Chromium alone), the seasons, that the order of reports makes no difference, screens that are out of date, keeping a day's unsaved lines, a dialog that follows its prediction, people acting at once, lost replies, crashes, and, on the built server, a 600 m trackway, 20 days of 500 lines and a shift of 10,000 reports. Generated actions compare the server with plain lists of reports and of invitations, and a day's form with a plain map of unsaved lines. Generated prints compare the groups with a slow model. Two tests play a scene with and without a secret, to see that no reply tells a ranger or a visitor an email address, or tells a visitor of a trackway, a report, a name or a check. They don't compare how long a reply takes, and the visitor's tries signing in only with a wrong password.
 
 ## Finding your way
 - src/ is the server. records.stet and state.stet have the saved data and its rules, and access.stet says who may do what. rhythm.stet, gaps.stet and trail.stet work out the step and the predictions, neither of which is ever saved. Nor are the groups, which groups.stet finds.
-- site/ is the page, which starts in site/src/app.stet. share/ has what both use, such as notebook.stet, which reads a day's lines, and shifting.stet, which says where a shift puts a report.
-- The page uses Stet's look, data tables, dialogs, tabs, menus and toasts. The drawing doesn't use extra/zoomable, which enlarges both ways at once. A trackway is long and thin, so it scrolls sideways instead, and the seasons' names stay in view. The review and a day's lines are lists, and not data tables. A table's selection gives every row a box and goes by id, where only a clear group has one, and loses its tick when it changes. A day is typed as text, and not in the table's grid, so that a wrong line can stay as it was written. A shift's table is in pages of 100, since as one scrolling list it was too wide for a phone.
+- site/ is the page, which starts in site/src/app.stet. share/ has what both use, such as notebook.stet, which reads a day's lines, shifting.stet, which says where a shift puts a report, and spelling.stet, which says when two names count as one.
+- The page uses Stet's look, data tables, dialogs, tabs, menus and toasts, and its drafts keep a day's unsaved lines. Those stay on the device through a sign-out. The app shows them to nobody else, but someone who has the device could read its storage. The drawing doesn't use extra/zoomable, which enlarges both ways at once. A trackway is long and thin, so it scrolls sideways instead, and the seasons' names stay in view. The review and a day's lines are lists, and not data tables. A table's selection gives every row a box and goes by id, where only a clear group has one, and loses its tick when it changes. A day is typed as text, and not in the table's grid, so that a wrong line can stay as it was written. A shift's table is in pages of 100, since as one scrolling list it was too wide for a phone.
 - proofs/found/ has the proofs that took a long search. Commit what `stet prove` saves there.
 - After changing a saved type, run `stet accept`. `stet release` writes a release to out/.
 
