@@ -48,7 +48,7 @@ NOTES.md has the rules, and any open questions.
 - Only the scientist changes a trackway, names a print, joins or releases reports, sets one aside, records a check or sets someone else's name.
 - Only a join or a confirmation puts reports together, so nothing else that the scientist does can. A join is also proved to take just the reports of the two prints that were sent, and to change no other.
 - A print's reports are all of one foot, and every named print has a report.
-- No trackway, or print of one trackway, is given a name that counts as the same as another's. Two such names that an earlier release saved can stay. Which spellings count as one, and that such data opens, are only tested.
+- No trackway, or print of one trackway, is given a name that counts as the same as another's. Two such names that an earlier release saved can stay. Which spellings count as one, that such data opens, and that such a name never passes to another print, are only tested.
 - Only a report's own ranger makes, changes or withdraws its measurement, and nobody does while it's named or set aside.
 - A report is of a trackway that exists, and of a day that has begun somewhere on Earth.
 
