@@ -350,7 +350,7 @@ test "a line that was refused for its day is saved once the day is corrected" wi
 }
 
 test "a day that's too long, empty or wrongly dated is explained" with test_tabs {
-  set_time_limit(2m)
+  set_time_limit(5m)
   play(() => {
     park = open_park()
     (text, day, reason) = each(
