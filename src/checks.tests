@@ -3,7 +3,7 @@ import test_tabs { BrowserTab, css }
 import server/scenarios { becomes_true, wait }
 import ../share/measures { Foot, Meters }
 import ./account { joined }
-import ./fieldwork { Park, open_park, sighting, written }
+import ./fieldwork { Park, column, open_park, sighting, written }
 import ./main { play }
 import ./reports
 
@@ -144,14 +144,66 @@ test "a ranger can't record a check, or clear one" {
   })
 }
 
-// ## A prediction that moves while it's open
-
 // R2.80 and L3.60 are predicted.
 fn park_with_two_predictions() -> Park {
   park = open_park()
   park.report(park.ann, "L0.40 R1.20 L2.00 R4.40 L5.20")
   park
 }
+
+test "a check stays at its place while its prediction is shifted away and back" with test_tabs {
+  play(() => {
+    park = park_with_two_predictions()
+    park.check(0, :look_here, "Brush the north side")
+    tab = park.open(park.ann)
+    (note, first_row) =
+      ("Mar 1, 2027: Brush the north side", css(".gap li:first-child :is(b, small, .badge)"))
+    _ = park.shift(park.ann, "2027-02-10", 0.24)
+    tab.reload()
+    expect tab.texts(first_row) == ["Right print at 3.04 m", note, "Look here"]
+
+    _ = park.shift(park.ann, "2027-02-10", 0.01)
+    tab.reload()
+    expect tab.texts(first_row) == ["Right print at 3.05 m", "Not checked"]
+    expect tab.is_visible("Earlier predictions")
+    expect tab.texts(css(".past :is(b, .badge)"))
+      == ["Right print at 2.80 m", "No longer predicted"]
+
+    _ = park.shift(park.ann, "2027-02-10", -0.25)
+    tab.reload()
+    expect tab.texts(first_row) == ["Right print at 2.80 m", note, "Look here"]
+    expect not tab.is_visible("Earlier predictions")
+  })
+}
+
+test "a second check leaves nothing of the first, not even its note" with test_tabs {
+  play(() => {
+    park = park_with_two_predictions()
+    park.check(0, :look_here, "Brush the north side")
+    tab = park.open(park.scientist)
+    tab.click("Check the right print at 2.80 m")
+    tab.click(css("label", text: "There's nothing there"))
+    tab.click("Save check")
+    tab.click("Check the right print at 2.80 m")
+    expect tab.texts(css("dialog .badge")) == ["Nothing there"]
+    expect not tab.screen().contains("Brush") and checks_in(park) == ["R2.80 nothing_there "]
+    tab.click("Close")
+    tab.click("Field sheet")
+    expect column(tab, 1)[3] == "2.80 m"
+    expect column(tab, 3)[3] == "Predicted. The scientist found nothing."
+  })
+}
+
+test "a check of a place that's far off the line is refused like any other that's gone" {
+  play(() => {
+    park = park_with_two_predictions()
+    far = Spot { ..park.survey().spots[0], at: each(Int.min_value(), Int.max_value()) }
+    checking = Server.checks.record(park.trackway_id, Seen.of(far), :look_here, "")
+    expect park.scientist.send(checking) fails e and e.kind is :not_found
+  })
+}
+
+// ## A prediction that moves while it's open
 
 const is_gone = "The reports have changed, and no print is predicted there now."
 const has_changed = "Nothing was saved, because the prediction has changed since you opened it. Please check it and try again."

@@ -53,6 +53,17 @@ test "a print's name is taken however it's spaced, but only on its own trackway"
   })
 }
 
+test "look-alike letters of different alphabets make different names" {
+  play(() => {
+    park = open_park()
+    park.report(park.ann, "L0.00 R0.80 L1.60")
+    park.name(0, "P1")
+    park.name(1, "\u{420}1")
+    expect park.name(2, "\u{440}1") fails e
+      and e.message == "Another print on this trackway has that name."
+  })
+}
+
 test "a ranger can't name a print, or change a report once it's named" with test_tabs {
   play(() => {
     park = open_park()
@@ -200,6 +211,26 @@ test "joining prints that are far apart is asked about first, and can be taken b
     expect column(tab, 1) == ["P1", "Not named yet"] and column(tab, 2) == ["1.00 m", "2.60 m"]
     expect park.ann.send(Server.surveys.of(park.trackway_id)).reports.map(it => it.may_change)
       == [false, true]
+  })
+}
+
+test "joining two named prints frees one name, which is then offered again" with test_tabs {
+  play(() => {
+    park = open_park()
+    park.report(park.ann, "L1.00 L1.04 R1.80")
+    park.name(0, "P1")
+    park.name(1, "P2")
+    tab = park.open(park.scientist, tab: "prints")
+    tab.click("right print at 1.80 m")
+    expect tab.value("Name for the right print at 1.80 m") == "P3"
+    tab.click("Close")
+    tab.click("P2, left print at 1.04 m")
+    tab.click(css("button", text: "Same as P1"))
+    tab.click("Close")
+    tab.click("right print at 1.80 m")
+    expect tab.value("Name for the right print at 1.80 m") == "P2"
+    tab.click("Name the right print at 1.80 m")
+    expect column(tab, 1) == ["P1", "P2"] and column(tab, 2) == ["1.02 m", "1.80 m"]
   })
 }
 

@@ -405,6 +405,22 @@ test "the screen says which of a day's reports keep it from being shifted" with 
   })
 }
 
+test "someone whose only report is set aside is offered a shift, which is refused" with test_tabs {
+  play(() => {
+    (park, bo) = (open_park(), joined("bo"))
+    park.report(bo, "L7.10", day: october)
+    only = report_at(park, "L7.10")
+    park.scientist.send(
+      Server.prints.set_aside(park.trackway_id, only.id, Seen.of(only.sighting), "A crack")
+    )
+
+    tab = about_to_shift(park, bo, "-0.30")
+    expect column(tab, 3) == ["Set aside"]
+    tab.click("Save shift")
+    expect tab.screen().contains("Nothing was shifted.") and prints_of(park, bo) == "L7.10"
+  })
+}
+
 test "a long day can be shifted on a phone, with the longest word in a note" with test_tabs {
   set_time_limit(3m)
   play(() => {

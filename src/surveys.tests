@@ -181,6 +181,17 @@ test "the scientist's longest step tells steps from gaps, and outlasts a restart
   })
 }
 
+test "the longest step doesn't limit a gap's steps" {
+  play(() => {
+    park = open_park()
+    park.report(park.ann, "L0.00 R1.90 L3.80 L8.00")
+    tab = park.open(park.ann)
+    expect figures(tab)[..2] == ["1.90 m", "from only 2 steps"] and figures(tab).last() == "2.00 m"
+    expect predicted(tab) == ["Right print at 5.90 m"]
+    expect tab.is_visible("4.20 m makes 2 steps of 2.10 m.")
+  })
+}
+
 test "one trackway's reports, names and checks have no bearing on another's" {
   play(() => {
     wash = open_park()
@@ -276,6 +287,16 @@ test "the field sheet has prints and predictions in their order along the line" 
       "Predicted.",
       "Predicted. Look here. By the yucca",
     ]
+  })
+}
+
+test "of two prints at one distance, the field sheet lists the left one first" {
+  play(() => {
+    park = open_park()
+    park.report(park.ann, "R1.00 L1.00")
+    tab = park.open(park.ann)
+    tab.click("Field sheet")
+    expect column(tab, 2) == ["Left", "Right"]
   })
 }
 

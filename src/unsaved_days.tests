@@ -142,6 +142,26 @@ test "a form that was left open overnight gets today's date at a discard, and no
   })
 }
 
+test "lines that are waiting outlast a Cancel, and the saving of other lines" {
+  play(() => {
+    park = open_park()
+    tab = typing(park, two_lines)
+    wait(24h)
+    tab.reload()
+    expect tab.is_visible("Continue here")
+    tab.click("Cancel")
+    tab.click("Report a day")
+    expect tab.is_visible("Continue here") and tab.value("Lines") == ""
+    tab.type("Lines", "1.20 R")
+    tab.click("Save reports")
+    tab.click("Report a day")
+    tab.click("Continue here")
+    expect form_in(tab) == ("2027-03-01", two_lines)
+    tab.click("Save reports")
+    expect days_reported(park) == ["2027-03-02", "2027-03-01", "2027-03-01"]
+  })
+}
+
 test "a second tab takes over the first one's lines, with their date" {
   play(() => {
     park = open_park()
