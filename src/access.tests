@@ -95,8 +95,7 @@ fn try_to_get_in(outsider: TestClient, email: Str) {
 
 // The report's id and what was seen of it have to agree, so the test can't make this call up.
 fn try_to_set_aside(outsider: TestClient, field: Park) {
-  (id, seen) = (field.print(0).id, Seen.of(sighting("L1.00")))
-  _ = outsider.post_call(Server.prints.set_aside(field.trackway_id, id, seen, "A crack"))
+  _ = outsider.post_call(field.setting_aside(field.report_at("L1.00")))
 }
 
 // This is called for each of two users, on one server. If the test can't make an export work, it
@@ -127,18 +126,14 @@ fn do_fieldwork(ranger: TestClient, scientist: TestClient, name: Str) {
   park = Park { scientist, ann: ranger, trackway_id }
   park.report(ranger, "L1.00 R1.80")
   ids = park.survey().reports.map(report => report.id)
-  _ = ranger.send(
-    Server.reports.correct(trackway_id, ids[0], Edit.of(sighting("L1"), sighting("L0.98")))
-  )
+  park.correct(ranger, "L1.00", it => { it.distance = 0.98 })
   ranger.send(Server.reports.withdraw(trackway_id, ids[1], Seen.of(sighting("R1.80"))))
   park.name(0, "P1")
   park.report(ranger, "L1.01")
   park.join(0, 1, "P1")
   standing = park.survey().reports[0].standing
   scientist.send(Server.prints.release(trackway_id, ids[0], Seen.of(standing)))
-  scientist.send(
-    Server.prints.set_aside(trackway_id, ids[0], Seen.of(sighting("L0.98")), "A crack")
-  )
+  park.set_aside("L0.98")
   park.report(ranger, "R1.80 R3.40")
   _ = park.report_day(ranger, "4.50 L")
   _ = park.shift(ranger, "2026-04-12", -0.30)

@@ -1,11 +1,9 @@
-import calls { Edit }
 import test_tabs { BrowserTab, css }
 import server/scenarios { becomes_true, wait }
 import ../share/measures { Foot, Meters }
 import ./account { joined }
-import ./fieldwork { Park, column, open_park, sighting, written }
+import ./fieldwork { Park, column, open_park, written }
 import ./main { play }
-import ./reports
 
 with scenarios
 
@@ -80,23 +78,16 @@ test "a check stays with a prediction that moves a little, and a second replaces
   })
 }
 
-// Ann corrects her report of the last print, which moves the predictions before it.
-fn move_last_print(park: Park, to: Str) {
-  last = park.survey().reports.last() else panic("nothing has been reported")
-  change = Edit.of(last.sighting, sighting(to))
-  _ = park.ann.send(Server.reports.correct(park.trackway_id, last.id, change))
-}
-
 test "a prediction that overlaps two checks goes by the later one, and keeps both" with test_tabs {
   play(() => {
     park = open_park()
     park.report(park.ann, "L0.00 R0.80 L1.60 R2.40 R8.80")
     park.check(6, :look_here, "First")  // at 8.00 m
-    move_last_print(park, "R9.10")
+    park.correct(park.ann, "R8.80", it => { it.distance = 9.10 })
     park.check(6, :look_here, "Second")  // at 8.26 m
-    move_last_print(park, "R8.80")
+    park.correct(park.ann, "R9.10", it => { it.distance = 8.80 })
     park.check(6, :nothing_there, "Third")  // in place of the first
-    move_last_print(park, "R8.95")
+    park.correct(park.ann, "R8.80", it => { it.distance = 8.95 })
 
     tab = park.open(park.scientist)
     expect tab.texts(css(".gap .badge")).last() == "Nothing there"
@@ -325,7 +316,7 @@ test "a prediction of the other foot doesn't take its place" with test_tabs {
     tab = park.open(park.ann)
     tab.click("Open the left print at 3.60 m")
     _ = park.shift(park.ann, "2027-02-10", 0.80)
-    expect park.survey().spots.map(it => written(it.foot, it.at)) == ["R3.60", "L4.40"]
+    expect park.spots() == "R3.60 L4.40"
     expect becomes_true(15s, () => tab.is_visible(is_gone))
   })
 }

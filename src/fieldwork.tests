@@ -1,5 +1,5 @@
 // What the scenes share: a park with one trackway, and short ways to report its prints.
-import calls { Seen }
+import calls { Edit, ExportCall, Seen }
 import tasks
 import test_tabs { BrowserTab, css }
 import time
@@ -14,8 +14,8 @@ import ./records { Sighting, Verdict }
 import ./reports
 import ./reviews
 import ./shifts
-import ./surveys { Survey }
-import ./trackways
+import ./surveys { ListedReport, Survey }
+import ./trackways { Details }
 import ./trail { Print }
 
 // Ann is a ranger. The trackway's prints are 25 cm long.
@@ -25,6 +25,13 @@ pub fn open_park() -> Park {
   scientist = signed_in("admin")
   trackway_id = scientist.send(Server.trackways.add(trackways.details("Long Wash")))
   Park { scientist, ann: joined("ann"), trackway_id }
+}
+
+pub fn Park.edit_trackway(self, change: fn(edit Details)) {
+  was = @scientist.send(Server.trackways.details_of(@trackway_id))
+  var edited = copy was
+  change(edit edited)
+  _ = @scientist.send(Server.trackways.update(@trackway_id, Edit.of(was, edited)))
 }
 
 pub fn date(day: Str) -> time.Date { time.Date.parse(day) else panic("that isn't a date") }
@@ -60,6 +67,14 @@ pub fn steady_lines(count: Int) -> Text {
     .join("\n")
 }
 
+// Corrects the report of a print such as "L4.20".
+pub fn Park.correct(self, ranger: TestClient, print: Str, change: fn(edit Sighting)) {
+  was = @report_at(print)
+  var corrected = copy was.sighting
+  change(edit corrected)
+  _ = ranger.send(Server.reports.correct(@trackway_id, was.id, Edit.of(was.sighting, corrected)))
+}
+
 // A ranger's reports for a day, as they'd be shown before a shift.
 pub fn Park.shown_day(self, ranger: TestClient, day: Str) -> Seen<Map<Text, Sighting>> {
   survey = ranger.send(Server.surveys.of(@trackway_id))
@@ -78,6 +93,19 @@ pub fn written(foot: Foot, at: Int) -> Text { "{foot.label()[..1]}{Meters.units(
 
 pub fn Park.survey(self) -> Survey { @scientist.send(Server.surveys.of(@trackway_id)) }
 
+// The one report that counts of a print such as "L4.20".
+pub fn Park.report_at(self, print: Str) -> ListedReport {
+  found = @survey().reports.filter(it => {
+    written(it.sighting.foot, it.sighting.distance.units) == print
+  })
+
+  expect found.size == 1
+  copy found[0]
+}
+
+// The predictions, as in "L1.60 R2.40".
+pub fn Park.spots(self) -> Text { @survey().spots.map(it => written(it.foot, it.at)).join(" ") }
+
 // A print, by its position along the line.
 pub fn Park.print(self, position: Int) -> Print { copy @survey().trail.prints[position] }
 
@@ -88,6 +116,15 @@ pub fn Park.name(self, position: Int, name: Str) {
 pub fn Park.join(self, one: Int, other: Int, name: Str) {
   pair = prints.Pair { one: @print(one), other: @print(other) }
   @scientist.send(Server.prints.join(@trackway_id, Seen.of(pair), name))
+}
+
+pub fn Park.set_aside(self, print: Str, reason: Str = "A crack") {
+  @scientist.send(@setting_aside(@report_at(print), reason))
+}
+
+// The call itself, for a test that has someone else send it, or looks at its reply.
+pub fn Park.setting_aside(self, report: ListedReport, reason: Str = "A crack") -> ExportCall<()> {
+  Server.prints.set_aside(@trackway_id, report.id, Seen.of(report.sighting), reason)
 }
 
 pub fn Park.groups(self) -> List<Group> { @scientist.send(Server.reviews.of(@trackway_id)).groups }
@@ -104,6 +141,15 @@ pub fn Park.check(self, position: Int, verdict: Verdict, note: Str = "") {
 
 pub fn Park.open(self, person: TestClient, tab: Str = "gaps") -> BrowserTab {
   person.open_tab("/trackways/{@trackway_id}?tab={tab}")
+}
+
+// Fills in "Report a day", and doesn't save it. With no `day`, the suggested date stays.
+pub fn Park.enter_day(self, ranger: TestClient, text: Str, day: Str? = none) -> BrowserTab {
+  tab = @open(ranger)
+  tab.click("Report a day")
+  if day is some(typed) { tab.type("Day seen", typed) }
+  tab.type("Lines", text)
+  tab
 }
 
 // The cells of the table's column with this number, counting from 1.

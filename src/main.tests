@@ -8,11 +8,9 @@ import ./fieldwork { Park, date, open_park, sighting, written }
 import ./groups { Group, Member }
 import ./overview
 import ./prints { Pair, Ticked }
-import ./records { Sighting }
 import ./reports
 import ./rhythm { Place }
 import ./shifts
-import ./trackways { Details }
 import ./trail { Print }
 
 // Starts the server and runs a scene. Put any settings that the server needs here, as in "LIMIT=5".
@@ -202,8 +200,7 @@ fn send(action: Action, park: Park) -> Int {
       ticked: List<Ticked> = [Ticked { group, name: group.name else name.name }]
       sam.post_call(Server.prints.confirm(id, Seen.of(ticked)))
     }
-    :set_aside(i) =>
-      sam.post_call(Server.prints.set_aside(id, saved[i].id, Seen.of(saved[i].sighting), "A crack"))
+    :set_aside(i) => sam.post_call(park.setting_aside(saved[i]))
     :release(i) => sam.post_call(Server.prints.release(id, saved[i].id, Seen.of(saved[i].standing)))
     :crash => {
       kill()
@@ -316,20 +313,9 @@ fn about_to_delete(doomed: Doomed, park: Park) -> (BrowserTab, Text) {
 }
 
 fn write_on(doomed: Doomed, park: Park, note: Str) {
-  (scientist, id) = (park.scientist, park.trackway_id)
   match doomed {
-    :trackway => {
-      was = scientist.send(Server.trackways.details_of(id))
-      _ = scientist.send(Server.trackways.update(id, Edit.of(was, Details {
-        ..was,
-        directions: note,
-      })))
-    }
-    :report => {
-      was = copy park.survey().reports[0]
-      change = Edit.of(was.sighting, Sighting { ..was.sighting, note })
-      _ = scientist.send(Server.reports.correct(id, was.id, change))
-    }
+    :trackway => park.edit_trackway(it => { it.directions = note })
+    :report => park.correct(park.scientist, "L0.00", it => { it.note = note })
     :check => park.check(0, :look_here, note)
   }
 }

@@ -90,8 +90,7 @@ test "a print isn't named if its report was corrected or withdrawn meanwhile" {
     park.report(park.ann, "L1.00")
     (trackway_id, print) = (park.trackway_id, park.print(0))
     naming = Server.prints.set_name(trackway_id, Seen.of(print), "P1")
-    moving = Edit.of(sighting("L1"), sighting("L9"))
-    _ = park.ann.send(Server.reports.correct(trackway_id, print.id, moving))
+    park.correct(park.ann, "L1.00", it => { it.distance = 9.00 })
     expect park.scientist.send(naming) fails e and e.code == "changed_elsewhere"
     park.ann.send(Server.reports.withdraw(trackway_id, print.id, Seen.of(sighting("L9"))))
     expect park.scientist.send(naming) fails e and e.message.contains("withdrawn")
@@ -365,12 +364,12 @@ test "only the scientist sets a report aside, and its ranger then can't withdraw
   play(() => {
     park = open_park()
     park.report(park.ann, "L1.00")
-    (trackway_id, id, seen) = (park.trackway_id, park.print(0).id, Seen.of(sighting("L1")))
-    setting_aside = Server.prints.set_aside(trackway_id, id, seen, "A crack")
+    report = park.report_at("L1.00")
+    setting_aside = park.setting_aside(report)
     expect park.ann.send(setting_aside) fails e and e.kind is :forbidden
     park.scientist.send(setting_aside)
     expect park.scientist.send(setting_aside) fails e and e.message.contains("already been")
-    expect park.ann.send(Server.reports.withdraw(trackway_id, id, seen)) fails e
-      and e.message.contains("has set this report aside")
+    withdrawing = Server.reports.withdraw(park.trackway_id, report.id, Seen.of(report.sighting))
+    expect park.ann.send(withdrawing) fails e and e.message.contains("has set this report aside")
   })
 }

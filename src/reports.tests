@@ -1,6 +1,6 @@
 import tasks
 import test_tabs { BrowserTab, css }
-import server/scenarios { TestClient, anonymous, becomes_true, kill, start, wait }
+import server/scenarios { anonymous, becomes_true, kill, start, wait }
 import ./account { joined }
 import ./fieldwork {
   Park, april_lines, column, date, first_wins, open_park, sighting, steady_lines, written,
@@ -8,7 +8,6 @@ import ./fieldwork {
 import ./main { play }
 import ./trackways
 import ./surveys
-import ./prints
 
 with scenarios
 
@@ -177,6 +176,8 @@ test "a trackway that has reports can't be removed" {
 
 // ## A day at once
 
+const april = "2026-04-12"
+
 // Each report as in "ann 2026-04-12 R1.20 heel only", oldest first.
 fn saved_reports(park: Park) -> List<Text> {
   park.survey().reports.map(report => {
@@ -201,7 +202,7 @@ test "a day's lines become ordinary reports, and outlast a restart" {
     survey = park.ann.send(Server.surveys.of(park.trackway_id))
     expect saved_reports(park) == april_reports and survey.reports.all(it => it.may_change)
     expect survey.trail.rhythm?.usual_step == 80
-    expect survey.spots.map(it => written(it.foot, it.at)) == ["R2.80", "L3.60"]
+    expect park.spots() == "R2.80 L3.60"
   })
 }
 
@@ -221,7 +222,7 @@ const untidy_reasons: List<Text> = [
 test "the server saves none of a day that has wrong lines, and lists them all" {
   play(() => {
     park = open_park()
-    park.report(park.ann, "L5.20", day: "2026-04-12")
+    park.report(park.ann, "L5.20", day: april)
     expect park.report_day(park.ann, untidy_lines) fails e
       and e.message == untidy_reasons[0]
       and (e.others else []).map(it => it.message) == untidy_reasons[1..]
@@ -261,8 +262,8 @@ test "a day joins nothing, even if it's the scientist's" {
 test "of two days that share a line and are sent at once, just one is saved" {
   play(() => {
     park = open_park()
-    short = Server.reports.add_day(park.trackway_id, date("2026-04-12"), "1 L\n2 R")
-    long = Server.reports.add_day(park.trackway_id, date("2026-04-12"), "3 L\n4 R\n2 R")
+    short = Server.reports.add_day(park.trackway_id, date(april), "1 L\n2 R")
+    long = Server.reports.add_day(park.trackway_id, date(april), "3 L\n4 R\n2 R")
     is_short = first_wins(() => park.ann.post_call(short), () => park.ann.post_call(long))
     expect park.survey().reports.size == (if is_short { 2 } else { 3 })
   })
@@ -271,7 +272,7 @@ test "of two days that share a line and are sent at once, just one is saved" {
 test "a day is saved whole or not at all, even if the server crashes or its disk fails" {
   play(() => {
     park = open_park()
-    adding = Server.reports.add_day(park.trackway_id, date("2026-04-12"), april_lines)
+    adding = Server.reports.add_day(park.trackway_id, date(april), april_lines)
     same_call = park.ann.with_header("idempotency-key", "the-day")
     _ = simulate(() => same_call.post_call(adding))
     kept = saved_reports(park)
@@ -280,18 +281,10 @@ test "a day is saved whole or not at all, even if the server crashes or its disk
   })
 }
 
-fn enter_day(park: Park, ranger: TestClient, text: Str, day: Str = "2026-04-12") -> BrowserTab {
-  tab = park.open(ranger)
-  tab.click("Report a day")
-  tab.type("Day seen", day)
-  tab.type("Lines", text)
-  tab
-}
-
 test "a ranger sees a day's lines, saves them once, and is told how many" with test_tabs {
   play(() => {
     park = open_park()
-    tab = enter_day(park, park.ann, april_lines)
+    tab = park.enter_day(park.ann, april_lines, day: april)
     expect tab.texts(css(".lines b")) == [
       "Left print at 0.40 m",
       "Right print at 1.20 m",
@@ -314,22 +307,18 @@ test "a ranger sees a day's lines, saves them once, and is told how many" with t
 test "a day's wrong lines are listed, and its text stays, even through a reload" with test_tabs {
   play(() => {
     park = open_park()
-    park.report(park.ann, "L5.20", day: "2026-04-12")
-    (id, seen) = (park.print(0).id, Seen.of(sighting("L5.20", day: "2026-04-12")))
-    if each(false, true) {
-      park.scientist.send(Server.prints.set_aside(park.trackway_id, id, seen, "A crack"))
-    }
-
-    tab = enter_day(park, park.ann, untidy_lines)
+    park.report(park.ann, "L5.20", day: april)
+    if each(false, true) { park.set_aside("L5.20") }
+    tab = park.enter_day(park.ann, untidy_lines, day: april)
     before = park.survey()
     tab.click("Save reports")
     expect tab.is_visible("Nothing was saved. Correct the wrong lines first.")
     expect tab.texts(css(".wrong-lines li")) == untidy_reasons
     expect tab.value("Lines") == untidy_lines and park.survey() == before
     tab.reload()
-    expect tab.value("Lines") == untidy_lines and tab.value("Day seen") == "2026-04-12"
+    expect tab.value("Lines") == untidy_lines and tab.value("Day seen") == april
 
-    other_tab = enter_day(park, joined("bo"), "5.20 L")
+    other_tab = park.enter_day(joined("bo"), "5.20 L", day: april)
     other_tab.click("Save reports")
     expect other_tab.is_visible("Saved 1 report.")
   })
@@ -338,8 +327,8 @@ test "a day's wrong lines are listed, and its text stays, even through a reload"
 test "a line that was refused for its day is saved once the day is corrected" with test_tabs {
   play(() => {
     park = open_park()
-    tab = enter_day(park, park.ann, "5.20 L")
-    park.report(park.ann, "L5.20", day: "2026-04-12")
+    tab = park.enter_day(park.ann, "5.20 L", day: april)
+    park.report(park.ann, "L5.20", day: april)
     wait(each(0s, 20s))  // The page hears of that only if it has the time.
     tab.click("Save reports")
     expect tab.is_visible("Line 1: You've already reported that print for that day.")
@@ -354,14 +343,14 @@ test "a day that's too long, empty or wrongly dated is explained" with test_tabs
   play(() => {
     park = open_park()
     (text, day, reason) = each(
-      (steady_lines(501), "2026-04-12", "Enter at most 500 lines."),
-      (Text("\n \n"), "2026-04-12", "Enter at least one line."),
+      (steady_lines(501), april, "Enter at most 500 lines."),
+      (Text("\n \n"), april, "Enter at least one line."),
       (Text("1 L"), "2027-03-02", "That day hasn't come yet."),
       (Text("1 L"), "0026-04-12", "Enter the year in full."),
       (Text("1 L"), "1899-04-12", "Enter a day since 1900."),
     )
 
-    tab = enter_day(park, park.ann, text, day)
+    tab = park.enter_day(park.ann, text, day)
     tab.click("Save reports")
     expect tab.is_visible(reason) and tab.value("Lines") == text
     expect park.survey().reports.is_empty()
@@ -373,11 +362,11 @@ fn labels_in(tab: BrowserTab) -> List<Text> { tab.texts(css(".lines .badge")) }
 test "each line is labeled before it's saved, and is saved as it was measured" with test_tabs {
   play(() => {
     park = open_park()
-    first = enter_day(park, park.ann, april_lines)
+    first = park.enter_day(park.ann, april_lines, day: april)
     expect labels_in(first) == ["New", "New", "New", "New"]
     first.click("Save reports")
 
-    tab = enter_day(park, joined("bo"), "0.44 L\n1.18 R\n2.83 R\n4.30 L\n5.20 L", day: "2026-10-03")
+    tab = park.enter_day(joined("bo"), "0.44 L\n1.18 R\n2.83 R\n4.30 L\n5.20 L", day: "2026-10-03")
     expect labels_in(tab) == ["Seen before", "Seen before", "As predicted", "Check the foot", "New"]
     tab.type("Lines", "0.44 L\n1.18 R\n2.83 R\n5.20 L")
     tab.click("Save reports")
@@ -394,7 +383,7 @@ test "a line has the first label that fits, which follows the trackway and stops
   play(() => {
     park = open_park()
     _ = park.report_day(park.ann, april_lines)
-    tab = enter_day(park, park.scientist, "0.64 L\n0.65 L\n2.80 L\n3.36 L\n3.35 L")
+    tab = park.enter_day(park.scientist, "0.64 L\n0.65 L\n2.80 L\n3.36 L\n3.35 L", day: april)
     expect labels_in(tab) == ["Seen before", "New", "New", "As predicted", "New"]
     park.report(park.ann, "R0.40")
     expect becomes_true(15s, () => labels_in(tab)[..2] == ["Check the foot", "New"])
@@ -439,7 +428,7 @@ test "pressing a wrong line's message selects just that line, and brings it into
     park = open_park()
     (width, note) = each((1_280, Text("")), (360, " 🦖 café, {"half under sand ".repeat(5)}"))
     right = steady_lines(200).replace(" L", " L{note}")
-    tab = enter_day(park, park.ann, "")
+    tab = park.enter_day(park.ann, "", day: april)
     tab.paste("Lines", right.replace("\n93.60 R", "\n93,60 R"))
     tab.resize(width, 740)
     message = "Line 118: Begin with a distance in meters, to the centimeter, such as 4.20."
@@ -464,7 +453,7 @@ test "the first line, the last and one after blank ones can each be selected" wi
   set_time_limit(2m)
   play(() => {
     park = open_park()
-    tab = enter_day(park, park.ann, "é\n\n \n  1 X \n2 L\n1 Y")
+    tab = park.enter_day(park.ann, "é\n\n \n  1 X \n2 L\n1 Y", day: april)
     for position in [2, 3, 1] {
       tab.click(css(".wrong-lines li:nth-child({position}) button"))
       tab.press("{position}")

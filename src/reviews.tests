@@ -2,14 +2,14 @@ import calls { Edit, Seen }
 import test_tabs { BrowserTab, css }
 import server/scenarios { TestClient, becomes_true, wait }
 import ./account { joined }
-import ./fieldwork { Park, april_lines, first_wins, open_park, sighting, steady_lines, written }
+import ./fieldwork {
+  Park, april_lines, date, first_wins, open_park, sighting, steady_lines, written,
+}
 import ./groups { described }
 import ./main { play }
 import ./people { invited }
 import ./prints { Ticked }
-import ./records { Sighting }
 import ./reports
-import ./surveys { ListedReport }
 
 with scenarios
 
@@ -65,18 +65,12 @@ test "a confirmation makes each ticked group one print, and only the scientist c
     survey = park.survey()
     expect survey.reports.map(it => it.sighting) == measured
       and survey.trail.rhythm?.usual_step == 81
-    expect survey.spots.map(it => written(it.foot, it.at)) == ["L3.62"]
+    expect park.spots() == "L3.62"
 
-    last = report_at(park, "L0.41")
+    last = park.report_at("L0.41")
     park.scientist.send(Server.prints.release(park.trackway_id, last.id, Seen.of(last.standing)))
     expect described(park.groups()) == ["L0.41 L0.42", "R4.40"]
   })
-}
-
-fn report_at(park: Park, print: Str) -> ListedReport {
-  park.survey().reports
-      .first_where(it => written(it.sighting.foot, it.sighting.distance.units) == print)
-    else panic("there's no such report")
 }
 
 // What may happen just before a press arrives, and part of the reason if it's then refused.
@@ -96,23 +90,16 @@ table Meanwhile  | reason: Str? {
 }
 
 fn bring_about(meanwhile: Meanwhile, park: Park, bo: TestClient) {
-  (id, lone, last) = (park.trackway_id, report_at(park, "L2.00"), report_at(park, "L0.41"))
   match meanwhile {
     :neighbor => park.report(bo, "L2.05")
     :other_foot => park.report(bo, "R2.10")
-    :correction | :new_day => {
-      moved = if meanwhile is :new_day {
-        sighting("L2.00")
-      } else {
-        sighting("L2.01", day: "2026-04-12")
-      }
-
-      change = Edit.of(lone.sighting, Sighting { ..moved, note: lone.sighting.note })
-      _ = park.ann.send(Server.reports.correct(id, lone.id, change))
+    :correction => park.correct(park.ann, "L2.00", it => { it.distance = 2.01 })
+    :new_day => park.correct(park.ann, "L2.00", it => { it.seen_on = date("2027-02-10") })
+    :withdrawal => {
+      last = park.report_at("L0.41")
+      park.ann.send(Server.reports.withdraw(park.trackway_id, last.id, Seen.of(last.sighting)))
     }
-    :withdrawal => park.ann.send(Server.reports.withdraw(id, last.id, Seen.of(last.sighting)))
-    :setting_aside =>
-      park.scientist.send(Server.prints.set_aside(id, lone.id, Seen.of(lone.sighting), "A crack"))
+    :setting_aside => park.set_aside("L2.00")
     :naming => park.name(5, "Holotype")
     :renaming => park.name(4, "Holotype")
     :name_taken | :far_name => {
@@ -194,7 +181,7 @@ test "a confirmation can't rename a print, repeat a group or a name, or make up 
 test "a confirmation and a change to one of its groups aren't both saved, if they come at once" {
   play(() => {
     park = three_days().0
-    (id, last, sam) = (park.trackway_id, report_at(park, "L0.41"), invited("sam", :scientist).0)
+    (id, last, sam) = (park.trackway_id, park.report_at("L0.41"), invited("sam", :scientist).0)
     confirming = Server.prints.confirm(id, ticks(park, all_six))
     rival = Server.prints.confirm(id, ticks(park, "- - - - - Sam's"))
     withdrawing = Server.reports.withdraw(id, last.id, Seen.of(last.sighting))
@@ -288,7 +275,7 @@ test "a group that changes on screen loses its tick, even if it changes back" wi
     expect becomes_true(15s, () => tab.is_visible("Left print at 2.05 m"))
     changes_back = each(false, true)
     if changes_back {
-      late = report_at(park, "L2.05")
+      late = park.report_at("L2.05")
       bo.send(Server.reports.withdraw(park.trackway_id, late.id, Seen.of(late.sighting)))
       expect becomes_true(15s, () => not tab.is_visible("Left print at 2.05 m"))
     }

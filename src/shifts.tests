@@ -1,4 +1,3 @@
-import calls { Edit }
 import test_tabs { BrowserTab, css }
 import server/scenarios { TestClient, anonymous, becomes_true, kill, start, wait }
 import ../share/measures { Meters }
@@ -33,19 +32,10 @@ fn prints_of(park: Park, ranger: TestClient, day: Str = october) -> Text {
   shown.map((_, it) => written(it.foot, it.distance.units)).join(" ")
 }
 
-fn report_at(park: Park, print: Str) -> ListedReport {
-  found = park.survey().reports.filter(it => {
-    written(it.sighting.foot, it.sighting.distance.units) == print
-  })
-
-  expect found.size == 1
-  copy found[0]
-}
-
 test "a shift moves a day's distances, all else follows, and another shift puts it back" {
   play(() => {
     (park, bo) = two_days()
-    (before, noted) = (park.survey(), report_at(park, "R1.48"))
+    (before, noted) = (park.survey(), park.report_at("R1.48"))
     expect before.trail.rhythm?.usual_step == 50 and before.spots.is_empty()
     expect park.groups().map(group => group.doubts.is_empty()) == [false; 5]
 
@@ -58,9 +48,9 @@ test "a shift moves a day's distances, all else follows, and another shift puts 
     after = park.survey()
     expect prints_of(park, bo) == put_right and after.reports[..5] == before.reports[..5]
     heel = Sighting { ..sighting("R1.18", day: october), note: "heel only" }
-    expect report_at(park, "R1.18") == ListedReport { ..noted, sighting: heel }
+    expect park.report_at("R1.18") == ListedReport { ..noted, sighting: heel }
     expect after.trail.prints.size == 10 and after.trail.rhythm?.usual_step == 81
-    expect after.spots.map(it => written(it.foot, it.at)) == ["R2.80", "L3.60"]
+    expect park.spots() == "R2.80 L3.60"
     expect described(park.groups())
       == ["L0.40 L0.42", "R1.18 R1.20", "L2.00 L2.00", "R4.40 R4.40", "L5.20 L5.22"]
 
@@ -139,28 +129,19 @@ table Meanwhile      | stops_it: Bool {
   shifted_and_undone | false
 }
 
-fn correct(park: Park, ranger: TestClient, print: Str, change: fn(edit Sighting)) {
-  was = report_at(park, print)
-  var corrected = copy was.sighting
-  change(edit corrected)
-  _ = ranger.send(
-    Server.reports.correct(park.trackway_id, was.id, Edit.of(was.sighting, corrected))
-  )
-}
-
 fn bring_about(meanwhile: Meanwhile, park: Park, bo: TestClient) {
   match meanwhile {
     :shifted => _ = park.shift(bo, october, -0.30)
     :added => park.report(bo, "R6.30", day: october)
-    :corrected => correct(park, bo, "L2.30", it => { it.distance = 2.31 })
-    :note_corrected => correct(park, bo, "R1.48", it => { it.note = "toes only" })
-    :moved_to_next_day => correct(park, bo, "L2.30", it => { it.seen_on = date("2026-10-04") })
+    :corrected => park.correct(bo, "L2.30", it => { it.distance = 2.31 })
+    :note_corrected => park.correct(bo, "R1.48", it => { it.note = "toes only" })
+    :moved_to_next_day => park.correct(bo, "L2.30", it => { it.seen_on = date("2026-10-04") })
     :withdrawn => {
-      was = report_at(park, "R4.70")
+      was = park.report_at("R4.70")
       bo.send(Server.reports.withdraw(park.trackway_id, was.id, Seen.of(was.sighting)))
     }
     :added_next_day => park.report(bo, "R6.30", day: "2026-10-04")
-    :anns_corrected => correct(park, park.ann, "L2.00", it => { it.distance = 2.01 })
+    :anns_corrected => park.correct(park.ann, "L2.00", it => { it.distance = 2.01 })
     :anns_named => park.name(0, "P1")
     :shifted_and_undone => {
       _ = park.shift(bo, october, 1.00)
@@ -188,13 +169,8 @@ test "a shift is refused just if that day's reports aren't as they were shown" {
 test "a day with a report that's named or set aside stays whole, until that's taken back" {
   play(() => {
     (park, bo) = two_days()
-    (id, last, sam) = (park.trackway_id, report_at(park, "L5.52"), park.scientist)
-    if each(false, true) {
-      park.name(9, "P1")
-    } else {
-      sam.send(Server.prints.set_aside(id, last.id, Seen.of(last.sighting), "A crack"))
-    }
-
+    (id, last, sam) = (park.trackway_id, park.report_at("L5.52"), park.scientist)
+    if each(false, true) { park.name(9, "P1") } else { park.set_aside("L5.52") }
     before = park.survey()
     expect park.shift(bo, october, -0.30) fails e and e.message.contains("stays as it was measured")
     expect park.survey() == before
@@ -379,7 +355,7 @@ test "if the picked day's reports go, no other day takes its place" with test_ta
   play(() => {
     (park, bo) = two_days()
     park.report(bo, "L7.10", day: "2026-10-04")
-    (tab, last) = (about_to_shift(park, bo, "-0.30"), report_at(park, "L7.10"))
+    (tab, last) = (about_to_shift(park, bo, "-0.30"), park.report_at("L7.10"))
     bo.send(Server.reports.withdraw(park.trackway_id, last.id, Seen.of(last.sighting)))
     expect becomes_true(15s, () => tab.is_visible("You have no reports left for that day."))
     for _ in 0..2 { tab.click("Save shift") }
@@ -391,12 +367,8 @@ test "if the picked day's reports go, no other day takes its place" with test_ta
 test "the screen says which of a day's reports keep it from being shifted" with test_tabs {
   play(() => {
     (park, bo) = two_days()
-    stray = report_at(park, "R1.48")
     park.name(9, "P1")
-    park.scientist.send(
-      Server.prints.set_aside(park.trackway_id, stray.id, Seen.of(stray.sighting), "A crack")
-    )
-
+    park.set_aside("R1.48")
     tab = about_to_shift(park, bo, "-0.30")
     expect column(tab, 3) == ["0.42 m", "Set aside", "2.00 m", "4.40 m", "Named"]
     expect tab.screen().contains("has named or set aside 2 of its reports")
@@ -409,11 +381,7 @@ test "someone whose only report is set aside is offered a shift, which is refuse
   play(() => {
     (park, bo) = (open_park(), joined("bo"))
     park.report(bo, "L7.10", day: october)
-    only = report_at(park, "L7.10")
-    park.scientist.send(
-      Server.prints.set_aside(park.trackway_id, only.id, Seen.of(only.sighting), "A crack")
-    )
-
+    park.set_aside("L7.10")
     tab = about_to_shift(park, bo, "-0.30")
     expect column(tab, 3) == ["Set aside"]
     tab.click("Save shift")
@@ -504,7 +472,7 @@ fn check_warnings(events: [Event]) {
         if event is :press_while_named {
           park.name(position, "P1")
           tab.click("Save shift")
-          named = report_at(park, before)
+          named = park.report_at(before)
           park.scientist.send(
             Server.prints.release(park.trackway_id, named.id, Seen.of(named.standing))
           )

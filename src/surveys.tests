@@ -1,13 +1,10 @@
-import calls { Edit, Seen }
 import test_tabs { BrowserTab, css }
 import server/scenarios { kill, start }
-import ../share/measures { Meters }
 import ./account { joined }
 import ./fieldwork { Park, column, has_style, is_at, open_park, sighting }
 import ./main { play }
-import ./prints
 import ./reports
-import ./trackways { Details, details }
+import ./trackways { details }
 
 with scenarios, test_tabs
 
@@ -93,24 +90,13 @@ test "predictions don't feed into the usual step, however many there are" {
   })
 }
 
-fn set_lengths(park: Park, print_length: PrintLength, longest_step: LongestStep? = none) {
-  was = park.scientist.send(Server.trackways.details_of(park.trackway_id))
-  change = Edit.of(was, Details { ..was, print_length, longest_step })
-  _ = park.scientist.send(Server.trackways.update(park.trackway_id, change))
-}
-
-// The predictions, as in "L1.60 R2.40".
-fn spots_in(park: Park) -> Text {
-  park.survey().spots.map(it => "{it.foot.label()[..1]}{Meters.units(it.at)}").join(" ")
-}
-
 test "a small animal's steps count once the scientist gives its print's length" {
   play(() => {
     park = open_park()
     park.report(park.ann, "L0.00 R0.20 L0.40 L0.80")
     expect park.survey().trail.rhythm is none
 
-    set_lengths(park, 6)
+    park.edit_trackway(it => { it.print_length = 6 })
     expect predicted(park.open(park.ann)) == ["Right print at 0.60 m"]
   })
 }
@@ -118,18 +104,18 @@ test "a small animal's steps count once the scientist gives its print's length" 
 test "a second season's reports don't shorten the step, before or after they're joined" {
   play(() => {
     park = open_park()
-    set_lengths(park, 6)
+    park.edit_trackway(it => { it.print_length = 6 })
     park.report(park.ann, "L0.00 R0.20 L0.40 R0.60 L2.00 R2.20", day: "2026-04-10")
     park.report(joined("bo"), "L0.04 R0.24 L0.44 R0.64 L2.04 R2.24", day: "2026-10-02")
     tab = park.open(park.ann)
     expect figures(tab)[..4] == ["0.20 m", "from 4 steps", "12", "from 12 reports"]
     expect tab.texts(css(".puzzles small")).count(reason => reason.contains("overlap")) == 6
-    expect spots_in(park) == "L0.83 R1.03 L1.22 R1.42 L1.61 R1.81"
+    expect park.spots() == "L0.83 R1.03 L1.22 R1.42 L1.61 R1.81"
 
     for i in 0..6 { park.join(i, i + 1, "P{i}") }
     tab.reload()
     expect figures(tab)[..4] == ["0.20 m", "from 4 steps", "6", "from 12 reports"]
-    expect spots_in(park) == "L0.82 R1.02 L1.22 R1.42 L1.62 R1.82"
+    expect park.spots() == "L0.82 R1.02 L1.22 R1.42 L1.62 R1.82"
   })
 }
 
@@ -154,7 +140,7 @@ test "a mostly hidden trackway has no step until a true one is reported" {
     park.report(park.ann, "R0.80")
     tab.reload()
     expect figures(tab)[0] == "0.80 m" and not tab.screen().contains("too far apart")
-    expect predicted(tab).size == 19 and spots_in(park).starts_with("L1.60 R2.40 L3.20 ")
+    expect predicted(tab).size == 19 and park.spots().starts_with("L1.60 R2.40 L3.20 ")
   })
 }
 
@@ -163,7 +149,7 @@ test "a longest step that's empty follows the print length" {
     park = open_park()
     park.report(park.ann, "L0.00 R2.00 L4.01")
     expect figures(park.open(park.ann))[..2] == ["2.00 m", "from only 1 step"]
-    set_lengths(park, 26)
+    park.edit_trackway(it => { it.print_length = 26 })
     expect figures(park.open(park.ann))[..2] == ["2.01 m", "from only 2 steps"]
   })
 }
@@ -172,12 +158,12 @@ test "the scientist's longest step tells steps from gaps, and outlasts a restart
   play(() => {
     park = open_park()
     park.report(park.ann, "L0.00 R0.60 L2.40 R4.20 L6.00")
-    expect park.survey().trail.rhythm?.usual_step == 180 and spots_in(park) == ""
-    set_lengths(park, 25, longest_step: 100)
+    expect park.survey().trail.rhythm?.usual_step == 180 and park.spots() == ""
+    park.edit_trackway(it => { it.longest_step = 100 })
     kill()
     start([])
     expect park.survey().trail.rhythm?.usual_step == 60
-    expect spots_in(park) == "L1.20 R1.80 R3.00 L3.60 L4.80 R5.40"
+    expect park.spots() == "L1.20 R1.80 R3.00 L3.60 L4.80 R5.40"
   })
 }
 
@@ -302,17 +288,11 @@ test "of two prints at one distance, the field sheet lists the left one first" {
 
 const link = "https://maps.example.com/park/long_wash/north_bank/survey2026/sheet14?marker=prediction240&layer=sand_depth&zoom=19"
 
-fn set_directions(park: Park, directions: Str) {
-  was = park.scientist.send(Server.trackways.details_of(park.trackway_id))
-  change = Edit.of(was, Details { ..was, directions })
-  _ = park.scientist.send(Server.trackways.update(park.trackway_id, change))
-}
-
 test "the field sheet wraps a long link, and keeps its column for measurements" {
   play(() => {
     park = drawn_park()
     park.check(0, :look_here, note: "See {link}")
-    set_directions(park, "See {link}")
+    park.edit_trackway(it => { it.directions = "See {link}" })
     tab = park.ann.open_tab("/trackways/{park.trackway_id}/sheet")
     tab.resize(760, 1_000)
     tab.set_printing(each(false, true))
@@ -364,10 +344,9 @@ test "the longest word that can be saved is shown whole, wherever it's shown" {
       note: word,
     }))
 
-    stray = Seen.of(sighting("R9"))
-    park.scientist.send(Server.prints.set_aside(park.trackway_id, park.print(4).id, stray, word))
+    park.set_aside("R9.00", reason: word)
     park.check(0, :look_here, note: word)
-    set_directions(park, "W".repeat(2_000))
+    park.edit_trackway(it => { it.directions = "W".repeat(2_000) })
 
     showing = each(Showing.all)
     tab = park.scientist.open_tab(showing.path.replace("ID", park.trackway_id))
@@ -388,10 +367,7 @@ test "the spreadsheet has every report and no prediction, and can't run a note" 
     noted = Sighting { ..sighting("R0.80", day: "2026-04-10"), note: "=1+1" }
     park.ann.send(Server.reports.add(park.trackway_id, noted))
     park.name(0, "P1")
-    stray = Seen.of(sighting("R9"))
-    park.scientist.send(
-      Server.prints.set_aside(park.trackway_id, park.print(3).id, stray, "A crack")
-    )
+    park.set_aside("R9.00")
 
     tab = park.open(park.ann, tab: "reports")
     tab.click("Download")

@@ -1,4 +1,4 @@
-// What becomes of a day's lines until they're saved or discarded.
+// What becomes of a day's lines until they're saved or discarded. Each scene begins on March 1.
 import calls { Seen }
 import test_tabs { BrowserTab, css }
 import time
@@ -11,14 +11,6 @@ import ./trackways
 with scenarios, test_tabs
 
 const two_lines = "6.00 R\n6.80 L"
-
-// It's March 1, and Ann has typed these into "Report a day".
-fn typing(park: Park, lines: Str) -> BrowserTab {
-  tab = park.open(park.ann)
-  tab.click("Report a day")
-  tab.type("Lines", lines)
-  tab
-}
 
 // The date and the lines, after the one press that they may be waiting for.
 fn form_in(tab: BrowserTab) -> (Text, Text) {
@@ -39,7 +31,7 @@ test "lines come back the next day with the date that they had, and are saved fo
   set_time_limit(2m)
   play(() => {
     park = open_park()
-    var tab = typing(park, two_lines)
+    var tab = park.enter_day(park.ann, two_lines)
     day = each("2027-03-01", "2027-02-20")
     if day != "2027-03-01" { tab.type("Day seen", day) }
     if each(false, true) {
@@ -69,7 +61,7 @@ test "lines outlast Back, a link and a closed tab" {
   set_time_limit(2m)
   play(() => {
     park = open_park()
-    var tab = typing(park, steady_lines(60))
+    var tab = park.enter_day(park.ann, steady_lines(60))
     if each(false, true) {
       tab.back()
       tab.close()
@@ -94,7 +86,7 @@ test "lines wait for their own trackway and person" {
   play(() => {
     park = open_park()
     _ = (joined("bo"), park.scientist.send(Server.trackways.add(trackways.details("Dune Edge"))))
-    tab = typing(park, two_lines)
+    tab = park.enter_day(park.ann, two_lines)
     tab.click("Trackways")
     tab.click("Dune Edge")
     expect reopened(tab) == ("2027-03-01", "") and not tab.screen().contains("6.80")
@@ -110,7 +102,7 @@ test "lines wait for their own trackway and person" {
 test "Cancel asks before it discards lines, unless they're blank" {
   play(() => {
     park = open_park()
-    tab = typing(park, two_lines)
+    tab = park.enter_day(park.ann, two_lines)
     tab.type("Day seen", "2027-02-20")
     tab.click("Cancel")
     tab.click("Keep them")
@@ -129,7 +121,8 @@ test "Cancel asks before it discards lines, unless they're blank" {
 
 test "a form that was left open overnight gets today's date at a discard, and not at a deletion" {
   play(() => {
-    tab = typing(open_park(), two_lines)
+    park = open_park()
+    tab = park.enter_day(park.ann, two_lines)
     tab.reload()
     wait(24h)
     is_discarded = each(false, true)
@@ -145,7 +138,7 @@ test "a form that was left open overnight gets today's date at a discard, and no
 test "lines that are waiting outlast a Cancel, and the saving of other lines" {
   play(() => {
     park = open_park()
-    tab = typing(park, two_lines)
+    tab = park.enter_day(park.ann, two_lines)
     wait(24h)
     tab.reload()
     expect tab.is_visible("Continue here")
@@ -165,7 +158,7 @@ test "lines that are waiting outlast a Cancel, and the saving of other lines" {
 test "a second tab takes over the first one's lines, with their date" {
   play(() => {
     park = open_park()
-    first = typing(park, two_lines)
+    first = park.enter_day(park.ann, two_lines)
     wait(24h)
     second = park.open(park.ann)
     expect reopened(second) == ("2027-03-01", two_lines)
@@ -181,7 +174,7 @@ test "a second tab takes over the first one's lines, with their date" {
 test "lines can still be read if their trackway has been removed" {
   play(() => {
     park = open_park()
-    tab = typing(park, two_lines)
+    tab = park.enter_day(park.ann, two_lines)
     wash = Seen.of(trackways.details("Long Wash"))
     park.scientist.send(Server.trackways.remove(park.trackway_id, wash))
     tab.reload()
@@ -193,7 +186,7 @@ test "many waiting lines fit a phone, with the longest word in a note" {
   set_time_limit(2m)
   play(() => {
     (park, lines) = (open_park(), "90 L {"W".repeat(300)}\n{steady_lines(60)}")
-    first = typing(park, "")
+    first = park.enter_day(park.ann, "")
     first.paste("Lines", lines)
     tab = park.open(park.ann)
     tab.resize(360, 740)
@@ -262,7 +255,7 @@ fn compare(steps: [Step]) {
   wait(14h + 50m)  // until just before midnight, since a night with a page open is slow to play
   park = open_park()
   _ = park.scientist.send(Server.trackways.add(trackways.details("Dune Edge")))
-  var device = Device { tab: typing(park, two_lines) }
+  var device = Device { tab: park.enter_day(park.ann, two_lines) }
 
   // By person and trackway, the date and the lines as they were last typed.
   var unsaved = Map<(Text, Text), (Text, Text)>()
