@@ -3,7 +3,7 @@ import test_tabs { BrowserTab, css }
 import server/scenarios { TestClient, becomes_true, wait }
 import ./account { joined }
 import ./fieldwork {
-  Park, april_lines, date, first_wins, open_park, sighting, steady_lines, written,
+  Park, april_lines, column, date, first_wins, open_park, sighting, steady_lines, written,
 }
 import ./groups { described }
 import ./main { play }
@@ -353,6 +353,21 @@ test "ticking all and confirming cover only the page that's shown" with test_tab
   })
 }
 
+test "a long review comes in pages, and steps back when the last is done" with test_tabs {
+  set_time_limit(2m)
+  play(() => {
+    park = open_park()
+    _ = park.report_day(park.ann, steady_lines(101))
+    tab = park.open(park.scientist, tab: "review")
+    expect tab.count(css(".review li")) == 100
+    tab.click(css("[role=tabpanel] nav button", text: "2"))
+    expect tab.texts(css(".review .link")) == ["Left print at 80.00 m"]
+    tab.click("Tick all")
+    tab.click("Confirm")
+    expect tab.count(css(".review li")) == 100 and tab.count(css("[role=tabpanel] nav")) == 0
+  })
+}
+
 test "the review works on a phone, with the longest name" with test_tabs {
   set_time_limit(2m)
   play(() => {
@@ -367,5 +382,70 @@ test "the review works on a phone, with the longest name" with test_tabs {
       .all(it => it.x >= 0.0 and it.x + it.width <= 360.0)
     tab.click("Confirm")
     expect tab.is_visible("Confirmed 2 prints.")
+  })
+}
+
+// ## A print at a time
+
+test "reports of one spot stay apart until the scientist joins them" with test_tabs {
+  play(() => {
+    park = open_park()
+    park.report(park.ann, "L1.00 R1.80", day: "2026-04-10")
+    park.report(joined("bo"), "L1.04", day: "2026-10-02")
+    park.report(park.ann, "L1.20", day: "2026-07-01")
+    tab = park.open(park.scientist, tab: "review")
+    expect tab.texts(css("[role=tab] .badge")) == ["4"]
+    expect tab.texts(css(".review .link")) == [
+      "Left print at 1.00 m",
+      "Left print at 1.04 m",
+      "Left print at 1.20 m",
+      "Right print at 1.80 m",
+    ]
+
+    tab.click("Left print at 1.00 m")
+    expect tab.is_visible("At 1.04 m, which is 0.04 m away")
+    tab.click("The left print at 1.00 m is the same as the one at 1.04 m")
+    expect tab.is_visible("These are now one print, P1.")
+    expect tab.is_visible("At 1.20 m, which is 0.18 m away")
+    tab.click("Close")
+    tab.click("Left print at 1.20 m")
+    tab.click("The left print at 1.20 m is the same as P1")
+    tab.click("Close")
+    tab.click("Right print at 1.80 m")
+    tab.click("Name the right print at 1.80 m")
+    tab.click("Close")
+    expect tab.is_visible("There's no print waiting for a name.")
+
+    // The print lies at the median of its reports, and the step is measured from there.
+    tab.click("Prints")
+    expect column(tab, 1) == ["P1", "P2"] and column(tab, 2) == ["1.04 m", "1.80 m"]
+    expect column(tab, 4) == ["3", "1"] and column(tab, 5) == ["Oct 2, 2026", "Apr 10, 2026"]
+    expect tab.texts(css(".stats dd"))[..4] == ["0.76 m", "from only 1 step", "2", "from 4 reports"]
+  })
+}
+
+test "two unnamed prints can be joined, whatever the others are called" with test_tabs {
+  play(() => {
+    park = open_park()
+    park.report(park.ann, "L0.00 R0.80 R0.82")
+    (earlier, next) = each(("P1 ", "P2"), ("Long Wash North no 9", "P10"))
+    park.name(0, earlier)
+    tab = park.open(park.scientist, tab: "review")
+    tab.click("The right print at 0.80 m is the same as the one at 0.82 m")
+    expect tab.is_visible("These are now one print, {next}.")
+  })
+}
+
+test "the review suggests a print that overlaps and is of the same foot, and no other"
+    with test_tabs {
+  play(() => {
+    park = open_park()
+    park.report(park.ann, "L1.00 L2.60 L4.20 L4.44 R4.45 L6.00 L6.25")
+    park.name(0, "P1")
+    park.name(1, "P2")
+    tab = park.open(park.scientist, tab: "review")
+    expect tab.texts(css(".review .badge")) == ["24 cm from another", "24 cm from another"]
+    expect tab.texts(css(".review .member > button"))
+      == ["Same as the one at 4.44 m", "Same as the one at 4.20 m"]
   })
 }
