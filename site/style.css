@@ -84,4 +84,3 @@ td.blank { border-inline-start: 1px solid var(--border) }
 .sign-in-again[open] { display: grid; gap: 1rem }
 .sign-in-again > .row { order: -1 }
 .sign-in-again::backdrop { background: var(--background) }
-fieldset[name=code] { display: contents }
