@@ -4,10 +4,11 @@
 import calls
 import server/backend { Tx, User }
 import server/private_rows
+import ../share/predictions { ListedCheck }
 import ./groups { Group }
 import ./records { Day, Directions, NamedPrint, Report, Trackway }
 import ./roles { Role }
-import ./spots { ListedCheck }
+import ./spots
 import ./state { State }
 import ./trail { Print }
 
@@ -92,7 +93,7 @@ pub spec fn is_of_one_foot(db: State, trackway_id: Str, group: Group) -> Bool {
 
 // A trackway's checks, oldest first.
 pub fn checks(db: State, _user: User, trackway_id: Str) -> List<ListedCheck> {
-  db.checks.all().under(trackway_id).to_list().map(((key, check)) => ListedCheck(key.1, check))
+  db.checks.all().under(trackway_id).to_list().map(((key, check)) => spots.listed(key.1, check))
 }
 
 pub fn report(db: State, trackway_id: Str, id: Str) -> Report {

@@ -2,12 +2,12 @@ import calls { Edit, Seen }
 import server/access_test { Customer }
 import server/scenarios { Reply, TestClient, anonymous }
 import server/two_worlds
+import ../share/predictions { Verdict }
 import ./account { joined, signed_in }
 import ./fieldwork { Park, open_park, sighting }
 import ./main { play }
 import ./people { invited, shown }
 import ./trackways
-import ./records { Verdict }
 import ./reports
 import ./prints
 import ./checks

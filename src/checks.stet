@@ -3,9 +3,10 @@
 import calls { Seen }
 import server/backend { Tx, User }
 import ../share/measures { Note }
+import ../share/predictions { ListedCheck, Spot, Verdict, spot_at }
 import ./access
-import ./records { Check, Verdict }
-import ./spots { ListedCheck, Spot }
+import ./records { Check }
+import ./spots
 import ./state { State }
 import ./surveys
 
@@ -21,12 +22,9 @@ export mutation record(
 ) {
   access.check_scientist(tx, "check a prediction")
   (survey, shown) = (surveys.of(user, db, trackway_id), seen.value)
-  near = survey.spots.first_where(it => {
-    it.foot == shown.foot and it.at - survey.print_length < shown.at < it.at + survey.print_length
-  })
 
   // Whether it has gone or only moved, the page gets the same code.
-  spot = near else {
+  spot = spot_at(survey.spots, shown.foot, shown.at, survey.print_length) else {
     gone = calls.not_found("The reports have changed, and no print is predicted there now.")
     fail gone.with_code("changed_elsewhere")
   }
@@ -46,6 +44,6 @@ export mutation clear(edit db: State, edit tx: Tx, trackway_id: Text, seen: Seen
   access.check_scientist(tx, "clear a check")
   id = seen.value.id
   check = db.checks.get((trackway_id, id)) else return
-  seen.check_unchanged(ListedCheck(id, check))
+  seen.check_unchanged(spots.listed(id, check))
   db.checks.remove((trackway_id, id))
 }

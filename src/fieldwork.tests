@@ -5,12 +5,13 @@ import test_tabs { BrowserTab, css }
 import time
 import server/scenarios { Reply, TestClient }
 import ../share/measures { Distance, Foot, Meters }
+import ../share/predictions { Verdict }
 import ../share/shifting { Amount }
 import ./account { joined, signed_in }
 import ./checks
 import ./groups { Group }
 import ./prints { Ticked }
-import ./records { Sighting, Verdict }
+import ./records { Sighting }
 import ./reports
 import ./reviews
 import ./shifts

@@ -1,10 +1,10 @@
 // The whole park at a glance.
 import time
 import server/backend { User }
+import ../share/predictions { Spot }
 import ./access
 import ./records { Trackway }
 import ./rhythm { Place }
-import ./spots { Spot }
 import ./state { State }
 import ./surveys { Survey }
 

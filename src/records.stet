@@ -2,6 +2,7 @@
 import time
 import server/store
 import ../share/measures { Distance, Foot, Note }
+import ../share/predictions { Verdict }
 import ../share/spelling
 
 pub type UserName = Text
@@ -104,8 +105,6 @@ pub PrintIndexes is store.Indexes<Key, NamedPrint> {
 }
 
 // ## Checks
-
-pub type Verdict = look_here | nothing_there
 
 // What the scientist made of a prediction. `at` is where that was, in centimeters.
 pub data Check { at: Int, foot: Foot, verdict: Verdict, note: Note, made_at: Moment }

@@ -1,26 +1,15 @@
 // Matches the scientist's checks with a trackway as it is now. A check is of a place, and not of a
 // prediction, since each new report can move a prediction a little, or end it.
 import ../share/measures { Foot }
-import ./records { Check, Verdict }
+import ../share/places
+import ../share/predictions { ListedCheck, Spot }
+import ./records { Check }
 import ./trail { Print, Trail, predictions_in }
 
-pub data ListedCheck {
-  key id: Text,
-  at: Int,
-  foot: Foot,
-  verdict: Verdict,
-  note: Text,
-  made_at: Moment,
-}
-
-pub fn ListedCheck.new(id: Str, saved: Check) -> ListedCheck {
+pub fn listed(id: Str, saved: Check) -> ListedCheck {
   Check { at, foot, verdict, note, made_at } = saved
   ListedCheck { id, at, foot, verdict, note, made_at }
 }
-
-// A predicted print, with the scientist's latest check of it if there has been one. It also has
-// `earlier` ones if it has moved to overlap more than one place that was checked.
-pub data Spot { key at: Int, foot: Foot, checked: ListedCheck?, earlier: List<ListedCheck> }
 
 // A check of a place where nothing is predicted now. `found` is the print that has turned up there.
 pub data PastCheck { checked: ListedCheck, found: Print? }
@@ -38,7 +27,7 @@ pub fn of(trail: Trail, checks: [ListedCheck], print_length: Int) -> List<Spot> 
 fn with_checks(at: Int, foot: Foot, checks: [ListedCheck], print_length: Int) -> Spot {
   claim result.at == at and result.foot == foot and has_its_checks(result, checks, print_length)
 
-  near = checks.filter(check => is_of(check, foot, at, print_length))
+  near = checks.filter(check => lies_at(check, foot, at, print_length))
   checked = copy near.max_by(check => check.made_at)
   Spot { at, foot, checked, earlier: near.filter(check => check != checked) }
 }
@@ -89,15 +78,15 @@ pub fn past_checks(
     }
   }
 
-  lapsed = checks.filter(it => not spots.any(spot => is_of(it, spot.foot, spot.at, print_length)))
+  lapsed = checks.filter(it => not spots.any(spot => lies_at(it, spot.foot, spot.at, print_length)))
   lapsed.map(checked => {
-    near = trail.prints.filter(it => is_of(checked, it.place.foot, it.place.at, print_length))
+    near = trail.prints.filter(it => lies_at(checked, it.place.foot, it.place.at, print_length))
     PastCheck { checked, found: near.min_by(print => (print.place.at - checked.at).abs()) }
   })
 }
 
-fn is_of(check: ListedCheck, foot: Foot, at: Int, print_length: Int) -> Bool {
-  check.foot == foot and (check.at - at).abs() < print_length
+fn lies_at(check: ListedCheck, foot: Foot, at: Int, print_length: Int) -> Bool {
+  check.foot == foot and places.overlap(check.at, at, print_length)
 }
 
 spec fn overlaps(check: ListedCheck, foot: Foot, at: Int, print_length: Int) -> Bool {

@@ -1,9 +1,10 @@
 // All that's known about one trackway, as its screen shows it.
 import server/backend { User }
+import ../share/predictions { Spot }
 import ./access
 import ./account
 import ./records { Check, Key, LongestStep, PrintLength, Report, Sighting, Standing }
-import ./spots { PastCheck, Spot }
+import ./spots { PastCheck }
 import ./state { State }
 import ./trail { Trail }
 

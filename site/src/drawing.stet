@@ -1,9 +1,9 @@
 // Draws all of a trackway's seasons together, above a lane for each season.
 import icons { Icon }
 import ../../share/measures { in_meters }
+import ../../share/predictions { Spot }
 import ../../share/seasons
 import ../../share/seasons { Season }
-import ../../src/spots { Spot }
 import ../../src/surveys { ListedReport, Survey }
 import ../../src/trail { Gap, Print }
 import ./axis { Axis }

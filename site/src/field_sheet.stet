@@ -3,7 +3,7 @@ import fields
 import icons { Icon }
 import extra/data_table { column }
 import ../../share/measures { in_meters }
-import ../../src/spots { Spot }
+import ../../share/predictions { Spot }
 import ../../src/surveys { Survey }
 import ../../src/trackways
 import ./layout { Shell }

@@ -1,7 +1,8 @@
 // The gaps where prints may lie hidden, and those that don't fit the animal's rhythm.
 import icons { Icon }
 import ../../share/measures { in_meters }
-import ../../src/spots { PastCheck, Spot }
+import ../../share/predictions { Spot }
+import ../../src/spots { PastCheck }
 import ../../src/surveys { Survey }
 import ../../src/trail { Gap }
 import ./footprint { Footprint }

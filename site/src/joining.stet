@@ -3,6 +3,7 @@ import calls
 import widgets/dialog
 import widgets/toasts
 import ../../share/measures { in_meters }
+import ../../share/places
 import ../../src/prints { Pair }
 import ../../src/surveys { Survey }
 import ../../src/trail { Print }
@@ -14,7 +15,7 @@ pub fn distance_between(one: Print, other: Print) -> Int {
 }
 
 pub fn overlap(survey: Survey, one: Print, other: Print) -> Bool {
-  distance_between(one, other) < survey.print_length
+  places.overlap(one.place.at, other.place.at, survey.print_length)
 }
 
 // The two prints of the same foot that are nearest to this one. A named one that overlaps it comes

@@ -1,5 +1,7 @@
 // What a day's line looks like beside the trackway as it stands. The server never hears of a label.
 import ../../share/measures { Foot }
+import ../../share/places
+import ../../share/predictions { spot_at }
 import ../../src/surveys { Survey }
 
 pub table Label  | words: Str       | tone: Literal {
@@ -20,13 +22,11 @@ pub fn of(survey: Survey, foot: Foot, at: Int) -> Label {
   claim (result is :seen_before) == (is_on_own_foot and not is_on_other_foot)
   claim (result is :as_predicted) == (is_predicted and not is_on_own_foot and not is_on_other_foot)
 
-  overlapped = survey.trail.prints.filter(it => (it.place.at - at).abs() < survey.print_length)
+  overlapped =
+    survey.trail.prints.filter(it => places.overlap(it.place.at, at, survey.print_length))
   if overlapped.any(print => print.place.foot != foot) { return :check_the_foot }
   if not overlapped.is_empty() { return :seen_before }
-  if survey.spots.any(spot => spot.foot == foot and (spot.at - at).abs() < survey.print_length) {
-    return :as_predicted
-  }
-
+  if spot_at(survey.spots, foot, at, survey.print_length) is not none { return :as_predicted }
   :new
 }
 

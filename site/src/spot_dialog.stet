@@ -4,9 +4,8 @@ import icons { Icon }
 import locale
 import widgets/dialog { Dialog }
 import ../../share/measures { Note }
+import ../../share/predictions { ListedCheck, Spot, Verdict, spot_at }
 import ../../src/checks
-import ../../src/records { Verdict }
-import ../../src/spots { ListedCheck, Spot }
 import ../../src/surveys { Survey }
 import ./footprint { Footprint }
 import ./layout { DialogHeader, Field }
@@ -15,10 +14,8 @@ import ./wording
 // `on.found` asks for an empty report form. Filling it in would let a prediction pass for a
 // measurement.
 pub view SpotDialog(survey: Survey, opened: Spot, on.found, on.close) {
-  // Each new report can move a prediction a little, so this goes by its place, as a check does.
-  live current = survey.spots.first_where(it => {
-    it.foot == opened.foot and (it.at - opened.at).abs() < survey.print_length
-  })
+  // This follows the prediction by the place that was opened, as a check does.
+  live current = spot_at(survey.spots, opened.foot, opened.at, survey.print_length)
 
   <Dialog aria-label="Predicted print" class="stack print-dialog" on.close={on.close()}>
     if @current is some(spot) {

@@ -1,7 +1,7 @@
 // One trackway: its figures, its drawing, and the lists behind them.
 import icons { Icon }
 import widgets/tabs
-import ../../src/spots { Spot }
+import ../../share/predictions { Spot }
 import ../../src/surveys { Survey }
 import ../../src/trackways
 import ./drawing { Drawing }
