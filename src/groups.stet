@@ -109,12 +109,12 @@ spec fn has_its_neighbors(group: Group, prints: [Print], print_length: Int) -> B
 
 // The doubts that don't depend on any other group.
 spec fn has_own_doubts(group: Group, print_length: Int) -> Bool {
-  group.doubts.has(:apart) == are_apart(group.members, print_length)
+  group.doubts.has(:apart) == has_two_apart(group.members, print_length)
     and group.doubts.has(:two_names) == has_two_names(group.members)
     and group.doubts.has(:one_rangers_day) == has_one_rangers_day(group.members)
 }
 
-spec fn are_apart(members: [Member], print_length: Int) -> Bool {
+spec fn has_two_apart(members: [Member], print_length: Int) -> Bool {
   any one in members {
     any other in members { not are_within(one.print, other.print, print_length) }
   }
@@ -263,7 +263,7 @@ fn Group.new(members: [Member], others: [Member], print_length: StepLength) -> G
 // `others` are the other foot's prints.
 fn doubts_about(members: [Member], others: [Member], print_length: StepLength) -> List<Doubt> {
   proved require members.size > 0 and are_in_order(members) and are_in_order(others)
-  claim result.has(:apart) == are_apart(members, print_length)
+  claim result.has(:apart) == has_two_apart(members, print_length)
   claim result.has(:two_names) == has_two_names(members)
   claim result.has(:one_rangers_day) == has_one_rangers_day(members)
   claim result.has(:other_foot) == touch(members, others, print_length)

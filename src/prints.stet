@@ -321,7 +321,7 @@ fn gather(edit db: State, trackway_id: Str, report_ids: [Text], id: Text, print:
     invariant if is_sound {
       every key: Key {
         db.prints.row(key) is none
-          or db.is_reported(key)
+          or db.print_has_report(key)
           or (done == 0 and key == (trackway_id, id))
       }
     }

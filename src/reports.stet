@@ -24,7 +24,7 @@ export mutation add(
   claim succeeds
     == (db.trackways.row(trackway_id) is not none
       and records.has_begun(sighting.seen_on, tx.now)
-      and not is_reported(old db, trackway_id, tx.user_id, sighting))
+      and not has_already_reported(old db, trackway_id, tx.user_id, sighting))
 
   _ = access.trackway(db, user, trackway_id)
   check_date(tx, sighting.seen_on)
@@ -59,7 +59,7 @@ export mutation add_day(
   // No print is reported twice by one ranger for one day.
   claim if succeeds {
     entries.lines.all_distinct(line => line.mark) and every line in entries.lines {
-      not is_reported(old db, trackway_id, tx.user_id, sighting_in(line, seen_on))
+      not has_already_reported(old db, trackway_id, tx.user_id, sighting_in(line, seen_on))
     }
   }
 
@@ -106,14 +106,15 @@ spec fn sighting_in(line: Line, day: Day) -> Sighting {
 // What a ranger has already reported for a day, even if it has been set aside.
 fn marks_of(reports: Map<Text, Report>, ranger_id: Str, day: Day) -> Set<Mark> {
   claim every mark: Mark {
-    result.has(mark) == any _, it in reports { is_of(it, ranger_id, day, mark) }
+    result.has(mark) == any _, it in reports { is_report_of_mark(it, ranger_id, day, mark) }
   }
 
   var marks = Set<Mark>()
   for _, report in reports {
     invariant every mark: Mark {
-      marks.has(mark)
-        == any id, it in reports { not _rest.has(id) and is_of(it, ranger_id, day, mark) }
+      marks.has(mark) == any id, it in reports {
+        not _rest.has(id) and is_report_of_mark(it, ranger_id, day, mark)
+      }
     }
 
     Sighting { distance, foot, seen_on, .. } = report.sighting
@@ -123,7 +124,7 @@ fn marks_of(reports: Map<Text, Report>, ranger_id: Str, day: Day) -> Set<Mark> {
   marks
 }
 
-spec fn is_of(report: Report, ranger_id: Str, day: Day, mark: Mark) -> Bool {
+spec fn is_report_of_mark(report: Report, ranger_id: Str, day: Day, mark: Mark) -> Bool {
   report.ranger_id == ranger_id
     and report.sighting.seen_on == day
     and report.sighting.distance == mark.distance
@@ -176,7 +177,12 @@ export mutation withdraw(
   db.reports.remove((trackway_id, id))
 }
 
-spec fn is_reported(db: State, trackway_id: Str, ranger_id: Str, sighting: Sighting) -> Bool {
+spec fn has_already_reported(
+  db: State,
+  trackway_id: Str,
+  ranger_id: Str,
+  sighting: Sighting,
+) -> Bool {
   any id: Text {
     db.reports.row((trackway_id, id)) is some(saved)
       and saved.ranger_id == ranger_id

@@ -34,7 +34,7 @@ export mutation save(
     every key: Key {
       if (old db).reports.row(key) is some(was)
           and key.0 == trackway_id
-          and is_of(was, ranger_id, seen_on) {
+          and is_from_rangers_day(was, ranger_id, seen_on) {
         db.reports.row(key)?.sighting.distance.units == was.sighting.distance.units + amount.units
       } else {
         db.reports.row(key) == (old db).reports.row(key)
@@ -108,7 +108,7 @@ fn moved(report: Report, amount: Amount) -> Report {
   Report { ..report, sighting: Sighting { ..report.sighting, distance } }
 }
 
-spec fn is_of(report: Report, ranger_id: Str, day: Day) -> Bool {
+spec fn is_from_rangers_day(report: Report, ranger_id: Str, day: Day) -> Bool {
   report.ranger_id == ranger_id and report.sighting.seen_on == day
 }
 
@@ -126,7 +126,8 @@ spec fn is_whole_day(
   shown: Map<Text, Sighting>,
 ) -> Bool {
   every id: Text {
-    if db.reports.row((trackway_id, id)) is some(saved) and is_of(saved, ranger_id, day) {
+    if db.reports.row((trackway_id, id)) is some(saved)
+        and is_from_rangers_day(saved, ranger_id, day) {
       shown.get(id) == saved.sighting
     } else {
       not shown.has(id)
@@ -138,7 +139,7 @@ spec fn are_alike(db: State, one_key: Key, other_key: Key) -> Bool {
   one = db.reports.row(one_key) else return false
   other = db.reports.row(other_key) else return false
   one_key.0 == other_key.0
-    and is_of(one, other.ranger_id, other.sighting.seen_on)
+    and is_from_rangers_day(one, other.ranger_id, other.sighting.seen_on)
     and one.sighting.foot == other.sighting.foot
     and one.sighting.distance == other.sighting.distance
 }

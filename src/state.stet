@@ -195,10 +195,13 @@ pub State is saved_state.Stored {
 
     checks.guard_rule("a print's reports are all of its foot", one_foot_each)
 
-    all_reported = prints.all_changes(before.prints, (key, _, _) => after.is_reported_or_gone(key))
+    all_reported = prints.all_changes(
+      before.prints,
+      (key, _, _) => after.has_report_or_is_gone(key),
+    )
       and reports.all_changes(before.reports, (key, old_report, _) => {
         some(:part_of(print_id)) = old_report?.standing else return true
-        after.is_reported_or_gone((key.0, print_id))
+        after.has_report_or_is_gone((key.0, print_id))
       })
 
     // At a start every print is new, and the prover only follows that in a walk of the table.
@@ -223,7 +226,7 @@ pub spec fn State.has_one_foot_each(self) -> Bool {
   }
 }
 
-pub spec fn State.is_reported(self, print: Key) -> Bool {
+pub spec fn State.print_has_report(self, print: Key) -> Bool {
   any key: Key { @is_in(key, print) }
 }
 
@@ -234,7 +237,7 @@ pub spec fn State.is_in(self, report: Key, print: Key) -> Bool {
 // Every named print has been reported by someone.
 pub spec fn State.has_no_empty_print(self) -> Bool {
   every print: Key {
-    if @prints.row(print) is not none { @is_reported(print) }
+    if @prints.row(print) is not none { @print_has_report(print) }
   }
 }
 
@@ -284,12 +287,12 @@ fn was_one_print(before: State, after: State, print: Key) -> Bool {
 }
 
 pub fn State.count_reports(self, print: Key) -> Int {
-  claim (result > 0) == @is_reported(print)
+  claim (result > 0) == @print_has_report(print)
 
   @reports.count_by(it => it.print, print)
 }
 
-fn State.is_reported_or_gone(self, print: Key) -> Bool {
+fn State.has_report_or_is_gone(self, print: Key) -> Bool {
   @count_reports(print) > 0 or not @prints.has(print)
 }
 

@@ -177,7 +177,7 @@ pub fn of(reported: [Print], print_length: StepLength, longest_step: StepLength)
 
   // No prediction overlaps a reported print or another prediction, even one of another gap.
   claim every it in predictions_in(result.gaps) { result.has_room_at(it.at, print_length) }
-  claim are_apart(predictions_in(result.gaps), print_length) by {
+  claim no_two_overlap(predictions_in(result.gaps), print_length) by {
     gaps_keep_predictions_apart(result.gaps, print_length)
   }
 
@@ -215,7 +215,7 @@ pub spec fn Trail.has_room_at(self, at: Int, print_length: Int) -> Bool {
   every print in @prints { (at - print.place.at).abs() >= print_length }
 }
 
-spec fn are_apart(predictions: [Prediction], print_length: Int) -> Bool {
+spec fn no_two_overlap(predictions: [Prediction], print_length: Int) -> Bool {
   every i in 1..predictions.size { predictions[i - 1].at + print_length <= predictions[i].at }
 }
 
@@ -227,13 +227,13 @@ proof fn gaps_keep_predictions_apart(stretches: [Gap], print_length: StepLength)
   require every gap in stretches {
     gap.from.place.at <= gap.to.place.at
       and if gap.reading is :hidden(missing) {
-        are_apart(missing, print_length) and every it in missing {
+        no_two_overlap(missing, print_length) and every it in missing {
           gap.from.place.at + print_length <= it.at <= gap.to.place.at - print_length
         }
       }
   }
 
-  claim are_apart(predictions_in(stretches), print_length)
+  claim no_two_overlap(predictions_in(stretches), print_length)
   claim if stretches.last() is some(last) {
     every it in predictions_in(stretches) { it.at <= last.to.place.at }
   }

@@ -72,9 +72,9 @@ view MemberDetails(member: Member, rangers: Map<Text, Text>, on.open) {
 
 view NameOrJoin(survey: Survey, group: Group, print: Print) {
   live overlapping = group.members.filter(it => overlap(survey, print, it.print))
-  live twin = candidates(survey, print, @overlapping.map(it => it.print)).first()
+  live nearest = candidates(survey, print, @overlapping.map(it => it.print)).first()
 
-  if @twin is some(other) {
+  if @nearest is some(other) {
     <span class="badge warning">
       "{distance_between(print, other)} cm from {other.name else "another"}"
     </span>

@@ -16,12 +16,12 @@ pub fn select(field: HTMLTextAreaElement, number: Int) {
 
 // Long lines wrap, so this has a copy of the field lay the text out.
 fn height_of(text: Str, field: HTMLTextAreaElement) -> Int {
-  twin = field.clone_node().as<HTMLTextAreaElement>() else panic("a copy has the same tag")
-  twin.value = text
-  twin.style.set_property("height", "0")
-  twin.style.set_property("min-height", "0")
-  field.after(twin)
-  height = twin.scroll_height
-  twin.remove()
+  stand_in = field.clone_node().as<HTMLTextAreaElement>() else panic("a copy has the same tag")
+  stand_in.value = text
+  stand_in.style.set_property("height", "0")
+  stand_in.style.set_property("min-height", "0")
+  field.after(stand_in)
+  height = stand_in.scroll_height
+  stand_in.remove()
   height
 }
