@@ -4,6 +4,7 @@ import server/scenarios { Reply, TestClient, anonymous }
 import server/two_worlds
 import ../share/predictions { Verdict }
 import ./account { joined, signed_in }
+import ./confirming { Ticked }
 import ./fieldwork { Park, open_park, sighting }
 import ./main { play }
 import ./people { invited, shown }
@@ -148,5 +149,5 @@ fn review_own_report(scientist: TestClient, name: Str) {
   trackway_id = scientist.send(Server.trackways.add(trackways.details("Dune of {name}")))
   park = Park { scientist, ann: scientist, trackway_id }
   park.report(scientist, "L1.00")
-  _ = park.confirm([prints.Ticked { group: park.groups()[0], name: "P1" }])
+  _ = park.confirm([Ticked { group: park.groups()[0], name: "P1" }])
 }

@@ -9,8 +9,9 @@ import ../share/predictions { Verdict }
 import ../share/shifting { Amount }
 import ./account { joined, signed_in }
 import ./checks
+import ./confirming { Ticked }
 import ./groups { Group }
-import ./prints { Ticked }
+import ./prints
 import ./records { Sighting }
 import ./reports
 import ./reviews

@@ -3,9 +3,10 @@ import calls { Edit, Seen }
 import server/scenarios { TestClient, kill, start }
 import ../share/shifting { Amount }
 import ./account { joined }  // so that stet eval has it
+import ./confirming { Ticked }
 import ./fieldwork { Park, date, open_park, sighting, written }
 import ./groups { Group, Member }
-import ./prints { Pair, Ticked }
+import ./prints { Pair }
 import ./reports
 import ./rhythm { Place }
 import ./shifts

@@ -2,13 +2,14 @@ import calls { Edit, Seen }
 import test_tabs { BrowserTab, css }
 import server/scenarios { TestClient, becomes_true, wait }
 import ./account { joined }
+import ./confirming { Ticked }
 import ./fieldwork {
   Park, april_lines, column, date, first_wins, open_park, sighting, steady_lines, written,
 }
 import ./groups { described }
 import ./main { play }
 import ./people { invited }
-import ./prints { Ticked }
+import ./prints
 import ./reports
 
 with scenarios

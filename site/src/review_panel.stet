@@ -2,8 +2,9 @@
 import calls { Seen }
 import extra/data_table/pagination { Pagination }
 import widgets/toasts
+import ../../src/confirming { Ticked }
 import ../../src/groups { Group }
-import ../../src/prints { Ticked }
+import ../../src/prints
 import ../../src/reviews { Review }
 import ../../src/surveys { Survey }
 import ./group_row { GroupRow }
