@@ -1,14 +1,11 @@
-// Does the work of `prints.confirm`, which makes each ticked group one print. The proof of that is
-// at the end.
+// Does the work of `prints.confirm`, which makes each ticked group one print, and proves it.
 import calls
 import server/backend { Tx }
 import ../share/measures { in_meters }
-import ../share/spelling
 import ./access
-import ./gathering {
-  gather, has_added_only, has_distinct_new_names, has_gathered, has_same_measurements,
-}
+import ./gathering { gather, has_added_only, has_gathered, has_same_measurements }
 import ./groups { Group }
+import ./names { makes_no_twin }
 import ./records { Key, NamedPrint, PrintName }
 import ./state { State }
 
@@ -30,7 +27,7 @@ pub fn gather_each(
   }
 
   claim if succeeds {
-    has_same_measurements(old db, db) and has_distinct_new_names(old db, db)
+    has_same_measurements(old db, db) and makes_no_twin(old db, db)
   }
 
   claim if succeeds and is_sound {
@@ -56,7 +53,7 @@ pub fn gather_each(
       every it in all[..done] { is_one_print(db, trackway_id, it) }
     }
 
-    invariant has_distinct_new_names(old db, db)
+    invariant makes_no_twin(old db, db)
 
     check_is_as_shown(db, trackway_id, waiting, ticked)
     report_ids = ticked.group.report_ids()
@@ -84,7 +81,7 @@ fn check_is_as_shown(db: State, trackway_id: Str, waiting: [Group], ticked: Tick
   if now != group { fail refusal(group, "has changed") }
   if group.name is some(kept) {
     if name != kept { fail refusal(group, "has to keep its name") }
-  } else if db.prints.count_by(it => it.name, (trackway_id, spelling.name_key(name))) > 0 {
+  } else if not names.prints_called_like(db, trackway_id, name).is_empty() {
     fail refusal(group, "needs another name, since another print is now called {name}")
   }
 }

@@ -1,8 +1,7 @@
 // Moves reports between prints. These two functions keep `State.is_valid`, so every decision of the
 // scientist's about a report goes through them.
-import calls
-import ../share/spelling
 import ./access
+import ./names { adds_at_most, makes_no_twin }
 import ./records { Key, NamedPrint, Report, Standing }
 import ./state { State }
 
@@ -20,12 +19,9 @@ pub fn gather(edit db: State, trackway_id: Str, report_ids: [Text], id: Text, pr
 
   claim if succeeds { has_added_only(old db, db, (trackway_id, id), print) }
   claim if succeeds { has_same_measurements(old db, db) }
-  claim if succeeds { has_distinct_new_names(old db, db) }
+  claim if succeeds { makes_no_twin(old db, db) }
 
-  exact_name = (trackway_id, print.name)
-  name_key = (trackway_id, spelling.name_key(print.name))
-  had_name = db.prints.count_by(it => it.exact_name, exact_name)
-  had_key = db.prints.count_by(it => it.name, name_key)
+  had_name = names.prints_called_exactly(db, trackway_id, print.name)
   db.prints.insert((trackway_id, id), print)
   for done, report_id in report_ids {
     invariant if is_sound {
@@ -45,23 +41,24 @@ pub fn gather(edit db: State, trackway_id: Str, report_ids: [Text], id: Text, pr
     }
 
     invariant has_same_measurements(old db, db)
-    invariant every name: Key {
-      (name == name_key or namesakes(db, name) <= namesakes(old db, name))
-        and (name == exact_name or called(db, name) <= called(old db, name))
-    }
-
     invariant has_added_only(old db, db, (trackway_id, id), print)
+
+    // One more print has the name than before, until a print that had it goes.
+    invariant adds_at_most(
+      old db,
+      db,
+      (trackway_id, print.name),
+      if is_any_gone(db, had_name) { 0 } else { 1 },
+    )
 
     set_standing(edit db, trackway_id, report_id, :part_of(id))
   }
 
-  // A print may keep its name, even if an earlier release let another look the same.
-  has_key = db.prints.count_by(it => it.name, name_key)
-  is_kept = has_key <= had_key and db.prints.count_by(it => it.exact_name, exact_name) <= had_name
-  if has_key > 1 and not is_kept {
-    fail calls.invalid("Another print on this trackway has that name.", field: "name")
-  }
+  // The new print keeps its name if it has just replaced one that was called that.
+  names.check_print(db, (trackway_id, id), print.name, is_any_gone(db, had_name))
 }
+
+fn is_any_gone(db: State, prints: [Key]) -> Bool { prints.any(print => not db.prints.has(print)) }
 
 // A print's name goes with its last report.
 pub fn set_standing(edit db: State, trackway_id: Str, report_id: Str, standing: Standing) {
@@ -71,6 +68,8 @@ pub fn set_standing(edit db: State, trackway_id: Str, report_id: Str, standing: 
     db.prints.remove((trackway_id, print_id))
   }
 }
+
+// ## For the proofs
 
 // The print has these reports and no others, and every other report is as it was.
 pub spec fn has_gathered(before: State, after: State, print: Key, report_ids: [Text]) -> Bool {
@@ -97,28 +96,4 @@ pub spec fn has_same_measurements(before: State, after: State) -> Bool {
     after.reports.row(key)?.sighting == before.reports.row(key)?.sighting
       and after.reports.row(key)?.ranger_id == before.reports.row(key)?.ranger_id
   }
-}
-
-// If more prints have just this name than before, no other print's looks like it.
-pub spec fn has_distinct_new_names(before: State, after: State) -> Bool {
-  adds_no_namesake(before, after) and every name: Key {
-    called(after, name) <= called(before, name)
-      or namesakes(after, (name.0, spelling.name_key(name.1))) <= 1
-  }
-}
-
-spec fn adds_no_namesake(before: State, after: State) -> Bool {
-  every name: Key {
-    namesakes(after, name) <= 1 or namesakes(after, name) <= namesakes(before, name)
-  }
-}
-
-// How many prints have just this name, as far as the store counts.
-spec fn called(db: State, name: Key) -> Int {
-  min(db.prints.rows_with(it => it.exact_name, name).size(), 1 << 50)
-}
-
-// How many prints have this key in the index of names.
-spec fn namesakes(db: State, name: Key) -> Int {
-  min(db.prints.rows_with(it => it.name, name).size(), 1 << 50)
 }

@@ -38,13 +38,12 @@ pub fn Trackway.longest_step_in_force(self) -> LongestStep {
   @longest_step else (8 * @print_length)
 }
 
-// An earlier release may have saved names that have one key, so no index of names is unique.
-// `State.rules` lets no change add such a name.
-pub data TrackwayIndexes { name: store.Index<Text> }
+// No index of names is unique, because of the twins that names.stet describes.
+pub data TrackwayIndexes { name_key: store.Index<Text> }
 
 pub TrackwayIndexes is store.Indexes<Text, Trackway> {
   fn add_keys(edit self, _id: Text, trackway: Trackway) {
-    @name.add(spelling.name_key(trackway.name))
+    @name_key.add(spelling.name_key(trackway.name))
   }
 }
 
@@ -95,11 +94,11 @@ pub type PrintName = Text
 // Where a print lies isn't saved, since that follows from its reports.
 pub data NamedPrint { name: PrintName, foot: Foot }
 
-pub data PrintIndexes { name: store.Index<(Text, Text)>, exact_name: store.Index<(Text, Text)> }
+pub data PrintIndexes { name_key: store.Index<(Text, Text)>, exact_name: store.Index<(Text, Text)> }
 
 pub PrintIndexes is store.Indexes<Key, NamedPrint> {
   fn add_keys(edit self, key: Key, print: NamedPrint) {
-    @name.add((key.0, spelling.name_key(print.name)))
+    @name_key.add((key.0, spelling.name_key(print.name)))
     @exact_name.add((key.0, print.name))
   }
 }

@@ -135,7 +135,7 @@ pub State is saved_state.Stored {
     names_differ = trackways.all_new_values(
       before.trackways,
       it => it.name,
-      name => trackways.count_by(it => it.name, spelling.name_key(name)) <= 1,
+      name => trackways.count_by(it => it.name_key, spelling.name_key(name)) <= 1,
     )
     kept_trackway_names = tx.keeps_rule("no two trackways share a name", names_differ)
     proved require kept_trackway_names
@@ -145,7 +145,7 @@ pub State is saved_state.Stored {
     print_names_differ = prints.all_changes(before.prints, (key, _, changed) => {
       print = changed else return true
       exact = (key.0, print.name)
-      prints.count_by(it => it.name, (key.0, spelling.name_key(print.name))) <= 1
+      prints.count_by(it => it.name_key, (key.0, spelling.name_key(print.name))) <= 1
         or prints.count_by(it => it.exact_name, exact)
           <= before.prints.count_by(it => it.exact_name, exact)
     })

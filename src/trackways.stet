@@ -2,8 +2,8 @@
 import calls { Edit, Seen }
 import server/backend { Tx, User }
 import server/private_rows { Private }
-import ../share/spelling
 import ./access
+import ./names
 import ./records { Animal, Directions, LongestStep, PrintLength, Trackway, TrackwayName }
 import ./state { State }
 
@@ -55,14 +55,7 @@ export mutation remove(user: User, edit db: State, edit tx: Tx, id: Text, seen: 
 
 fn save(edit db: State, id: Str, details: Details) {
   Details { name, animal, print_length, longest_step, directions } = details
-  (old_name, key) = (db.trackways.get(id)?.name, spelling.name_key(name))
-  own = if old_name.map(it => spelling.name_key(it)) == key { 1 } else { 0 }
-
-  // A trackway may keep its name, even if an earlier release let another look the same.
-  if old_name != name and db.trackways.count_by(it => it.name, key) > own {
-    fail calls.invalid("Another trackway has that name.", field: "name")
-  }
-
+  names.check_trackway(db, id, name)
   if longest_step is some(longest) and longest < print_length {
     fail calls.invalid("The longest step can't be shorter than a print.", field: "longest_step")
   }
