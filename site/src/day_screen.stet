@@ -3,7 +3,6 @@ import browser
 import calls
 import drafts
 import editing { Draft }
-import locale
 import router
 import unicode
 import widgets/dialog
@@ -15,6 +14,8 @@ import ../../src/surveys { Survey }
 import ./footprint { Footprint }
 import ./labels
 import ./layout { Field, Shell }
+import ./own_reports
+import ./suggested_day { suggested_day }
 import ./text_lines
 import ./wording
 
@@ -23,37 +24,27 @@ data Entered { seen_on: Day, text: Text }
 
 view DayScreen(id: Text) at "/trackways/{id}/day" in Shell {
   live survey = await Server.surveys.of(id)
-  var suggested = today()
+  live suggested = suggested_day()
 
   <title>"Report a day at {@survey.name}"</title>
   <header><hgroup><h1>"Report a day"</h1><p>{@survey.name}</p></hgroup></header>
-
-  // The form starts over for a new date. If its preset changed while it was open, it could show one
-  // date and keep its lines with another.
-  <DayForm
-    key={@suggested}
-    survey={@survey}
-    suggested={@suggested}
-    on.empty={@suggested = today()}
-  />
+  <DayForm key={@suggested.day} survey={@survey} suggested={@suggested}/>
 }
 
-view DayForm(survey: Survey, suggested: Day?, on.empty) {
+view DayForm(survey: Survey, suggested: suggested_day) {
   var draft = Draft<Entered>.blank().preset((edit new) => {
-    if suggested is some(day) { new.seen_on.set(day) }
+    if suggested.day is some(day) { new.seen_on.set(day) }
   })
 
-  var is_cleared_by_hand = false
   live id = survey.trackway_id
   live reported = own_marks(survey, @draft.seen_on.value())
   live entries = notebook.read(@draft.text.text(), @reported)
 
-  // The draft's own "Discard" empties the form, which may have been open since yesterday. Someone
-  // who deletes their lines to type them again keeps their date.
-  task notice_discard {
-    run while @draft.text.text().is_empty() and not @is_cleared_by_hand
+  // A draft has no event for its own "Discard", so this watches the text.
+  task watch_lines {
+    run while @draft.text.text().is_empty()
 
-    on.empty()
+    suggested.lines_are_gone()
   }
 
   fn save(entered: Entered) {
@@ -93,7 +84,7 @@ view DayForm(survey: Survey, suggested: Day?, on.empty) {
         <textarea
           id="lines"
           value={edit @draft.text}
-          on.input={@is_cleared_by_hand = value.is_empty()}
+          on.input={suggested.lines_were_typed(value)}
           aria-describedby="lines-hint"
           placeholder="4.20 L heel only"
           spellcheck="false"
@@ -128,11 +119,9 @@ view DayForm(survey: Survey, suggested: Day?, on.empty) {
   </form>
 }
 
-fn today() -> Day? { Day.of(try locale.local_date(Clock.now())) }
-
 // What this person has already reported for a day.
 fn own_marks(survey: Survey, day: Day?) -> Set<Mark> {
-  own = (survey.reports + survey.set_aside).filter(it => it.is_own and it.sighting.seen_on == day)
+  own = own_reports.on_day(survey, day)
   Set.of(own.map(it => Mark { distance: it.sighting.distance, foot: it.sighting.foot }))
 }
 

@@ -10,13 +10,9 @@ import ../../share/measures { Distance, Meters, in_meters }
 import ../../share/shifting { Amount }
 import ../../src/records { Day, Sighting }
 import ../../src/shifts
-import ../../src/surveys { ListedReport, Survey }
+import ../../src/surveys { ListedReport }
 import ./layout { Field, Shell }
-
-// This person's reports, even those that are set aside.
-pub fn own_reports(survey: Survey) -> List<ListedReport> {
-  (survey.reports + survey.set_aside).filter(it => it.is_own)
-}
+import ./own_reports
 
 // By id, what was measured on a day.
 fn sightings_on(day: Day?, reports: [ListedReport]) -> Map<Text, Sighting> {
@@ -25,7 +21,7 @@ fn sightings_on(day: Day?, reports: [ListedReport]) -> Map<Text, Sighting> {
 
 view ShiftScreen(id: Text) at "/trackways/{id}/shift" in Shell {
   live survey = await Server.surveys.of(id)
-  live own = own_reports(@survey)
+  live own = own_reports.of(@survey)
   var picked: Day? = @own.map(it => it.sighting.seen_on).max()
   var amount: Amount? = none
 
@@ -61,7 +57,7 @@ view ShiftScreen(id: Text) at "/trackways/{id}/shift" in Shell {
         trackway_id={id}
         day={day}
         amount={edit @amount}
-        reports={@own.filter(it => it.sighting.seen_on == day)}
+        reports={own_reports.on_day(@survey, day)}
       />
     </div>
   } else {

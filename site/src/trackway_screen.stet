@@ -8,12 +8,12 @@ import ./drawing { Drawing }
 import ./figures { Figures }
 import ./gaps_panel { GapsPanel }
 import ./layout { Shell }
+import ./own_reports
 import ./print_dialog { PrintDialog }
 import ./prints_table { PrintsTable }
 import ./report_form { NewReportDialog }
 import ./reports_table { ReportsTable }
 import ./review_panel { ReviewPanel }
-import ./shift_screen
 import ./spot_dialog { SpotDialog }
 import ./trackway_form { EditTrackwayDialog }
 
@@ -40,7 +40,7 @@ view TrackwayScreen(id: Text, edit tab: Tab = :gaps) at "/trackways/{id}" in She
     <a class="button ghost" href="/trackways/{id}/sheet">
       <Icon name={icons.printer}/>"Field sheet"
     </a>
-    if not shift_screen.own_reports(@survey).is_empty() {
+    if not own_reports.of(@survey).is_empty() {
       <a class="button ghost" href="/trackways/{id}/shift">
         <Icon name={icons.move_horizontal}/>"Shift a day"
       </a>
