@@ -1,2 +1,1 @@
 .shift { max-width: 40rem }
-q { display: block; font-style: italic }

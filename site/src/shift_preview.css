@@ -1,0 +1,1 @@
+q { display: block; font-style: italic }
