@@ -37,9 +37,8 @@
 - A report's date decides its season, by the northern calendar: spring is March to May, and so on.
 - A ranger can't report the same foot at the same distance twice for one day.
 - A report's form is never filled in from a prediction.
-- A report counts at once. It's a print of its own, with no name, until the scientist names it, joins it to another or sets it aside. Releasing it from its print makes it so again.
+- A report counts at once, and has no name until the scientist names or joins it. Releasing it from its print makes it a print of its own again, with no name.
 - A report that's set aside stays in the list, with the reason, and counts for nothing until it's put back.
-- Two prints overlap if they're closer than the trackway's print length.
 - Of two prints at one distance, the left one comes first.
 - Notes, reasons and directions appear whole, on the field sheet and on every screen. A long word is wrapped.
 - The spreadsheet has no predictions, and no directions.
@@ -52,7 +51,7 @@
 - A print's name goes with its last report. So joining two named prints keeps one name and frees the other, which can then be offered for a different print.
 
 ### The step and the gaps
-- A trackway's longest step is optional, and is in whole centimeters from its print length to 2,000. A save that leaves it outside that range is refused. While it's empty, it follows the print length. Everyone sees the value in force.
+- A trackway's longest step is optional, and is in whole centimeters from its print length to 2,000. A save that leaves it outside that range is refused. While it's empty, it follows any change to the print length. Everyone sees the value in force.
 - The longest step doesn't limit a gap's steps. With a usual step of 1.90 m and a longest of 2.00 m, a gap of 4.20 m is filled with two steps of 2.10 m.
 - If the longest step leaves no step, nothing is predicted and no gap is marked. The trackway's screen says that the prints are too far apart, and that the scientist can raise it.
 - A median that falls on half a centimeter is rounded up.
@@ -73,7 +72,7 @@
 - Inviting someone again gives them the role that's on the form, whatever has changed meanwhile.
 
 ### Reporting a day
-- A day is one date and 1 to 500 lines. Blank lines count in line numbers, but not toward the 500. The ranger is told how many reports were saved.
+- A day's lines all have one date. Blank lines count in line numbers, but not toward the limit of 500. The ranger is told how many reports were saved.
 - A line has a distance in meters, a foot and an optional note, separated by spaces or tabs. The foot is L, R, left or right, in any case. The note is the rest of the line, trimmed.
 - Each line follows the rules for a single report, and mustn't repeat the distance and foot of an earlier line, even one that's wrong itself. If any line is wrong, the text stays, and every wrong line is listed with its number and reason. Pressing that message selects the whole line, without its line break, and brings it into view.
 - Before saving, each line has the first label that fits the trackway as it stands, without the day's other lines: "Check the foot" if it overlaps a print of the other foot, "Seen before" if it overlaps one of its own, "As predicted" if it overlaps a prediction of its foot, or else "New". Labels never stop a save or change a measurement.
@@ -86,7 +85,7 @@
 - "Shift a day" is offered to anyone who has a report on the trackway, even one that's named or set aside. They pick one of their own days there. The latest comes first, and is picked to begin with.
 - The amount is in meters, to the centimeter, and may be negative. Before saving, each of their reports for that day is shown in order along the line, 100 to a page, with its distance now and afterward, or with the fact that it's named or set aside. A shift covers every page.
 - Saving says how many reports moved. A report may land where another of that day's was before the shift.
-- A shift is refused, with the reason, if the amount is zero or finer than a centimeter, or if a distance would end up outside 0 to 2,000 m.
+- A shift is refused, with the reason, if the amount is zero or finer than a centimeter, or if a distance would end up off the line.
 - A screen that's reloaded, reopened or returned to has no amount. Picking another day keeps the amount, unless that day has changed since it was typed.
 
 ### Reviewing

@@ -1,6 +1,6 @@
 import test_tabs { BrowserTab, css }
 import server/scenarios { kill, start }
-import ./account { joined }
+import ./account { joined, signed_in }
 import ./fieldwork { Park, column, has_style, is_at, open_park, sighting }
 import ./main { play }
 import ./reports
@@ -11,6 +11,20 @@ with scenarios, test_tabs
 pub fn figures(tab: BrowserTab) -> List<Text> { tab.texts(css(".stats dd")) }
 
 pub fn predicted(tab: BrowserTab) -> List<Text> { tab.texts(css(".gap li b")) }
+
+test "README.md's example leads to a first prediction" {
+  play(() => {
+    tab = signed_in("admin").open_tab("/")
+    tab.click("New trackway")
+    tab.type("Name", "Long Wash")
+    tab.click("Add trackway")
+    tab.click("Report a day")
+    tab.type("Lines", "0.40 L\n1.20 R\n2.00 L\n4.40 R\n5.20 L")
+    tab.click("Save reports")
+    expect figures(tab)[0] == "0.80 m" and tab.is_visible("Where prints may be hidden")
+    expect predicted(tab) == ["Right print at 2.80 m", "Left print at 3.60 m"]
+  })
+}
 
 test "a trackway with no reports has no step, and says what it needs" {
   play(() => {
