@@ -208,8 +208,12 @@ pub State is saved_state.Stored {
     is_walked = before.prints.size() > 0 or after.are_all_prints_reported()
     checks.guard_rule("every named print has a report", all_reported and is_walked)
 
+    // This is a step toward the lines below, which only need it at a start.
+    proved require if before.reports.size() == 0 and checks.have_passed() {
+      one_foot_each and all_reported and is_walked
+    }
+
     // These guards let no invalid rows through, so the proofs in `rules` may rely on valid ones.
-    proved require if checks.have_passed() { one_foot_each and all_reported and is_walked }
     proved require if before.is_valid() and checks.have_passed() { after.has_one_foot_each() }
     proved require if before.is_valid() and checks.have_passed() { after.has_no_empty_print() }
   }
